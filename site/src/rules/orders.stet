@@ -1,0 +1,62 @@
+// What a customer has ordered for each hour, in tonnes. A day's order is the sum of its hours.
+import ./calendar { Day, Time, shift_hours }
+
+// No meter passes more tonnes than this in an hour.
+pub const top_rate = 600
+
+pub type Rate = Int where 0 <= it <= top_rate
+
+pub type Orders { pub readonly hourly: [Rate; shift_hours] }
+
+pub fn Orders.flat(rate: Rate) -> Orders { Orders { hourly: [rate; shift_hours] } }
+
+pub fn Orders.total(self, day: Day) -> Int { @hourly[day.start..day.end()].sum() }
+
+// The part of a day's order that belongs to hours that have gone.
+pub fn Orders.elapsed(self, day: Day, now: Time) -> Int {
+  @hourly[day.start..first_open(day, now)].sum()
+}
+
+pub fn hours_left(day: Day, now: Time) -> Int { day.end() - first_open(day, now) }
+
+fn first_open(day: Day, now: Time) -> Time { now.clamp(day.start, day.end()) }
+
+// The lowest total that a day can be revised to, when `delivered` tonnes of it have already gone.
+pub fn Orders.least(self, day: Day, now: Time, delivered: Int) -> Int {
+  max(@elapsed(day, now), delivered)
+}
+
+pub fn Orders.most(self, day: Day, now: Time) -> Int {
+  @elapsed(day, now) + hours_left(day, now) * top_rate
+}
+
+pub type Refusal = day_over | below(least: Int) | above(most: Int)
+
+// Gives a day a new total. The whole change is spread evenly over the day's remaining hours.
+pub fn Orders.revise(edit self, day: Day, now: Time, total: Int, delivered: Int) {
+  claim every hour in 0..shift_hours {
+    if hour < now or not (day.start <= hour < day.end()) { @hourly[hour] == old @hourly[hour] }
+  }
+
+  claim if fails { identical(self, old self) } else { @total(day) == total }
+  claim succeeds
+    == (now < day.end() and old @least(day, now, delivered) <= total <= old @most(day, now))
+
+  // Gas that has been delivered can't be ordered back.
+  claim if succeeds { @total(day) >= delivered }
+
+  if now >= day.end() { fail Refusal.day_over }
+  (least, most) = (@least(day, now, delivered), @most(day, now))
+  if total < least { fail Refusal.below(least) }
+  if total > most { fail Refusal.above(most) }
+
+  var left = total - @elapsed(day, now)
+  for hour in first_open(day, now)..day.end() {
+    invariant 0 <= left <= (day.end() - hour) * top_rate
+    invariant @hourly[day.start..hour].sum() + left == total
+
+    share = left / (day.end() - hour)
+    @hourly[hour] = share
+    left -= share
+  }
+}
