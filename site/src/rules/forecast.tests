@@ -1,0 +1,23 @@
+// An ordinary three days, which the line can supply with ease.
+pub fn mild() -> Forecast {
+  Forecast { weather: Weather { mean: 7 }, border: Orders.flat(400), power: Orders.flat(120) }
+}
+
+test "a trip stops only its own station, and takes one fix" {
+  var forecast = mild()
+  expect not forecast.mend(:brook, :repair, 3)
+  expect forecast.trip(:brook, 4) and not forecast.trip(:brook, 5)
+  expect Station.all.map(station => forecast.top_load(station, 4)) == [100, 0, 100]
+  expect forecast.needs_fix(:brook) and not forecast.needs_fix(:ashby)
+
+  expect forecast.mend(:brook, :repair, 6) and not forecast.mend(:brook, :spare, 6)
+  expect not forecast.needs_fix(:brook)
+  expect forecast.top_load(:brook, 10) == 0 and forecast.top_load(:brook, 11) == 100
+}
+
+test "a spare unit can trip too" {
+  var forecast = mild()
+  expect forecast.trip(:crag, 4) and forecast.mend(:crag, :spare, 4)
+  expect forecast.trip(:crag, 8) and forecast.mend(:crag, :repair, 8)
+  expect [7, 8, 12, 13, 19].map(hour => forecast.top_load(:crag, hour)) == [45, 0, 0, 45, 100]
+}
