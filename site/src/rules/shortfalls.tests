@@ -1,0 +1,21 @@
+import ./forecast { mild }
+import ./run { after, usual }
+import ./schedule { Setting }
+
+test "a mild shift has no shortfall" { expect all(after(72, mild(), usual), mild()) == [] }
+
+test "the border isn't short until its day has ended" {
+  slow = Setting { ..usual, border: 390 }
+  expect all(after(23, mild(), slow), mild()) == []
+  expect all(after(24, mild(), slow), mild())
+    == [Shortfall { customer: :border, day: :monday, kg: 240_000, first: 23, last: 23 }]
+}
+
+test "the power station is short in every hour that it's held back" {
+  held = all(after(26, mild(), Setting { ..usual, power: 90 }), mild(), since: 20)
+  expect held == [
+    Shortfall { customer: :power, day: :monday, kg: 48_000, first: 20, last: 23 },
+    Shortfall { customer: :power, day: :tuesday, kg: 24_000, first: 24, last: 25 },
+  ]
+  expect total_kg(held) == 72_000
+}
