@@ -19,5 +19,5 @@ test "a spare unit can trip too" {
   var forecast = mild()
   expect forecast.trip(:crag, 4) and forecast.mend(:crag, :spare, 4)
   expect forecast.trip(:crag, 8) and forecast.mend(:crag, :repair, 8)
-  expect [7, 8, 12, 13, 19].map(hour => forecast.top_load(:crag, hour)) == [45, 0, 0, 45, 100]
+  expect [7, 8, 12, 13, 19].map(hour => forecast.top_load(:crag, hour)) == [65, 0, 0, 65, 100]
 }

@@ -2,7 +2,7 @@
 import ./calendar { Hour, Time }
 import ./route { Percent, Station }
 
-pub const spare_load = 45
+pub const spare_load = 65
 
 // After `wait` hours stopped, a station runs on its spare unit for `spare_hours`, and is then
 // whole.
@@ -35,5 +35,5 @@ test "a station is stopped from its trip until the work on it is done" {
   expect [9, 10, 16, 17].map(hour => repaired.top_load(hour)) == [100, 0, 0, 100]
 
   spared = Outage { ..tripped, work: Work { fix: :spare, ordered: 12 } }
-  expect [12, 13, 26, 27].map(hour => spared.top_load(hour)) == [0, 45, 45, 100]
+  expect [12, 13, 26, 27].map(hour => spared.top_load(hour)) == [0, 65, 65, 100]
 }

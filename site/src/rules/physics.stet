@@ -13,12 +13,17 @@ const conductance = 27.0
 // root is so steep near zero that still gas would slosh from step to step.
 const gentle_drive = 600.0
 
-// Flow in a long pipe goes as the root of the difference of the squared pressures, as in Weymouth's
-// equation. A stopped station lets gas through its bypass, and check valves stop any flow back.
+// A stopped station lets gas through its bypass, and check valves stop any flow back.
 pub fn flow(upstream: F64, downstream: F64, load: F64) -> F64 {
+  max(0.0, two_way_flow(upstream, downstream, load))
+}
+
+// Flow in a long pipe goes as the root of the difference of the squared pressures, as in Weymouth's
+// equation.
+pub fn two_way_flow(upstream: F64, downstream: F64, load: F64) -> F64 {
   pushed = upstream * (1.0 + full_boost * load / 100.0)
   drive = pushed * pushed - downstream * downstream
-  if drive <= 0.0 { 0.0 } else { conductance * drive / (drive + gentle_drive).sqrt() }
+  conductance * drive / (drive.abs() + gentle_drive).sqrt()
 }
 
 // The share of the passing gas that a station burns. It rises faster than the load does, to 1.5%,

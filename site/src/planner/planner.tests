@@ -1,0 +1,82 @@
+import ../rules/calendar { shift_hours }
+import ../rules/forecast { mild }
+import ../rules/orders { Orders }
+import ../rules/outages { Fix, Outage, Work }
+import ../rules/route { Customer, Section, Station }
+import ../rules/run { after, fresh, usual }
+import ../rules/weather { Front, Weather }
+
+fn cold(degrees: Int) -> Forecast {
+  Forecast {
+    weather: Weather { mean: 5, fronts: [Front { from: 26, until: 56, degrees }] },
+    border: Orders.flat(450),
+    power: Orders.flat(150),
+  }
+}
+
+fn tripped(degrees: Int, station: Station, fix: Fix) -> Forecast {
+  outage = Outage { station, from: 30, work: Work { fix, ordered: 30 } }
+  Forecast { ..cold(degrees), outages: [outage] }
+}
+
+fn planned(run: Run, forecast: Forecast) -> Run { run.project(forecast, propose(run, forecast)) }
+
+test "a mild shift is served in full, on less fuel than steady running takes" {
+  plan = planned(fresh(), mild())
+  expect shortfalls.all(plan, mild()) == []
+  expect plan.totals().burned < after(shift_hours, mild(), usual).totals().burned
+}
+
+test "the line is packed ahead of the cold, and drawn down through it" {
+  plan = planned(fresh(), cold(24))
+  expect shortfalls.all(plan, cold(24)) == []
+  expect plan.line_at(28).stored() > plan.start.stored() + 1_500_000
+  expect plan.line_at(46).stored() < plan.start.stored()
+
+  // No safety valve has to act.
+  for reading in plan.readings {
+    for section in Section.all {
+      expect F64(section.floor) < reading.line.pressure(section) < F64(section.ceiling)
+    }
+  }
+}
+
+test "when gas is short, the power station gives way, and not the border or homes" {
+  forecast = tripped(26, :ashby, :spare)
+  short = shortfalls.all(planned(fresh(), forecast), forecast)
+  expect short.map(shortfall => shortfall.customer) == [Customer.power]
+}
+
+test "a plan made in the afternoon makes up what the border has missed" {
+  behind = after(14, mild(), Setting { ..usual, border: 300 })
+  plan = planned(behind, mild())
+  expect plan.delivered(:border, :monday) == 9_600_000
+}
+
+test "a border total that its meter can't pass in time is short by just that much" {
+  behind = after(20, mild(), Setting { ..usual, border: 350 })
+  short = shortfalls.all(planned(behind, mild()), mild())
+
+  // 9600 - 7000 - 2400
+  expect short.map(it => (it.customer, it.kg)) == [(Customer.border, 200_000)]
+}
+
+test "a finished shift has nothing left to plan" {
+  over = after(shift_hours, mild(), usual)
+  expect planned(over, mild()) == over
+}
+
+test "no rule of thumb does less harm than the plan" {
+  set_time_limit(120s)
+  forecast = tripped(each(16, 26), each(Station.all), each(Fix.all))
+  harm = shortfalls.harm(shortfalls.all(planned(fresh(), forecast), forecast))
+  for load in [60, 80, 100] {
+    for power in [0, 50, 100] {
+      for border in [450, 470, 500] {
+        var schedule = Schedule.steady(Setting { loads: [100, load, load - 30], border })
+        for edit setting in schedule.hours[28..48] { setting.power = power }
+        expect harm <= shortfalls.harm(cuts_under(schedule, fresh(), forecast))
+      }
+    }
+  }
+}
