@@ -4,10 +4,10 @@ import ../rules/calendar { Hour, day_of, shift_hours }
 import ../rules/forecast { Forecast }
 import ../rules/orders
 import ../rules/physics { steps_per_hour }
+import ../rules/prices { Cost }
 import ../rules/route { Customer, Section, Station, section_count }
 import ../rules/run { Run }
 import ./matrix { Vector }
-import ./prices { Cost }
 
 // A state is each section's pressure, and then the tonnes still owed at the border that day.
 pub const state_size = section_count + 1

@@ -1,6 +1,6 @@
 // Gas that was due and wasn't delivered. Homes and the power station need theirs in the hour that
 // they want it, while the border is owed only a total, which falls due in a day's last hour.
-import ./calendar { Day, Hour, Time, day_of }
+import ./calendar { Day, Hour, Time, day_of, shift_hours }
 import ./forecast { Forecast }
 import ./route { Customer }
 import ./run { Run }
@@ -8,10 +8,46 @@ import ./run { Run }
 // What one customer goes without on one day, from its first short hour to its last.
 pub data Shortfall { customer: Customer, day: Day, kg: Int, first: Hour, last: Hour }
 
+// What it means to be short, for claims to use. It's written straight from the orders and the
+// readings, and apart from the code below.
+pub spec fn gas_short(run: Run, forecast: Forecast, customer: Customer, hour: Int) -> Int {
+  if not (0 <= hour < run.readings.size) { return 0 }
+  delivered = run.readings[hour].flows.delivered
+  match customer {
+    :homes => max(0, forecast.weather.homes_rate(hour) * 1000 - delivered.homes)
+    :power => max(0, forecast.power.hourly[hour] * 1000 - delivered.power)
+    :border if hour % 24 == 23 => {
+      agreed = forecast.border.hourly[hour - 23..hour + 1].sum() * 1000
+      crossed = run.readings[hour - 23..hour + 1].sum(it => Int(it.flows.delivered.border))
+      max(0, agreed - crossed)
+    }
+    :border => 0
+  }
+}
+
+// Whether a shortfall gives just what its customer went without, from `since` to its day's end.
+pub spec fn is_exact(cut: Shortfall, run: Run, forecast: Forecast, since: Int) -> Bool {
+  hours = range_list(max(since, cut.day.start), cut.day.end())
+  cut.kg > 0 and cut.kg == hours.sum(hour => gas_short(run, forecast, cut.customer, hour))
+}
+
+// Whether a customer is served in full in an hour, or else one of these shortfalls says so.
+pub spec fn is_told(
+  cuts: [Shortfall],
+  run: Run,
+  forecast: Forecast,
+  customer: Customer,
+  hour: Int,
+) -> Bool {
+  gas_short(run, forecast, customer, hour) == 0
+    or cuts.any(cut => cut.customer == customer and cut.first <= hour <= cut.last)
+}
+
 // The kilograms that fell due in an hour that has run, and didn't arrive.
 pub fn missed(run: Run, forecast: Forecast, customer: Customer, hour: Hour) -> Int {
-  require hour < run.now()
+  claim result == gas_short(run, forecast, customer, hour)
 
+  if hour >= run.now() { return 0 }
   if customer != :border {
     delivered = run.readings[hour].flows.delivered.of(customer)
     return max(0, forecast.wanted_kg(customer, hour) - Int(delivered))
@@ -30,24 +66,42 @@ pub fn on_day(
   day: Day,
   since: Time,
 ) -> Shortfall? {
-  var found: Shortfall? = none
-  for hour in max(since, day.start)..min(day.end(), run.now()) {
-    kg = missed(run, forecast, customer, hour)
-    if kg == 0 { continue }
-    found = Shortfall {
-      customer,
-      day,
-      kg: (found?.kg else 0) + kg,
-      first: found?.first else hour,
-      last: hour,
-    }
+  claim if result is some(cut) {
+    cut.customer == customer and is_exact(cut, run, forecast, since)
   }
 
-  found
+  claim every hour in max(since, day.start)..day.end() {
+    gas_short(run, forecast, customer, hour) == 0
+      or (result is some(cut) and cut.first <= hour <= cut.last)
+  }
+
+  start = max(since, day.start)
+  var total = 0, first: Hour = 0, last: Hour = 0
+  for hour in start..day.end() {
+    invariant total == range_list(start, hour).sum(done => gas_short(run, forecast, customer, done))
+    invariant total >= 0 and (total == 0 or first <= last < hour)
+    invariant every done in start..hour {
+      gas_short(run, forecast, customer, done) == 0 or (total > 0 and first <= done <= last)
+    }
+
+    kg = missed(run, forecast, customer, hour)
+    if kg == 0 { continue }
+    if total == 0 { first = hour }
+    last = hour
+    total += kg
+  }
+
+  if total == 0 { return none }
+  Shortfall { customer, day, kg: total, first, last }
 }
 
 // Every shortfall in the hours from `since` on, day by day.
 pub fn all(run: Run, forecast: Forecast, since: Time = 0) -> List<Shortfall> {
+  claim every cut in result { is_exact(cut, run, forecast, since) }
+  claim every customer: Customer {
+    every hour in since..shift_hours { is_told(result, run, forecast, customer, hour) }
+  }
+
   var found = List<Shortfall>()
   for day in Day.all {
     for customer in Customer.all {

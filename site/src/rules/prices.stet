@@ -1,5 +1,5 @@
 // What a plan is judged by. Every cost is in tonnes of fuel, so that they can be added up.
-import ../rules/route { Customer, Section }
+import ./route { Customer, Section }
 
 // Plans stay this many bar inside the limits, so that the safety valves don't have to act. It has
 // to cover a dip in the middle of an hour, which the search doesn't see.

@@ -1,0 +1,71 @@
+// The console's recommendation. Any schedule may be proposed, by any means. It's tried here on the
+// real line, and what the plan says about itself is worked out from that trial.
+import ./calendar { shift_hours }
+import ./forecast { Forecast }
+import ./prices
+import ./route { Customer, Section }
+import ./run { Run }
+import ./schedule { Schedule }
+import ./shortfalls { Shortfall, harm, is_exact, is_told }
+
+// A schedule, where it leads, and the deliveries that it reduces in the hours still to come.
+pub type Plan {
+  pub readonly schedule: Schedule,
+  pub readonly projection: Run,
+  pub readonly reductions: List<Shortfall>,
+}
+
+pub fn Plan.new(run: Run, forecast: Forecast, schedule: Schedule) -> Plan {
+  projection = run.project(forecast, schedule)
+  Plan { schedule, projection, reductions: shortfalls.all(projection, forecast, since: run.now()) }
+}
+
+// Chooses between the schedule that's in force and a proposed one.
+pub fn recommend(run: Run, forecast: Forecast, current: Schedule, proposed: Schedule) -> Plan {
+  // The projection is that of the plan's own schedule. Each of its hours holds a Line, and no Line
+  // has a pressure outside its limits.
+  claim result.projection == run.project(forecast, result.schedule)
+  claim result.projection.now() == shift_hours
+
+  // Every delivery that's still to come is made in full, or else the plan names it.
+  claim every customer: Customer {
+    every hour in run.now()..shift_hours {
+      is_told(result.reductions, result.projection, forecast, customer, hour)
+    }
+  }
+
+  // What it names is really short, and by just the amount that it gives.
+  claim every cut in result.reductions { is_exact(cut, result.projection, forecast, run.now()) }
+
+  // Taking the advice never does the customers more harm than ignoring it.
+  claim harm(result.reductions) <= harm(Plan(run, forecast, current).reductions)
+
+  kept = Plan(run, forecast, current)
+  changed = Plan(run, forecast, current.then(proposed, run.now()))
+  if is_worth_changing(kept, changed) { changed } else { kept }
+}
+
+// The dispatcher isn't asked to change plans for a gain of less than this many tonnes.
+const least_gain = 10
+
+fn is_worth_changing(kept: Plan, changed: Plan) -> Bool {
+  saved = harm(kept.reductions) - harm(changed.reductions)
+  if saved < 0 { return false }
+  if saved > 0 and changed.reductions.is_empty() { return true }
+  saved >= least_gain * route.kg_per_tonne
+    or upkeep(kept.projection) - upkeep(changed.projection) >= F64(least_gain)
+}
+
+// What a shift costs besides its shortfalls: fuel, hours with little in hand, and a poor handover.
+fn upkeep(run: Run) -> F64 {
+  var cost = route.tonnes(run.totals().burned)
+  for section in Section.all {
+    for reading in run.readings {
+      cost += prices.thin_cushion(section, reading.line.pressure(section)).amount
+    }
+
+    cost += prices.handover(run.line().pressure(section), run.start.pressure(section)).amount
+  }
+
+  cost
+}

@@ -1,0 +1,34 @@
+import ./forecast { mild }
+import ./run { after, fresh, usual }
+import ./schedule { Setting }
+
+fn steady(setting: Setting) -> Schedule { Schedule.steady(setting) }
+
+test "a proposal that ends a shortfall is recommended, however small that is" {
+  current = steady(Setting { ..usual, power: 99 })
+  plan = recommend(after(71, mild(), usual), mild(), current, steady(usual))
+  expect plan.reductions == []
+  expect plan.schedule.hours[70].power == 99 and plan.schedule.hours[71].power == 100
+}
+
+test "a proposal that saves fuel by failing the border is turned down" {
+  proposed = steady(Setting { loads: [40, 20, 10], border: 200 })
+  expect recommend(fresh(), mild(), steady(usual), proposed).schedule == steady(usual)
+}
+
+test "a proposal is recommended for its fuel only if it saves enough" {
+  wasteful = steady(Setting { ..usual, loads: [100, 100, 100] })
+  expect recommend(fresh(), mild(), wasteful, steady(usual)).schedule == steady(usual)
+  expect recommend(after(71, mild(), usual), mild(), steady(usual), wasteful).schedule
+    == steady(usual)
+  similar = steady(Setting { ..usual, loads: [80, 45, 34] })
+  expect recommend(after(60, mild(), usual), mild(), steady(usual), similar).schedule
+    == steady(usual)
+}
+
+test "a plan names what's still to be missed, and not what has been" {
+  slow = Setting { ..usual, border: 390 }
+  plan = recommend(after(24, mild(), slow), mild(), steady(slow), steady(slow))
+  expect plan.reductions.map(cut => (cut.day.name, cut.kg))
+    == [("tuesday", 240_000), ("wednesday", 240_000)]
+}
