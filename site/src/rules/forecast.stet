@@ -7,6 +7,16 @@ import ./weather { Weather }
 
 pub data Forecast { weather: Weather, border: Orders, power: Orders, outages: List<Outage> = [] }
 
+// The customers who place orders. Homes just take what the weather calls for.
+pub table Buyer | customer: Customer {
+  border        | :border
+  power         | :power
+}
+
+pub fn Forecast.orders_of(self, buyer: Buyer) -> edit Orders {
+  if buyer == :border { @border } else { @power }
+}
+
 // The tonnes that a customer wants in an hour.
 pub fn Forecast.rate(self, customer: Customer, hour: Hour) -> Int {
   match customer {

@@ -1,0 +1,171 @@
+// One shift at the console: the line so far, what's known of the hours ahead, and the schedule.
+import ./calendar { Day, Hour, Time, day_of, shift_hours }
+import ./forecast { Buyer, Forecast }
+import ./outages { Work }
+import ./route { Customer, Station, kg_per_tonne }
+import ./run { Run }
+import ./scenarios { Dated, Event, Scenario }
+import ./schedule { Control, Schedule }
+import ./shortfalls
+import ./weather { Front }
+
+pub type News =
+  | cold(Front)
+  | revised(buyer: Buyer, day: Day, was: Int, total: Int)
+  | tripped(Station)
+  | work_ordered(Station, Work)
+  | restored(Station)
+  | went_short(Customer)
+  | day_closed(day: Day, short_kg: Int)
+
+pub data Entry { at: Time, news: News }
+
+pub type Shift {
+  pub readonly scenario: Scenario,
+  pub readonly seed: Int,
+  pub readonly run: Run,
+  pub readonly forecast: Forecast,
+  pub readonly schedule: Schedule,
+  pub readonly log: List<Entry> = [],
+
+  // The events that the dispatcher brought about, as against those in the script.
+  pub readonly added: List<Dated> = [],
+  script: List<Dated>,
+}
+
+pub fn Shift.new(scenario: Scenario, seed: Int = 0) -> Shift {
+  setup = scenario.setup(seed)
+  Shift {
+    scenario,
+    seed,
+    run: Run(scenarios.opening_line()),
+    forecast: setup.forecast,
+    schedule: Schedule.steady(scenarios.standing),
+    script: setup.script,
+  }
+}
+
+pub fn Shift.now(self) -> Time { @run.now() }
+
+pub fn Shift.is_over(self) -> Bool { @now() == shift_hours }
+
+// Whether all that has happened is still as it was: what flowed, how the controls were set, and
+// what had been ordered.
+spec fn keeps_the_past(before: Shift, after: Shift) -> Bool {
+  after.now() >= before.now()
+    and after.run.readings[..before.now()] == before.run.readings
+    and every hour in 0..before.now() {
+      after.schedule.hours[hour] == before.schedule.hours[hour]
+        and after.forecast.border.hourly[hour] == before.forecast.border.hourly[hour]
+        and after.forecast.power.hourly[hour] == before.forecast.power.hourly[hour]
+    }
+}
+
+pub fn Shift.adopt(edit self, schedule: Schedule) {
+  claim keeps_the_past(old self, self)
+
+  @schedule = @schedule.then(schedule, @now())
+}
+
+// Sets a control for those of the hours `from..until` that are still to come.
+pub fn Shift.set(edit self, control: Control, value: Int, from: Time, until: Time) {
+  claim keeps_the_past(old self, self)
+
+  var edited = copy @schedule
+  for hour in from..until { edited.hours[hour].set(control, value) }
+  @adopt(edited)
+}
+
+// Brings about an event now. Returns false if it had no effect.
+pub fn Shift.add(edit self, event: Event) -> Bool {
+  claim keeps_the_past(old self, self)
+
+  if @is_over() { return false }
+  at = @now()
+  has_happened = @happen(event)
+  if has_happened { @added.push(Dated { at, event }) }
+  has_happened
+}
+
+// Runs an hour, and then hears whatever news comes at the start of the next.
+pub fn Shift.advance(edit self) {
+  claim keeps_the_past(old self, self)
+
+  if @is_over() { return }
+  hour = @now()
+  @run.advance(@forecast, @schedule.hours[hour])
+  for news in @news_of(hour) { @log.push(Entry { at: hour + 1, news }) }
+  for dated in copy @script {
+    if dated.at == @now() { _ = @happen(dated.event) }
+  }
+}
+
+fn Shift.happen(edit self, event: Event) -> Bool {
+  claim keeps_the_past(old self, self) and @run == old @run
+
+  now = @now()
+  news: News = match event {
+    :front(front) => {
+      if front.from < now { return false }
+      @forecast.weather.fronts.push(front)
+      :cold(front)
+    }
+    :change(buyer, day, tonnes) => @revise(buyer, day, tonnes) else return false
+    :trip(station) => {
+      if not @forecast.trip(station, now) { return false }
+      :tripped(station)
+    }
+    :mend(station, fix) => {
+      if not @forecast.mend(station, fix, now) { return false }
+      :work_ordered(station, Work { fix, ordered: now })
+    }
+  }
+
+  @log.push(Entry { at: now, news })
+  true
+}
+
+// The lowest and the highest total that a day's order could now be revised to.
+pub fn Shift.order_limits(self, buyer: Buyer, day: Day) -> (Int, Int) {
+  orders = @forecast.orders_of(buyer)
+  (orders.least(day, @now(), @tonnes_had(buyer, day)), orders.most(day, @now()))
+}
+
+fn Shift.tonnes_had(self, buyer: Buyer, day: Day) -> Int {
+  @run.delivered(buyer.customer, day).ceil_div(kg_per_tonne)
+}
+
+// A buyer who asks for more of a change than the remaining hours allow gets as much as they do.
+fn Shift.revise(edit self, buyer: Buyer, day: Day, change: Int) -> News? {
+  (least, most) = @order_limits(buyer, day)
+  (now, had) = (@now(), @tonnes_had(buyer, day))
+  edit orders = @forecast.orders_of(buyer)
+  was = orders.total(day)
+  total = max(least, min(was.saturating_add(change), most))
+  if total == was { return none }
+  orders.revise(day, now, total, had) catch _ { return none }
+  :revised(buyer, day, was, total)
+}
+
+// What there is to say about an hour that has just run.
+fn Shift.news_of(self, hour: Hour) -> List<News> {
+  var news = List<News>()
+  for customer in [Customer.homes, Customer.power] {
+    was_short = hour > 0 and @missed(customer, hour - 1) > 0
+    if @missed(customer, hour) > 0 and not was_short { news.push(:went_short(customer)) }
+  }
+
+  day = day_of(hour)
+  if hour + 1 == day.end() { news.push(:day_closed(day, @missed(:border, hour))) }
+  if hour + 1 == shift_hours { return news }
+  for station in Station.all {
+    is_whole = @forecast.top_load(station, hour + 1) == 100
+    if is_whole and @forecast.top_load(station, hour) < 100 { news.push(:restored(station)) }
+  }
+
+  news
+}
+
+fn Shift.missed(self, customer: Customer, hour: Hour) -> Int {
+  shortfalls.missed(@run, @forecast, customer, hour)
+}
