@@ -1,0 +1,39 @@
+// The state of the console: the shift that's being worked, and its clock.
+import ./rules/advice { Plan }
+import ./rules/calendar { Hour, Time, shift_hours }
+import ./rules/shift { Shift }
+
+pub var shift = Shift(:first_frost)
+
+// Where the dispatcher's own schedule leads.
+pub live course = Plan(@shift.run, @shift.forecast, @shift.schedule)
+
+pub var is_playing = false
+pub var is_fast = false
+
+// The hour that the dispatcher is pointing at, which the readouts show in place of the present.
+pub var inspected: Hour? = none
+pub live shown_time: Time = @inspected else @shift.now()
+pub live shown_hour: Hour = min(@shown_time, shift_hours - 1)
+
+pub fn inspect(hour: Hour?) { @inspected = hour }
+
+pub fn toggle_play() { @is_playing = not @is_playing and not @shift.is_over() }
+
+pub fn toggle_speed() { @is_fast = not @is_fast }
+
+task run_clock {
+  run while @is_playing
+
+  loop {
+    await sleep(if @is_fast { 300ms } else { 1s })
+    advance()
+  }
+}
+
+// Runs one hour. The clock stops for anything that the dispatcher should see.
+pub fn advance() {
+  heard = @shift.log.size
+  @shift.advance()
+  if @shift.log.size > heard { @is_playing = false }
+}
