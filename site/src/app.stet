@@ -1,4 +1,5 @@
 import ./views/pipeline { Pipeline }
+import ./views/recommendation { Recommendation }
 import ./views/toolbar { Toolbar }
 
 view Page() {
@@ -6,6 +7,7 @@ view Page() {
     <Toolbar/>
     <main>
       <div class="picture"><Pipeline/></div>
+      <div class="side"><Recommendation/></div>
     </main>
   </div>
 }

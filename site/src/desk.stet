@@ -1,4 +1,5 @@
-// The state of the console: the shift that's being worked, and its clock.
+// The state of the console: the shift that's being worked, the advice for it, and its clock.
+import ./planner/planner
 import ./rules/advice { Plan }
 import ./rules/calendar { Hour, Time, shift_hours }
 import ./rules/shift { Shift }
@@ -7,6 +8,14 @@ pub var shift = Shift(:first_frost)
 
 // Where the dispatcher's own schedule leads.
 pub live course = Plan(@shift.run, @shift.forecast, @shift.schedule)
+
+// The planner is too slow to run at every change, so its answer is kept for as long as it's good.
+var proposal = planner.propose(@shift.run, @shift.forecast)
+pub live plan = advice.recommend(@shift.run, @shift.forecast, @shift.schedule, @proposal)
+pub live is_on_plan = @plan.schedule == @shift.schedule
+
+// Whether each new plan is adopted without asking.
+pub var is_automatic = false
 
 pub var is_playing = false
 pub var is_fast = false
@@ -33,7 +42,22 @@ task run_clock {
 
 // Runs one hour. The clock stops for anything that the dispatcher should see.
 pub fn advance() {
-  heard = @shift.log.size
+  if @shift.is_over() { return }
+  (hour, heard, expected) = (@shift.now(), @shift.log.size, @shift.forecast)
   @shift.advance()
   if @shift.log.size > heard { @is_playing = false }
+  has_strayed = @shift.schedule.hours[hour] != @proposal.hours[hour]
+  if has_strayed or @shift.forecast != expected { replan() }
+}
+
+fn replan() {
+  @proposal = planner.propose(@shift.run, @shift.forecast)
+  if @is_automatic { adopt() }
+}
+
+pub fn adopt() { @shift.adopt(@plan.schedule) }
+
+pub fn set_automatic(is_on: Bool) {
+  @is_automatic = is_on
+  if is_on { adopt() }
 }

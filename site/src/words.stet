@@ -1,5 +1,7 @@
-// How amounts are written.
+// How amounts and shortfalls are written.
+import ./rules/calendar
 import ./rules/route { kg_per_tonne }
+import ./rules/shortfalls { Shortfall }
 
 // To the nearest tonne, as in "1,250 t".
 pub fn tonnes(kg: Int) -> Text { "{whole_tonnes(kg).with_commas()} t" }
@@ -16,6 +18,12 @@ pub fn pressure(bar: F64) -> Text { "{bar.to_fixed(1)} bar" }
 pub fn degrees(celsius: F64) -> Text {
   whole = celsius.round().to_int_clamped(-99, 99)
   if whole < 0 { "−{-whole} °C" } else { "{whole} °C" }
+}
+
+// When a shortfall falls, as in "Tuesday, 15:00 to 22:00".
+pub fn span(cut: Shortfall) -> Text {
+  if cut.customer == :border { return "{cut.day.label}’s total" }
+  "{cut.day.label}, {calendar.clock(cut.first)} to {(cut.last + 1 - cut.day.start).zero_pad(2)}:00"
 }
 
 fn whole_tonnes(kg: Int) -> Int { kg.sign() * ((kg.abs() + kg_per_tonne / 2) / kg_per_tonne) }

@@ -1,0 +1,94 @@
+// What the console advises, and how that compares with the dispatcher's own schedule.
+import icons { Icon }
+import ../desk
+import ../rules/advice { Plan }
+import ../rules/calendar { stamp }
+import ../rules/phases { Phase }
+import ../rules/shortfalls { Shortfall }
+import ../words
+
+pub view Recommendation() {
+  live ahead = phases.since(desk.plan.projection, desk.shift.now())
+
+  <section class="panel recommendation" aria-label="Recommendation">
+    <h2 class="eyebrow">"Recommendation"</h2>
+    if @ahead.first() is some(first) {
+      <p class="headline trend-{first.trend.name}">{headline(first)}</p>
+    }
+    <ol class="phases">
+      for i, phase in @ahead[..min(3, @ahead.size)] key i {
+        <li class="trend-{phase.trend.name}">
+          <b>{verb(phase.trend)}</b>
+          <span>"{stamp(phase.from)} to {stamp(phase.until)}"</span>
+          <span>{words.change(phase.kg)}</span>
+        </li>
+      }
+    </ol>
+    <Reductions cuts={desk.plan.reductions}/>
+    if desk.is_on_plan {
+      <p class="adopted"><Icon name={icons.check}/>"Your schedule follows this plan."</p>
+    } else {
+      <div class="outcomes">
+        <Outcome label="Your schedule" plan={desk.course} class="own"/>
+        <Outcome label="This plan" plan={desk.plan} class="advised"/>
+      </div>
+      <button class="primary" on.click={desk.adopt()}>"Adopt this plan"</button>
+    }
+    <label class="automatic">
+      <input
+        type="checkbox"
+        role="switch"
+        checked={desk.is_automatic}
+        on.change={desk.set_automatic(checked)}
+      />
+      "Adopt new plans for me"
+    </label>
+  </section>
+}
+
+pub table verb(trend: phases.Trend) -> Str {
+  :pack => "Pack"
+  :hold => "Hold"
+  :draw => "Draw down"
+}
+
+fn headline(phase: Phase) -> Text {
+  order = match phase.trend {
+    :pack => "Pack the line"
+    :hold => "Hold steady"
+    :draw => "Draw down"
+  }
+
+  "{order} until {stamp(phase.until)}"
+}
+
+view Reductions(cuts: [Shortfall]) {
+  if cuts.is_empty() {
+    <p class="verdict">
+      "It keeps every pressure within limits, and meets every delivery still to come."
+    </p>
+  } else {
+    <div class="verdict reduced">
+      <p>"To keep pressures within limits, it must reduce:"</p>
+      <ul class="cuts">
+        for i, cut in cuts key i {
+          <li><b>"{cut.customer.label} by {words.short(cut.kg)}"</b> " · {words.span(cut)}"</li>
+        }
+      </ul>
+    </div>
+  }
+}
+
+// What's still to be missed and burned under a plan.
+pub view Outcome(label: Str, plan: Plan, ...div) {
+  short = shortfalls.total_kg(plan.reductions)
+  fuel = plan.projection.totals().burned - desk.shift.run.totals().burned
+
+  <div ...>
+    <small>{label}</small>
+    <b class={if short > 0 { "harm" } else { "good" }}>
+      if short > 0 { "{words.short(short)} short" } else { "Nobody short" }
+    </b>
+    <span>"{words.tonnes(fuel)} of fuel to go"</span>
+  </div>
+}

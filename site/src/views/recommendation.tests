@@ -1,0 +1,44 @@
+import test_tabs { css, open_tab }
+import ../helpers { run_hours, text_of }
+
+with test_tabs
+
+test "the first plan packs the line for the cold, and adopting it serves everyone" {
+  tab = open_tab("/")
+  expect text_of(tab, ".headline").starts_with("Pack the line until ")
+  expect text_of(tab, ".own b").ends_with(" t short")
+  expect text_of(tab, ".advised b") == "Nobody short"
+
+  tab.click("Adopt this plan")
+  expect tab.is_visible("Your schedule follows this plan.")
+    and not tab.is_visible("Adopt this plan")
+  run_hours(tab, 8)
+  expect tab.is_visible("Your schedule follows this plan.")
+}
+
+test "a revised order calls for a new plan" {
+  tab = open_tab("/")
+  tab.click("Adopt this plan")
+  run_hours(tab, 9)
+
+  // The order rises by 450 t, and a plan aims 3 t over its day's total.
+  expect text_of(tab, ".own b") == "447 t short"
+  expect text_of(tab, ".advised b") == "Nobody short"
+}
+
+test "new plans can be adopted without asking" {
+  tab = open_tab("/")
+  tab.click("Adopt new plans for me")
+  expect tab.is_visible("Your schedule follows this plan.")
+  run_hours(tab, 9)
+  expect tab.is_visible("Your schedule follows this plan.")
+}
+
+test "a plan that comes too late says which delivery it must reduce" {
+  tab = open_tab("/")
+  run_hours(tab, 23)
+
+  // Of Monday's 11,250 t, 23 hours have sent 10,350, and the meter can't pass more than 600.
+  expect text_of(tab, ".reduced p") == "To keep pressures within limits, it must reduce:"
+  expect tab.texts(css(".cuts li")).first() == "Border by 300 t · Monday’s total"
+}
