@@ -1,4 +1,4 @@
-// A projection, told as stretches of packing the line, holding it and drawing it down.
+// A projection, told as stretches of packing the line and drawing it down.
 import ./calendar { Time }
 import ./run { Run }
 
@@ -7,39 +7,44 @@ pub type Trend = pack | hold | draw
 // `kg` is the change in the gas that's stored, from `from` until `until`.
 pub data Phase { trend: Trend, from: Time, until: Time, kg: Int }
 
-// An hour or a whole stretch that changes the store by less than these is only holding it.
-const least_hourly_kg = 15_000
-const least_phase_kg = 120_000
+// A smaller turn than this, such as the dip at a mild breakfast time, doesn't start a new phase.
+const least_swing_kg = 400_000
 
+// The phases that aren't over by `now`. They're found over the whole run, so that they don't move
+// as the hours pass.
 pub fn since(run: Run, now: Time) -> List<Phase> {
-  var stretches = List<Phase>()
-  for hour in now..run.now() {
-    kg = run.readings[hour].flows.surplus()
-    trend = trend_of(kg)
-    extend(edit stretches, Phase { trend, from: hour, until: hour + 1, kg })
-  }
+  var phases = List<Phase>(), start: Time = 0
+  while start < run.now() {
+    (trend, until) = phase_from(run, start)
+    from = max(start, now)
+    if from < until {
+      phases.push(Phase { trend, from, until, kg: gain(run, from, until) })
+    }
 
-  var phases = List<Phase>()
-  for stretch in stretches {
-    is_slight = stretch.kg.abs() < least_phase_kg
-    extend(edit phases, Phase { ..stretch, trend: if is_slight { :hold } else { stretch.trend } })
+    start = until
   }
 
   phases
 }
 
-// What a change of so many kilograms in one hour amounts to.
-pub fn trend_of(kg: Int) -> Trend {
-  if kg >= least_hourly_kg { :pack } else if kg <= -least_hourly_kg { :draw } else { :hold }
-}
-
-fn extend(edit phases: List<Phase>, next: Phase) {
-  if phases.last()?.trend != next.trend {
-    phases.push(next)
-    return
+// Which way the store next swings, and when it has gone furthest that way.
+fn phase_from(run: Run, start: Time) -> (Trend, Time) {
+  var turn = start
+  while gain(run, start, turn).abs() < least_swing_kg {
+    if turn == run.now() { return (:hold, turn) }
+    turn += 1
   }
 
-  edit last = phases[phases.size - 1]
-  last.until = next.until
-  last.kg += next.kg
+  way = gain(run, start, turn).sign()
+  for time in turn..=run.now() {
+    further = gain(run, turn, time) * way
+    if further <= -least_swing_kg { break }
+    if further > 0 { turn = time }
+  }
+
+  (if way > 0 { :pack } else { :draw }, turn)
+}
+
+fn gain(run: Run, from: Time, until: Time) -> Int {
+  run.line_at(until).stored() - run.line_at(from).stored()
 }
