@@ -1,6 +1,10 @@
+import site
 import ./views/pipeline { Pipeline }
 import ./views/recommendation { Recommendation }
 import ./views/toolbar { Toolbar }
+
+// The search runs several times faster as Wasm.
+const config = site.Config { wasm: ["site/src/planner/search"] }
 
 view Page() {
   <div class="console">

@@ -16,7 +16,7 @@ const small_gain = 0.02
 // Choices for each hour, the states between them, and what it all costs.
 data Path { choices: Matrix, states: Matrix, cost: F64 }
 
-pub fn best_choices(model: Model, take choices: Matrix) -> Matrix {
+export fn best_choices(model: Model, take choices: Matrix) -> Matrix {
   for firmness in firmnesses {
     var path = follow(model, firmness, (at, _) => choices[at])
     for _ in 0..most_rounds {
