@@ -19,8 +19,10 @@
   --pack: #5fdba7;
   --draw: #c39bff;
   --hold: #93a4bf;
+}
 
-  /* The look's own surfaces, in the console's blue. */
+/* The look's own surfaces, in the console's blue. */
+html.dark {
   --background: #0a111c;
   --card: #111b2b;
   --popover: #152136;

@@ -1,4 +1,5 @@
 import site
+import ./views/outlook { Outlook }
 import ./views/pipeline { Pipeline }
 import ./views/recommendation { Recommendation }
 import ./views/toolbar { Toolbar }
@@ -12,6 +13,7 @@ view Page() {
     <main>
       <div class="picture"><Pipeline/></div>
       <div class="side"><Recommendation/></div>
+      <div class="charts"><Outlook/></div>
     </main>
   </div>
 }

@@ -3,11 +3,15 @@ import ./planner/planner
 import ./rules/advice { Plan }
 import ./rules/calendar { Hour, Time, shift_hours }
 import ./rules/shift { Shift }
+import ./rules/shortfalls
 
 pub var shift = Shift(:first_frost)
 
 // Where the dispatcher's own schedule leads.
 pub live course = Plan(@shift.run, @shift.forecast, @shift.schedule)
+
+// What has been missed so far, and what will be under that schedule.
+pub live all_shortfalls = shortfalls.all(@course.projection, @shift.forecast)
 
 // The planner is too slow to run at every change, so its answer is kept for as long as it's good.
 var proposal = planner.propose(@shift.run, @shift.forecast)

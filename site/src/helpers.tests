@@ -6,7 +6,13 @@ pub fn run_hours(tab: BrowserTab, hours: Int) {
 }
 
 // The whole text of the one element that a selector finds.
-pub fn text_of(tab: BrowserTab, selector: Literal) -> Text {
+pub fn text_of(tab: BrowserTab, selector: Str) -> Text {
   [text] = tab.texts(css(selector)) else panic("{selector} should match just one element")
   text
+}
+
+// Moves the pointer to the middle of an hour on a chart, at a share of the chart's height.
+pub fn point_at_hour(tab: BrowserTab, selector: Str, hour: Int, height: F64 = 0.5) {
+  box = tab.bounding_box(css(selector))
+  tab.point_at(css(selector), box.width * (F64(hour) + 0.5) / 72.0, box.height * (1.0 - height))
 }

@@ -1,29 +1,39 @@
 // How amounts and shortfalls are written.
 import ./rules/calendar
-import ./rules/route { kg_per_tonne }
+import ./rules/phases
+import ./rules/route { Customer, kg_per_tonne }
 import ./rules/shortfalls { Shortfall }
 
 // To the nearest tonne, as in "1,250 t".
-pub fn tonnes(kg: Int) -> Text { "{whole_tonnes(kg).with_commas()} t" }
+pub fn tonnes(kg: Int) -> Text { whole(whole_tonnes(kg)) }
 
 pub fn rate(kg_in_an_hour: Int) -> Text { "{tonnes(kg_in_an_hour)}/h" }
 
-// A shortfall is rounded up, so that a small one never reads as none.
-pub fn short(kg: Int) -> Text { "{kg.ceil_div(kg_per_tonne).with_commas()} t" }
+pub fn whole(tonnes: Int) -> Text { "{tonnes.with_commas()} t" }
 
 pub fn change(kg: Int) -> Text { "{sign(whole_tonnes(kg))}{tonnes(kg.abs())}" }
 
 pub fn pressure(bar: F64) -> Text { "{bar.to_fixed(1)} bar" }
 
 pub fn degrees(celsius: F64) -> Text {
-  whole = celsius.round().to_int_clamped(-99, 99)
-  if whole < 0 { "−{-whole} °C" } else { "{whole} °C" }
+  rounded = celsius.round().to_int_clamped(-99, 99)
+  if rounded < 0 { "−{-rounded} °C" } else { "{rounded} °C" }
 }
 
 // When a shortfall falls, as in "Tuesday, 15:00 to 22:00".
 pub fn span(cut: Shortfall) -> Text {
   if cut.customer == :border { return "{cut.day.label}’s total" }
   "{cut.day.label}, {calendar.clock(cut.first)} to {(cut.last + 1 - cut.day.start).zero_pad(2)}:00"
+}
+
+pub table verb(trend: phases.Trend) -> Str {
+  :pack => "Pack"
+  :hold => "Hold"
+  :draw => "Draw down"
+}
+
+pub fn brief(customer: Customer) -> Str {
+  if customer == :power { "Power" } else { customer.label }
 }
 
 fn whole_tonnes(kg: Int) -> Int { kg.sign() * ((kg.abs() + kg_per_tonne / 2) / kg_per_tonne) }
@@ -33,6 +43,5 @@ fn sign(n: Int) -> Str {
 }
 
 expect tonnes(1_249_500) == "1,250 t" and tonnes(499) == "0 t"
-expect short(1) == "1 t" and short(0) == "0 t"
 expect change(-1_500) == "−2 t" and change(400) == "0 t" and change(7_000) == "+7 t"
 expect degrees(-0.3) == "0 °C" and degrees(-11.6) == "−12 °C"

@@ -112,7 +112,13 @@ pub fn all(run: Run, forecast: Forecast, since: Time = 0) -> List<Shortfall> {
   found
 }
 
-pub fn total_kg(shortfalls: [Shortfall]) -> Int { shortfalls.sum(shortfall => shortfall.kg) }
+// This is rounded up, so that a small shortfall never reads as none.
+pub fn Shortfall.tonnes(self) -> Int { @kg.ceil_div(route.kg_per_tonne) }
+
+// Each is rounded first, so that a total always matches the figures that it's shown beside.
+pub fn total_tonnes(shortfalls: [Shortfall]) -> Int {
+  shortfalls.sum(shortfall => shortfall.tonnes())
+}
 
 // One number for how bad some shortfalls are, by which two schedules can be compared.
 pub fn harm(shortfalls: [Shortfall]) -> Int {

@@ -17,5 +17,6 @@ test "the power station is short in every hour that it's held back" {
     Shortfall { customer: :power, day: :monday, kg: 48_000, first: 20, last: 23 },
     Shortfall { customer: :power, day: :tuesday, kg: 24_000, first: 24, last: 25 },
   ]
-  expect total_kg(held) == 72_000
+  expect total_tonnes(held) == 72
+  expect total_tonnes(held.map(cut => Shortfall { ..cut, kg: 1 })) == 2
 }

@@ -18,7 +18,7 @@ pub view Recommendation() {
     <ol class="phases">
       for i, phase in @ahead[..min(3, @ahead.size)] key i {
         <li class="trend-{phase.trend.name}">
-          <b>{verb(phase.trend)}</b>
+          <b>{words.verb(phase.trend)}</b>
           <span>"{stamp(phase.from)} to {stamp(phase.until)}"</span>
           <span>{words.change(phase.kg)}</span>
         </li>
@@ -46,12 +46,6 @@ pub view Recommendation() {
   </section>
 }
 
-pub table verb(trend: phases.Trend) -> Str {
-  :pack => "Pack"
-  :hold => "Hold"
-  :draw => "Draw down"
-}
-
 fn headline(phase: Phase) -> Text {
   order = match phase.trend {
     :pack => "Pack the line"
@@ -72,7 +66,9 @@ view Reductions(cuts: [Shortfall]) {
       <p>"To keep pressures within limits, it must reduce:"</p>
       <ul class="cuts">
         for i, cut in cuts key i {
-          <li><b>"{cut.customer.label} by {words.short(cut.kg)}"</b> " · {words.span(cut)}"</li>
+          <li>
+            <b>"{cut.customer.label} by {words.whole(cut.tonnes())}"</b> " · {words.span(cut)}"
+          </li>
         }
       </ul>
     </div>
@@ -81,13 +77,13 @@ view Reductions(cuts: [Shortfall]) {
 
 // What's still to be missed and burned under a plan.
 pub view Outcome(label: Str, plan: Plan, ...div) {
-  short = shortfalls.total_kg(plan.reductions)
+  short = shortfalls.total_tonnes(plan.reductions)
   fuel = plan.projection.totals().burned - desk.shift.run.totals().burned
 
   <div ...>
     <small>{label}</small>
     <b class={if short > 0 { "harm" } else { "good" }}>
-      if short > 0 { "{words.short(short)} short" } else { "Nobody short" }
+      if short > 0 { "{words.whole(short)} short" } else { "Nobody short" }
     </b>
     <span>"{words.tonnes(fuel)} of fuel to go"</span>
   </div>

@@ -1,0 +1,62 @@
+import test_tabs { BrowserTab, css, open_tab }
+import ../helpers { point_at_hour, run_hours, text_of }
+
+with test_tabs
+
+fn points(tab: BrowserTab, selector: Str) -> List<Text> {
+  (tab.attribute(css(selector), "points") else "").split(' ').map(point => "{point}")
+}
+
+test "the demand chart stacks each customer's wants" {
+  tab = open_tab("/")
+  expect text_of(tab, ".demand .value") == "741 t/h"
+  expect points(tab, ".demand polygon.layer-border")[1] == "0,450"
+  expect points(tab, ".demand polygon.layer-power")[1] == "0,600"
+  expect points(tab, ".demand polygon.layer-homes")[1] == "0,741"
+
+  // At 15:00 on Tuesday it's 5 + 3 - 17 degrees, so homes want (110 + 11 × 24) × 1.08.
+  expect points(tab, ".temperature polyline")[39] == "39,-9.0"
+  expect points(tab, ".demand polygon.layer-homes").has("39,1004")
+}
+
+test "a revision is drawn only on the hours that remain" {
+  tab = open_tab("/")
+  run_hours(tab, 9)
+  border = points(tab, ".demand polygon.layer-border")
+  expect border[17..21] == ["8,450", "9,450", "9,480", "10,480"]
+  expect border[47..51] == ["23,480", "24,480", "24,450", "25,450"]
+}
+
+test "each pressure that's drawn ahead is the one that the line then reaches" {
+  tab = open_tab("/")
+  drawn = Section.all.map(section => points(tab, ".pressure-{section.name} polyline.own")[8])
+  stored = points(tab, ".storage polyline.own")
+  run_hours(tab, 8)
+  expect drawn == tab.texts(css(".tank .pressure")).map(text => "8,{text.replace(" bar", "")}")
+
+  // The six pressures come to 358 bar, at 60 t each.
+  expect stored[0] == "0,21480.0"
+}
+
+test "the dashed lines become the solid ones when the plan is adopted" {
+  tab = open_tab("/")
+  lanes = [".storage", ".pressure-valley", ".pressure-pass"]
+  advised = lanes.map(lane => points(tab, "{lane} polyline.advised"))
+  expect advised != lanes.map(lane => points(tab, "{lane} polyline.own"))
+  expect tab.count(css(".pressure-pass .on-floor")) > 0
+
+  tab.click("Adopt this plan")
+  expect advised == lanes.map(lane => points(tab, "{lane} polyline.own"))
+  expect tab.count(css("polyline.advised")) == 0 and tab.count(css(".on-floor")) == 0
+  expect tab.texts(css(".outlook .outcome")) == ["all served", "all served", "all served"]
+}
+
+test "pointing at an hour shows it in the picture, until the pointer leaves" {
+  tab = open_tab("/")
+  point_at_hour(tab, ".storage .plot", 42)
+  expect text_of(tab, "figcaption") == "Projected · Tue 18:00 · −10 °C"
+  expect text_of(tab, ".tank.pass .pressure") == "52.0 bar"
+  expect text_of(tab, ".pressure-pass .value") == "52.0 bar"
+  tab.hover("Run")
+  expect text_of(tab, "figcaption") == "Now · Mon 00:00 · 3 °C"
+}
