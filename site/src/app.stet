@@ -1,4 +1,5 @@
 import site
+import ./views/controls { Controls }
 import ./views/outlook { Outlook }
 import ./views/pipeline { Pipeline }
 import ./views/recommendation { Recommendation }
@@ -13,7 +14,7 @@ view Page() {
     <main>
       <div class="picture"><Pipeline/></div>
       <div class="side"><Recommendation/></div>
-      <div class="charts"><Outlook/></div>
+      <div class="charts"><Outlook/><Controls/></div>
     </main>
   </div>
 }

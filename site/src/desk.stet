@@ -1,7 +1,9 @@
 // The state of the console: the shift that's being worked, the advice for it, and its clock.
+import extra/undo { History }
 import ./planner/planner
 import ./rules/advice { Plan }
 import ./rules/calendar { Hour, Time, shift_hours }
+import ./rules/schedule { Control, Schedule }
 import ./rules/shift { Shift }
 import ./rules/shortfalls
 
@@ -20,6 +22,12 @@ pub live is_on_plan = @plan.schedule == @shift.schedule
 
 // Whether each new plan is adopted without asking.
 pub var is_automatic = false
+
+var history = History<Schedule>.new()
+pub live can_undo = @history.can_undo() and not @shift.is_over()
+
+// The schedule as it was before the stroke or the slide that's under way.
+var before_edit: Schedule? = none
 
 pub var is_playing = false
 pub var is_fast = false
@@ -56,12 +64,43 @@ pub fn advance() {
 
 fn replan() {
   @proposal = planner.propose(@shift.run, @shift.forecast)
-  if @is_automatic { adopt() }
+  if @is_automatic and @before_edit is none { adopt() }
 }
 
-pub fn adopt() { @shift.adopt(@plan.schedule) }
+pub fn adopt() {
+  if @is_on_plan { return }
+  @history.record(@shift.schedule)
+  @shift.adopt(@plan.schedule)
+}
 
 pub fn set_automatic(is_on: Bool) {
   @is_automatic = is_on
   if is_on { adopt() }
+}
+
+// One of the changes that make up an edit, which lasts until it's finished or canceled.
+pub fn set(control: Control, value: Int, from: Time, until: Time) {
+  if @before_edit is none { @before_edit = @shift.schedule }
+  @shift.set(control, value, from, until)
+}
+
+// A dispatcher who changes the schedule by hand doesn't want it changed back unasked.
+pub fn finish_edit() {
+  before = @before_edit.take() else return
+  if before == @shift.schedule { return }
+  @history.record(before)
+  @is_automatic = false
+}
+
+pub fn cancel_edit() {
+  if @before_edit.take() is some(before) { @shift.adopt(before) }
+}
+
+// This passes over edits whose hours have all gone, since undoing one would show nothing.
+pub fn undo() {
+  (current, now) = (@shift.schedule, @shift.now())
+  var earlier = copy current
+  while @history.undo(edit earlier) and current.then(earlier, now) == current {}
+  @shift.adopt(earlier)
+  @is_automatic = false
 }

@@ -4,12 +4,12 @@ import ./line { Loads }
 import ./orders { Rate }
 import ./route { Percent, Station }
 
-pub table Control | label: Str             | unit: Str | top: Int        | station: Station? {
-  ashby           | "Ashby load"           | "%"       | 100             | :ashby
-  brook           | "Brook load"           | "%"       | 100             | :brook
-  crag            | "Crag load"            | "%"       | 100             | :crag
-  border          | "Border flow"          | " t/h"    | orders.top_rate | none
-  power           | "Power station supply" | "%"       | 100             | none
+pub table Control | label: Str     | unit: Str | top: Int        | station: Station? {
+  ashby           | "Ashby load"   | "%"       | 100             | :ashby
+  brook           | "Brook load"   | "%"       | 100             | :brook
+  crag            | "Crag load"    | "%"       | 100             | :crag
+  border          | "Border flow"  | " t/h"    | orders.top_rate | none
+  power           | "Power supply" | "%"       | 100             | none
 }
 
 // `power` is the share of the power station's order that it's allowed to take.

@@ -32,6 +32,7 @@ svg :global(*) { vector-effect: non-scaling-stroke }
 }
 
 .midnight { stroke: #31446a }
+.past, .now, .cursor { pointer-events: none }
 .past { fill: #0a111c; opacity: 0.45 }
 .now { stroke: var(--foreground); stroke-width: 1.5 }
 .cursor { stroke: var(--foreground); stroke-dasharray: 2 3 }

@@ -1,0 +1,140 @@
+// The dispatcher's own schedule. A slider sets a control from now on, and a stroke on its chart
+// draws it hour by hour.
+import icons { Icon }
+import ../desk
+import ../rules/calendar { Hour, Time, day_of, shift_hours }
+import ../rules/route { Station }
+import ../rules/schedule { Control }
+import ./chart { Days, Lane, OwnTrace, PlanTrace, Readout }
+import ./outlook { DayOutcome }
+
+// How far ahead a slider's setting holds.
+table Reach | label: Str {
+  hours     | "3 hours"
+  today     | "Rest of today"
+  shift     | "Rest of the shift"
+}
+
+fn Reach.until(self, now: Time) -> Time {
+  match self {
+    :hours => min(now + 3, shift_hours)
+    :today => day_of(now).end()
+    :shift => shift_hours
+  }
+}
+
+pub view Controls() {
+  var reach = Reach.today
+
+  <section class="panel controls" aria-label="Your schedule">
+    <header>
+      <hgroup>
+        <h2 class="eyebrow">"Your schedule"</h2>
+        <p>"Draw on a chart, or move a slider."</p>
+      </hgroup>
+      <div class="row">
+        <span id="reach" class="muted">"Sliders hold for"</span>
+        <div class="segmented" role="group" aria-labelledby="reach">
+          for choice in Reach.all {
+            <button class="small" aria-pressed={choice == @reach} on.click={@reach = choice}>
+              {choice.label}
+            </button>
+          }
+        </div>
+        <button class="small ghost" disabled={not desk.can_undo} on.click={desk.undo()}>
+          <Icon name={icons.undo_2}/>"Undo"
+        </button>
+      </div>
+    </header>
+    <Days>
+      view note(day) { <DayOutcome day={day}/> }
+    </Days>
+    for control in Control.all { <ControlLane control={control} reach={@reach}/> }
+  </section>
+}
+
+view ControlLane(control: Control, reach: Reach) {
+  live hours = desk.shift.schedule.hours
+  live now = desk.shift.now()
+
+  <Lane
+    title="{control.label}, hour by hour"
+    low={0}
+    high={control.top}
+    class="control control-{control.name}"
+  >
+    view label() {
+      <Readout name={control.label} value="{@hours[desk.shown_hour].get(control)}{control.unit}"/>
+      <input
+        type="range"
+        aria-label={control.label}
+        max={control.top}
+        disabled={desk.shift.is_over()}
+        value={@hours[min(@now, shift_hours - 1)].get(control)}
+        on.input={desk.set(control, value, @now, reach.until(@now))}
+        on.change={desk.finish_edit()}
+        on.pointerup={desk.finish_edit()}
+      />
+    }
+    <OwnTrace points={chart.steps(hour => @hours[hour].get(control))} base={0}/>
+    if control.station is some(station) { <Unavailable station={station}/> }
+    if not desk.is_on_plan {
+      <PlanTrace
+        points={chart.steps(hour => desk.plan.schedule.hours[hour].get(control), from: @now)}
+      />
+    }
+    <Canvas control={control}/>
+  </Lane>
+}
+
+// The load that a station can't reach while it's stopped or on its spare unit.
+view Unavailable(station: Station) {
+  tops = chart.steps(hour => desk.shift.forecast.top_load(station, hour))
+
+  <polygon class="unavailable" points="0,100 {tops} {shift_hours},100"/>
+}
+
+data Point { hour: Hour, value: Int }
+
+view Canvas(control: Control) {
+  // Where the stroke that's being drawn has got to.
+  var pen: Point? = none
+
+  fn draw_to(event: PointerEvent) {
+    value =
+      ((1.0 - event.y / event.height) * F64(control.top)).round().to_int_clamped(0, control.top)
+    point = Point { hour: chart.hour_at(event), value }
+    for step in between(@pen else point, point) {
+      desk.set(control, step.value, step.hour, step.hour + 1)
+    }
+
+    @pen = point
+  }
+
+  <rect
+    class="canvas"
+    width={shift_hours}
+    height={control.top}
+    on.pointerdown={if event.button == 0 { draw_to(event) }}
+    on.pointermove={if @pen is not none { draw_to(event) }}
+    on.pointerup={
+      @pen = none
+      desk.finish_edit()
+    }
+    on.pointercancel={
+      // A finger that turns out to be scrolling the page leaves no mark.
+      @pen = none
+      desk.cancel_edit()
+    }
+  />
+}
+
+// A point for each hour along a straight line, since a quick stroke skips hours between its events.
+fn between(from: Point, to: Point) -> List<Point> {
+  count = (to.hour - from.hour).abs()
+  if count == 0 { return [to] }
+  List.filled_by(count + 1, i => Point {
+    hour: from.hour + i * (to.hour - from.hour).sign(),
+    value: from.value + (to.value - from.value) * i / count,
+  })
+}

@@ -1,0 +1,86 @@
+import test_tabs { BrowserTab, css, open_tab }
+import ../helpers { point_at_hour, run_hours, text_of }
+
+with test_tabs
+
+// A control's setting in each hour, as its chart draws it.
+fn drawn(tab: BrowserTab, control: Control) -> List<Int> {
+  text = tab.attribute(css(".control-{control.name} polyline.own"), "points") else ""
+  values = text.split(' ').filter_map(point => (try point.cut(',').1).to_int())
+  values.chunks(2).map(pair => pair[0])
+}
+
+expect between(Point { hour: 5, value: 90 }, Point { hour: 2, value: 0 })
+    .map(it => (it.hour, it.value))
+  == [(5, 90), (4, 60), (3, 30), (2, 0)]
+
+test "a slider holds from now, for as long as was chosen" {
+  tab = open_tab("/")
+  run_hours(tab, 2)
+  tab.type("Border flow", "400")
+  expect drawn(tab, :border) == List.filled(2, 450) + List.filled(22, 400) + List.filled(48, 450)
+  expect text_of(tab, ".border .figure") == "400 t/h"
+  expect tab.texts(css(".controls .outcome")).first() == "1,100 t short"
+
+  tab.click("3 hours")
+  tab.type("Brook load", "70")
+  expect drawn(tab, :brook)[..6] == [55, 55, 70, 70, 70, 55]
+  tab.click("Rest of the shift")
+  tab.type("Power supply", "50")
+  expect drawn(tab, :power) == [100, 100] + List.filled(70, 50)
+  expect text_of(tab, ".power .figure") == "75 t/h, short"
+}
+
+test "each change is undone in turn, and adopting a plan is one" {
+  tab = open_tab("/")
+  expect tab.is_disabled("Undo")
+  tab.type("Crag load", "10")
+  tab.press_in("Crag load", "tab")
+  tab.click("Adopt this plan")
+  tab.click("Undo")
+  expect drawn(tab, :crag)[0] == 10
+  tab.click("Undo")
+  expect drawn(tab, :crag) == List.filled(72, 44) and tab.is_disabled("Undo")
+}
+
+test "undoing leaves the hours that have run" {
+  tab = open_tab("/")
+  tab.type("Crag load", "50")
+  run_hours(tab, 2)
+  tab.click("Undo")
+  expect drawn(tab, :crag)[..4] == [50, 50, 44, 44]
+}
+
+test "a change by hand stops plans from being adopted unasked" {
+  tab = open_tab("/")
+  tab.click("Adopt new plans for me")
+  tab.type("Ashby load", "20")
+  run_hours(tab, 1)
+  expect not tab.is_checked("Adopt new plans for me") and tab.value("Ashby load") == "20"
+}
+
+test "a stroke draws every hour that it crosses, apart from those that have gone" {
+  tab = open_tab("/")
+  tab.resize(1440, 1400)
+  run_hours(tab, 3)
+  point_at_hour(tab, ".control-ashby .plot", 1)
+  tab.pointer_down()
+  point_at_hour(tab, ".control-ashby .plot", 6)
+  tab.pointer_up()
+  point_at_hour(tab, ".control-ashby .plot", 9)
+  expect drawn(tab, :ashby)[..10] == [86, 86, 86, 50, 50, 50, 50, 86, 86, 86]
+
+  tab.click("Undo")
+  expect drawn(tab, :ashby) == List.filled(72, 86) and tab.is_disabled("Undo")
+}
+
+test "a touch that turns into a scroll leaves no mark" {
+  tab = test_tabs.open_blank_tab()
+  tab.add_touch_screen()
+  tab.resize(1440, 1400)
+  tab.visit("/")
+  tab.finger_down(css(".control-ashby .plot"), 200.0, 50.0)
+  expect drawn(tab, :ashby) != List.filled(72, 86)
+  tab.cancel_touch()
+  expect drawn(tab, :ashby) == List.filled(72, 86) and tab.is_disabled("Undo")
+}
