@@ -1,9 +1,12 @@
 import site
+import ./desk
 import ./views/controls { Controls }
+import ./views/news { Bulletin }
 import ./views/outlook { Outlook }
 import ./views/pipeline { Pipeline }
 import ./views/recommendation { Recommendation }
 import ./views/toolbar { Toolbar }
+import ./views/trip { Trip }
 
 // The search runs several times faster as Wasm.
 const config = site.Config { wasm: ["site/src/planner/search"] }
@@ -12,8 +15,10 @@ view Page() {
   <div class="console">
     <Toolbar/>
     <main>
-      <div class="picture"><Pipeline/></div>
-      <div class="side"><Recommendation/></div>
+      <div class="picture"><Bulletin/><Pipeline/></div>
+      <div class="side">
+        if desk.tripped is some(station) { <Trip station={station}/> } else { <Recommendation/> }
+      </div>
       <div class="charts"><Outlook/><Controls/></div>
     </main>
   </div>

@@ -3,6 +3,8 @@ import extra/undo { History }
 import ./planner/planner
 import ./rules/advice { Plan }
 import ./rules/calendar { Hour, Time, shift_hours }
+import ./rules/route { Station }
+import ./rules/scenarios { Event }
 import ./rules/schedule { Control, Schedule }
 import ./rules/shift { Shift }
 import ./rules/shortfalls
@@ -19,6 +21,12 @@ pub live all_shortfalls = shortfalls.all(@course.projection, @shift.forecast)
 var proposal = planner.propose(@shift.run, @shift.forecast)
 pub live plan = advice.recommend(@shift.run, @shift.forecast, @shift.schedule, @proposal)
 pub live is_on_plan = @plan.schedule == @shift.schedule
+
+// A station that has tripped, and is waiting for the dispatcher to choose a fix.
+pub live tripped = Station.all.first_where(station => @shift.forecast.needs_fix(station))
+
+// There's no advice while a trip is unanswered, since it would assume that nothing is ever mended.
+pub live has_advice = not @is_on_plan and @tripped is none
 
 // Whether each new plan is adopted without asking.
 pub var is_automatic = false
@@ -62,13 +70,18 @@ pub fn advance() {
   if has_strayed or @shift.forecast != expected { replan() }
 }
 
+pub fn bring_about(event: Event) {
+  if @shift.add(event) { replan() }
+}
+
 fn replan() {
+  if @tripped is not none { return }
   @proposal = planner.propose(@shift.run, @shift.forecast)
   if @is_automatic and @before_edit is none { adopt() }
 }
 
 pub fn adopt() {
-  if @is_on_plan { return }
+  if not @has_advice { return }
   @history.record(@shift.schedule)
   @shift.adopt(@plan.schedule)
 }

@@ -11,6 +11,10 @@ pub fn rate(kg_in_an_hour: Int) -> Text { "{tonnes(kg_in_an_hour)}/h" }
 
 pub fn whole(tonnes: Int) -> Text { "{tonnes.with_commas()} t" }
 
+pub fn shortage(tonnes: Int) -> Text {
+  if tonnes > 0 { "{whole(tonnes)} short" } else { "Nobody short" }
+}
+
 pub fn change(kg: Int) -> Text { "{sign(whole_tonnes(kg))}{tonnes(kg.abs())}" }
 
 pub fn pressure(bar: F64) -> Text { "{bar.to_fixed(1)} bar" }

@@ -20,6 +20,9 @@ pub fn Plan.new(run: Run, forecast: Forecast, schedule: Schedule) -> Plan {
   Plan { schedule, projection, reductions: shortfalls.all(projection, forecast, since: run.now()) }
 }
 
+// The kilograms of fuel that the plan burns beyond what `run` already has.
+pub fn Plan.fuel_after(self, run: Run) -> Int { @projection.totals().burned - run.totals().burned }
+
 // Chooses between the schedule that's in force and a proposed one.
 pub fn recommend(run: Run, forecast: Forecast, current: Schedule, proposed: Schedule) -> Plan {
   // The projection is that of the plan's own schedule. Each of its hours holds a Line, and no Line

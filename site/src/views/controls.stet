@@ -78,7 +78,7 @@ view ControlLane(control: Control, reach: Reach) {
     }
     <OwnTrace points={chart.steps(hour => @hours[hour].get(control))} base={0}/>
     if control.station is some(station) { <Unavailable station={station}/> }
-    if not desk.is_on_plan {
+    if desk.has_advice {
       <PlanTrace
         points={chart.steps(hour => desk.plan.schedule.hours[hour].get(control), from: @now)}
       />

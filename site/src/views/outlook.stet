@@ -14,7 +14,7 @@ pub view Outlook() {
       <h2 class="eyebrow">"Outlook"</h2>
       <p class="key">
         <span class="key-own">"Your schedule"</span>
-        if not desk.is_on_plan { <span class="key-plan">"Recommended"</span> }
+        if desk.has_advice { <span class="key-plan">"Recommended"</span> }
         <span class="key-floor">"At the lowest pressure"</span>
       </p>
     </header>
@@ -86,8 +86,10 @@ view Demand() {
 }
 
 view Phases() {
+  plan = if desk.has_advice { desk.plan } else { desk.course }
+
   <div class="phases">
-    for phase in phases.since(desk.plan.projection, desk.shift.now()) key phase.until {
+    for phase in phases.since(plan.projection, desk.shift.now()) key phase.until {
       hours = phase.until - phase.from
       <span
         class="trend-{phase.trend.name}"
@@ -119,7 +121,7 @@ view Storage() {
       <Readout name="In the line" value={words.tonnes(@stored)}/>
     }
     <OwnTrace points={chart.curve(time => F64(@own[time]))} base={@low}/>
-    if not desk.is_on_plan {
+    if desk.has_advice {
       <PlanTrace points={chart.curve(time => F64(@advised[time]), from: desk.shift.now())}/>
     }
   </Lane>
@@ -156,7 +158,7 @@ view Pressure(section: Section) {
       points={chart.curve(time => @own.line_at(time).pressure(section))}
       base={section.floor}
     />
-    if not desk.is_on_plan {
+    if desk.has_advice {
       <PlanTrace
         points={chart.curve(
           time => desk.plan.projection.line_at(time).pressure(section),

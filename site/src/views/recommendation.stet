@@ -76,14 +76,14 @@ view Reductions(cuts: [Shortfall]) {
 }
 
 // What's still to be missed and burned under a plan.
-pub view Outcome(label: Str, plan: Plan, ...div) {
+view Outcome(label: Str, plan: Plan, ...div) {
   short = shortfalls.total_tonnes(plan.reductions)
-  fuel = plan.projection.totals().burned - desk.shift.run.totals().burned
+  fuel = plan.fuel_after(desk.shift.run)
 
   <div ...>
     <small>{label}</small>
     <b class={if short > 0 { "harm" } else { "good" }}>
-      if short > 0 { "{words.whole(short)} short" } else { "Nobody short" }
+      {words.shortage(short)}
     </b>
     <span>"{words.tonnes(fuel)} of fuel to go"</span>
   </div>

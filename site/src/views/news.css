@@ -1,0 +1,20 @@
+.bulletin {
+  display: flex;
+  align-items: baseline;
+  gap: 2px 12px;
+  padding: 8px 14px;
+  border: 1px solid var(--rule);
+  border-radius: 12px;
+  background: var(--panel);
+  transition: background 0.4s, border-color 0.4s;
+}
+
+.fresh { border-color: #8fa5c7; background: #1d2d4a; font-weight: 600 }
+.bulletin > div { display: flex; flex-wrap: wrap; gap: 0 16px }
+time { flex: none; color: var(--gas); font-weight: 600 }
+p { margin: 0 }
+.item :global(svg) { margin-right: 6px; vertical-align: -0.15em }
+
+@media (max-width: 760px) {
+  .bulletin { flex-direction: column }
+}

@@ -1,0 +1,79 @@
+// The latest news, in a strip above the picture.
+import icons { Icon }
+import ../desk
+import ../rules/calendar { stamp }
+import ../rules/outages
+import ../rules/shift { News }
+import ../words
+
+pub view Bulletin() {
+  live latest = desk.shift.log.last()?.at
+
+  <div class="bulletin" role="status" class.fresh={@latest == desk.shift.now()}>
+    if @latest is some(at) {
+      <time>{stamp(at)}</time>
+      <div>
+        for i, entry in desk.shift.log.filter(entry => entry.at == at) key i {
+          <Item news={entry.news}/>
+        }
+      </div>
+    } else {
+      <time>"Handover"</time>
+      <p>
+        "{desk.shift.scenario.blurb} "
+        <span class="muted">"Adopt the plan or draw your own, and press Run."</span>
+      </p>
+    }
+  </div>
+}
+
+pub view Item(news: News) {
+  <p class="item" class.harm={is_bad(news)}>
+    <Icon name={icon_for(news)}/><span>{tell(news)}</span>
+  </p>
+}
+
+fn tell(news: News) -> Text {
+  match news {
+    :cold(front) =>
+      "New forecast: {front.degrees} °C colder from {stamp(front.from)} to {stamp(front.until)}."
+    :revised(buyer, day, was, total) => "{buyer.customer.label} order for {day.label} revised from {words.whole(was)} to {words.whole(total)}."
+    :tripped(station) => "{station.label} compressor has tripped."
+    :work_ordered(station, work) => "{station.label}: {promise(work)}"
+    :restored(station) => "{station.label} is back to full strength."
+    :went_short(:homes) => "Homes are going short of gas."
+    :went_short(customer) => "{customer.label} is getting less than it ordered."
+    :day_closed(day, 0) => "{day.label}’s border total was met."
+    :day_closed(day, kg) =>
+      "{day.label}’s border total was missed by {words.whole(kg.ceil_div(1000))}."
+  }
+}
+
+// What a station will be able to do, once this work is ordered.
+pub fn promise(work: outages.Work) -> Text {
+  stopped = "stopped until {when(work.restarts())}"
+  if work.fix.spare_hours == 0 or work.restarts() >= calendar.shift_hours { return "{stopped}." }
+  "{stopped}, then at most {outages.spare_load}% until {when(work.ends())}."
+}
+
+fn when(time: Int) -> Text {
+  if time < calendar.shift_hours { stamp(time) } else { "the shift ends" }
+}
+
+fn is_bad(news: News) -> Bool {
+  match news {
+    :tripped(_) | :went_short(_) => true
+    :day_closed(_, kg) => kg > 0
+    else => false
+  }
+}
+
+fn icon_for(news: News) -> icons.Drawing {
+  match news {
+    :cold(_) => icons.snowflake
+    :revised(_, _, _, _) => icons.file_pen_line
+    :tripped(_) | :went_short(_) => icons.triangle_alert
+    :work_ordered(_, _) | :restored(_) => icons.wrench
+    :day_closed(_, _) => icons.flag
+  }
+}

@@ -1,0 +1,47 @@
+import test_tabs { BrowserTab, css, open_tab }
+import ../helpers { run_hours, text_of }
+
+with test_tabs
+
+fn at_first_trip() -> BrowserTab {
+  tab = open_tab("/")
+  tab.click("Adopt new plans for me")
+  run_hours(tab, 39)
+  tab
+}
+
+test "a trip stops its station until a fix is chosen, and the repair takes five hours" {
+  tab = at_first_trip()
+  expect tab.texts(css(".bulletin .item")) == ["Crag compressor has tripped."]
+  run_hours(tab, 1)
+  expect text_of(tab, ".station.crag .figure") == "Stopped"
+  expect text_of(tab, ".repair .promise") == "Crag is stopped until Tue 21:00."
+
+  tab.click("Repair the main unit")
+  expect not tab.is_visible("Repair the main unit")
+  run_hours(tab, 4)
+  expect text_of(tab, ".station.crag .figure") == "Stopped"
+  run_hours(tab, 1)
+  expect text_of(tab, ".station.crag .figure").ends_with("%")
+  expect tab.texts(css(".bulletin .item")).has("Crag is back to full strength.")
+}
+
+test "the spare unit runs after an hour, and its limit is charted" {
+  tab = at_first_trip()
+  expect text_of(tab, ".spare .promise")
+    == "Crag is stopped until Tue 16:00, then at most 65% until Wed 06:00."
+  tab.click("Start the spare unit")
+  limit = tab.attribute(css(".control-crag .unavailable"), "points") else ""
+  expect limit.contains(" 39,100 39,0 40,0 40,65 ") and limit.contains(" 54,65 54,100 ")
+  run_hours(tab, 1)
+  expect text_of(tab, ".station.crag .figure").ends_with("%, spare")
+}
+
+test "what a fix promises is what the plan then offers" {
+  tab = open_tab("/")
+  run_hours(tab, 39)
+  fix = each(Fix.all)
+  promised = text_of(tab, ".{fix.name} .result")
+  tab.click(fix.label)
+  expect promised == "{text_of(tab, ".advised b")} · {text_of(tab, ".advised span")}"
+}
