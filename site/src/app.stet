@@ -1,6 +1,9 @@
 import site
+import widgets/tooltips { Tooltips }
 import ./desk
 import ./views/controls { Controls }
+import ./views/deliveries { Deliveries }
+import ./views/figures { Balance, Border, Logbook }
 import ./views/news { Bulletin }
 import ./views/outlook { Outlook }
 import ./views/pipeline { Pipeline }
@@ -18,8 +21,12 @@ view Page() {
       <div class="picture"><Bulletin/><Pipeline/></div>
       <div class="side">
         if desk.tripped is some(station) { <Trip station={station}/> } else { <Recommendation/> }
+        <Border/>
+        <Balance/>
+        <Logbook/>
       </div>
-      <div class="charts"><Outlook/><Controls/></div>
+      <div class="charts"><Outlook/><Controls/><Deliveries/></div>
     </main>
+    <Tooltips/>
   </div>
 }

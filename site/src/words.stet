@@ -7,6 +7,12 @@ import ./rules/shortfalls { Shortfall }
 // To the nearest tonne, as in "1,250 t".
 pub fn tonnes(kg: Int) -> Text { whole(whole_tonnes(kg)) }
 
+// To the kilogram, as in "−1,249.500 t".
+pub fn exact(kg: Int) -> Text {
+  (whole_part, rest) = (kg.abs() / kg_per_tonne, kg.abs() % kg_per_tonne)
+  "{sign(min(kg, 0))}{whole_part.with_commas()}.{rest.zero_pad(3)} t"
+}
+
 pub fn rate(kg_in_an_hour: Int) -> Text { "{tonnes(kg_in_an_hour)}/h" }
 
 pub fn whole(tonnes: Int) -> Text { "{tonnes.with_commas()} t" }
@@ -47,5 +53,6 @@ fn sign(n: Int) -> Str {
 }
 
 expect tonnes(1_249_500) == "1,250 t" and tonnes(499) == "0 t"
+expect exact(-50) == "−0.050 t" and exact(1_249_500) == "1,249.500 t"
 expect change(-1_500) == "−2 t" and change(400) == "0 t" and change(7_000) == "+7 t"
 expect degrees(-0.3) == "0 °C" and degrees(-11.6) == "−12 °C"

@@ -1,8 +1,8 @@
 .lane {
   display: grid;
-  grid-template: "label plot scale" var(--lane-height, 40px) / 168px minmax(0, 1fr) 40px;
+  grid-template: "label plot scale" var(--lane-height, 38px) / 168px minmax(0, 1fr) 40px;
   gap: 0 6px;
-  margin-top: 4px;
+  margin-top: 6px;
 }
 
 .label {
@@ -17,8 +17,8 @@
 }
 .name { color: var(--dim) }
 
-.plot { grid-area: plot; overflow: hidden; border-radius: 4px; background: var(--well) }
-svg { display: block; width: 100%; height: 100% }
+.plot { grid-area: plot; background: var(--well) }
+svg { display: block; width: 100%; height: 100%; overflow: visible }
 svg :global(*) { vector-effect: non-scaling-stroke }
 
 .scale {
@@ -27,8 +27,8 @@ svg :global(*) { vector-effect: non-scaling-stroke }
   flex-direction: column;
   justify-content: space-between;
   color: var(--dim);
-  font-size: 0.72rem;
-  line-height: 1;
+  font-size: 0.68rem;
+  line-height: 1.3;
 }
 
 .midnight { stroke: #31446a }
@@ -49,7 +49,7 @@ svg :global(*) { vector-effect: non-scaling-stroke }
 .ticks span:first-child { padding-left: 6px; border: 0 }
 
 @media (max-width: 760px) {
-  .lane { grid-template: "label ." auto "plot scale" var(--lane-height, 40px) / minmax(0, 1fr) 36px }
+  .lane { grid-template: "label ." auto "plot scale" var(--lane-height, 38px) / minmax(0, 1fr) 36px }
   .label { padding: 2px 0 }
   .day p { flex-direction: column; font-size: 0.75rem }
 }
