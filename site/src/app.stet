@@ -10,6 +10,7 @@ import ./views/pipeline { Pipeline }
 import ./views/recommendation { Recommendation }
 import ./views/toolbar { Toolbar }
 import ./views/trip { Trip }
+import ./views/trouble { Trouble }
 
 // The search runs several times faster as Wasm.
 const config = site.Config { wasm: ["site/src/planner/search"] }
@@ -22,6 +23,7 @@ view Page() {
       <div class="side">
         if desk.tripped is some(station) { <Trip station={station}/> } else { <Recommendation/> }
         <Border/>
+        if not desk.shift.is_over() { <Trouble/> }
         <Balance/>
         <Logbook/>
       </div>

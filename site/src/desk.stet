@@ -71,7 +71,9 @@ pub fn advance() {
 }
 
 pub fn bring_about(event: Event) {
-  if @shift.add(event) { replan() }
+  if not @shift.add(event) { return }
+  @is_playing = false
+  replan()
 }
 
 fn replan() {

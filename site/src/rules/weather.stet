@@ -1,8 +1,10 @@
 // The temperature, and the gas that homes want because of it.
-import ./calendar { Hour, hours_per_day }
+import ./calendar { Hour, Time, hours_per_day }
+
+pub type Chill = Int where 0 <= it <= 40
 
 // A spell of cold. It comes on over four hours, and has cleared six hours after `until`.
-pub data Front { from: Int, until: Int, degrees: Int }
+pub data Front { from: Hour, until: Time, degrees: Chill }
 
 fn Front.chill(self, hour: Hour) -> F64 {
   arrived = F64(hour - @from + 1) / 4.0
