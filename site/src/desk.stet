@@ -4,7 +4,7 @@ import ./planner/planner
 import ./rules/advice { Plan }
 import ./rules/calendar { Hour, Time, shift_hours }
 import ./rules/route { Station }
-import ./rules/scenarios { Event }
+import ./rules/scenarios { Event, Scenario }
 import ./rules/schedule { Control, Schedule }
 import ./rules/shift { Shift }
 import ./rules/shortfalls
@@ -44,6 +44,15 @@ pub var is_fast = false
 pub var inspected: Hour? = none
 pub live shown_time: Time = @inspected else @shift.now()
 pub live shown_hour: Hour = min(@shown_time, shift_hours - 1)
+
+pub fn start(scenario: Scenario) {
+  @shift = Shift(scenario, seed: Random.below(1_000_000))
+  @history.clear()
+  (@is_playing, @inspected, @before_edit) = (false, none, none)
+  replan()
+}
+
+pub fn pause() { @is_playing = false }
 
 pub fn inspect(hour: Hour?) { @inspected = hour }
 

@@ -16,6 +16,7 @@ header {
 h1 { margin: 0; font-size: 1.1rem; line-height: 1.2 }
 hgroup p { margin: 0; color: var(--dim); font-size: 0.85rem }
 
+.time { margin-left: auto }
 .clock { min-width: 11rem; margin: 0 8px 0 0; color: var(--dim); text-align: right }
 .clock b { color: var(--foreground); font-size: 1.5rem }
 .play { min-width: 6rem; border-color: var(--gas); color: var(--gas) }

@@ -3,7 +3,7 @@ import icons { Icon }
 import ../desk
 import ../rules/calendar
 
-pub view Toolbar() {
+pub view Toolbar(on.pick) {
   live now = desk.shift.now()
   live is_over = desk.shift.is_over()
 
@@ -26,6 +26,11 @@ pub view Toolbar() {
       </button>
       <button class="ghost" aria-pressed={desk.is_fast} on.click={desk.toggle_speed()}>
         <Icon name={icons.fast_forward}/>"Fast"
+      </button>
+    </div>
+    <div class="more">
+      <button class="ghost" aria-label="Shifts" on.click={on.pick()}>
+        <Icon name={icons.calendar_days}/><span class="wide-only">"Shifts"</span>
       </button>
     </div>
   </header>

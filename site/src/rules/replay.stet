@@ -1,0 +1,34 @@
+// Works a shift again from its start. Nothing in a shift is left to chance, so its scenario and
+// what the dispatcher did are enough to bring it back, or to see how else it might have gone.
+import ./calendar { Time }
+import ./scenarios { Dated, Scenario }
+import ./schedule { Schedule }
+import ./shift { Shift }
+
+pub data Record { scenario: Scenario, seed: Int, now: Time, schedule: Schedule, added: List<Dated> }
+
+pub fn record(shift: Shift) -> Record {
+  Record {
+    scenario: shift.scenario,
+    seed: shift.seed,
+    now: shift.now(),
+    schedule: shift.schedule,
+    added: shift.added,
+  }
+}
+
+pub fn Record.restore(self) -> Shift { @work(_ => @schedule) }
+
+// Meets the same news, with the schedule that `steer` gives at the start of each hour.
+pub fn Record.work(self, steer: fn(Shift) -> Schedule) -> Shift {
+  var shift = Shift(@scenario, @seed)
+  loop {
+    for dated in @added {
+      if dated.at == shift.now() { _ = shift.add(dated.event) }
+    }
+
+    shift.adopt(steer(shift))
+    if shift.now() == @now { return shift }
+    shift.advance()
+  }
+}

@@ -1,0 +1,67 @@
+import test_tabs { BrowserTab, css, open_tab, wait }
+import ../helpers { run_hours, text_of }
+
+with test_tabs
+
+fn begin(name: Str) -> BrowserTab {
+  tab = open_tab("/")
+  tab.click("Shifts")
+  tab.click(name)
+  tab
+}
+
+// One column of the report, from 0 for the measures' names.
+fn column(tab: BrowserTab, at: Size) -> List<Text> {
+  tab.texts(css(".report tbody td")).chunks(4).map(row => row[at])
+}
+
+test "a shift that follows every plan serves everyone, and is reported" {
+  set_time_limit(120s)
+  tab = begin("Moving target")
+  tab.click("Adopt new plans for me")
+  run_hours(tab, 72)
+  expect text_of(tab, ".report h2") == "Everyone was served"
+  expect column(tab, 0)
+    == ["Homes short", "Border short", "Power station short", "Fuel burned", "Change in the line"]
+  expect column(tab, 1)[..4] == ["0 t", "0 t", "0 t", text_of(tab, ".fuel")]
+  expect column(tab, 2) == column(tab, 1) and column(tab, 3) != column(tab, 1)
+
+  tab.click("Look over the shift")
+  expect text_of(tab, ".clock") == "Wednesday 24:00"
+    and text_of(tab, ".prospect") == "The total was met."
+  expect tab.is_disabled("Run") and tab.is_disabled("One hour") and tab.is_disabled("Ashby load")
+  tab.click("See the report")
+  tab.click("Choose the next shift")
+  tab.click("First frost")
+  expect text_of(tab, ".clock") == "Monday 00:00" and tab.is_visible("Nothing has happened yet.")
+}
+
+test "a shift that's left alone is reported as such" {
+  set_time_limit(120s)
+  tab = begin("Moving target")
+  run_hours(tab, 72)
+  expect text_of(tab, ".report h2") == "The border went short"
+  expect column(tab, 1) == column(tab, 3)
+  expect column(tab, 1)[1] == text_of(tab, ".missed") and column(tab, 2)[1] == "0 t"
+}
+
+test "choosing a shift stops the clock, and can be canceled" {
+  tab = open_tab("/")
+  tab.click("Run")
+  wait(2500ms)
+  tab.click("Shifts")
+  expect tab.is_visible("Starting one ends the shift that you’re working.")
+  wait(5s)
+  tab.click("Cancel")
+  expect text_of(tab, ".clock") == "Monday 02:00"
+}
+
+test "nothing carries over into a new shift" {
+  tab = open_tab("/")
+  tab.type("Ashby load", "10")
+  tab.type("New total, in tonnes", "9000")
+  tab.click("Shifts")
+  tab.click("The long night")
+  expect tab.value("Ashby load") == "86" and tab.is_disabled("Undo")
+  expect tab.value("New total, in tonnes") == "" and text_of(tab, ".power .figure") == "170 t/h"
+}
