@@ -1,15 +1,25 @@
 // The state of the console: the shift that's being worked, the advice for it, and its clock.
+import storage
 import extra/undo { History }
 import ./planner/planner
 import ./rules/advice { Plan }
 import ./rules/calendar { Hour, Time, shift_hours }
+import ./rules/replay
 import ./rules/route { Station }
 import ./rules/scenarios { Event, Scenario }
 import ./rules/schedule { Control, Schedule }
 import ./rules/shift { Shift }
 import ./rules/shortfalls
 
-pub var shift = Shift(:first_frost)
+live saved = storage.slot("shift", replay.record(Shift(:first_frost)))
+pub var shift = @saved.value.restore()
+
+// Each tab works its own shift, and the one that changed last is what a reload brings back.
+task save {
+  restart on @shift
+
+  @saved.set(replay.record(@shift))
+}
 
 // Where the dispatcher's own schedule leads.
 pub live course = Plan(@shift.run, @shift.forecast, @shift.schedule)

@@ -1,11 +1,13 @@
 // Works a shift again from its start. Nothing in a shift is left to chance, so its scenario and
 // what the dispatcher did are enough to bring it back, or to see how else it might have gone.
+import json { Json }
 import ./calendar { Time }
 import ./scenarios { Dated, Scenario }
 import ./schedule { Schedule }
 import ./shift { Shift }
 
 pub data Record { scenario: Scenario, seed: Int, now: Time, schedule: Schedule, added: List<Dated> }
+pub Record is Json
 
 pub fn record(shift: Shift) -> Record {
   Record {

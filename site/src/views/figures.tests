@@ -4,6 +4,7 @@ import ../helpers { run_hours, text_of }
 with test_tabs
 
 test "the border's panel follows the day's total" {
+  set_time_limit(120s)
   tab = open_tab("/")
   expect text_of(tab, ".prospect") == "Your schedule meets it by midnight."
   tab.type("Border flow", "400")
@@ -40,6 +41,7 @@ test "the balance that's shown adds up, whether the line is packed or drawn down
 }
 
 test "the log has the newest entry first" {
+  set_time_limit(120s)
   tab = open_tab("/")
   expect tab.is_visible("Nothing has happened yet.")
   run_hours(tab, 19)

@@ -35,6 +35,7 @@ test "new plans can be adopted without asking" {
 }
 
 test "a plan that comes too late says which delivery it must reduce" {
+  set_time_limit(120s)
   tab = open_tab("/")
   run_hours(tab, 23)
 

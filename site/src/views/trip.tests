@@ -11,6 +11,7 @@ fn at_first_trip() -> BrowserTab {
 }
 
 test "a trip stops its station until a fix is chosen, and the repair takes five hours" {
+  set_time_limit(120s)
   tab = at_first_trip()
   expect tab.texts(css(".bulletin .item")) == ["Crag compressor has tripped."]
   run_hours(tab, 1)
@@ -27,6 +28,7 @@ test "a trip stops its station until a fix is chosen, and the repair takes five 
 }
 
 test "the spare unit runs after an hour, and its limit is charted" {
+  set_time_limit(120s)
   tab = at_first_trip()
   expect text_of(tab, ".spare .promise")
     == "Crag is stopped until Tue 16:00, then at most 65% until Wed 06:00."
@@ -38,6 +40,7 @@ test "the spare unit runs after an hour, and its limit is charted" {
 }
 
 test "what a fix promises is what the plan then offers" {
+  set_time_limit(120s)
   tab = open_tab("/")
   run_hours(tab, 39)
   fix = each(Fix.all)

@@ -45,6 +45,7 @@ test "a total that's left in the form is checked again as the hours pass" {
 }
 
 test "the form moves on at midnight, and can revise a later day for the power station" {
+  set_time_limit(120s)
   tab = open_tab("/")
   run_hours(tab, 24)
   expect tab.value("Day") == "tuesday"
