@@ -1,9 +1,12 @@
 import site
+import widgets/shortcuts
 import widgets/tooltips { Tooltips }
 import ./desk
+import ./keys
 import ./views/controls { Controls }
 import ./views/deliveries { Deliveries }
 import ./views/figures { Balance, Border, Logbook }
+import ./views/help { Help }
 import ./views/news { Bulletin }
 import ./views/outlook { Outlook }
 import ./views/picker { Picker }
@@ -17,7 +20,7 @@ import ./views/trouble { Trouble }
 // The search runs several times faster as Wasm.
 const config = site.Config { wasm: ["site/src/planner/search"] }
 
-type Overlay = picker
+type Overlay = picker | help
 
 var overlay: Overlay? = none
 
@@ -28,8 +31,15 @@ fn open(chosen: Overlay) {
 }
 
 view Page() {
-  <div class="console">
-    <Toolbar on.pick={open(:picker)}/>
+  var listener = shortcuts.Listener()
+
+  fn hear(event: KeyEvent) {
+    action = @listener.press(event, keys.commands) else return
+    if action == :help { open(:help) } else { keys.run(action) }
+  }
+
+  <div class="console" on.keydown={hear(event)}>
+    <Toolbar on.pick={open(:picker)} on.help={open(:help)}/>
     <main>
       <div class="picture"><Bulletin/><Pipeline/></div>
       <div class="side">
@@ -42,6 +52,7 @@ view Page() {
       <div class="charts"><Outlook/><Controls/><Deliveries/></div>
     </main>
     if @overlay == :picker { <Picker on.close={@overlay = none}/> }
+    if @overlay == :help { <Help on.close={@overlay = none}/> }
     <Tooltips/>
   </div>
 }

@@ -75,3 +75,36 @@ test "two tabs work their shifts apart, and the last change is the one that's ke
   first.reload()
   expect first.texts(css(".clock")) == ["Monday 02:00"]
 }
+
+test "the keys adopt, undo, step and look ahead" {
+  tab = open_tab("/")
+  tab.press("a")
+  expect tab.is_visible("Your schedule follows this plan.")
+  tab.press("u")
+  expect tab.is_visible("Adopt this plan")
+  for key in ["n", "k", "k", "k", "j"] { tab.press(key) }
+  expect tab.texts(css("figcaption")) == ["Projected · Mon 03:00 · 2 °C"]
+  tab.press("escape")
+  expect tab.texts(css("figcaption")) == ["Now · Mon 01:00 · 2 °C"]
+}
+
+test "the keys are left to a field or a dialog that has the focus" {
+  tab = open_tab("/")
+  tab.press_in("New total, in tonnes", "n")
+  tab.click("How it works")
+  expect tab.has_text(css("dialog"), "The pipe is your store.")
+  tab.press("n")
+  tab.click("Close")
+  expect tab.texts(css(".clock")) == ["Monday 00:00"]
+}
+
+test "the page fits a phone" {
+  tab = open_tab("/")
+  tab.resize(360, 740)
+  expect not tab.overflows_horizontally(css("html"))
+}
+
+test "clicking about at random breaks nothing" {
+  set_time_limit(120s)
+  open_tab("/").run_random_steps(150)
+}

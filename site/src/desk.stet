@@ -132,6 +132,7 @@ pub fn cancel_edit() {
 
 // This passes over edits whose hours have all gone, since undoing one would show nothing.
 pub fn undo() {
+  if not @can_undo or @before_edit is not none { return }
   (current, now) = (@shift.schedule, @shift.now())
   var earlier = copy current
   while @history.undo(edit earlier) and current.then(earlier, now) == current {}

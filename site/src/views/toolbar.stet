@@ -3,7 +3,7 @@ import icons { Icon }
 import ../desk
 import ../rules/calendar
 
-pub view Toolbar(on.pick) {
+pub view Toolbar(on.pick, on.help) {
   live now = desk.shift.now()
   live is_over = desk.shift.is_over()
 
@@ -31,6 +31,9 @@ pub view Toolbar(on.pick) {
     <div class="more">
       <button class="ghost" aria-label="Shifts" on.click={on.pick()}>
         <Icon name={icons.calendar_days}/><span class="wide-only">"Shifts"</span>
+      </button>
+      <button class="ghost" aria-label="How it works" on.click={on.help()}>
+        <Icon name={icons.circle_question_mark}/><span class="wide-only">"How it works"</span>
       </button>
     </div>
   </header>

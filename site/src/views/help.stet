@@ -1,0 +1,33 @@
+// What the dispatcher needs to know.
+import widgets/dialog { Dialog }
+import widgets/shortcuts
+import ../keys
+
+pub view Help(on.close) {
+  <Dialog class="help" aria-label="How it works" on.close={on.close()}>
+    <h2 tabindex="-1" autofocus>"How it works"</h2>
+    <div class="columns">
+      <div class="wide">
+        <p>
+          <b>"Your job"</b>
+          " is to send the agreed total across the border by each midnight, and to supply homes and a power station on the way. Burn as little fuel as you can."
+        </p>
+        <p>
+          <b>"The pipe is your store."</b>
+          " Each bar of pressure in a section holds 60 tonnes. On a cold evening more gas leaves than can come in, so pack the line beforehand. A change at Ashby takes hours to reach the border."
+        </p>
+        <p>
+          <b>"Valves keep the limits."</b>
+          " A section at its lowest pressure passes on only what reaches it, and someone may go short. The charts mark those hours in red."
+        </p>
+        <p>
+          <b>"The recommendation"</b>
+          " looks to the end of the shift. If it can’t serve everyone, it gives up the power station’s gas first and homes’ last, and says so. It can’t see news coming, so you may do better by keeping more in hand."
+        </p>
+        <p><b>"Point at any chart"</b>" to see the line at that hour."</p>
+      </div>
+      <shortcuts.Sheet commands={keys.commands}/>
+    </div>
+    <footer><button class="primary" on.click={on.close()}>"Close"</button></footer>
+  </Dialog>
+}
