@@ -24,6 +24,9 @@ test "the first two shifts can be served in full, but not by doing nothing" {
 test "in the long night the advice keeps homes warm, though someone goes short" {
   short = missed(as_advised(worked(:long_night, :spare)))
   expect short != [] and short.all(cut => cut.customer != :homes)
+
+  // Wednesday's total was once missed by 2 t, for the sake of the search's clearance.
+  expect short.filter(cut => cut.customer == :border).map(cut => cut.day.name) == ["tuesday"]
 }
 
 test "in a surprise, the advice does less harm than doing nothing" {

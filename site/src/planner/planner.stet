@@ -5,44 +5,59 @@ import ../rules/orders
 import ../rules/route
 import ../rules/run { Run }
 import ../rules/schedule { Schedule, Setting }
-import ../rules/shortfalls { Shortfall }
+import ../rules/shortfalls { Shortfall, harm }
 import ./matrix { Vector }
 import ./model { Model, Stage, slot_of }
 import ./search
 
+const wide_open = Setting { loads: [100, 100, 100], border: orders.top_rate }
 const first_loads: Vector = [90.0, 60.0, 40.0]
 
-// What it says of the hours that have gone means nothing.
+// The search keeps clear of the limits, and nobody should go short just for the sake of that. So
+// before it gives up any gas, this tries running closer. What it says of past hours means nothing.
 pub fn propose(run: Run, forecast: Forecast) -> Schedule {
   careful = search_for(run, forecast)
   cuts = cuts_under(careful, run, forecast)
   if cuts.is_empty() { return careful }
 
-  // The search keeps clear of the limits. Before anyone goes short for the sake of that, see
-  // whether running right up to them would deliver everything.
-  var bold = without(cuts, careful, run.now())
-  if cuts_under(bold, run, forecast).is_empty() { return bold }
-  for edit setting in bold.hours { setting.loads = [100, 100, 100] }
-  if cuts_under(bold, run, forecast).is_empty() { bold } else { careful }
+  var bold = copy careful
+  for cut in cuts { restore(edit bold, cut, run.now()) }
+  var flat_out = copy bold
+  for edit setting in flat_out.hours { setting.loads = wide_open.loads }
+  for schedule in [bold, flat_out, Schedule.steady(wide_open)] {
+    if cuts_under(schedule, run, forecast).is_empty() { return schedule }
+  }
+
+  with_fewer_cuts(careful, run, forecast)
 }
 
 fn cuts_under(schedule: Schedule, run: Run, forecast: Forecast) -> List<Shortfall> {
   shortfalls.all(run.project(forecast, schedule), forecast, since: run.now())
 }
 
-// The same loads, with every customer offered all that it's due.
-fn without(cuts: [Shortfall], take schedule: Schedule, now: Time) -> Schedule {
-  for edit setting in schedule.hours { setting.power = 100 }
-  for cut in cuts {
-    if cut.customer != :border { continue }
-    hours = orders.hours_left(cut.day, now)
-    more = cut.kg.ceil_div(route.kg_per_tonne * hours)
-    for edit setting in schedule.hours[cut.day.end() - hours..cut.day.end()] {
-      setting.set(:border, setting.border + more)
-    }
+// Takes back each cut that the line turns out to bear, without more harm coming to others.
+fn with_fewer_cuts(take schedule: Schedule, run: Run, forecast: Forecast) -> Schedule {
+  var cuts = cuts_under(schedule, run, forecast)
+  for cut in copy cuts {
+    var tried = copy schedule
+    restore(edit tried, cut, run.now())
+    left = cuts_under(tried, run, forecast)
+    if left.size < cuts.size and harm(left) < harm(cuts) { (schedule, cuts) = (tried, left) }
   }
 
   schedule
+}
+
+// Offers a customer the gas that it would have gone without.
+fn restore(edit schedule: Schedule, cut: Shortfall, now: Time) {
+  hours = orders.hours_left(cut.day, now)
+  for edit setting in schedule.hours[cut.day.end() - hours..cut.day.end()] {
+    match cut.customer {
+      :power => setting.power = 100
+      :border => setting.set(:border, setting.border + cut.tonnes().ceil_div(hours))
+      :homes => {}  // No setting holds gas back from homes.
+    }
+  }
 }
 
 fn search_for(run: Run, forecast: Forecast) -> Schedule {

@@ -61,6 +61,11 @@ test "a border total that its meter can't pass in time is short by just that muc
   expect short.map(it => (it.customer, it.kg)) == [(Customer.border, 200_000)]
 }
 
+test "a drained line still meets the day's total, if running against the valves would" {
+  drained = after(7, cold(0), Setting { loads: [2, 12, 4], border: 400, power: 0 })
+  expect cuts_under(propose(drained, cold(0)), drained, cold(0)) == []
+}
+
 test "a finished shift has nothing left to plan" {
   over = after(shift_hours, mild(), usual)
   expect planned(over, mild()) == over
@@ -77,6 +82,29 @@ test "no rule of thumb does less harm than the plan" {
         for edit setting in schedule.hours[28..48] { setting.power = power }
         expect harm <= shortfalls.harm(cuts_under(schedule, fresh(), forecast))
       }
+    }
+  }
+}
+
+test "the planner gives up no gas where plain steady running would serve everyone" (
+  before: Setting,
+  now: Time,
+  chill: u8,
+  tripping: Station?,
+  fix: Fix,
+) {
+  set_time_limit(240s)
+  var forecast = cold(Int(chill) % 25)
+  run = after(now, forecast, Setting { ..before, border: max(before.border, 400) })
+  if tripping is some(station) and now < shift_hours {
+    expect forecast.trip(station, now) and forecast.mend(station, fix, now)
+  }
+
+  if cuts_under(propose(run, forecast), run, forecast).is_empty() { return }
+  for load in [60, 80, 100] {
+    for border in [450, 500, 600] {
+      steady = Schedule.steady(Setting { loads: [100, load, load - 20], border })
+      expect cuts_under(steady, run, forecast) != []
     }
   }
 }
