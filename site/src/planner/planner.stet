@@ -1,7 +1,9 @@
 // Proposes a schedule for the rest of the shift.
+import ../rules/advice { Plan }
 import ../rules/calendar { Time }
 import ../rules/forecast { Forecast }
 import ../rules/orders
+import ../rules/prices
 import ../rules/route
 import ../rules/run { Run }
 import ../rules/schedule { Schedule, Setting }
@@ -24,15 +26,19 @@ pub fn propose(run: Run, forecast: Forecast) -> Schedule {
   for cut in cuts { restore(edit bold, cut, run.now()) }
   var flat_out = copy bold
   for edit setting in flat_out.hours { setting.loads = wide_open.loads }
-  for schedule in [bold, flat_out, Schedule.steady(wide_open)] {
-    if cuts_under(schedule, run, forecast).is_empty() { return schedule }
-  }
+  candidates = [with_fewer_cuts(careful, run, forecast), bold, flat_out, Schedule.steady(wide_open)]
+  candidates.min_by(schedule => rank(schedule, run, forecast)) else careful
+}
 
-  with_fewer_cuts(careful, run, forecast)
+// Serving everyone comes before anything else. After that, shortfalls and fuel have their prices.
+fn rank(schedule: Schedule, run: Run, forecast: Forecast) -> (Bool, Int) {
+  plan = Plan(run, forecast, schedule)
+  price = prices.fuel_per_harm * harm(plan.reductions) + plan.fuel_after(run)
+  (not plan.reductions.is_empty(), price)
 }
 
 fn cuts_under(schedule: Schedule, run: Run, forecast: Forecast) -> List<Shortfall> {
-  shortfalls.all(run.project(forecast, schedule), forecast, since: run.now())
+  Plan(run, forecast, schedule).reductions
 }
 
 // Takes back each cut that the line turns out to bear, without more harm coming to others.

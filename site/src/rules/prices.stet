@@ -29,7 +29,9 @@ fn over(value: F64, most: F64, weight: F64) -> Cost {
 }
 
 // A tonne that isn't delivered costs far more than the fuel that would have moved it.
-pub fn per_tonne_short(customer: Customer) -> F64 { 2.0 * F64(customer.weight) }
+pub const fuel_per_harm = 2
+
+pub fn per_tonne_short(customer: Customer) -> F64 { F64(fuel_per_harm * customer.weight) }
 
 // An hour that's spent close to the floor.
 pub fn thin_cushion(section: Section, pressure: F64) -> Cost {
