@@ -12,7 +12,6 @@ import ./matrix { Vector }
 import ./model { Model, Stage, slot_of }
 import ./search
 
-const wide_open = Setting { loads: [100, 100, 100], border: orders.top_rate }
 const first_loads: Vector = [90.0, 60.0, 40.0]
 
 // The search keeps clear of the limits, and nobody should go short just for the sake of that. So
@@ -25,9 +24,22 @@ pub fn propose(run: Run, forecast: Forecast) -> Schedule {
   var bold = copy careful
   for cut in cuts { restore(edit bold, cut, run.now()) }
   var flat_out = copy bold
-  for edit setting in flat_out.hours { setting.loads = wide_open.loads }
-  candidates = [with_fewer_cuts(careful, run, forecast), bold, flat_out, Schedule.steady(wide_open)]
+  for edit setting in flat_out.hours { setting.loads = [100, 100, 100] }
+  candidates = [with_fewer_cuts(careful, run, forecast), bold, flat_out] + rules_of_thumb()
   candidates.min_by(schedule => rank(schedule, run, forecast)) else careful
+}
+
+// Steady running that leaves the limits to the valves, which can get the last gas out of a drained
+// line.
+fn rules_of_thumb() -> List<Schedule> {
+  var schedules = List<Schedule>()
+  for load in 60..=100 by 10 {
+    for border in 450..=orders.top_rate by 50 {
+      schedules.push(Schedule.steady(Setting { loads: [100, load, load - 20], border }))
+    }
+  }
+
+  schedules
 }
 
 // Serving everyone comes before anything else. After that, shortfalls and fuel have their prices.

@@ -64,6 +64,9 @@ test "a border total that its meter can't pass in time is short by just that muc
 test "a drained line still meets the day's total, if running against the valves would" {
   drained = after(7, cold(0), Setting { loads: [2, 12, 4], border: 400, power: 0 })
   expect cuts_under(propose(drained, cold(0)), drained, cold(0)) == []
+
+  before_the_cold = after(24, cold(17), Setting { loads: [35, 87, 15], border: 520, power: 89 })
+  expect cuts_under(propose(before_the_cold, cold(17)), before_the_cold, cold(17)) == []
 }
 
 test "a finished shift has nothing left to plan" {
