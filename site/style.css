@@ -36,7 +36,7 @@ body { font-variant-numeric: tabular-nums }
 
 .panel {
   background: var(--panel);
-  border: 1px solid var(--rule);
+  border: 1px solid var(--edge, var(--rule));
   border-radius: 12px;
   padding: 14px 16px;
   min-width: 0;
@@ -50,6 +50,8 @@ body { font-variant-numeric: tabular-nums }
   letter-spacing: 0.07em;
   text-transform: uppercase;
 }
+
+.panel .headline { margin: -6px 0 0; font-size: 1.4rem; font-weight: 700; line-height: 1.2 }
 
 .harm { color: var(--harm) }
 .good { color: var(--good) }

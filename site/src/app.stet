@@ -40,16 +40,19 @@ view Page() {
 
   <div class="console" on.keydown={hear(event)}>
     <Toolbar on.pick={open(:picker)} on.help={open(:help)}/>
+    <Bulletin/>
     <main>
-      <div class="picture"><Bulletin/><Pipeline/></div>
+      <div class="picture"><Pipeline/></div>
       <div class="side">
-        <Decision/>
-        <Border/>
-        if not desk.shift.is_over() { <Trouble key={desk.shift.seed}/> }
-        <Balance/>
-        <Logbook/>
+        <div class="urgent" tabindex="-1"><Decision/><Border/></div>
+        <div class="extras">
+          if not desk.shift.is_over() { <Trouble key={desk.shift.seed}/> }
+          <Balance/>
+          <Logbook/>
+        </div>
       </div>
-      <div class="charts"><Outlook/><Controls/><Deliveries/></div>
+      <div class="charts"><Outlook/><Controls/></div>
+      <div class="accounts"><Deliveries/></div>
     </main>
     if @overlay == :picker { <Picker on.close={@overlay = none}/> }
     if @overlay == :help { <Help on.close={@overlay = none}/> }

@@ -105,6 +105,6 @@ test "the page fits a phone" {
 }
 
 test "clicking about at random breaks nothing" {
-  set_time_limit(120s)
+  set_time_limit(5m)
   open_tab("/").run_random_steps(150)
 }

@@ -30,10 +30,10 @@ pub fn degrees(celsius: F64) -> Text {
   if rounded < 0 { "−{-rounded} °C" } else { "{rounded} °C" }
 }
 
-// When a shortfall falls, as in "Tuesday, 15:00 to 22:00".
+// When a shortfall falls, as in "Tue 15:00–22:00".
 pub fn span(cut: Shortfall) -> Text {
   if cut.customer == :border { return "{cut.day.label}’s total" }
-  "{cut.day.label}, {calendar.clock(cut.first)} to {(cut.last + 1 - cut.day.start).zero_pad(2)}:00"
+  "{calendar.stamp(cut.first)}–{(cut.last + 1 - cut.day.start).zero_pad(2)}:00"
 }
 
 pub table verb(trend: phases.Trend) -> Str {
@@ -56,3 +56,6 @@ expect tonnes(1_249_500) == "1,250 t" and tonnes(499) == "0 t"
 expect exact(-50) == "−0.050 t" and exact(1_249_500) == "1,249.500 t"
 expect change(-1_500) == "−2 t" and change(400) == "0 t" and change(7_000) == "+7 t"
 expect degrees(-0.3) == "0 °C" and degrees(-11.6) == "−12 °C"
+
+expect span(Shortfall { customer: :power, day: :tuesday, kg: 1, first: 39, last: 47 })
+  == "Tue 15:00–24:00"

@@ -35,7 +35,7 @@ pub view Deliveries() {
 
   <section class="panel deliveries stack" aria-label="Deliveries">
     <h2 class="eyebrow">"Deliveries under your schedule"</h2>
-    <data_table.Table table={@table} label="Each customer’s gas, day by day" cards={false}>
+    <data_table.Table table={@table} label="Each customer’s gas, day by day">
       view cell(row, field) {
         text = @table.cell_text(row, field)
         <span class.harm={field is "short" | "outlook" and text != nothing}>{text}</span>

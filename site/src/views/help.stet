@@ -6,8 +6,8 @@ import ../keys
 pub view Help(on.close) {
   <Dialog class="help" aria-label="How it works" on.close={on.close()}>
     <h2 tabindex="-1" autofocus>"How it works"</h2>
-    <div class="columns">
-      <div class="wide">
+    <div class="parts">
+      <div>
         <p>
           <b>"Your job"</b>
           " is to send the agreed total across the border by each midnight, and to supply homes and a power station on the way. Burn as little fuel as you can."

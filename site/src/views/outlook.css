@@ -30,6 +30,7 @@ polygon { fill: var(--layer); shape-rendering: crispEdges }
 
 /* The margins line this up with the lanes' plots. */
 .phases { position: relative; height: 20px; margin: 6px 46px 0 174px }
+.phases small { position: absolute; right: calc(100% + 12px); color: var(--dim); white-space: nowrap }
 .phases span {
   position: absolute;
   height: 100%;

@@ -89,6 +89,9 @@ view Phases() {
   plan = if desk.has_advice { desk.plan } else { desk.course }
 
   <div class="phases">
+    <small class="wide-only">
+      if desk.has_advice { "Recommended" } else { "Your schedule" }
+    </small>
     for phase in phases.since(plan.projection, desk.shift.now()) key phase.until {
       hours = phase.until - phase.from
       <span

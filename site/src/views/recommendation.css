@@ -1,7 +1,6 @@
-section { display: grid; gap: 10px; border-color: #6b5a2f }
+section { display: grid; gap: 10px; --edge: #7d6833 }
 p, ol, ul { margin: 0; padding: 0 }
 .eyebrow { color: var(--advice) }
-.headline { margin-top: -6px; font-size: 1.4rem; font-weight: 700; line-height: 1.2 }
 
 .phases { display: grid; gap: 3px; list-style: none; font-size: 0.9rem }
 .phases li {
@@ -17,7 +16,8 @@ p, ol, ul { margin: 0; padding: 0 }
 .verdict { font-size: 0.93rem }
 .reduced { padding: 8px 10px; border-radius: 8px; background: #ff78781a }
 .cuts { margin-top: 3px; list-style: none }
-.cuts li { margin: 0 }
+.cuts li { display: flex; flex-wrap: wrap; align-items: baseline; justify-content: space-between; gap: 0 8px; margin: 0 }
+.cuts span { font-size: 0.82rem }
 .cuts b { color: var(--harm) }
 
 .outcomes { display: grid; grid-template-columns: 1fr 1fr; gap: 8px }

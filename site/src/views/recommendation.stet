@@ -67,7 +67,8 @@ view Reductions(cuts: [Shortfall]) {
       <ul class="cuts">
         for i, cut in cuts key i {
           <li>
-            <b>"{cut.customer.label} by {words.whole(cut.tonnes())}"</b> " · {words.span(cut)}"
+            <b>"{cut.customer.label} by {words.whole(cut.tonnes())} "</b>
+            <span>{words.span(cut)}</span>
           </li>
         }
       </ul>

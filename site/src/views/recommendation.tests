@@ -41,5 +41,5 @@ test "a plan that comes too late says which delivery it must reduce" {
 
   // Of Monday's 11,250 t, 23 hours have sent 10,350, and the meter can't pass more than 600.
   expect text_of(tab, ".reduced p") == "To keep pressures within limits, it must reduce:"
-  expect tab.texts(css(".cuts li")).first() == "Border by 300 t · Monday’s total"
+  expect tab.texts(css(".cuts li")).first() == "Border by 300 t Monday’s total"
 }

@@ -1,5 +1,4 @@
 section { display: grid; gap: 10px }
-.headline { margin: -6px 0 0; font-size: 1.4rem; font-weight: 700; line-height: 1.2 }
 
 .report { width: min(36rem, 100vw - 1.5rem); max-width: none; --background: var(--popover); --row-background: var(--popover) }
 .verdict { margin: 2px 0 8px; font-size: 1.7rem }

@@ -1,7 +1,7 @@
 .fades { transition: opacity 0.8s, cx 0.8s linear, cy 0.8s linear }
 .star { fill: #cfdcff; opacity: 0.7 }
 .sun { fill: #ffe9b0; filter: drop-shadow(0 0 14px #ffd98a) }
-.far { fill: #22355a; opacity: 0.9 }
+.far { fill: #22355a }
 .near { fill: #172641 }
 .earth { fill: var(--well) }
 .turf { fill: #2c4a4e }

@@ -6,8 +6,9 @@ header {
   flex-wrap: wrap;
   align-items: center;
   justify-content: space-between;
-  gap: 6px 20px;
-  padding: 10px 0;
+  gap: 6px 12px;
+  min-height: var(--bar-height);
+  padding: 8px 0;
   background: var(--night);
 }
 
@@ -17,9 +18,13 @@ h1 { margin: 0; font-size: 1.1rem; line-height: 1.2 }
 hgroup p { margin: 0; color: var(--dim); font-size: 0.85rem }
 
 .time { margin-left: auto }
-.clock { min-width: 11rem; margin: 0 8px 0 0; color: var(--dim); text-align: right }
+.clock { min-width: 9rem; margin: 0 8px 0 0; color: var(--dim); text-align: right }
 .clock b { color: var(--foreground); font-size: 1.5rem }
 .play { min-width: 6rem; border-color: var(--gas); color: var(--gas) }
+
+@media (max-width: 1000px) {
+  .more span { display: none }
+}
 
 @media (max-width: 760px) {
   .time { order: 1; width: 100%; gap: 4px }

@@ -30,10 +30,10 @@ pub view Toolbar(on.pick, on.help) {
     </div>
     <div class="more">
       <button class="ghost" aria-label="Shifts" on.click={on.pick()}>
-        <Icon name={icons.calendar_days}/><span class="wide-only">"Shifts"</span>
+        <Icon name={icons.calendar_days}/><span>"Shifts"</span>
       </button>
       <button class="ghost" aria-label="How it works" on.click={on.help()}>
-        <Icon name={icons.circle_question_mark}/><span class="wide-only">"How it works"</span>
+        <Icon name={icons.circle_question_mark}/><span>"How it works"</span>
       </button>
     </div>
   </header>

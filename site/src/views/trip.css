@@ -1,6 +1,5 @@
-section { display: grid; gap: 10px; border-color: var(--harm); box-shadow: 0 0 24px #ff787826 }
+section { display: grid; gap: 10px; --edge: var(--harm); box-shadow: 0 0 24px #ff787826 }
 p { margin: 0; font-size: 0.93rem }
 .eyebrow { color: var(--harm) }
-.headline { margin-top: -6px; font-size: 1.4rem; font-weight: 700; line-height: 1.2 }
 .choice { display: grid; gap: 4px; padding: 10px; border-radius: 8px; background: var(--well) }
 .promise { color: var(--dim) }

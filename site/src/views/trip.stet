@@ -1,10 +1,12 @@
 // The question that a tripped compressor asks, with the best that can be done after each answer.
 import ../desk
 import ../planner/planner
-import ../rules/advice { Plan }
+import ../rules/advice
+import ../rules/calendar { Time }
+import ../rules/forecast { Forecast }
 import ../rules/outages { Fix, Work }
-import ../rules/route { Station }
-import ../rules/shortfalls
+import ../rules/route { Customer, Station }
+import ../rules/shortfalls { Shortfall }
 import ../words
 import ./news
 
@@ -18,7 +20,12 @@ pub view Trip(station: Station) {
 }
 
 view Choice(station: Station, fix: Fix) {
-  live plan = plan_after(station, fix)
+  // These are kept apart from the schedule, so that drawing on it doesn't run the planner again.
+  live run = desk.shift.run
+  live forecast = mended(desk.shift.forecast, station, fix, @run.now())
+  live proposal = planner.propose(@run, @forecast)
+
+  live plan = advice.recommend(@run, @forecast, desk.shift.schedule, @proposal)
   live short = shortfalls.total_tonnes(@plan.reductions)
 
   <div class="choice {fix.name}">
@@ -30,14 +37,23 @@ view Choice(station: Station, fix: Fix) {
       <b class={if @short > 0 { "harm" } else { "good" }}>
         {words.shortage(@short)}
       </b>
-      " · {words.tonnes(@plan.fuel_after(desk.shift.run))} of fuel to go"
+      " · {words.tonnes(@plan.fuel_after(@run))} of fuel to go"
     </p>
+    if @short > 0 { <p class="who">{who_is_short(@plan.reductions)}</p> }
   </div>
 }
 
-fn plan_after(station: Station, fix: Fix) -> Plan {
-  var mended = copy desk.shift
-  _ = mended.add(:mend(station, fix))
-  (run, forecast) = (mended.run, mended.forecast)
-  advice.recommend(run, forecast, mended.schedule, planner.propose(run, forecast))
+// The same tonnes are far worse if they're taken from homes, so a total isn't enough to choose by.
+fn who_is_short(cuts: [Shortfall]) -> Text {
+  parts = Customer.all.filter_map(customer => {
+    short = shortfalls.total_tonnes(cuts.filter(cut => cut.customer == customer))
+    if short > 0 { some("{words.brief(customer)} {words.whole(short)}") } else { none }
+  })
+
+  parts.join(", ")
+}
+
+fn mended(take forecast: Forecast, station: Station, fix: Fix, now: Time) -> Forecast {
+  _ = forecast.mend(station, fix, now)
+  forecast
 }

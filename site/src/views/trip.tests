@@ -3,6 +3,12 @@ import ../helpers { run_hours, text_of }
 
 with test_tabs
 
+expect who_is_short([
+  Shortfall { customer: :power, day: :monday, kg: 1_000_000, first: 3, last: 9 },
+  Shortfall { customer: :homes, day: :tuesday, kg: 40_000, first: 30, last: 30 },
+  Shortfall { customer: :power, day: :tuesday, kg: 200_000, first: 24, last: 30 },
+]) == "Homes 40 t, Power 1,200 t"
+
 fn at_first_trip() -> BrowserTab {
   tab = open_tab("/")
   tab.click("Adopt new plans for me")
@@ -47,4 +53,14 @@ test "what a fix promises is what the plan then offers" {
   promised = text_of(tab, ".{fix.name} .result")
   tab.click(fix.label)
   expect promised == "{text_of(tab, ".advised b")} · {text_of(tab, ".advised span")}"
+}
+
+test "the schedule can still be changed while a trip is unanswered, but no plan adopted" {
+  tab = open_tab("/")
+  tab.click("Trip")
+  tab.click("Trip Brook")
+  tab.press("a")
+  expect tab.value("Ashby load") == "86" and tab.count(css("polyline.advised")) == 0
+  for load in ["90", "95", "100"] { tab.type("Ashby load", load) }
+  expect text_of(tab, ".station.ashby .figure") == "100%"
 }
