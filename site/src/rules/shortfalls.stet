@@ -39,8 +39,11 @@ pub spec fn is_told(
   customer: Customer,
   hour: Int,
 ) -> Bool {
-  gas_short(run, forecast, customer, hour) == 0
-    or cuts.any(cut => cut.customer == customer and cut.first <= hour <= cut.last)
+  gas_short(run, forecast, customer, hour) == 0 or cuts.any(cut => {
+    cut.customer == customer
+      and cut.first <= hour <= cut.last
+      and cut.day.start <= hour < cut.day.end()
+  })
 }
 
 // The kilograms that fell due in an hour that has run, and didn't arrive.
@@ -67,7 +70,7 @@ pub fn on_day(
   since: Time,
 ) -> Shortfall? {
   claim if result is some(cut) {
-    cut.customer == customer and is_exact(cut, run, forecast, since)
+    cut.customer == customer and cut.day == day and is_exact(cut, run, forecast, since)
   }
 
   claim every hour in max(since, day.start)..day.end() {
