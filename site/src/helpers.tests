@@ -16,3 +16,8 @@ pub fn point_at_hour(tab: BrowserTab, selector: Str, hour: Int, height: F64 = 0.
   box = tab.bounding_box(css(selector))
   tab.point_at(css(selector), box.width * (F64(hour) + 0.5) / 72.0, box.height * (1.0 - height))
 }
+
+// The whole number in a figure such as "−1,250 t" or "813 t/h".
+pub fn number_in(figure: Str) -> Int {
+  figure.cut(' ').0.replace(",", "").replace("−", "-").to_int() else panic("{figure} has no number")
+}

@@ -84,3 +84,11 @@ test "a touch that turns into a scroll leaves no mark" {
   tab.cancel_touch()
   expect drawn(tab, :ashby) == List.filled(72, 86) and tab.is_disabled("Undo")
 }
+
+test "adopting the plan sets each control to its dashed line" {
+  tab = open_tab("/")
+  lines = Control.all.map(control => ".control-{control.name} polyline")
+  advised = lines.map(line => tab.attribute(css("{line}.advised"), "points"))
+  tab.click("Adopt this plan")
+  expect advised == lines.map(line => tab.attribute(css("{line}.own"), "points"))
+}

@@ -1,5 +1,5 @@
 import test_tabs { css, open_tab }
-import ../helpers { run_hours, text_of }
+import ../helpers { number_in, run_hours, text_of }
 
 with test_tabs
 
@@ -52,8 +52,17 @@ test "the table has each customer's account" {
   tab = open_tab("/")
   tab.type("Power supply", "80")
   run_hours(tab, 10)
+  expect text_of(tab, ".prospect") == "Your schedule ends the day 450 t short."
+  expect text_of(tab, ".missed") == "300 t"
   cells = tab.texts(css(".deliveries tbody td"))
   expect cells[6..12] == ["Monday", "Border", "11,250 t", "4,500 t", "–", "450 t"]
   expect cells[12..18] == ["Monday", "Power station", "3,600 t", "1,200 t", "300 t", "720 t"]
   expect cells[30..36] == ["Tuesday", "Power station", "3,600 t", "0 t", "–", "–"]
+}
+
+test "the field's flow in the picture is what then enters the line" {
+  tab = open_tab("/")
+  shown = number_in(text_of(tab, ".field .figure"))
+  run_hours(tab, 1)
+  expect (kilograms(text_of(tab, ".sum dd")) + 500) / 1000 == shown
 }

@@ -1,5 +1,6 @@
 import test_tabs { BrowserTab, css, open_tab }
 import ../helpers { point_at_hour, run_hours, text_of }
+import ../rules/shift { Shift }
 
 with test_tabs
 
@@ -59,4 +60,25 @@ test "pointing at an hour shows it in the picture, until the pointer leaves" {
   expect text_of(tab, ".pressure-pass .value") == "52.0 bar"
   tab.hover("Run")
   expect text_of(tab, "figcaption") == "Now · Mon 00:00 · 3 °C"
+}
+
+test "the recommended phases are laid over their hours" {
+  tab = open_tab("/")
+  expect tab.texts(css(".recommendation li b")) == ["Pack", "Draw down", "Pack"]
+  expect text_of(tab, ".recommendation li:nth-child(2) span:first-of-type")
+    == "Tue 05:00 to Tue 22:00"
+
+  // Those are hours 29 to 46 of 72.
+  style = tab.attribute(css(".outlook .phases span:nth-of-type(2)"), "style") else ""
+  expect style.contains("left: 40.28%") and style.contains("width: 23.61%")
+}
+
+test "an hour is marked in red if it ends at the lowest pressure" {
+  shift = Shift(:first_frost)
+  projection = shift.run.project(shift.forecast, shift.schedule)
+  ends = List.filled_by(72, hour => projection.line_at(hour + 1).pressure(:pass))
+  tab = open_tab("/")
+  for hour, bar in ends {
+    expect tab.is_visible(css(".pressure-pass .on-floor[x='{hour}']")) == (bar == 52.0)
+  }
 }

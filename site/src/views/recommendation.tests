@@ -1,5 +1,5 @@
 import test_tabs { css, open_tab }
-import ../helpers { run_hours, text_of }
+import ../helpers { number_in, run_hours, text_of }
 
 with test_tabs
 
@@ -42,4 +42,28 @@ test "a plan that comes too late says which delivery it must reduce" {
   // Of Monday's 11,250 t, 23 hours have sent 10,350, and the meter can't pass more than 600.
   expect text_of(tab, ".reduced p") == "To keep pressures within limits, it must reduce:"
   expect tab.texts(css(".cuts li")).first() == "Border by 300 t Monday’s total"
+}
+
+test "the line is packed by as much as the plan said, and until the hour that it said" {
+  set_time_limit(120s)
+  tab = open_tab("/")
+  tab.click("Adopt this plan")
+  [verb, span, change] =
+    tab.texts(css(".recommendation li:first-child > *")) else panic("three parts")
+  expect (verb, span) == ("Pack", "Mon 00:00 to Tue 05:00")
+  run_hours(tab, 29)
+
+  // Monday's order rose meanwhile, and the 3 t that the plan had aimed over it crossed the border.
+  gained = number_in(text_of(tab, ".storage .value")) - 21_480
+  expect gained + 3 == number_in(change)
+}
+
+test "the fuel that's still to go falls by what has been burned" {
+  tab = open_tab("/")
+  at_first = number_in(text_of(tab, ".own span"))
+  run_hours(tab, 8)
+  (to_go, burned) = (number_in(text_of(tab, ".own span")), number_in(text_of(tab, ".fuel")))
+
+  // Each of the three figures is rounded by itself.
+  expect burned > 100 and (at_first - to_go - burned).abs() <= 1
 }

@@ -1,5 +1,5 @@
 import test_tabs { BrowserTab, css, open_tab, wait }
-import ../helpers { run_hours, text_of }
+import ../helpers { number_in, run_hours, text_of }
 
 with test_tabs
 
@@ -14,6 +14,14 @@ fn begin(name: Str) -> BrowserTab {
 fn column(tab: BrowserTab, at: Size) -> List<Text> {
   tab.texts(css(".report tbody td")).chunks(4).map(row => row[at])
 }
+
+fn cuts_to(customers: [Customer]) -> List<Shortfall> {
+  customers.map(customer => Shortfall { customer, day: :monday, kg: 1, first: 23, last: 23 })
+}
+
+expect verdict(cuts_to([:power])) == "Only the power station went short"
+expect verdict(cuts_to([:power, :border])) == "The border went short"
+expect verdict(cuts_to([:border, :homes])) == "Homes went cold"
 
 test "a shift that follows every plan serves everyone, and is reported" {
   set_time_limit(120s)
@@ -42,6 +50,7 @@ test "a shift that's left alone is reported as such" {
   run_hours(tab, 72)
   expect text_of(tab, ".report h2") == "The border went short"
   expect column(tab, 1) == column(tab, 3)
+  expect number_in(column(tab, 1)[4]) == number_in(text_of(tab, ".storage .value")) - 21_480
   expect column(tab, 1)[1] == text_of(tab, ".missed") and column(tab, 2)[1] == "0 t"
 }
 
