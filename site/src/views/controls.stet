@@ -74,6 +74,7 @@ view ControlLane(control: Control, reach: Reach) {
         on.input={desk.set(control, value, @now, reach.until(@now))}
         on.change={desk.finish_edit()}
         on.pointerup={desk.finish_edit()}
+        on.pointercancel={desk.finish_edit()}
       />
     }
     <OwnTrace points={chart.steps(hour => @hours[hour].get(control))} base={0}/>

@@ -92,3 +92,12 @@ test "adopting the plan sets each control to its dashed line" {
   tab.click("Adopt this plan")
   expect advised == lines.map(line => tab.attribute(css("{line}.own"), "points"))
 }
+
+test "a slide that's interrupted can still be undone" {
+  tab = open_tab("/")
+  tab.fire_event("Crag load", "input", value: "70")
+  expect drawn(tab, :crag)[0] == 70
+  tab.fire_event("Crag load", "pointercancel")
+  tab.click("Undo")
+  expect drawn(tab, :crag)[0] == 44
+}
