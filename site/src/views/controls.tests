@@ -94,10 +94,14 @@ test "adopting the plan sets each control to its dashed line" {
 }
 
 test "a slide that's interrupted can still be undone" {
-  tab = open_tab("/")
-  tab.fire_event("Crag load", "input", value: "70")
-  expect drawn(tab, :crag)[0] == 70
-  tab.fire_event("Crag load", "pointercancel")
+  tab = test_tabs.open_blank_tab()
+  tab.add_touch_screen()
+  tab.resize(1440, 1400)
+  tab.visit("/")
+  tab.finger_down("Crag load", 72.0, 11.0)
+  for x in [100.0, 130.0] { tab.finger_move("Crag load", x, 11.0) }
+  expect drawn(tab, :crag)[0] > 44
+  tab.cancel_touch()
   tab.click("Undo")
   expect drawn(tab, :crag)[0] == 44
 }
