@@ -49,9 +49,11 @@ text { fill: var(--foreground); font-size: 15px; text-anchor: middle }
 .dial { fill: none; stroke: var(--state); stroke-width: 5; transition: stroke-dasharray 0.4s }
 .rotor { fill: #a9bbd8 }
 
-.stream { animation: stream 0.6s linear infinite paused }
-.turning .rotor { animation: turn 1s linear infinite paused }
-.running .stream, .running .turning .rotor { animation-play-state: running }
+/* Nothing in the picture moves while the clock is stopped, so a page that's left open costs nothing. */
+figure { --motion: paused }
+figure.running { --motion: running }
+.stream { animation: stream 0.6s linear infinite; animation-play-state: var(--motion) }
+.turning .rotor { animation: turn 1s linear infinite; animation-play-state: var(--motion) }
 
 @keyframes stream { to { stroke-dashoffset: -12 } }
 @keyframes turn { to { transform: rotate(1turn) } }

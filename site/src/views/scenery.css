@@ -6,7 +6,7 @@
 .earth { fill: var(--well) }
 .turf { fill: #2c4a4e }
 .snow { fill: #e4eeff }
-.falling { animation: fall 9s linear infinite }
+.falling { animation: fall 9s linear infinite; animation-play-state: var(--motion) }
 .steel { fill: none; stroke: #8fa5c7; stroke-width: 2; stroke-linejoin: round }
 .wall { fill: #4a5f85 }
 .lights { fill: #ffdf8e; transition: fill 0.5s }
