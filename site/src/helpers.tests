@@ -1,5 +1,12 @@
 // Steps and readings that the page's tests share.
-import test_tabs { BrowserTab, css }
+import test_tabs { BrowserTab, css, open_tab }
+
+pub fn begin(name: Str) -> BrowserTab {
+  tab = open_tab("/")
+  tab.click("Shifts")
+  tab.click(name)
+  tab
+}
 
 pub fn run_hours(tab: BrowserTab, hours: Int) {
   for _ in 0..hours { tab.click("One hour") }

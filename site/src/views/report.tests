@@ -1,14 +1,7 @@
 import test_tabs { BrowserTab, css, open_tab, wait }
-import ../helpers { number_in, run_hours, text_of }
+import ../helpers { begin, number_in, run_hours, text_of }
 
 with test_tabs
-
-fn begin(name: Str) -> BrowserTab {
-  tab = open_tab("/")
-  tab.click("Shifts")
-  tab.click(name)
-  tab
-}
 
 // One column of the report, from 0 for the measures' names.
 fn column(tab: BrowserTab, at: Size) -> List<Text> {

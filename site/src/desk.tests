@@ -1,0 +1,70 @@
+import test_tabs { BrowserTab, css }
+import ./helpers { begin, number_in, run_hours, text_of }
+import ./rules/outages { Fix }
+
+with test_tabs
+
+const switch = "Adopt new plans for me"
+
+// Runs an hour, and answers a trip with the first of the fixes that are left.
+fn step(tab: BrowserTab, edit fixes: List<Fix>) {
+  run_hours(tab, 1)
+  if tab.is_visible("Compressor trip") { tab.click(fixes.remove(0).label) }
+}
+
+fn worked(scenario: Scenario, hours: Int, take fixes: List<Fix>, is_advised: Bool) -> BrowserTab {
+  tab = begin(scenario.label)
+  if is_advised { tab.click(switch) }
+  for _ in 0..hours { step(tab, edit fixes) }
+  tab
+}
+
+// The weighted shortfall of the cuts that the recommendation lists.
+fn weighted_cuts(tab: BrowserTab) -> Int {
+  tab.texts(css(".cuts b")).sum(cut => {
+    (customer, some(amount)) = cut.cut_text(" by ") else panic("{cut} has no amount")
+    number_in(amount) * match customer {
+      "Homes" => 10
+      "Border" => 3
+      else => 1
+    }
+  })
+}
+
+test "the border isn't cut by a few tonnes that a faster flow would deliver" {
+  set_time_limit(120s)
+  tab = worked(:tired_machines, 63, [each(Fix.all), :repair, :repair], is_advised: true)
+  expect text_of(tab, ".verdict").ends_with("meets every delivery still to come.")
+}
+
+test "a large cut is no more than 2% over what one slider is known to reach" {
+  set_time_limit(120s)
+  (scenario, hour, fix, is_advised, most) = each(
+    (Scenario.first_frost, 39, Fix.repair, false, 5690),
+    (Scenario.tired_machines, 29, Fix.spare, false, 1700),
+    (Scenario.tired_machines, 29, Fix.spare, true, 912),
+    (Scenario.long_night, 40, Fix.repair, false, 32_530),
+  )
+
+  expect 0 < weighted_cuts(worked(scenario, hour, [fix, fix], is_advised)) <= most
+}
+
+test "a cut that the border's meter forces is still named" {
+  set_time_limit(120s)
+  tab = worked(:moving_target, 42, [], is_advised: false)
+
+  // 13,000 - 8,100 - 6 × 600
+  expect tab.texts(css(".cuts li")) == ["Border by 1,300 t Tuesday’s total"]
+}
+
+test "the first two shifts serve everyone when every plan is adopted" {
+  set_time_limit(120s)
+  (scenario, fix) = each(
+    (Scenario.first_frost, Fix.repair),
+    (Scenario.first_frost, Fix.spare),
+    (Scenario.moving_target, Fix.repair),
+  )
+
+  expect text_of(worked(scenario, 72, [fix], is_advised: true), ".report h2")
+    == "Everyone was served"
+}
