@@ -1,5 +1,7 @@
+import json
 import test_tabs { BrowserTab, css }
-import ./helpers { begin, number_in, run_hours, text_of }
+import ./helpers { begin, number_in, plainly_better_move, run_hours, text_of }
+import ./planner/benchmarks
 import ./rules/outages { Fix }
 
 with test_tabs
@@ -17,6 +19,10 @@ fn worked(scenario: Scenario, hours: Int, take fixes: List<Fix>, is_advised: Boo
   if is_advised { tab.click(switch) }
   for _ in 0..hours { step(tab, edit fixes) }
   tab
+}
+
+fn saved_shift(tab: BrowserTab) -> Shift {
+  json.decode<replay.Record>(tab.stored(:local, "shift") else panic("nothing was saved")).restore()
 }
 
 // The weighted shortfall of the cuts that the recommendation lists.
@@ -67,4 +73,38 @@ test "the first two shifts serve everyone when every plan is adopted" {
 
   expect text_of(worked(scenario, 72, [fix], is_advised: true), ".report h2")
     == "Everyone was served"
+}
+
+// Works a shift with every plan adopted, and tries every slider move at each piece of news.
+fn expect_sound_advice(scenario: Scenario, take fixes: List<Fix>) {
+  tab = worked(scenario, 0, [], is_advised: true)
+  for hour in 0..shift_hours {
+    seen = saved_shift(tab)
+    if hour == 0 or seen.log.last()?.at == hour {
+      expect plainly_better_move(seen.run, seen.forecast, seen.schedule) == none
+    }
+
+    step(tab, edit fixes)
+  }
+
+  // The report's "As advised" is that same shift.
+  expect benchmarks.as_advised(saved_shift(tab)).run == saved_shift(tab).run
+}
+
+test "no slider plainly betters the plan at any news in the shifts that have one trip or none" {
+  set_time_limit(5m)
+  (scenario, fix) = each(
+    (Scenario.first_frost, Fix.repair),
+    (Scenario.first_frost, Fix.spare),
+    (Scenario.moving_target, Fix.repair),
+    (Scenario.long_night, Fix.repair),
+    (Scenario.long_night, Fix.spare),
+  )
+
+  expect_sound_advice(scenario, [fix])
+}
+
+test "no slider plainly betters the plan at any news in Tired machines, whatever the fixes" {
+  set_time_limit(5m)
+  expect_sound_advice(:tired_machines, [each(Fix.all), each(Fix.all), each(Fix.all)])
 }

@@ -1,5 +1,10 @@
 // Steps and readings that the page's tests share.
 import test_tabs { BrowserTab, css, open_tab }
+import ./rules/advice { Plan }
+import ./rules/forecast { Forecast }
+import ./rules/run { Run }
+import ./rules/schedule { Control, Schedule }
+import ./rules/shortfalls { Shortfall }
 
 pub fn begin(name: Str) -> BrowserTab {
   tab = open_tab("/")
@@ -27,4 +32,42 @@ pub fn point_at_hour(tab: BrowserTab, selector: Str, hour: Int, height: F64 = 0.
 // The whole number in a figure such as "−1,250 t" or "813 t/h".
 pub fn number_in(figure: Str) -> Int {
   figure.cut(' ').0.replace(",", "").replace("−", "-").to_int() else panic("{figure} has no number")
+}
+
+// A move of one slider that plainly betters a schedule's cuts, if there is one. This is the rule as
+// README.md gives it, with every move projected in full, and it shares nothing with the planner.
+pub fn plainly_better_move(run: Run, forecast: Forecast, schedule: Schedule) -> Text? {
+  (exact, shown) = weighted(Plan(run, forecast, schedule).reductions)
+  if exact == 0 { return none }
+  now = run.now()
+  for until in Set.of([min(now + 3, 72), now / 24 * 24 + 24, 72]) {
+    for control in Control.all {
+      for value in 0..=control.top {
+        var moved = copy schedule
+        for hour in now..until { moved.hours[hour].set(control, value) }
+        (left, left_shown) = weighted(Plan(run, forecast, moved).reductions)
+        if left == 0 or is_far_under(left, exact) or (left < exact and is_far_under(left_shown, shown)) {
+          return "{control.label} at {value} from hour {now} to {until} takes {exact} to {left}"
+        }
+      }
+    }
+  }
+
+  none
+}
+
+// The weighted shortfall in kilograms: exactly, and from the whole tonnes that the page shows.
+fn weighted(cuts: [Shortfall]) -> (Int, Int) {
+  var exact = 0, shown = 0
+  for cut in cuts {
+    weight = match cut.customer { :homes => 10; :border => 3; :power => 1 }
+    exact += weight * cut.kg
+    shown += weight * cut.kg.ceil_div(1000) * 1000
+  }
+
+  (exact, shown)
+}
+
+fn is_far_under(after: Int, before: Int) -> Bool {
+  before - after > 10_000 and (before - after) * 100 > before * 2
 }

@@ -1,4 +1,5 @@
-import ../rules/calendar { shift_hours }
+import ../helpers { plainly_better_move }
+import ../rules/calendar { Hour, shift_hours }
 import ../rules/forecast { mild }
 import ../rules/orders { Orders }
 import ../rules/outages { Fix, Outage, Work }
@@ -110,4 +111,23 @@ test "the planner gives up no gas where plain steady running would serve everyon
       expect cuts_under(steady, run, forecast) != []
     }
   }
+}
+
+test "no slider plainly betters a new plan, whatever the line's state and the schedule in force" (
+  before: Setting,
+  now: Hour,
+  chill: u8,
+  tripping: Station,
+  fix: Fix?,
+  current: Setting,
+) {
+  set_time_limit(10m)
+  var forecast = cold(Int(chill) % 41)
+  run = after(now, forecast, before)
+  if fix is some(chosen) {
+    expect forecast.trip(tripping, now) and forecast.mend(tripping, chosen, now)
+  }
+
+  plan = advice.recommend(run, forecast, Schedule.steady(current), propose(run, forecast))
+  expect plainly_better_move(run, forecast, plan.schedule) == none
 }
