@@ -46,7 +46,9 @@ pub fn plainly_better_move(run: Run, forecast: Forecast, schedule: Schedule) -> 
         var moved = copy schedule
         for hour in now..until { moved.hours[hour].set(control, value) }
         (left, left_shown) = weighted(Plan(run, forecast, moved).reductions)
-        if left == 0 or is_far_under(left, exact) or (left < exact and is_far_under(left_shown, shown)) {
+        if left == 0
+            or is_far_under(left, exact)
+            or (left < exact and is_far_under(left_shown, shown)) {
           return "{control.label} at {value} from hour {now} to {until} takes {exact} to {left}"
         }
       }
@@ -60,7 +62,12 @@ pub fn plainly_better_move(run: Run, forecast: Forecast, schedule: Schedule) -> 
 fn weighted(cuts: [Shortfall]) -> (Int, Int) {
   var exact = 0, shown = 0
   for cut in cuts {
-    weight = match cut.customer { :homes => 10; :border => 3; :power => 1 }
+    weight = match cut.customer {
+      :homes => 10
+      :border => 3
+      :power => 1
+    }
+
     exact += weight * cut.kg
     shown += weight * cut.kg.ceil_div(1000) * 1000
   }

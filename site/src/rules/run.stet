@@ -9,6 +9,34 @@ import ./schedule { Schedule, Setting }
 // One hour: the loads that the stations really ran at, what flowed, and the line at its end.
 pub data Reading { loads: Loads, flows: Flows, line: Line }
 
+// What the forecast says of one hour: the most that each station can do, and the kilograms that
+// homes and the power station want.
+pub data Conditions { top_loads: Loads, homes: Size, power: Size }
+
+pub fn Conditions.new(forecast: Forecast, hour: Hour) -> Conditions {
+  var top_loads: Loads = [0, 0, 0]
+  for i, station in Station.all { top_loads[i] = forecast.top_load(station, hour) }
+  Conditions {
+    top_loads,
+    homes: forecast.wanted_kg(:homes, hour),
+    power: forecast.wanted_kg(:power, hour),
+  }
+}
+
+// Runs a line through this hour. The border's valve closes once the kilograms `owed` have crossed.
+pub fn Conditions.run(self, take line: Line, setting: Setting, owed: Size) -> Reading {
+  var loads = setting.loads
+  for i, top in @top_loads { loads[i] = min(loads[i], top) }
+  wanted = Amounts {
+    homes: @homes,
+    border: min(setting.border * kg_per_tonne, owed),
+    power: @power * setting.power / 100,
+  }
+
+  flows = line.run_hour(loads, wanted)
+  Reading { loads, flows, line }
+}
+
 pub type Run { pub readonly start: Line, pub readonly readings: List<Reading> }
   where readings.size <= shift_hours
   claim @line().stored() == @start.stored() + @readings.sum(reading => reading.flows.surplus())
@@ -45,28 +73,19 @@ pub fn Run.delivered(self, customer: Customer, day: Day) -> Int {
   hours.sum(reading => Int(reading.flows.delivered.of(customer)))
 }
 
+// The kilograms that have yet to cross the border on a day.
+pub fn Run.owed(self, forecast: Forecast, day: Day) -> Size {
+  max(0, forecast.agreed_kg(day) - @delivered(:border, day))
+}
+
 // Runs the next hour.
 pub fn Run.advance(edit self, forecast: Forecast, setting: Setting) {
   require @now() < shift_hours
   claim @now() == old @now() + 1 and @start == old @start
   claim @readings[..old @now()] == old @readings
 
-  hour = @now()
-  var loads = setting.loads
-  for i, station in Station.all { loads[i] = min(loads[i], forecast.top_load(station, hour)) }
-
-  // The border's valve closes once the day's total has crossed.
-  day = day_of(hour)
-  owed = max(0, forecast.agreed_kg(day) - @delivered(:border, day))
-  wanted = Amounts {
-    homes: forecast.wanted_kg(:homes, hour),
-    border: min(setting.border * kg_per_tonne, owed),
-    power: forecast.wanted_kg(:power, hour) * setting.power / 100,
-  }
-
-  var line = @line()
-  flows = line.run_hour(loads, wanted)
-  @readings.push(Reading { loads, flows, line })
+  owed = @owed(forecast, day_of(@now()))
+  @readings.push(Conditions(forecast, @now()).run(@line(), setting, owed))
 }
 
 // The whole shift, as it will go under this schedule if the forecast holds.

@@ -1,5 +1,5 @@
 // How the controls are set for each hour of the shift.
-import ./calendar { Hour, Time, shift_hours }
+import ./calendar { Hour, Time, day_of, shift_hours }
 import ./line { Loads }
 import ./orders { Rate }
 import ./route { Percent, Station }
@@ -10,6 +10,21 @@ pub table Control | label: Str     | unit: Str | top: Int        | station: Stat
   crag            | "Crag load"    | "%"       | 100             | :crag
   border          | "Border flow"  | " t/h"    | orders.top_rate | none
   power           | "Power supply" | "%"       | 100             | none
+}
+
+// How far ahead a slider's setting holds.
+pub table Reach | label: Str {
+  hours         | "3 hours"
+  today         | "Rest of today"
+  shift         | "Rest of the shift"
+}
+
+pub fn Reach.until(self, now: Time) -> Time {
+  match self {
+    :hours => min(now + 3, shift_hours)
+    :today => day_of(now).end()
+    :shift => shift_hours
+  }
 }
 
 // `power` is the share of the power station's order that it's allowed to take.

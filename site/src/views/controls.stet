@@ -2,26 +2,11 @@
 // draws it hour by hour.
 import icons { Icon }
 import ../desk
-import ../rules/calendar { Hour, Time, day_of, shift_hours }
+import ../rules/calendar { Hour, shift_hours }
 import ../rules/route { Station }
-import ../rules/schedule { Control }
+import ../rules/schedule { Control, Reach }
 import ./chart { Days, Lane, OwnTrace, PlanTrace, Readout }
 import ./outlook { DayOutcome }
-
-// How far ahead a slider's setting holds.
-table Reach | label: Str {
-  hours     | "3 hours"
-  today     | "Rest of today"
-  shift     | "Rest of the shift"
-}
-
-fn Reach.until(self, now: Time) -> Time {
-  match self {
-    :hours => min(now + 3, shift_hours)
-    :today => day_of(now).end()
-    :shift => shift_hours
-  }
-}
 
 pub view Controls() {
   var reach = Reach.today
