@@ -17,8 +17,8 @@ import ./views/toolbar { Toolbar }
 import ./views/trip { Trip }
 import ./views/trouble { Trouble }
 
-// The search runs several times faster as Wasm.
-const config = site.Config { wasm: ["site/src/planner/search"] }
+// The searches run several times faster as Wasm.
+const config = site.Config { wasm: ["site/src/planner/search", "site/src/planner/sliders"] }
 
 type Overlay = picker | help
 

@@ -19,6 +19,15 @@ pub fn Line.at(bars: [Int; section_count]) -> Line {
   Line { gas }
 }
 
+// The line that holds this gas, unless a section would be outside its limits.
+pub fn Line.holding(gas: [Int; section_count]) -> Line? {
+  for i, section in Section.all {
+    if not (section.floor_kg() <= gas[i] <= section.ceiling_kg()) { return none }
+  }
+
+  Line { gas }
+}
+
 pub fn Line.stored(self) -> Int { @gas.sum() }
 
 pub fn Line.pressure(self, section: Section) -> F64 { route.bar(@gas[Int(section)]) }

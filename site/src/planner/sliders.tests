@@ -1,0 +1,46 @@
+import ../rules/advice { Plan }
+import ../rules/forecast { mild }
+import ../rules/run { after, usual }
+import ../rules/scenarios { Event, Scenario }
+import ../rules/schedule { Setting }
+import ../rules/shift { Shift }
+import ../rules/shortfalls
+
+type Step = wait(u8) | bring_about(Event) | set(Control, u16, from: Time, until: Time)
+
+test "a trial finds just the harm that a full projection does, and gives up only at its limit" (
+  scenario: Scenario,
+  steps: List<Step>,
+) {
+  var shift = Shift(scenario)
+  for step in steps {
+    match step {
+      :wait(hours) => for _ in 0..hours % 24 { shift.advance() }
+      :bring_about(event) => _ = shift.add(event)
+      :set(control, value, from, until) => shift.set(control, value, from, until)
+    }
+  }
+
+  harm = shortfalls.harm(Plan(shift.run, shift.forecast, shift.schedule).reductions)
+  trial = Trial(shift.run, shift.forecast)
+  expect trial.harm_under(harm + 1, shift.schedule) == harm
+  expect trial.harm_under(harm, shift.schedule) is none
+}
+
+test "the best move is the shortest and smallest of those that serve everyone" {
+  // Wednesday's last six hours are 15 t/h short of its total, which three hours at 415 make up.
+  trial = Trial(after(66, mild(), usual), mild())
+  slow = Schedule.steady(Setting { ..usual, border: 385 })
+  moved = best_move(trial, slow, 270_000) else panic("a faster flow meets the total")
+  expect moved.hours[65..].map(setting => Int(setting.border))
+    == [385, 415, 415, 415, 385, 385, 385]
+  expect best_move(trial, moved, 0) is none
+}
+
+test "a move may have to hold for the rest of today, or of the shift" {
+  trial = Trial(after(30, mild(), usual), mild())
+  until = each(48, 72)
+  var starved = Schedule.steady(usual)
+  for edit setting in starved.hours[30..until] { setting.power = 50 }
+  expect best_move(trial, starved, 1) == Schedule.steady(usual)
+}
