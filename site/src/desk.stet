@@ -28,7 +28,7 @@ pub live course = Plan(@shift.run, @shift.forecast, @shift.schedule)
 pub live all_shortfalls = shortfalls.all(@course.projection, @shift.forecast)
 
 // The planner is too slow to run at every change, so its answer is kept for as long as it's good.
-var proposal = planner.propose(@shift.run, @shift.forecast)
+var proposal = refined(planner.propose(@shift.run, @shift.forecast))
 pub live plan = advice.recommend(@shift.run, @shift.forecast, @shift.schedule, @proposal)
 pub live is_on_plan = @plan.schedule == @shift.schedule
 
@@ -46,6 +46,7 @@ pub live can_undo = @history.can_undo() and not @shift.is_over()
 
 // The schedule as it was before the stroke or the slide that's under way.
 var before_edit: Schedule? = none
+pub live finished_schedule = @before_edit else @shift.schedule
 
 pub var is_playing = false
 pub var is_fast = false
@@ -82,11 +83,15 @@ task run_clock {
 // Runs one hour. The clock stops for anything that the dispatcher should see.
 pub fn advance() {
   if @shift.is_over() { return }
-  (hour, heard, expected) = (@shift.now(), @shift.log.size, @shift.forecast)
+  (hour, expected) = (@shift.now(), @shift.forecast)
   @shift.advance()
-  if @shift.log.size > heard { @is_playing = false }
+  if @shift.has_news() { @is_playing = false }
   has_strayed = @shift.schedule.hours[hour] != @proposal.hours[hour]
-  if has_strayed or @shift.forecast != expected { replan() }
+  if has_strayed or @shift.forecast != expected {
+    replan()
+  } else if @shift.has_news() {
+    reconsider()
+  }
 }
 
 pub fn bring_about(event: Event) {
@@ -98,7 +103,18 @@ pub fn bring_about(event: Event) {
 fn replan() {
   if @tripped is not none { return }
   @proposal = planner.propose(@shift.run, @shift.forecast)
+  reconsider()
+}
+
+// What a slider can reach depends on the hour, so even an old plan may now be bettered by one.
+fn reconsider() {
+  if @tripped is not none { return }
+  @proposal = refined(@proposal)
   if @is_automatic and @before_edit is none { adopt() }
+}
+
+fn refined(draft: Schedule) -> Schedule {
+  planner.refine(@shift.run, @shift.forecast, @shift.schedule, draft)
 }
 
 pub fn adopt() {

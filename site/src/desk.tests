@@ -55,6 +55,13 @@ test "a large cut is no more than 2% over what one slider is known to reach" {
   expect 0 < weighted_cuts(worked(scenario, hour, [fix, fix], is_advised)) <= most
 }
 
+test "the border isn't told of a cut just to give the power station a few tonnes more" {
+  set_time_limit(120s)
+  tab = worked(:tired_machines, 29, [each(Fix.all), each(Fix.all)], is_advised: true)
+  [cut] = tab.texts(css(".cuts b")) else panic("there should be just one cut")
+  expect cut.starts_with("Power station by ")
+}
+
 test "a cut that the border's meter forces is still named" {
   set_time_limit(120s)
   tab = worked(:moving_target, 42, [], is_advised: false)

@@ -11,9 +11,11 @@ pub fn left_alone(shift: Shift) -> Shift { replay.record(shift).work(again => ag
 pub fn as_advised(shift: Shift) -> Shift {
   var planned_for: Forecast? = none
   replay.record(shift).work(again => {
-    if planned_for == again.forecast { return again.schedule }
+    is_planned = planned_for == again.forecast
+    if is_planned and not again.has_news() { return again.schedule }
     planned_for = again.forecast
-    proposal = planner.propose(again.run, again.forecast)
+    draft = if is_planned { again.schedule } else { planner.propose(again.run, again.forecast) }
+    proposal = planner.refine(again.run, again.forecast, again.schedule, draft)
     advice.recommend(again.run, again.forecast, again.schedule, proposal).schedule
   })
 }

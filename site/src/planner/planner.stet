@@ -11,6 +11,7 @@ import ../rules/shortfalls { Shortfall, harm }
 import ./matrix { Vector }
 import ./model { Model, Stage, slot_of }
 import ./search
+import ./sliders { Trial }
 
 const first_loads: Vector = [90.0, 60.0, 40.0]
 
@@ -27,6 +28,24 @@ pub fn propose(run: Run, forecast: Forecast) -> Schedule {
   for edit setting in flat_out.hours { setting.loads = [100, 100, 100] }
   candidates = [with_fewer_cuts(careful, run, forecast), bold, flat_out] + rules_of_thumb()
   candidates.min_by(schedule => rank(schedule, run, forecast)) else careful
+}
+
+// Works on a proposal until no move of one slider plainly betters the plan that it leads to. That
+// plan may be the `current` schedule, which then has to meet the same test. Each move lowers the
+// harm, and a proposal that's plainly better is never turned down, so this ends.
+pub fn refine(
+  run: Run,
+  forecast: Forecast,
+  current: Schedule,
+  take proposal: Schedule,
+) -> Schedule {
+  if cuts_under(proposal, run, forecast).is_empty() { return proposal }
+  trial = Trial(run, forecast)
+  loop {
+    plan = advice.recommend(run, forecast, current, proposal)
+    proposal = sliders.better_move(trial, plan.schedule, plan.reductions, plan.harm_to_beat())
+      else return plan.schedule
+  }
 }
 
 // Steady running that leaves the limits to the valves, which can get the last gas out of a drained

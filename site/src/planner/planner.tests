@@ -128,6 +128,17 @@ test "no slider plainly betters a new plan, whatever the line's state and the sc
     expect forecast.trip(tripping, now) and forecast.mend(tripping, chosen, now)
   }
 
-  plan = advice.recommend(run, forecast, Schedule.steady(current), propose(run, forecast))
+  in_force = Schedule.steady(current)
+  proposal = refine(run, forecast, in_force, propose(run, forecast))
+  plan = advice.recommend(run, forecast, in_force, proposal)
   expect plainly_better_move(run, forecast, plan.schedule) == none
+}
+
+test "a schedule that's kept, for being as good as the proposal, is refined too" {
+  // This leaves Wednesday's total 2 t short, which is too little to change plans for.
+  run = after(70, mild(), usual)
+  slow = Schedule.steady(Setting { ..usual, border: 399 })
+  proposal = Schedule.steady(Setting { ..usual, power: 99 })
+  expect advice.recommend(run, mild(), slow, proposal).schedule == slow
+  expect advice.recommend(run, mild(), slow, refine(run, mild(), slow, proposal)).reductions == []
 }

@@ -6,6 +6,7 @@ import ../rules/line { Line }
 import ../rules/route { Amounts, Customer, kg_per_tonne, section_count }
 import ../rules/run { Conditions, Run }
 import ../rules/schedule { Control, Reach, Schedule }
+import ../rules/shortfalls { Shortfall }
 
 // The rest of a shift, as plain data that can be passed to Wasm. `hours` has all of the shift's,
 // and `owed` has the kilograms that have yet to cross the border on each day.
@@ -20,17 +21,37 @@ pub fn Trial.new(run: Run, forecast: Forecast) -> Trial {
   }
 }
 
-// The schedule after the move that leaves the least harm, if that's under `limit`. Of equal moves,
-// the shortest is taken, and one slider goes no further than it has to.
-export fn best_move(trial: Trial, schedule: Schedule, take limit: Int) -> Schedule? {
-  if trial.now == shift_hours { return none }
+// The schedule after a move that brings its harm under `limit`, if any does. A buyer who's told of
+// a cut has to act on it, however small it is, so a move adds to the schedule's `cuts` only if
+// every such move would.
+export fn better_move(
+  trial: Trial,
+  schedule: Schedule,
+  cuts: List<Shortfall>,
+  limit: Int,
+) -> Schedule? {
+  if cuts.is_empty() { return none }
+  best = try trial.best_move(schedule, limit, (_, _) => true)
+  trial.best_move(schedule, limit, (customer, day) => {
+    cuts.any(cut => cut.customer == customer and cut.day == day)
+  }) else best
+}
+
+// The move that leaves the least harm. Of equal moves, the shortest is taken, and its slider goes
+// no further than it has to.
+fn Trial.best_move(
+  self,
+  schedule: Schedule,
+  take limit: Int,
+  may_cut: fn(Customer, Day) -> Bool,
+) -> Schedule? {
   var best: Schedule? = none
-  for until in Set.of(Reach.all.map(reach => reach.until(trial.now))) {
+  for until in Set.of(Reach.all.map(reach => reach.until(@now))) {
     for control in Control.all {
-      for value in nearest_first(control, schedule.hours[trial.now].get(control)) {
+      for value in nearest_first(control, schedule.hours[@now].get(control)) {
         var moved = copy schedule
-        for edit setting in moved.hours[trial.now..until] { setting.set(control, value) }
-        if trial.harm_under(limit, moved) is some(harm) { (best, limit) = (some(moved), harm) }
+        for edit setting in moved.hours[@now..until] { setting.set(control, value) }
+        if @harm_under(moved, limit, may_cut) is some(harm) { (best, limit) = (some(moved), harm) }
       }
     }
   }
@@ -42,8 +63,14 @@ fn nearest_first(control: Control, present: Int) -> List<Int> {
   List.filled_by(control.top + 1, value => value).sorted_by(value => (value - present).abs())
 }
 
-// The harm that's still to come under a schedule, or none as soon as it's sure to reach `limit`.
-fn Trial.harm_under(self, limit: Int, schedule: Schedule) -> Int? {
+// The harm that's still to come under a schedule, or none as soon as it's sure to reach `limit` or
+// makes a cut that it may not.
+fn Trial.harm_under(
+  self,
+  schedule: Schedule,
+  limit: Int,
+  may_cut: fn(Customer, Day) -> Bool,
+) -> Int? {
   // Until an hour has been run, it counts for the least that it could come to.
   var least = [0; shift_hours]
   for hour in @now..shift_hours { least[hour] = weighed(@withheld(schedule, hour)) }
@@ -62,6 +89,7 @@ fn Trial.harm_under(self, limit: Int, schedule: Schedule) -> Int? {
       power: conditions.power - delivered.power,
     }
 
+    if Customer.all.any(it => missed.of(it) > 0 and not may_cut(it, day)) { return none }
     harm += weighed(missed) - least[hour]
   }
 

@@ -4,7 +4,6 @@ import ../rules/run { after, usual }
 import ../rules/scenarios { Event, Scenario }
 import ../rules/schedule { Setting }
 import ../rules/shift { Shift }
-import ../rules/shortfalls
 
 type Step = wait(u8) | bring_about(Event) | set(Control, u16, from: Time, until: Time)
 
@@ -23,24 +22,27 @@ test "a trial finds just the harm that a full projection does, and gives up only
 
   harm = shortfalls.harm(Plan(shift.run, shift.forecast, shift.schedule).reductions)
   trial = Trial(shift.run, shift.forecast)
-  expect trial.harm_under(harm + 1, shift.schedule) == harm
-  expect trial.harm_under(harm, shift.schedule) is none
+  expect trial.harm_under(shift.schedule, harm + 1, (_, _) => true) == harm
+  expect trial.harm_under(shift.schedule, harm, (_, _) => true) is none
+}
+
+fn improved(run: Run, schedule: Schedule, limit: Int) -> Schedule? {
+  better_move(Trial(run, mild()), schedule, Plan(run, mild(), schedule).reductions, limit)
 }
 
 test "the best move is the shortest and smallest of those that serve everyone" {
   // Wednesday's last six hours are 15 t/h short of its total, which three hours at 415 make up.
-  trial = Trial(after(66, mild(), usual), mild())
+  run = after(66, mild(), usual)
   slow = Schedule.steady(Setting { ..usual, border: 385 })
-  moved = best_move(trial, slow, 270_000) else panic("a faster flow meets the total")
+  moved = improved(run, slow, 270_000) else panic("a faster flow meets the total")
   expect moved.hours[65..].map(setting => Int(setting.border))
     == [385, 415, 415, 415, 385, 385, 385]
-  expect best_move(trial, moved, 0) is none
+  expect improved(run, moved, 1) is none
 }
 
 test "a move may have to hold for the rest of today, or of the shift" {
-  trial = Trial(after(30, mild(), usual), mild())
   until = each(48, 72)
   var starved = Schedule.steady(usual)
   for edit setting in starved.hours[30..until] { setting.power = 50 }
-  expect best_move(trial, starved, 1) == Schedule.steady(usual)
+  expect improved(after(30, mild(), usual), starved, 1) == Schedule.steady(usual)
 }

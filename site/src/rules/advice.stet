@@ -23,6 +23,15 @@ pub fn Plan.new(run: Run, forecast: Forecast, schedule: Schedule) -> Plan {
 // The kilograms of fuel that the plan burns beyond what `run` already has.
 pub fn Plan.fuel_after(self, run: Run) -> Int { @projection.totals().burned - run.totals().burned }
 
+// A schedule that does less harm than this is plainly better: it serves everyone, or saves more
+// than 2% and more than 10 tonnes. That's counted from the cuts as they're shown, rounded up, since
+// those are what a dispatcher compares.
+pub fn Plan.harm_to_beat(self) -> Int {
+  shown = @reductions.sum(cut => cut.tonnes() * route.kg_per_tonne * cut.customer.weight)
+  margin = max(shown / 50, 10 * route.kg_per_tonne)
+  min(harm(@reductions), max(1, shown - margin))
+}
+
 // Chooses between the schedule that's in force and a proposed one.
 pub fn recommend(run: Run, forecast: Forecast, current: Schedule, proposed: Schedule) -> Plan {
   // The projection is that of the plan's own schedule. Each of its hours holds a Line, and no Line
@@ -43,18 +52,23 @@ pub fn recommend(run: Run, forecast: Forecast, current: Schedule, proposed: Sche
   // Taking the advice never does the customers more harm than ignoring it.
   claim harm(result.reductions) <= harm(Plan(run, forecast, current).reductions)
 
+  // A proposal that's plainly better is never turned down.
+  claim harm(Plan(run, forecast, current.then(proposed, run.now())).reductions)
+    >= result.harm_to_beat()
+
   kept = Plan(run, forecast, current)
   changed = Plan(run, forecast, current.then(proposed, run.now()))
   if is_worth_changing(kept, changed) { changed } else { kept }
 }
 
-// The dispatcher isn't asked to change plans for a gain of less than this many tonnes.
+// Unless a plan is plainly better, the dispatcher isn't asked to change to it for a gain of less
+// than this many tonnes.
 const least_gain = 10
 
 fn is_worth_changing(kept: Plan, changed: Plan) -> Bool {
   saved = harm(kept.reductions) - harm(changed.reductions)
   if saved < 0 { return false }
-  if saved > 0 and changed.reductions.is_empty() { return true }
+  if harm(changed.reductions) < kept.harm_to_beat() { return true }
   saved >= least_gain * route.kg_per_tonne
     or upkeep(kept.projection) - upkeep(changed.projection) >= F64(least_gain)
 }

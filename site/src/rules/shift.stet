@@ -49,6 +49,8 @@ pub fn Shift.now(self) -> Time { @run.now() }
 
 pub fn Shift.is_over(self) -> Bool { @now() == shift_hours }
 
+pub fn Shift.has_news(self) -> Bool { @log.last()?.at == @now() }
+
 // Whether all that has happened is still as it was: what flowed, how the controls were set, and
 // what had been ordered.
 spec fn keeps_the_past(before: Shift, after: Shift) -> Bool {

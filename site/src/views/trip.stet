@@ -20,10 +20,11 @@ pub view Trip(station: Station) {
 }
 
 view Choice(station: Station, fix: Fix) {
-  // These are kept apart from the schedule, so that drawing on it doesn't run the planner again.
+  // These are kept apart from an edit that's under way, so that drawing doesn't run the planner.
   live run = desk.shift.run
   live forecast = mended(desk.shift.forecast, station, fix, @run.now())
-  live proposal = planner.propose(@run, @forecast)
+  live draft = planner.propose(@run, @forecast)
+  live proposal = planner.refine(@run, @forecast, desk.finished_schedule, @draft)
 
   live plan = advice.recommend(@run, @forecast, desk.shift.schedule, @proposal)
   live short = shortfalls.total_tonnes(@plan.reductions)
