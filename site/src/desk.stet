@@ -134,12 +134,18 @@ pub fn set(control: Control, value: Int, from: Time, until: Time) {
   @shift.set(control, value, from, until)
 }
 
-// A dispatcher who changes the schedule by hand doesn't want it changed back unasked.
 pub fn finish_edit() {
   before = @before_edit.take() else return
   if before == @shift.schedule { return }
   @history.record(before)
+  take_over()
+}
+
+// A dispatcher who changes the schedule by hand doesn't want it changed back unasked. If it's as
+// good as the proposal, it now stands as the plan, and has to meet the same test.
+fn take_over() {
   @is_automatic = false
+  if @is_on_plan { reconsider() }
 }
 
 pub fn cancel_edit() {
@@ -153,5 +159,5 @@ pub fn undo() {
   var earlier = copy current
   while @history.undo(edit earlier) and current.then(earlier, now) == current {}
   @shift.adopt(earlier)
-  @is_automatic = false
+  take_over()
 }

@@ -115,3 +115,15 @@ test "no slider plainly betters the plan at any news in Tired machines, whatever
   set_time_limit(5m)
   expect_sound_advice(:tired_machines, [each(Fix.all), each(Fix.all), each(Fix.all)])
 }
+
+test "a schedule that's changed by hand and stands as the plan can't be plainly bettered either" {
+  set_time_limit(120s)
+  tab = worked(:tired_machines, 29, [:spare, :spare], is_advised: false)
+  tab.click("Adopt this plan")
+  tab.click("3 hours")
+  tab.type("Border flow", "530")
+  tab.press_in("Border flow", "tab")
+  if tab.is_visible("Adopt this plan") { tab.click("Adopt this plan") }
+  seen = saved_shift(tab)
+  expect plainly_better_move(seen.run, seen.forecast, seen.schedule) == none
+}

@@ -55,6 +55,15 @@ test "what a fix promises is what the plan then offers" {
   expect promised == "{text_of(tab, ".advised b")} · {text_of(tab, ".advised span")}"
 }
 
+test "a fix's figures are for a plan that one slider can't plainly better" {
+  set_time_limit(120s)
+  tab = open_tab("/")
+  run_hours(tab, 39)
+
+  // Left to the search, the border loses 1,964 t. With no power for three hours it loses 1,710.
+  expect text_of(tab, ".repair .who") == "Border 1,710 t, Power 450 t"
+}
+
 test "the schedule can still be changed while a trip is unanswered, but no plan adopted" {
   tab = open_tab("/")
   tab.click("Trip")
