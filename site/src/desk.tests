@@ -1,5 +1,5 @@
 import json
-import test_tabs { BrowserTab, css }
+import test_tabs { BrowserTab, css, open_blank_tab }
 import ./helpers { begin, number_in, plainly_better_move, run_hours, text_of }
 import ./planner/benchmarks
 import ./rules/outages { Fix }
@@ -126,4 +126,37 @@ test "a schedule that's changed by hand and stands as the plan can't be plainly 
   if tab.is_visible("Adopt this plan") { tab.click("Adopt this plan") }
   seen = saved_shift(tab)
   expect plainly_better_move(seen.run, seen.forecast, seen.schedule) == none
+}
+
+test "a reload leaves the switch on, and the next revision is planned for" {
+  set_time_limit(120s)
+  tab = worked(:first_frost, 3, [], is_advised: true)
+  before = saved_shift(tab).schedule
+  tab.reload()
+  expect tab.is_checked(switch) and saved_shift(tab).schedule == before
+  run_hours(tab, 21)
+  expect tab.texts(css(".bulletin .item")) == ["Monday’s border total was met."]
+}
+
+test "a reload leaves the switch off after a slider has turned it off" {
+  tab = worked(:first_frost, 0, [], is_advised: true)
+  tab.type("Brook load", "77")
+
+  // The reload may come while the slider is still held.
+  if each(true, false) { tab.press_in("Brook load", "tab") }
+  tab.reload()
+  expect not tab.is_checked(switch) and tab.value("Brook load") == "77"
+}
+
+test "a shift that was saved without the switch opens with it off" {
+  tab = open_blank_tab()
+  hours = List.filled(shift_hours, `{"loads":[86,77,44],"border":450,"power":100}`).join(",")
+  tab.store(
+    :local,
+    "shift",
+    `{"scenario":"long_night","seed":7,"now":3,"schedule":{"hours":[` + hours + `]},"added":[]}`,
+  )
+  tab.visit("/")
+  expect text_of(tab, ".clock") == "Monday 03:00" and tab.value("Brook load") == "77"
+  expect not tab.is_checked(switch)
 }
