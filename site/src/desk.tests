@@ -160,3 +160,67 @@ test "a shift that was saved without the switch opens with it off" {
   expect text_of(tab, ".clock") == "Monday 03:00" and tab.value("Brook load") == "77"
   expect not tab.is_checked(switch)
 }
+
+type Act =
+  | flip
+  | adopt
+  | run(hours: u8)
+  | slide(Control, value: u8)
+  | undo
+  | begin(Scenario)
+  | reload
+
+type Acts = List<Act> where it.size <= 8
+
+// What a dispatcher would come back to. With the switch on, that includes the plan.
+fn as_left(tab: BrowserTab) -> (Bool, List<Text?>, List<Text>) {
+  is_on = tab.is_visible(switch) and tab.is_checked(switch)
+  lines = Control.all.map(it => tab.attribute(css(".control-{it.name} polyline.own"), "points"))
+  (
+    is_on,
+    lines,
+    tab.texts(css(if is_on { ".clock, .pressure, .recommendation" } else { ".clock, .pressure" })),
+  )
+}
+
+test "a reload brings back the shift and who adopts its plans, whatever was done before" (
+  is_advised: Bool,
+  acts: Acts,
+) {
+  set_time_limit(10m)
+  tab = worked(:long_night, 0, [], is_advised)
+  var fixes = List.filled(9, Fix.spare)
+  for act in acts + [:reload] {
+    match act {
+      :flip => tab.click(switch)
+      :adopt => if tab.is_visible("Adopt this plan") { tab.click("Adopt this plan") }
+      :run(hours) => for _ in 0..hours % 8 { step(tab, edit fixes) }
+      :slide(control, value) => {
+        tab.type(control.label, "{value % 101}")
+        tab.press_in(control.label, "tab")
+      }
+      :undo => if tab.is_enabled("Undo") { tab.click("Undo") }
+      :begin(scenario) => {
+        tab.click("Shifts")
+        tab.click(scenario.label)
+      }
+      :reload => {
+        before = as_left(tab)
+        tab.reload()
+        expect as_left(tab) == before
+      }
+    }
+  }
+}
+
+test "with the switch on, a shift that's reloaded again and again still goes as advised" {
+  set_time_limit(5m)
+  tab = worked(:long_night, 0, [], is_advised: true)
+  for hour in 0..shift_hours {
+    run_hours(tab, 1)
+    if hour % 3 == 0 { tab.reload() }
+    if tab.is_visible("Compressor trip") { tab.click(Fix.spare.label) }
+  }
+
+  expect benchmarks.as_advised(saved_shift(tab)).run == saved_shift(tab).run
+}
