@@ -14,11 +14,17 @@ import ./rules/shortfalls
 live saved = storage.slot("shift", replay.record(Shift(:first_frost)))
 pub var shift = @saved.value.restore()
 
+// Whether each new plan is adopted without asking.
+pub var is_automatic = @saved.value.is_automatic
+
+// An edit is saved while it's still under way, so a reload has to count it as finished.
+live stays_automatic = @is_automatic and @shift.schedule == @finished_schedule
+
 // Each tab works its own shift, and the one that changed last is what a reload brings back.
 task save {
-  restart on @shift
+  restart on @shift, @stays_automatic
 
-  @saved.set(replay.record(@shift))
+  @saved.set(replay.record(@shift, is_automatic: @stays_automatic))
 }
 
 // Where the dispatcher's own schedule leads.
@@ -28,7 +34,13 @@ pub live course = Plan(@shift.run, @shift.forecast, @shift.schedule)
 pub live all_shortfalls = shortfalls.all(@course.projection, @shift.forecast)
 
 // The planner is too slow to run at every change, so its answer is kept for as long as it's good.
-var proposal = refined(planner.propose(@shift.run, @shift.forecast))
+// A shift that was saved with its plans being adopted already has its plan, as its schedule.
+var proposal = if @is_automatic {
+  @shift.schedule
+} else {
+  refined(planner.propose(@shift.run, @shift.forecast))
+}
+
 pub live plan = advice.recommend(@shift.run, @shift.forecast, @shift.schedule, @proposal)
 pub live is_on_plan = @plan.schedule == @shift.schedule
 
@@ -37,9 +49,6 @@ pub live tripped = Station.all.first_where(station => @shift.forecast.needs_fix(
 
 // There's no advice while a trip is unanswered, since it would assume that nothing is ever mended.
 pub live has_advice = not @is_on_plan and @tripped is none
-
-// Whether each new plan is adopted without asking.
-pub var is_automatic = false
 
 var history = History<Schedule>.new()
 pub live can_undo = @history.can_undo() and not @shift.is_over()
@@ -110,7 +119,7 @@ fn replan() {
 fn reconsider() {
   if @tripped is not none { return }
   @proposal = refined(@proposal)
-  if @is_automatic and @before_edit is none { adopt() }
+  adopt_unasked()
 }
 
 fn refined(draft: Schedule) -> Schedule {
@@ -121,6 +130,11 @@ pub fn adopt() {
   if not @has_advice { return }
   @history.record(@shift.schedule)
   @shift.adopt(@plan.schedule)
+}
+
+// A plan that comes during an edit waits, in case the edit ends with nothing changed.
+fn adopt_unasked() {
+  if @is_automatic and @before_edit is none { adopt() }
 }
 
 pub fn set_automatic(is_on: Bool) {
@@ -136,7 +150,7 @@ pub fn set(control: Control, value: Int, from: Time, until: Time) {
 
 pub fn finish_edit() {
   before = @before_edit.take() else return
-  if before == @shift.schedule { return }
+  if before == @shift.schedule { return adopt_unasked() }
   @history.record(before)
   take_over()
 }
@@ -150,6 +164,7 @@ fn take_over() {
 
 pub fn cancel_edit() {
   if @before_edit.take() is some(before) { @shift.adopt(before) }
+  adopt_unasked()
 }
 
 // This passes over edits whose hours have all gone, since undoing one would show nothing.

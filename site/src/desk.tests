@@ -1,5 +1,5 @@
 import json
-import test_tabs { BrowserTab, css, open_blank_tab }
+import test_tabs { BrowserTab, css, open_blank_tab, open_tab, wait }
 import ./helpers { begin, number_in, plainly_better_move, run_hours, text_of }
 import ./planner/benchmarks
 import ./rules/outages { Fix }
@@ -148,6 +148,24 @@ test "a reload leaves the switch off after a slider has turned it off" {
   expect not tab.is_checked(switch) and tab.value("Brook load") == "77"
 }
 
+test "a plan that comes during a touch that leaves no mark is adopted, and outlasts a reload" {
+  set_time_limit(120s)
+  tab = open_blank_tab()
+  tab.add_touch_screen()
+  tab.resize(1440, 1400)
+  tab.visit("/")
+  tab.click(switch)
+  run_hours(tab, 8)
+  tab.click("Run")
+  tab.finger_down(css(".control-ashby .plot"), 2.0, 50.0)
+  wait(1500ms)
+  expect text_of(tab, ".clock") == "Monday 09:00" and text_of(tab, ".own b") == "447 t short"
+  if each(true, false) { tab.cancel_touch() } else { tab.finger_up() }
+  tab.reload()
+  expect tab.is_checked(switch)
+  expect text_of(tab, ".verdict").ends_with("meets every delivery still to come.")
+}
+
 test "a shift that was saved without the switch opens with it off" {
   tab = open_blank_tab()
   hours = List.filled(shift_hours, `{"loads":[86,77,44],"border":450,"power":100}`).join(",")
@@ -188,7 +206,8 @@ test "a reload brings back the shift and who adopts its plans, whatever was done
   acts: Acts,
 ) {
   set_time_limit(10m)
-  tab = worked(:long_night, 0, [], is_advised)
+  tab = open_tab("/")
+  if is_advised { tab.click(switch) }
   var fixes = List.filled(9, Fix.spare)
   for act in acts + [:reload] {
     match act {

@@ -6,16 +6,27 @@ import ./scenarios { Dated, Scenario }
 import ./schedule { Schedule }
 import ./shift { Shift }
 
-pub data Record { scenario: Scenario, seed: Int, now: Time, schedule: Schedule, added: List<Dated> }
+pub data Record {
+  scenario: Scenario,
+  seed: Int,
+  now: Time,
+  schedule: Schedule,
+  added: List<Dated>,
+
+  // Whether new plans were being adopted without asking. That's for the desk to restore.
+  is_automatic: Bool = false,
+}
+
 pub Record is Json
 
-pub fn record(shift: Shift) -> Record {
+pub fn record(shift: Shift, is_automatic: Bool = false) -> Record {
   Record {
     scenario: shift.scenario,
     seed: shift.seed,
     now: shift.now(),
     schedule: shift.schedule,
     added: shift.added,
+    is_automatic,
   }
 }
 
