@@ -1,3 +1,4 @@
+import ../helpers { plainly_better_move }
 import ../rules/outages { Fix }
 import ../rules/route { Station }
 import ../rules/scenarios { Scenario }
@@ -33,4 +34,19 @@ test "in a surprise, the advice does less harm than doing nothing" {
   set_time_limit(120s)
   shift = worked(:surprise, :spare, seed: each(0..12))
   expect shortfalls.harm(missed(as_advised(shift))) < shortfalls.harm(missed(shift))
+}
+
+test "in a surprise, no slider plainly betters the advice at any news" {
+  set_time_limit(5m)
+  fix = each(Fix.all)
+  var shift = Shift(:surprise, seed: each(0..6))
+  while not shift.is_over() {
+    for station in Station.all { _ = shift.add(:mend(station, fix)) }
+    if shift.now() == 0 or shift.has_news() {
+      advised = as_advised(shift)
+      expect plainly_better_move(advised.run, advised.forecast, advised.schedule) == none
+    }
+
+    shift.advance()
+  }
 }
