@@ -6,7 +6,7 @@ import ./prices
 import ./route { Customer, Section }
 import ./run { Run }
 import ./schedule { Schedule }
-import ./shortfalls { Shortfall, harm, is_exact, is_told }
+import ./shortfalls { Shortfall, harm, has_no_repeats, is_exact, is_told }
 
 // A schedule, where it leads, and the deliveries that it reduces in the hours still to come.
 pub type Plan {
@@ -46,8 +46,9 @@ pub fn recommend(run: Run, forecast: Forecast, current: Schedule, proposed: Sche
     }
   }
 
-  // What it names is really short, and by just the amount that it gives.
+  // What it names is really short, by just the amount and over just the hours that it gives.
   claim every cut in result.reductions { is_exact(cut, result.projection, forecast, run.now()) }
+  claim has_no_repeats(result.reductions)
 
   // Taking the advice never does the customers more harm than ignoring it.
   claim harm(result.reductions) <= harm(Plan(run, forecast, current).reductions)

@@ -25,10 +25,25 @@ pub spec fn gas_short(run: Run, forecast: Forecast, customer: Customer, hour: In
   }
 }
 
-// Whether a shortfall gives just what its customer went without, from `since` to its day's end.
+// Whether a shortfall gives just what its customer went without, from `since` to its day's end,
+// and begins and ends with hours of that time that are really short.
 pub spec fn is_exact(cut: Shortfall, run: Run, forecast: Forecast, since: Int) -> Bool {
-  hours = range_list(max(since, cut.day.start), cut.day.end())
-  cut.kg > 0 and cut.kg == hours.sum(hour => gas_short(run, forecast, cut.customer, hour))
+  start = max(since, cut.day.start)
+  hours = range_list(start, cut.day.end())
+  cut.kg > 0
+    and cut.kg == hours.sum(hour => gas_short(run, forecast, cut.customer, hour))
+    and start <= cut.first <= cut.last < cut.day.end()
+    and gas_short(run, forecast, cut.customer, cut.first) > 0
+    and gas_short(run, forecast, cut.customer, cut.last) > 0
+}
+
+// Whether no customer is named twice for the same day.
+pub spec fn has_no_repeats(cuts: [Shortfall]) -> Bool {
+  every later in 0..cuts.size {
+    every earlier in 0..later {
+      cuts[earlier].customer != cuts[later].customer or cuts[earlier].day != cuts[later].day
+    }
+  }
 }
 
 // Whether a customer is served in full in an hour, or else one of these shortfalls says so.
@@ -82,7 +97,9 @@ pub fn on_day(
   var total = 0, first: Hour = 0, last: Hour = 0
   for hour in start..day.end() {
     invariant total == range_list(start, hour).sum(done => gas_short(run, forecast, customer, done))
-    invariant total >= 0 and (total == 0 or first <= last < hour)
+    invariant total >= 0 and (total == 0 or start <= first <= last < hour)
+    invariant total == 0 or gas_short(run, forecast, customer, first) > 0
+    invariant total == 0 or gas_short(run, forecast, customer, last) > 0
     invariant every done in start..hour {
       gas_short(run, forecast, customer, done) == 0 or (total > 0 and first <= done <= last)
     }
@@ -101,6 +118,7 @@ pub fn on_day(
 // Every shortfall in the hours from `since` on, day by day.
 pub fn all(run: Run, forecast: Forecast, since: Time = 0) -> List<Shortfall> {
   claim every cut in result { is_exact(cut, run, forecast, since) }
+  claim has_no_repeats(result)
   claim every customer: Customer {
     every hour in since..shift_hours { is_told(result, run, forecast, customer, hour) }
   }
@@ -116,7 +134,11 @@ pub fn all(run: Run, forecast: Forecast, since: Time = 0) -> List<Shortfall> {
 }
 
 // This is rounded up, so that a small shortfall never reads as none.
-pub fn Shortfall.tonnes(self) -> Int { @kg.ceil_div(route.kg_per_tonne) }
+pub fn Shortfall.tonnes(self) -> Int {
+  claim (result - 1) * 1000 < @kg <= result * 1000
+
+  @kg.ceil_div(route.kg_per_tonne)
+}
 
 // Each is rounded first, so that a total always matches the figures that it's shown beside.
 pub fn total_tonnes(shortfalls: [Shortfall]) -> Int {
@@ -125,5 +147,11 @@ pub fn total_tonnes(shortfalls: [Shortfall]) -> Int {
 
 // One number for how bad some shortfalls are, by which two schedules can be compared.
 pub fn harm(shortfalls: [Shortfall]) -> Int {
+  claim result == shortfalls.sum(cut => match cut.customer {
+    :homes => 10 * cut.kg
+    :border => 3 * cut.kg
+    :power => cut.kg
+  })
+
   shortfalls.sum(shortfall => shortfall.kg * shortfall.customer.weight)
 }

@@ -1,6 +1,6 @@
 import ./forecast { mild }
-import ./run { after, usual }
-import ./schedule { Setting }
+import ./run { after, fresh, usual }
+import ./schedule { Schedule, Setting }
 
 test "a mild shift has no shortfall" { expect all(after(72, mild(), usual), mild()) == [] }
 
@@ -19,4 +19,15 @@ test "the power station is short in every hour that it's held back" {
   ]
   expect total_tonnes(held) == 72
   expect total_tonnes(held.map(cut => Shortfall { ..cut, kg: 1 })) == 2
+}
+
+test "two spells on one day are one cut, from the first short hour to the last" {
+  var schedule = Schedule.steady(usual)
+  for hour in [27, 28, 40] { schedule.hours[hour].power = 50 }
+  run = fresh().project(mild(), schedule)
+  expect all(run, mild())
+    == [Shortfall { customer: :power, day: :tuesday, kg: 180_000, first: 27, last: 40 }]
+  expect all(run, mild(), since: 29)
+    == [Shortfall { customer: :power, day: :tuesday, kg: 60_000, first: 40, last: 40 }]
+  expect all(run, mild(), since: 41) == []
 }
