@@ -45,15 +45,25 @@ pub fn Orders.revise(edit self, day: Day, now: Time, total: Int, delivered: Int)
   // Gas that has been delivered can't be ordered back.
   claim if succeeds { @total(day) >= delivered }
 
+  // Each remaining hour has an even share of what's left, rounded down or up.
+  claim if succeeds {
+    start = max(now, day.start)
+    even = (total - (old @hourly)[day.start..start].sum()) / (day.end() - start)
+    every hour in start..day.end() { even <= @hourly[hour] <= even + 1 }
+  }
+
   if now >= day.end() { fail Refusal.day_over }
   (least, most) = (@least(day, now, delivered), @most(day, now))
   if total < least { fail Refusal.below(least) }
   if total > most { fail Refusal.above(most) }
 
   var left = total - @elapsed(day, now)
+  spec even = left / (day.end() - first_open(day, now))
   for hour in first_open(day, now)..day.end() {
     invariant 0 <= left <= (day.end() - hour) * top_rate
     invariant @hourly[day.start..hour].sum() + left == total
+    invariant even * (day.end() - hour) <= left <= (even + 1) * (day.end() - hour)
+    invariant every done in first_open(day, now)..hour { even <= @hourly[done] <= even + 1 }
 
     share = left / (day.end() - hour)
     @hourly[hour] = share

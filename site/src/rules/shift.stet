@@ -1,6 +1,7 @@
 // One shift at the console: the line so far, what's known of the hours ahead, and the schedule.
 import ./calendar { Day, Hour, Time, day_of, shift_hours }
 import ./forecast { Buyer, Forecast }
+import ./orders { Rate }
 import ./outages { Work }
 import ./route { Customer, Station, kg_per_tonne }
 import ./run { Run }
@@ -81,6 +82,13 @@ pub fn Shift.set(edit self, control: Control, value: Int, from: Time, until: Tim
 // Brings about an event now. Returns false if it had no effect.
 pub fn Shift.add(edit self, event: Event) -> Bool {
   claim keeps_the_past(old self, self)
+  claim result or identical(self, old self)
+  claim if event is :change(buyer, day, tonnes) {
+    keeps_other_orders(old self, self, buyer, day)
+      and is_nearest(old self, self, buyer, day, tonnes)
+  } else {
+    @forecast.border == old @forecast.border and @forecast.power == old @forecast.power
+  }
 
   if @is_over() { return false }
   at = @now()
@@ -104,6 +112,13 @@ pub fn Shift.advance(edit self) {
 
 fn Shift.happen(edit self, event: Event) -> Bool {
   claim keeps_the_past(old self, self) and @run == old @run
+  claim result or identical(self, old self)
+  claim if event is :change(buyer, day, tonnes) {
+    keeps_other_orders(old self, self, buyer, day)
+      and is_nearest(old self, self, buyer, day, tonnes)
+  } else {
+    @forecast.border == old @forecast.border and @forecast.power == old @forecast.power
+  }
 
   now = @now()
   news: News = match event {
@@ -127,18 +142,90 @@ fn Shift.happen(edit self, event: Event) -> Bool {
   true
 }
 
+// The kilograms that a buyer has really had on a day, straight from the readings.
+spec fn gas_had(shift: Shift, buyer: Buyer, day: Day) -> Int {
+  hours = shift.run.readings[min(day.start, shift.now())..min(day.start + 24, shift.now())]
+  match buyer {
+    :border => hours.sum(reading => Int(reading.flows.delivered.border))
+    :power => hours.sum(reading => Int(reading.flows.delivered.power))
+  }
+}
+
+// The tonnes that a buyer has ordered for each hour of a day.
+spec fn ordered(shift: Shift, buyer: Buyer, day: Day) -> [Rate] {
+  match buyer {
+    :border => shift.forecast.border.hourly[day.start..day.start + 24]
+    :power => shift.forecast.power.hourly[day.start..day.start + 24]
+  }
+}
+
+// Whether the hours that remain of a day could bring a buyer's order to this total.
+spec fn is_in_reach(shift: Shift, buyer: Buyer, day: Day, total: Int) -> Bool {
+  gone = min(max(shift.now() - day.start, 0), 24)
+  rest = total - ordered(shift, buyer, day)[..gone].sum()
+  gone < 24 and 0 <= rest <= (24 - gone) * 600 and total * 1000 >= gas_had(shift, buyer, day)
+}
+
 // The lowest and the highest total that a day's order could now be revised to.
 pub fn Shift.order_limits(self, buyer: Buyer, day: Day) -> (Int, Int) {
+  claim if @now() < day.end() {
+    every total: Int {
+      (result.0 <= total <= result.1) == is_in_reach(self, buyer, day, total)
+    }
+  }
+
   orders = @forecast.orders_of(buyer)
   (orders.least(day, @now(), @tonnes_had(buyer, day)), orders.most(day, @now()))
 }
 
 fn Shift.tonnes_had(self, buyer: Buyer, day: Day) -> Int {
+  claim (result - 1) * 1000 < gas_had(self, buyer, day) <= result * 1000
+
   @run.delivered(buyer.customer, day).ceil_div(kg_per_tonne)
+}
+
+// Whether no order differs, apart from this buyer's in the hours that remain of this day.
+spec fn keeps_other_orders(before: Shift, after: Shift, buyer: Buyer, day: Day) -> Bool {
+  (was, now) = (before.forecast, after.forecast)
+  every hour in 0..shift_hours {
+    remains = hour >= before.now() and day.start <= hour < day.start + 24
+    (now.border.hourly[hour] == was.border.hourly[hour] or (remains and buyer == :border))
+      and (now.power.hourly[hour] == was.power.hourly[hour] or (remains and buyer == :power))
+  }
+}
+
+// Whether no total that was in reach is nearer to what the buyer asked for than the one it got.
+spec fn is_nearest(before: Shift, after: Shift, buyer: Buyer, day: Day, change: Int) -> Bool {
+  asked = ordered(before, buyer, day).sum() + change
+  got = ordered(after, buyer, day).sum()
+  every total: Int {
+    if is_in_reach(before, buyer, day, total) {
+      is_in_reach(before, buyer, day, got) and (got - asked).abs() <= (total - asked).abs()
+    }
+  }
 }
 
 // A buyer who asks for more of a change than the remaining hours allow gets as much as they do.
 fn Shift.revise(edit self, buyer: Buyer, day: Day, change: Int) -> News? {
+  claim identical(self, Shift {
+    ..old self,
+    forecast: Forecast { ..old @forecast, border: @forecast.border, power: @forecast.power },
+  })
+
+  claim keeps_other_orders(old self, self, buyer, day)
+  claim is_nearest(old self, self, buyer, day, change)
+
+  // There's news just when the total changes, and it gives the true figures.
+  claim if result is some(news) {
+    (before, after) = (ordered(old self, buyer, day).sum(), ordered(self, buyer, day).sum())
+    after != before and news == :revised(buyer, day, before, after)
+  } else {
+    identical(self, old self)
+  }
+
+  // Gas that has really been delivered can't be ordered back.
+  claim result is none or ordered(self, buyer, day).sum() * 1000 >= gas_had(self, buyer, day)
+
   (least, most) = @order_limits(buyer, day)
   (now, had) = (@now(), @tonnes_had(buyer, day))
   edit orders = @forecast.orders_of(buyer)

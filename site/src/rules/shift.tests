@@ -24,6 +24,17 @@ test "an order can't be cut below what has already crossed" {
   expect not shift.add(:change(:border, :monday, -1))
 }
 
+test "a revision of any size stops at what the meter can pass, and touches no other order" {
+  var shift = Shift(:tired_machines)
+  shift.run_until(4)
+  expect shift.add(:change(:power, :monday, Int.max_value()))
+  expect shift.add(:change(:border, :tuesday, Int.min_value()))
+
+  // 4 × 150 + 20 × 600
+  expect Day.all.map(day => shift.forecast.power.total(day)) == [12_600, 3600, 3600]
+  expect Day.all.map(day => shift.forecast.border.total(day)) == [10_800, 0, 10_800]
+}
+
 test "nothing can be done to the hours that have gone" {
   var shift = Shift(:first_frost)
   shift.run_until(30)
