@@ -1,5 +1,5 @@
 // All that the console knows about the shift's hours: the weather, the orders and the outages.
-import ./calendar { Day, Hour, Time }
+import ./calendar { Day, Hour, Time, shift_hours }
 import ./orders { Orders }
 import ./outages { Fix, Outage, Work }
 import ./route { Customer, Percent, Station, kg_per_tonne }
@@ -34,12 +34,39 @@ pub fn Forecast.wanted_kg(self, customer: Customer, hour: Hour) -> Size {
 pub fn Forecast.agreed_kg(self, day: Day) -> Int { @border.total(day) * kg_per_tonne }
 
 pub fn Forecast.top_load(self, station: Station, hour: Hour) -> Percent {
+  // A station is held to the worst of its own outages, and by nothing else.
+  claim every outage in @outages { outage.station != station or result <= outage.top_load(hour) }
+  claim result == 100 or any outage in @outages {
+    outage.station == station and result == outage.top_load(hour)
+  }
+
   var top: Percent = 100
   for outage in @outages {
     if outage.station == station { top = min(top, outage.top_load(hour)) }
   }
 
   top
+}
+
+// Whether two forecasts say the same of an hour: its weather, its orders and its outages.
+pub spec fn agree_on(before: Forecast, after: Forecast, hour: Hour) -> Bool {
+  identical(after.weather.temperature(hour), before.weather.temperature(hour))
+    and after.weather.homes_rate(hour) == before.weather.homes_rate(hour)
+    and after.border.hourly[hour] == before.border.hourly[hour]
+    and after.power.hourly[hour] == before.power.hourly[hour]
+    and every station: Station {
+      after.top_load(station, hour) == before.top_load(station, hour)
+    }
+}
+
+// Whether two forecasts differ only in what one station can do from `now` on.
+spec fn differ_only_for(before: Forecast, after: Forecast, station: Station, now: Int) -> Bool {
+  identical(after, Forecast { ..before, outages: after.outages }) and every other: Station {
+    every hour in 0..shift_hours {
+      (other == station and hour >= now)
+        or after.top_load(other, hour) == before.top_load(other, hour)
+    }
+  }
 }
 
 // Whether a station has tripped, and nobody has yet said how to mend it.
@@ -49,6 +76,15 @@ pub fn Forecast.needs_fix(self, station: Station) -> Bool {
 
 // Returns false for a station that's already stopped, which has nothing to trip.
 pub fn Forecast.trip(edit self, station: Station, now: Hour) -> Bool {
+  claim differ_only_for(old self, self, station, now)
+  claim result == (old @top_load(station, now) > 0)
+  claim result or identical(self, old self)
+
+  // It stays stopped for the rest of the shift, unless a fix is ordered.
+  claim if result {
+    @needs_fix(station) and every hour in now..shift_hours { @top_load(station, hour) == 0 }
+  }
+
   if @top_load(station, now) == 0 { return false }
   @outages.push(Outage { station, from: now })
   true
@@ -56,6 +92,15 @@ pub fn Forecast.trip(edit self, station: Station, now: Hour) -> Bool {
 
 // Returns false if the station wasn't waiting for a fix.
 pub fn Forecast.mend(edit self, station: Station, fix: Fix, now: Time) -> Bool {
+  claim differ_only_for(old self, self, station, now)
+  claim result == old @needs_fix(station)
+  claim result or identical(self, old self)
+
+  // Ordering a fix does nothing until its wait is over.
+  claim every hour in 0..min(now + fix.wait, shift_hours) {
+    @top_load(station, hour) == (old self).top_load(station, hour)
+  }
+
   for edit outage in @outages {
     if outage.station == station and outage.work is none {
       outage.work = Work { fix, ordered: now }

@@ -1,13 +1,13 @@
 // One shift at the console: the line so far, what's known of the hours ahead, and the schedule.
 import ./calendar { Day, Hour, Time, day_of, shift_hours }
-import ./forecast { Buyer, Forecast }
+import ./forecast { Buyer, Forecast, agree_on }
 import ./orders { Rate }
 import ./outages { Work }
 import ./route { Customer, Station, kg_per_tonne }
 import ./run { Run }
 import ./scenarios { Dated, Event, Scenario }
 import ./schedule { Control, Schedule }
-import ./shortfalls
+import ./shortfalls { gas_short }
 import ./weather { Front }
 
 pub type News =
@@ -33,6 +33,8 @@ pub type Shift {
   pub readonly added: List<Dated> = [],
   script: List<Dated>,
 }
+  // This covers a method that's added later, too.
+  claim every method { keeps_the_past(old self, self) }
 
 pub fn Shift.new(scenario: Scenario, seed: Int = 0) -> Shift {
   setup = scenario.setup(seed)
@@ -52,28 +54,26 @@ pub fn Shift.is_over(self) -> Bool { @now() == shift_hours }
 
 pub fn Shift.has_news(self) -> Bool { @log.last()?.at == @now() }
 
-// Whether all that has happened is still as it was: what flowed, how the controls were set, and
-// what had been ordered.
+// Whether all that has happened is still as it was: what flowed, how the controls were set, the
+// weather, the orders and the outages, and so what each customer went without.
 spec fn keeps_the_past(before: Shift, after: Shift) -> Bool {
   after.now() >= before.now()
+    and after.run.start == before.run.start
     and after.run.readings[..before.now()] == before.run.readings
     and every hour in 0..before.now() {
       after.schedule.hours[hour] == before.schedule.hours[hour]
-        and after.forecast.border.hourly[hour] == before.forecast.border.hourly[hour]
-        and after.forecast.power.hourly[hour] == before.forecast.power.hourly[hour]
+        and agree_on(before.forecast, after.forecast, hour)
+        and every customer: Customer {
+          gas_short(after.run, after.forecast, customer, hour)
+            == gas_short(before.run, before.forecast, customer, hour)
+        }
     }
 }
 
-pub fn Shift.adopt(edit self, schedule: Schedule) {
-  claim keeps_the_past(old self, self)
-
-  @schedule = @schedule.then(schedule, @now())
-}
+pub fn Shift.adopt(edit self, schedule: Schedule) { @schedule = @schedule.then(schedule, @now()) }
 
 // Sets a control for those of the hours `from..until` that are still to come.
 pub fn Shift.set(edit self, control: Control, value: Int, from: Time, until: Time) {
-  claim keeps_the_past(old self, self)
-
   var edited = copy @schedule
   for hour in from..until { edited.hours[hour].set(control, value) }
   @adopt(edited)
@@ -81,7 +81,6 @@ pub fn Shift.set(edit self, control: Control, value: Int, from: Time, until: Tim
 
 // Brings about an event now. Returns false if it had no effect.
 pub fn Shift.add(edit self, event: Event) -> Bool {
-  claim keeps_the_past(old self, self)
   claim result or identical(self, old self)
   claim if event is :change(buyer, day, tonnes) {
     keeps_other_orders(old self, self, buyer, day)
@@ -99,8 +98,6 @@ pub fn Shift.add(edit self, event: Event) -> Bool {
 
 // Runs an hour, and then hears whatever news comes at the start of the next.
 pub fn Shift.advance(edit self) {
-  claim keeps_the_past(old self, self)
-
   if @is_over() { return }
   hour = @now()
   @run.advance(@forecast, @schedule.hours[hour])
@@ -111,7 +108,7 @@ pub fn Shift.advance(edit self) {
 }
 
 fn Shift.happen(edit self, event: Event) -> Bool {
-  claim keeps_the_past(old self, self) and @run == old @run
+  claim @run == old @run
   claim result or identical(self, old self)
   claim if event is :change(buyer, day, tonnes) {
     keeps_other_orders(old self, self, buyer, day)
@@ -124,7 +121,7 @@ fn Shift.happen(edit self, event: Event) -> Bool {
   news: News = match event {
     :front(front) => {
       if front.from < now { return false }
-      @forecast.weather.fronts.push(front)
+      @forecast.weather.add(front)
       :cold(front)
     }
     :change(buyer, day, tonnes) => @revise(buyer, day, tonnes) else return false

@@ -20,9 +20,38 @@ const coldest = -30.0
 // It's three degrees above the mean at 15:00, and three below at 03:00.
 pub fn Weather.temperature(self, hour: Hour) -> F64 {
   swing = 3.0 * (F64(hour - 15) * 15.0).to_radians().cos()
-  var degrees = F64(@mean) + swing
-  for front in @fronts { degrees -= front.chill(hour) }
-  max(degrees, coldest)
+  max(chilled(F64(@mean) + swing, @fronts, hour), coldest)
+}
+
+fn chilled(usual: F64, fronts: [Front], hour: Hour) -> F64 {
+  claim identical(result, after_fronts(usual, fronts, hour))
+
+  var degrees = usual
+  for at, front in fronts {
+    invariant identical(degrees, after_fronts(usual, fronts[..at], hour))
+
+    if front.from <= hour { degrees -= front.chill(hour) }
+  }
+
+  degrees
+}
+
+// Each front that has arrived takes off its chill, and one that hasn't takes off nothing.
+spec fn after_fronts(usual: F64, fronts: [Front], hour: Hour) -> F64 {
+  last = fronts.last() else return usual
+  before = after_fronts(usual, fronts[..fronts.size - 1], hour)
+  if hour < last.from { before } else { before - last.chill(hour) }
+}
+
+// A front changes no hour before its own first.
+pub fn Weather.add(edit self, front: Front) {
+  claim @fronts == old @fronts + [front] and @mean == old @mean
+  claim every hour in 0..front.from {
+    identical(@temperature(hour), (old self).temperature(hour))
+      and @homes_rate(hour) == (old self).homes_rate(hour)
+  }
+
+  @fronts.push(front)
 }
 
 // How homes spread their use over a day, in percent of its mean.
