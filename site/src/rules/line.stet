@@ -54,8 +54,24 @@ pub fn Line.run_hour(edit self, loads: Loads, wanted: Amounts) -> Flows {
   claim @stored() == old @stored() + result.surplus()
   claim every customer: Customer { result.delivered.of(customer) <= wanted.of(customer) }
 
+  // The hour is six steps at these loads, and none asks for more than its share.
+  claim Line.step.calls.size == 6
+  claim before Line.step(_, used, slice) {
+    used == loads and every customer: Customer { 6 * slice.of(customer) < wanted.of(customer) + 6 }
+  }
+
+  // Between them they ask for it all, so a customer is short only if one of them fell short.
+  claim every customer: Customer {
+    result.delivered.of(customer) == wanted.of(customer)
+      or any Line.step(_, _, slice) returned part {
+        part.delivered.of(customer) < slice.of(customer)
+      }
+  }
+
   var flows = Flows {}
-  for _ in 0..steps_per_hour {
+  for done in 0..steps_per_hour {
+    invariant flows.entered <= done * step_bound and flows.burned <= done * step_bound
+
     slice = Amounts {
       homes: next_slice(wanted.homes, flows.delivered.homes),
       border: next_slice(wanted.border, flows.delivered.border),
@@ -68,13 +84,26 @@ pub fn Line.run_hour(edit self, loads: Loads, wanted: Amounts) -> Flows {
   flows
 }
 
+// What `run_hour` leaves and returns, in a form that a claim can call.
+pub fn Line.after_hour(self, loads: Loads, wanted: Amounts) -> (Line, Flows) {
+  claim never panics
+
+  var line = copy self
+  flows = line.run_hour(loads, wanted)
+  (line, flows)
+}
+
 fn next_slice(wanted: Size, delivered: Size) -> Size {
   min(wanted.ceil_div(steps_per_hour), wanted - delivered)
 }
 
+// No step takes in or burns more than a full line holds, so an hour's totals can't overflow.
+const step_bound = Section.all.sum(section => section.ceiling_kg())
+
 fn Line.step(edit self, loads: Loads, wanted: Amounts) -> Flows {
   claim @stored() == old @stored() + result.surplus()
   claim every customer: Customer { result.delivered.of(customer) <= wanted.of(customer) }
+  claim result.entered <= step_bound and result.burned <= step_bound
 
   // Gas is never held back from a customer whose section has any to spare.
   claim every customer: Customer {
@@ -120,6 +149,13 @@ fn Line.pushed_into(self, section: Section, loads: Loads) -> Size {
 }
 
 fn load_on(section: Section, loads: Loads) -> Percent {
+  claim result == match section {
+    :coast => loads[Int(Station.ashby)]
+    :plain => loads[Int(Station.brook)]
+    :hills => loads[Int(Station.crag)]
+    else => 0
+  }
+
   station = Station.all.first_where(station => station.feeds == section) else return 0
   loads[Int(station)]
 }

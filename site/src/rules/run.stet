@@ -1,7 +1,7 @@
 // The hours that the line has run. A projection is the same thing, carried on to the shift's end by
 // the same code, so what's projected is what happens unless there's news.
 import ./calendar { Day, Hour, Time, day_of, shift_hours }
-import ./forecast { Forecast }
+import ./forecast { Forecast, agree_on }
 import ./line { Flows, Line, Loads }
 import ./route { Amounts, Customer, Station, kg_per_tonne }
 import ./schedule { Schedule, Setting }
@@ -25,6 +25,12 @@ pub fn Conditions.new(forecast: Forecast, hour: Hour) -> Conditions {
 
 // Runs a line through this hour. The border's valve closes once the kilograms `owed` have crossed.
 pub fn Conditions.run(self, take line: Line, setting: Setting, owed: Size) -> Reading {
+  claim every i, load in result.loads { load == min(setting.loads[i], @top_loads[i]) }
+
+  // Nobody is sent gas that it doesn't want.
+  spec sent = result.flows.delivered
+  claim sent.homes <= @homes and sent.power <= @power and sent.border <= owed
+
   var loads = setting.loads
   for i, top in @top_loads { loads[i] = min(loads[i], top) }
   wanted = Amounts {
@@ -78,11 +84,54 @@ pub fn Run.owed(self, forecast: Forecast, day: Day) -> Size {
   max(0, forecast.agreed_kg(day) - @delivered(:border, day))
 }
 
+// The kilograms that a customer asks the line for in an hour. It's written straight from the
+// forecast, the setting and the readings, and apart from the code above.
+spec fn asked(
+  run: Run,
+  forecast: Forecast,
+  setting: Setting,
+  customer: Customer,
+  hour: Hour,
+) -> Int {
+  require hour <= run.now()
+
+  match customer {
+    :homes => forecast.weather.homes_rate(hour) * 1000
+    :power => forecast.power.hourly[hour] * setting.power * 10
+    :border => {
+      midnight = hour - hour % 24
+      agreed = forecast.border.hourly[midnight..midnight + 24].sum() * 1000
+      crossed = run.readings[midnight..hour].sum(it => Int(it.flows.delivered.border))
+      max(0, min(setting.border * 1000, agreed - crossed))
+    }
+  }
+}
+
+// Whether an hour ran as it was set: with each station at its load or at the most that an outage
+// allowed, and with each customer asking for just its due.
+pub spec fn ran_as_set(run: Run, forecast: Forecast, setting: Setting, hour: Int) -> Bool {
+  opaque
+
+  if not (0 <= hour < run.now()) { return false }
+  reading = run.readings[hour]
+  wanted = Amounts {
+    homes: asked(run, forecast, setting, :homes, hour),
+    border: asked(run, forecast, setting, :border, hour),
+    power: asked(run, forecast, setting, :power, hour),
+  }
+
+  (reading.line, reading.flows) == run.line_at(hour).after_hour(reading.loads, wanted)
+    and every i, station in Station.all {
+      reading.loads[i] == min(setting.loads[i], forecast.top_load(station, hour))
+    }
+}
+
 // Runs the next hour.
 pub fn Run.advance(edit self, forecast: Forecast, setting: Setting) {
   require @now() < shift_hours
   claim @now() == old @now() + 1 and @start == old @start
   claim @readings[..old @now()] == old @readings
+  claim ran_as_set(self, forecast, setting, old @now())
 
   owed = @owed(forecast, day_of(@now()))
   @readings.push(Conditions(forecast, @now()).run(@line(), setting, owed))
@@ -92,6 +141,10 @@ pub fn Run.advance(edit self, forecast: Forecast, setting: Setting) {
 pub fn Run.project(self, forecast: Forecast, schedule: Schedule) -> Run {
   claim result.now() == shift_hours
   claim result.readings[..@now()] == @readings
+  claim result.start == @start
+  claim every hour in @now()..shift_hours {
+    ran_as_set(result, forecast, schedule.hours[hour], hour)
+  }
 
   var projection = copy self
   for hour in @now()..shift_hours { projection.advance(forecast, schedule.hours[hour]) }

@@ -4,7 +4,7 @@ import ./forecast { Buyer, Forecast, agree_on }
 import ./orders { Rate }
 import ./outages { Work }
 import ./route { Customer, Station, kg_per_tonne }
-import ./run { Run }
+import ./run { Run, ran_as_set }
 import ./scenarios { Dated, Event, Scenario }
 import ./schedule { Control, Schedule }
 import ./shortfalls { gas_short }
@@ -33,6 +33,8 @@ pub type Shift {
   pub readonly added: List<Dated> = [],
   script: List<Dated>,
 }
+  // However an order is revised, no more has crossed the border on a day than is agreed for it.
+  claim every day: Day { @run.delivered(:border, day) <= @forecast.agreed_kg(day) }
   // This covers a method that's added later, too.
   claim every method { keeps_the_past(old self, self) }
 
@@ -98,6 +100,9 @@ pub fn Shift.add(edit self, event: Event) -> Bool {
 
 // Runs an hour, and then hears whatever news comes at the start of the next.
 pub fn Shift.advance(edit self) {
+  claim @now() == min(old @now() + 1, shift_hours) and @schedule == old @schedule
+  claim old @is_over() or ran_as_set(@run, old @forecast, @schedule.hours[old @now()], old @now())
+
   if @is_over() { return }
   hour = @now()
   @run.advance(@forecast, @schedule.hours[hour])
@@ -108,7 +113,7 @@ pub fn Shift.advance(edit self) {
 }
 
 fn Shift.happen(edit self, event: Event) -> Bool {
-  claim @run == old @run
+  claim @run == old @run and @schedule == old @schedule
   claim result or identical(self, old self)
   claim if event is :change(buyer, day, tonnes) {
     keeps_other_orders(old self, self, buyer, day)

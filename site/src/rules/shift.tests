@@ -35,6 +35,16 @@ test "a revision of any size stops at what the meter can pass, and touches no ot
   expect Day.all.map(day => shift.forecast.border.total(day)) == [10_800, 0, 10_800]
 }
 
+test "the border's valve opens again if the order is raised after it has closed" {
+  var shift = Shift(:tired_machines)
+  expect shift.add(:change(:border, :monday, -10_300))
+  shift.run_until(3)
+  expect shift.add(:change(:border, :monday, 470))
+  shift.run_until(6)
+  expect shift.run.readings.map(reading => Int(reading.flows.delivered.border))
+    == [450_000, 50_000, 0, 450_000, 20_000, 0]
+}
+
 test "nothing can be done to the hours that have gone" {
   var shift = Shift(:first_frost)
   shift.run_until(30)
