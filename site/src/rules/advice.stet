@@ -1,7 +1,8 @@
 // The console's recommendation. Any schedule may be proposed, by any means. It's tried here on the
 // real line, and what the plan says about itself is worked out from that trial.
-import ./calendar { shift_hours }
+import ./calendar { Time, shift_hours }
 import ./forecast { Forecast }
+import ./line { Line }
 import ./prices
 import ./route { Customer, Section }
 import ./run { Run }
@@ -32,6 +33,42 @@ pub fn Plan.harm_to_beat(self) -> Int {
   min(harm(@reductions), max(1, shown - margin))
 }
 
+// Whether every section is at least half a bar inside both of its limits.
+spec fn is_clear(line: Line) -> Bool {
+  every section: Section {
+    (2 * section.floor + 1) * 30_000 <= line.gas[Int(section)] <= (2 * section.ceiling - 1) * 30_000
+  }
+}
+
+// How close to the limits a run comes in the hours from `since` on: the kilograms by which each
+// section ends each hour past the clearance, all added up.
+pub fn crowding(run: Run, since: Time) -> Int {
+  claim result >= 0
+  claim (result == 0) == every hour in since..run.now() { is_clear(run.readings[hour].line) }
+
+  var total = 0
+  for hour in since..run.now() { total += past_clearance(run.readings[hour].line) }
+  total
+}
+
+fn past_clearance(line: Line) -> Int {
+  claim result >= 0 and (result == 0) == is_clear(line)
+
+  var total = 0
+  for i, section in Section.all {
+    room = min(line.gas[i] - section.floor_kg(), section.ceiling_kg() - line.gas[i])
+    total += max(0, prices.clearance_kg - room)
+  }
+
+  total
+}
+
+// Whether a plan runs no closer to the limits than another, or else saves a delivery by it.
+spec fn earns_its_crowding(plan: Plan, other: Plan, now: Time) -> Bool {
+  crowding(plan.projection, now) <= crowding(other.projection, now)
+    or harm(plan.reductions) < harm(other.reductions)
+}
+
 // Chooses between the schedule that's in force and a proposed one.
 pub fn recommend(run: Run, forecast: Forecast, current: Schedule, proposed: Schedule) -> Plan {
   // The projection is that of the plan's own schedule. Each of its hours holds a Line, and no Line
@@ -57,19 +94,30 @@ pub fn recommend(run: Run, forecast: Forecast, current: Schedule, proposed: Sche
   claim harm(Plan(run, forecast, current.then(proposed, run.now())).reductions)
     >= result.harm_to_beat()
 
+  // It runs closer to the limits than either schedule would only if that saves a delivery.
+  claim earns_its_crowding(result, Plan(run, forecast, current), run.now())
+  claim earns_its_crowding(
+    result,
+    Plan(run, forecast, current.then(proposed, run.now())),
+    run.now(),
+  )
+
   kept = Plan(run, forecast, current)
   changed = Plan(run, forecast, current.then(proposed, run.now()))
-  if is_worth_changing(kept, changed) { changed } else { kept }
+  if is_worth_changing(kept, changed, run.now()) { changed } else { kept }
 }
 
-// Unless a plan is plainly better, the dispatcher isn't asked to change to it for a gain of less
-// than this many tonnes.
+// Unless a plan is plainly better or further from the limits, the dispatcher isn't asked to change
+// to it for a gain of less than this many tonnes.
 const least_gain = 10
 
-fn is_worth_changing(kept: Plan, changed: Plan) -> Bool {
+fn is_worth_changing(kept: Plan, changed: Plan, now: Time) -> Bool {
   saved = harm(kept.reductions) - harm(changed.reductions)
   if saved < 0 { return false }
   if harm(changed.reductions) < kept.harm_to_beat() { return true }
+  eased = crowding(kept.projection, now) - crowding(changed.projection, now)
+  if eased > 0 { return true }
+  if eased < 0 and saved == 0 { return false }
   saved >= least_gain * route.kg_per_tonne
     or upkeep(kept.projection) - upkeep(changed.projection) >= F64(least_gain)
 }

@@ -32,3 +32,13 @@ test "a plan names what's still to be missed, and not what has been" {
   expect plan.reductions.map(cut => (cut.day.name, cut.kg))
     == [("tuesday", 240_000), ("wednesday", 240_000)]
 }
+
+test "a schedule that ends within half a bar of a floor gives way, however little is at stake" {
+  // Pass settles at 52.6 bar with Crag at 19%, and an hour at 15% takes it under 52.5.
+  clear = Setting { ..usual, loads: [80, 45, 19] }
+  close = Setting { ..usual, loads: [80, 45, 15] }
+  run = after(71, mild(), clear)
+  expect Plan(run, mild(), steady(close)).reductions == []
+  expect recommend(run, mild(), steady(close), steady(clear)).schedule.hours[71] == clear
+  expect recommend(run, mild(), steady(clear), steady(close)).schedule.hours[71] == clear
+}

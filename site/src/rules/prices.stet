@@ -1,9 +1,10 @@
 // What a plan is judged by. Every cost is in tonnes of fuel, so that they can be added up.
 import ./route { Customer, Section }
 
-// Plans stay this many bar inside the limits, so that the safety valves don't have to act. It has
+// Plans stay half a bar inside the limits, so that the safety valves don't have to act. It has
 // to cover a dip in the middle of an hour, which the search doesn't see.
-pub const clearance = 0.5
+pub const clearance_kg = route.kg_per_bar / 2
+pub const clearance = route.bar(clearance_kg)
 
 // Within this many bar of its floor, a section has little in hand for a trip.
 const cushion = 4.0
