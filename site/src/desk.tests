@@ -1,6 +1,6 @@
 import json
 import test_tabs { BrowserTab, css, open_blank_tab, open_tab, wait }
-import ./helpers { begin, number_in, plainly_better_move, run_hours, text_of }
+import ./helpers { begin, has_room, number_in, plainly_better_move, run_hours, text_of }
 import ./planner/benchmarks
 import ./rules/outages { Fix }
 
@@ -80,6 +80,21 @@ test "the first two shifts serve everyone when every plan is adopted" {
 
   expect text_of(worked(scenario, 72, [fix], is_advised: true), ".report h2")
     == "Everyone was served"
+}
+
+test "a plan that has no need to run close stays half a bar inside the limits" {
+  set_time_limit(120s)
+  (scenario, hour, fix, clear_from) = each(
+    (Scenario.first_frost, 19, Fix.spare, 19),  // The search used to stop at 0.47 bar.
+    (Scenario.long_night, 8, Fix.spare, 8),
+    (Scenario.first_frost, 39, Fix.spare, 39),   // The old schedule was kept, at 0.30 bar.
+    (Scenario.first_frost, 39, Fix.repair, 48),  // Tuesday has to run close, but not Wednesday.
+  )
+
+  seen = saved_shift(worked(scenario, hour, [fix], is_advised: true))
+  ahead = Plan(seen.run, seen.forecast, seen.schedule)
+  expect ahead.reductions == []
+  expect ahead.projection.readings[clear_from..].all(reading => has_room(reading.line))
 }
 
 // Works a shift with every plan adopted, and tries every slider move at each piece of news.

@@ -2,6 +2,7 @@
 import test_tabs { BrowserTab, css, open_tab }
 import ./rules/advice { Plan }
 import ./rules/forecast { Forecast }
+import ./rules/line { Line }
 import ./rules/run { Run }
 import ./rules/schedule { Control, Schedule }
 import ./rules/shortfalls { Shortfall }
@@ -77,4 +78,13 @@ fn weighted(cuts: [Shortfall]) -> (Int, Int) {
 
 fn is_far_under(after: Int, before: Int) -> Bool {
   before - after > 10_000 and (before - after) * 100 > before * 2
+}
+
+// Whether a line is at least half a bar inside every limit. The limits are written out again here.
+pub fn has_room(line: Line) -> Bool {
+  for i, (floor, ceiling) in [(50, 76), (50, 76), (48, 74), (48, 74), (52, 72), (52, 72)] {
+    if not (floor * 60_000 + 30_000 <= line.gas[i] <= ceiling * 60_000 - 30_000) { return false }
+  }
+
+  true
 }

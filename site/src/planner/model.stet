@@ -22,9 +22,10 @@ pub fn slot_of(customer: Customer) -> Size { Station.all.size + Int(customer) }
 // customers have asked for, in the same slots. `new_total` is set if the hour opens a day.
 pub data Stage { hour: Hour, most: Vector, wanted: Vector, new_total: F64? }
 
-pub data Model { start: Vector, handover: Vector, stages: List<Stage> }
+// `aim` is how many bar inside the limits the search tries to stay.
+pub data Model { start: Vector, handover: Vector, stages: List<Stage>, aim: F64 }
 
-pub fn Model.new(run: Run, forecast: Forecast) -> Model {
+pub fn Model.new(run: Run, forecast: Forecast, aim: F64) -> Model {
   today = day_of(run.now())
   still_owed = route.tonnes(forecast.agreed_kg(today) - run.delivered(:border, today))
   var stages = List<Stage>()
@@ -33,6 +34,7 @@ pub fn Model.new(run: Run, forecast: Forecast) -> Model {
     start: Section.all.map(section => run.line().pressure(section)) + [still_owed],
     handover: Section.all.map(section => run.start.pressure(section)),
     stages,
+    aim,
   }
 }
 
@@ -113,6 +115,6 @@ pub fn Model.state_cost(self, hour: Hour, slot: Size, value: F64, firmness: F64)
   }
 
   section = Section.all[slot]
-  cost = prices.thin_cushion(section, value).plus(prices.near_limit(section, value, firmness))
+  cost = prices.thin_cushion(section, value).plus(prices.near_limit(section, value, @aim, firmness))
   if hour + 1 == shift_hours { cost.plus(prices.handover(value, @handover[slot])) } else { cost }
 }

@@ -1,6 +1,6 @@
 // Proposes a schedule for the rest of the shift.
-import ../rules/advice { Plan }
-import ../rules/calendar { Time }
+import ../rules/advice { Plan, crowding }
+import ../rules/calendar { Day, Time, day_of }
 import ../rules/forecast { Forecast }
 import ../rules/orders
 import ../rules/prices
@@ -18,9 +18,9 @@ const first_loads: Vector = [90.0, 60.0, 40.0]
 // The search keeps clear of the limits, and nobody should go short just for the sake of that. So
 // before it gives up any gas, this tries running closer. What it says of past hours means nothing.
 pub fn propose(run: Run, forecast: Forecast) -> Schedule {
-  careful = search_for(run, forecast)
+  careful = search_for(run, forecast, prices.clearance)
   cuts = cuts_under(careful, run, forecast)
-  if cuts.is_empty() { return careful }
+  if cuts.is_empty() { return with_more_room(careful, run, forecast) }
 
   var bold = copy careful
   for cut in cuts { restore(edit bold, cut, run.now()) }
@@ -30,22 +30,58 @@ pub fn propose(run: Run, forecast: Forecast) -> Schedule {
   candidates.min_by(schedule => rank(schedule, run, forecast)) else careful
 }
 
-// Works on a proposal until no move of one slider plainly betters the plan that it leads to. That
-// plan may be the `current` schedule, which then has to meet the same test. Each move lowers the
-// harm, and a proposal that's plainly better is never turned down, so this ends.
+// Works on a proposal until no move of one slider plainly betters the plan that it leads to, and
+// that plan can be given no more room. The plan may be the `current` schedule, which then has to
+// meet the same tests. Each round lowers the harm, or else the crowding at no more harm, and a
+// proposal that betters `current` in either way is never turned down, so this ends.
 pub fn refine(
   run: Run,
   forecast: Forecast,
   current: Schedule,
   take proposal: Schedule,
 ) -> Schedule {
-  if cuts_under(proposal, run, forecast).is_empty() { return proposal }
+  drafted = Plan(run, forecast, proposal)
+  if drafted.reductions.is_empty() and crowding(drafted.projection, run.now()) == 0 {
+    return proposal
+  }
+
   trial = Trial(run, forecast)
   loop {
     plan = advice.recommend(run, forecast, current, proposal)
     proposal = sliders.better_move(trial, plan.schedule, plan.reductions, plan.harm_to_beat())
-      else return plan.schedule
+      else with_more_room(plan.schedule, run, forecast)
+    if proposal == plan.schedule { return proposal }
   }
+}
+
+// The search's limits are soft and its loads are rounded, so to be sure of the clearance it may
+// have to aim this many bar inside them.
+const wider_aims = [0.55, 0.8, 1.5]
+
+// Rounding alone can lose this much weighted gas. An aim that loses more is too wide for the line.
+const rounding_harm = 30 * route.kg_per_tonne
+
+// Takes a schedule further from the limits, wherever that costs customers nothing. One that has to
+// run close today needn't do so tomorrow, so this searches from now and again from each midnight.
+fn with_more_room(schedule: Schedule, run: Run, forecast: Forecast) -> Schedule {
+  var plan = Plan(run, forecast, schedule), reached = copy run
+  for day in Day.all[Int(day_of(run.now()))..] {
+    // While gas itself is going to run short, the plan needs all that the line can hold and give.
+    if plan.reductions.any(cut => cut.customer != :border and cut.last >= day.start) { continue }
+    for hour in reached.now()..day.start { reached.advance(forecast, plan.schedule.hours[hour]) }
+    from = reached.now()
+    for aim in wider_aims {
+      if crowding(plan.projection, from) == 0 { return plan.schedule }
+      tried = Plan(run, forecast, plan.schedule.then(search_for(reached, forecast, aim), from))
+      lost = harm(tried.reductions) - harm(plan.reductions)
+      if lost > rounding_harm { break }
+      if lost <= 0 and crowding(tried.projection, from) < crowding(plan.projection, from) {
+        plan = tried
+      }
+    }
+  }
+
+  plan.schedule
 }
 
 // Steady running that leaves the limits to the valves, which can get the last gas out of a drained
@@ -97,8 +133,8 @@ fn restore(edit schedule: Schedule, cut: Shortfall, now: Time) {
   }
 }
 
-fn search_for(run: Run, forecast: Forecast) -> Schedule {
-  model = Model(run, forecast)
+fn search_for(run: Run, forecast: Forecast, aim: F64) -> Schedule {
+  model = Model(run, forecast, aim)
   first_guess = model.stages.map(stage => first_loads + stage.wanted[first_loads.size..])
   choices = search.best_choices(model, first_guess)
 

@@ -42,11 +42,11 @@ pub fn thin_cushion(section: Section, pressure: F64) -> Cost {
 // Leaving the next shift with less gas in a section than this one was given.
 pub fn handover(pressure: F64, at_start: F64) -> Cost { under(pressure, at_start, 3.0) }
 
-// An hour that's spent past the clearance. `firmness` runs from near 0 to 1.
-pub fn near_limit(section: Section, pressure: F64, firmness: F64) -> Cost {
+// An hour that's spent within `aim` bar of a limit. `firmness` runs from near 0 to 1.
+pub fn near_limit(section: Section, pressure: F64, aim: F64, firmness: F64) -> Cost {
   weight = 3000.0 * firmness
-  under(pressure, F64(section.floor) + clearance, weight)
-    .plus(over(pressure, F64(section.ceiling) - clearance, weight))
+  under(pressure, F64(section.floor) + aim, weight)
+    .plus(over(pressure, F64(section.ceiling) - aim, weight))
 }
 
 // Ending a day with tonnes still owed at the border, or with too many sent. The price's sharp
