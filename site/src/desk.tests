@@ -1,6 +1,8 @@
 import json
 import test_tabs { BrowserTab, css, open_blank_tab, open_tab, wait }
-import ./helpers { begin, has_room, number_in, plainly_better_move, run_hours, text_of }
+import ./helpers {
+  begin, has_room, number_in, plainly_better_move, run_hours, text_of, way_to_keep_clear,
+}
 import ./planner/benchmarks
 import ./rules/outages { Fix }
 
@@ -97,13 +99,15 @@ test "a plan that has no need to run close stays half a bar inside the limits" {
   expect ahead.projection.readings[clear_from..].all(reading => has_room(reading.line))
 }
 
-// Works a shift with every plan adopted, and tries every slider move at each piece of news.
+// Works a shift with every plan adopted, and tries every slider move at each piece of news, both
+// for smaller cuts and for keeping clear of the limits.
 fn expect_sound_advice(scenario: Scenario, take fixes: List<Fix>) {
   tab = worked(scenario, 0, [], is_advised: true)
   for hour in 0..shift_hours {
     seen = saved_shift(tab)
     if hour == 0 or seen.log.last()?.at == hour {
       expect plainly_better_move(seen.run, seen.forecast, seen.schedule) == none
+      expect way_to_keep_clear(seen.run, seen.forecast, seen.schedule) == none
     }
 
     step(tab, edit fixes)

@@ -4,7 +4,7 @@ import ./rules/advice { Plan }
 import ./rules/forecast { Forecast }
 import ./rules/line { Line }
 import ./rules/run { Run }
-import ./rules/schedule { Control, Schedule }
+import ./rules/schedule { Control, Schedule, Setting }
 import ./rules/shortfalls { Shortfall }
 
 pub fn begin(name: Str) -> BrowserTab {
@@ -87,4 +87,48 @@ pub fn has_room(line: Line) -> Bool {
   }
 
   true
+}
+
+// If a schedule comes within half a bar of a limit, a plain way not to that takes nothing from any
+// delivery, if there is one. It tries every move of one slider, and steady running.
+pub fn way_to_keep_clear(run: Run, forecast: Forecast, schedule: Schedule) -> Text? {
+  if keeps_clear(run, forecast, schedule) { return none }
+  (now, cuts) = (run.now(), Plan(run, forecast, schedule).reductions)
+  for until in Set.of([min(now + 3, 72), now / 24 * 24 + 24, 72]) {
+    for control in Control.all {
+      for value in 0..=control.top {
+        var moved = copy schedule
+        for hour in now..until { moved.hours[hour].set(control, value) }
+        if keeps_clear(run, forecast, moved) and cuts_no_more(Plan(run, forecast, moved), cuts) {
+          return "{control.label} at {value} from hour {now} to {until}"
+        }
+      }
+    }
+  }
+
+  for load in 40..=100 by 10 {
+    for border in [450, 500, 600] {
+      steady = Schedule.steady(Setting { loads: [min(load + 30, 100), load, load - 20], border })
+      if keeps_clear(run, forecast, steady) and cuts_no_more(Plan(run, forecast, steady), cuts) {
+        return "Steady running from hour {now}, with Brook at {load} and the border at {border}"
+      }
+    }
+  }
+
+  none
+}
+
+fn keeps_clear(take run: Run, forecast: Forecast, schedule: Schedule) -> Bool {
+  while run.now() < 72 {
+    run.advance(forecast, schedule.hours[run.now()])
+    if not has_room(run.line()) { return false }
+  }
+
+  true
+}
+
+fn cuts_no_more(plan: Plan, cuts: [Shortfall]) -> Bool {
+  plan.reductions.all(new => {
+    cuts.any(cut => cut.customer == new.customer and cut.day == new.day and cut.kg >= new.kg)
+  })
 }

@@ -32,8 +32,8 @@ pub fn propose(run: Run, forecast: Forecast) -> Schedule {
 
 // Works on a proposal until no move of one slider plainly betters the plan that it leads to, and
 // that plan can be given no more room. The plan may be the `current` schedule, which then has to
-// meet the same tests. Each round lowers the harm, or else the crowding at no more harm, and a
-// proposal that betters `current` in either way is never turned down, so this ends.
+// meet the same tests. Each round lowers the harm, or else the crowding at no more harm, unless
+// it falls back to `current`. So a plan soon comes round again, which ends the work.
 pub fn refine(
   run: Run,
   forecast: Forecast,
@@ -46,11 +46,13 @@ pub fn refine(
   }
 
   trial = Trial(run, forecast)
+  var seen = List<Schedule>()
   loop {
     plan = advice.recommend(run, forecast, current, proposal)
+    if seen.has(plan.schedule) { return plan.schedule }
+    seen.push(plan.schedule)
     proposal = sliders.better_move(trial, plan.schedule, plan.reductions, plan.harm_to_beat())
       else with_more_room(plan.schedule, run, forecast)
-    if proposal == plan.schedule { return proposal }
   }
 }
 
@@ -66,12 +68,11 @@ const rounding_harm = 30 * route.kg_per_tonne
 fn with_more_room(schedule: Schedule, run: Run, forecast: Forecast) -> Schedule {
   var plan = Plan(run, forecast, schedule), reached = copy run
   for day in Day.all[Int(day_of(run.now()))..] {
-    // While gas itself is going to run short, the plan needs all that the line can hold and give.
-    if plan.reductions.any(cut => cut.customer != :border and cut.last >= day.start) { continue }
+    if runs_out_of_gas(plan, day.start) { continue }
     for hour in reached.now()..day.start { reached.advance(forecast, plan.schedule.hours[hour]) }
     from = reached.now()
     for aim in wider_aims {
-      if crowding(plan.projection, from) == 0 { return plan.schedule }
+      if crowding(plan.projection, from) == 0 { break }
       tried = Plan(run, forecast, plan.schedule.then(search_for(reached, forecast, aim), from))
       lost = harm(tried.reductions) - harm(plan.reductions)
       if lost > rounding_harm { break }
@@ -81,7 +82,18 @@ fn with_more_room(schedule: Schedule, run: Run, forecast: Forecast) -> Schedule 
     }
   }
 
-  plan.schedule
+  if runs_out_of_gas(plan, run.now()) or crowding(plan.projection, run.now()) == 0 {
+    return plan.schedule
+  }
+
+  // The search knows nothing of the valves, so it can be slow to get a line off a limit.
+  sliders.clearing_move(Trial(run, forecast), plan.schedule, plan.reductions) else plan.schedule
+}
+
+// Whether homes or the power station go short from this hour on. Until then a plan needs all that
+// the line can hold and give. The border doesn't count, since its meter alone can force a cut.
+fn runs_out_of_gas(plan: Plan, from: Time) -> Bool {
+  plan.reductions.any(cut => cut.customer != :border and cut.last >= from)
 }
 
 // Steady running that leaves the limits to the valves, which can get the last gas out of a drained

@@ -1,4 +1,4 @@
-import ../helpers { plainly_better_move }
+import ../helpers { has_room, plainly_better_move, way_to_keep_clear }
 import ../rules/calendar { Hour, shift_hours }
 import ../rules/forecast { mild }
 import ../rules/orders { Orders }
@@ -70,6 +70,21 @@ test "a drained line still meets the day's total, if running against the valves 
   expect cuts_under(propose(before_the_cold, cold(17)), before_the_cold, cold(17)) == []
 }
 
+test "a line that's found at a limit is brought clear within the hour, if one slider can do it" {
+  (degrees, now, before) = each(
+    (2, 63, Setting { loads: [73, 93, 7], border: 502 }),
+    (10, 28, Setting { loads: [73, 31, 26], border: 587 }),
+    (12, 37, Setting { loads: [96, 56, 0], border: 432 }),
+  )
+
+  run = after(now, cold(degrees), before)
+  expect not has_room(run.line())
+  in_force = Schedule.steady(before)
+  proposal = refine(run, cold(degrees), in_force, propose(run, cold(degrees)))
+  plan = advice.recommend(run, cold(degrees), in_force, proposal)
+  expect plan.projection.readings[now..].all(reading => has_room(reading.line))
+}
+
 test "a finished shift has nothing left to plan" {
   over = after(shift_hours, mild(), usual)
   expect planned(over, mild()) == over
@@ -113,7 +128,7 @@ test "the planner gives up no gas where plain steady running would serve everyon
   }
 }
 
-test "no slider plainly betters a new plan, whatever the line's state and the schedule in force" (
+test "no slider plainly betters a new plan's cuts or its room, whatever the line and its schedule" (
   before: Setting,
   now: Hour,
   chill: u8,
@@ -132,6 +147,7 @@ test "no slider plainly betters a new plan, whatever the line's state and the sc
   proposal = refine(run, forecast, in_force, propose(run, forecast))
   plan = advice.recommend(run, forecast, in_force, proposal)
   expect plainly_better_move(run, forecast, plan.schedule) == none
+  expect way_to_keep_clear(run, forecast, plan.schedule) == none
 }
 
 test "a schedule that's kept, for being as good as the proposal, is refined too" {

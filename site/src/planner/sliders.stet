@@ -1,5 +1,6 @@
 // Tries every move that a dispatcher could make with one slider: each control, at each value, for
 // each span. That's some 3,000 schedules, so each is run only for as long as it could be the best.
+import ../rules/advice { past_clearance }
 import ../rules/calendar { Day, Hour, Time, day_of, shift_hours }
 import ../rules/forecast { Forecast }
 import ../rules/line { Line }
@@ -32,9 +33,18 @@ export fn better_move(
 ) -> Schedule? {
   if cuts.is_empty() { return none }
   best = try trial.best_move(schedule, limit, (_, _) => true)
-  trial.best_move(schedule, limit, (customer, day) => {
-    cuts.any(cut => cut.customer == customer and cut.day == day)
-  }) else best
+  trial.best_move(schedule, limit, (customer, day) => is_cut(cuts, customer, day)) else best
+}
+
+// The schedule after a move that keeps it half a bar inside every limit, if any does so without
+// doing more harm or cutting anyone new.
+export fn clearing_move(trial: Trial, schedule: Schedule, cuts: List<Shortfall>) -> Schedule? {
+  limit = shortfalls.harm(cuts) + 1
+  trial.best_move(schedule, limit, (customer, day) => is_cut(cuts, customer, day), needs_room: true)
+}
+
+fn is_cut(cuts: [Shortfall], customer: Customer, day: Day) -> Bool {
+  cuts.any(cut => cut.customer == customer and cut.day == day)
 }
 
 // The move that leaves the least harm. Of equal moves, the shortest is taken, and its slider goes
@@ -44,6 +54,7 @@ fn Trial.best_move(
   schedule: Schedule,
   take limit: Int,
   may_cut: fn(Customer, Day) -> Bool,
+  needs_room: Bool = false,
 ) -> Schedule? {
   var best: Schedule? = none
   for until in Set.of(Reach.all.map(reach => reach.until(@now))) {
@@ -51,7 +62,9 @@ fn Trial.best_move(
       for value in nearest_first(control, schedule.hours[@now].get(control)) {
         var moved = copy schedule
         for edit setting in moved.hours[@now..until] { setting.set(control, value) }
-        if @harm_under(moved, limit, may_cut) is some(harm) { (best, limit) = (some(moved), harm) }
+        if @harm_under(moved, limit, may_cut, needs_room: needs_room) is some(harm) {
+          (best, limit) = (some(moved), harm)
+        }
       }
     }
   }
@@ -63,13 +76,14 @@ fn nearest_first(control: Control, present: Int) -> List<Int> {
   List.filled_by(control.top + 1, value => value).sorted_by(value => (value - present).abs())
 }
 
-// The harm that's still to come under a schedule, or none as soon as it's sure to reach `limit` or
-// makes a cut that it may not.
+// The harm that's still to come under a schedule, or none as soon as it's sure to reach `limit`,
+// makes a cut that it may not, or lacks the room that it needs.
 fn Trial.harm_under(
   self,
   schedule: Schedule,
   limit: Int,
   may_cut: fn(Customer, Day) -> Bool,
+  needs_room: Bool = false,
 ) -> Int? {
   // Until an hour has been run, it counts for the least that it could come to.
   var least = [0; shift_hours]
@@ -82,6 +96,7 @@ fn Trial.harm_under(
     reading = conditions.run(line, schedule.hours[hour], owed[Int(day)])
     delivered = reading.flows.delivered
     line = reading.line
+    if needs_room and past_clearance(line) > 0 { return none }
     owed[Int(day)] -= delivered.border
     missed = Amounts {
       homes: conditions.homes - delivered.homes,

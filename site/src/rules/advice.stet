@@ -51,7 +51,7 @@ pub fn crowding(run: Run, since: Time) -> Int {
   total
 }
 
-fn past_clearance(line: Line) -> Int {
+pub fn past_clearance(line: Line) -> Int {
   claim result >= 0 and (result == 0) == is_clear(line)
 
   var total = 0
