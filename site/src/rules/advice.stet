@@ -16,7 +16,28 @@ pub type Plan {
   pub readonly reductions: List<Shortfall>,
 }
 
+spec fn is_truthful(plan: Plan, run: Run, forecast: Forecast) -> Bool {
+  (cuts, projection) = (plan.reductions, plan.projection)
+
+  // The projection is that of the plan's own schedule. Each of its hours holds a Line, and no Line
+  // has a pressure outside its limits.
+  is_projected =
+    projection == run.project(forecast, plan.schedule) and projection.now() == shift_hours
+
+  // Every delivery that's still to come is made in full, or else the plan names it.
+  names_all = every customer: Customer {
+    every hour in run.now()..shift_hours { is_told(cuts, projection, forecast, customer, hour) }
+  }
+
+  // What it names is really short, by just the amount and over just the hours that it gives.
+  are_exact = every cut in cuts { is_exact(cut, projection, forecast, run.now()) }
+
+  is_projected and names_all and are_exact and has_no_repeats(cuts)
+}
+
 pub fn Plan.new(run: Run, forecast: Forecast, schedule: Schedule) -> Plan {
+  claim result.schedule == schedule and is_truthful(result, run, forecast)
+
   projection = run.project(forecast, schedule)
   Plan { schedule, projection, reductions: shortfalls.all(projection, forecast, since: run.now()) }
 }
@@ -71,21 +92,8 @@ spec fn earns_its_crowding(plan: Plan, other: Plan, now: Time) -> Bool {
 
 // Chooses between the schedule that's in force and a proposed one.
 pub fn recommend(run: Run, forecast: Forecast, current: Schedule, proposed: Schedule) -> Plan {
-  // The projection is that of the plan's own schedule. Each of its hours holds a Line, and no Line
-  // has a pressure outside its limits.
-  claim result.projection == run.project(forecast, result.schedule)
-  claim result.projection.now() == shift_hours
-
-  // Every delivery that's still to come is made in full, or else the plan names it.
-  claim every customer: Customer {
-    every hour in run.now()..shift_hours {
-      is_told(result.reductions, result.projection, forecast, customer, hour)
-    }
-  }
-
-  // What it names is really short, by just the amount and over just the hours that it gives.
-  claim every cut in result.reductions { is_exact(cut, result.projection, forecast, run.now()) }
-  claim has_no_repeats(result.reductions)
+  claim is_truthful(result, run, forecast)
+  claim result.schedule == current or result.schedule == current.then(proposed, run.now())
 
   // Taking the advice never does the customers more harm than ignoring it.
   claim harm(result.reductions) <= harm(Plan(run, forecast, current).reductions)

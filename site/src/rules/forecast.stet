@@ -31,7 +31,11 @@ pub fn Forecast.wanted_kg(self, customer: Customer, hour: Hour) -> Size {
 }
 
 // The kilograms that have to cross the border by the end of a day.
-pub fn Forecast.agreed_kg(self, day: Day) -> Int { @border.total(day) * kg_per_tonne }
+pub fn Forecast.agreed_kg(self, day: Day) -> Int {
+  claim result == @border.hourly[day.start..day.start + 24].sum() * 1000
+
+  @border.total(day) * kg_per_tonne
+}
 
 pub fn Forecast.top_load(self, station: Station, hour: Hour) -> Percent {
   // A station is held to the worst of its own outages, and by nothing else.

@@ -37,6 +37,11 @@ pub fn Setting.get(self, control: Control) -> Int {
 
 // A value past the end of a control's range sets it to that end.
 pub fn Setting.set(edit self, control: Control, value: Int) {
+  claim every other: Control {
+    @get(other)
+      == if other == control { max(0, min(value, control.top)) } else { (old self).get(other) }
+  }
+
   level = value.clamp(0, control.top)
   if control.station is some(station) {
     @loads[Int(station)] = level

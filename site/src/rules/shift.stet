@@ -72,10 +72,17 @@ spec fn keeps_the_past(before: Shift, after: Shift) -> Bool {
     }
 }
 
-pub fn Shift.adopt(edit self, schedule: Schedule) { @schedule = @schedule.then(schedule, @now()) }
+pub fn Shift.adopt(edit self, schedule: Schedule) {
+  claim identical(self, Shift { ..old self, schedule: @schedule })
+  claim every hour in @now()..shift_hours { @schedule.hours[hour] == schedule.hours[hour] }
+
+  @schedule = @schedule.then(schedule, @now())
+}
 
 // Sets a control for those of the hours `from..until` that are still to come.
 pub fn Shift.set(edit self, control: Control, value: Int, from: Time, until: Time) {
+  claim identical(self, Shift { ..old self, schedule: @schedule })
+
   var edited = copy @schedule
   for hour in from..until { edited.hours[hour].set(control, value) }
   @adopt(edited)
@@ -83,6 +90,7 @@ pub fn Shift.set(edit self, control: Control, value: Int, from: Time, until: Tim
 
 // Brings about an event now. Returns false if it had no effect.
 pub fn Shift.add(edit self, event: Event) -> Bool {
+  claim @run == old @run and @schedule == old @schedule
   claim result or identical(self, old self)
   claim if event is :change(buyer, day, tonnes) {
     keeps_other_orders(old self, self, buyer, day)
@@ -98,10 +106,29 @@ pub fn Shift.add(edit self, event: Event) -> Bool {
   has_happened
 }
 
+spec fn keeps_order(before: Shift, after: Shift, buyer: Buyer, hour: Hour) -> Bool {
+  match buyer {
+    :border => after.forecast.border.hourly[hour] == before.forecast.border.hourly[hour]
+    :power => after.forecast.power.hourly[hour] == before.forecast.power.hourly[hour]
+  }
+}
+
+spec fn revises(event: Event, buyer: Buyer, hour: Hour) -> Bool {
+  event is :change(who, day, _) and who == buyer and day.start <= hour < day.start + 24
+}
+
 // Runs an hour, and then hears whatever news comes at the start of the next.
 pub fn Shift.advance(edit self) {
   claim @now() == min(old @now() + 1, shift_hours) and @schedule == old @schedule
   claim old @is_over() or ran_as_set(@run, old @forecast, @schedule.hours[old @now()], old @now())
+
+  // An order changes only if this hour's news revises that buyer's order for that day.
+  claim every buyer: Buyer {
+    every hour in 0..shift_hours {
+      keeps_order(old self, self, buyer, hour)
+        or @script.any(dated => dated.at == @now() and revises(dated.event, buyer, hour))
+    }
+  }
 
   if @is_over() { return }
   hour = @now()
@@ -113,7 +140,7 @@ pub fn Shift.advance(edit self) {
 }
 
 fn Shift.happen(edit self, event: Event) -> Bool {
-  claim @run == old @run and @schedule == old @schedule
+  claim identical(self, Shift { ..old self, forecast: @forecast, log: @log })
   claim result or identical(self, old self)
   claim if event is :change(buyer, day, tonnes) {
     keeps_other_orders(old self, self, buyer, day)
