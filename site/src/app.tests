@@ -88,6 +88,17 @@ test "the keys adopt, undo, step and look ahead" {
   expect tab.texts(css("figcaption")) == ["Now · Mon 01:00 · 2 °C"]
 }
 
+test "the keys run the clock and speed it up, and help stops it" {
+  tab = open_tab("/")
+  for key in ["f", "p"] { tab.press(key) }
+  wait(1s)
+  tab.press("?")
+  wait(5s)
+  expect tab.has_text(css("dialog"), "The pipe is your store.")
+  tab.click("Close")
+  expect tab.texts(css(".clock")) == ["Monday 03:00"]
+}
+
 test "the keys are left to a field or a dialog that has the focus" {
   tab = open_tab("/")
   tab.press_in("New total, in tonnes", "n")

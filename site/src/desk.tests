@@ -64,6 +64,17 @@ test "the border isn't told of a cut just to give the power station a few tonnes
   expect cut.starts_with("Power station by ")
 }
 
+test "the hours that a cut is shown for are those in which its customer then goes short" {
+  set_time_limit(120s)
+  tab = worked(:tired_machines, 29, [:spare, :spare], is_advised: true)
+  shown = text_of(tab, ".cuts span")
+  run_hours(tab, 17)
+  readings = saved_shift(tab).run.readings
+  first = readings.find_where(it => it.flows.delivered.power < 150_000)
+  last = readings.find_last_where(it => it.flows.delivered.power < 150_000)
+  expect shown == "Tue 05:00–21:00" and first == 24 + 5 and last == 24 + 20
+}
+
 test "a cut that the border's meter forces is still named" {
   set_time_limit(120s)
   tab = worked(:moving_target, 42, [], is_advised: false)

@@ -35,6 +35,27 @@ test "an order that can't be kept is refused, with the reason" {
   expect tab.is_visible("Nothing has happened yet.")
 }
 
+test "the form holds a total to the gas that has really crossed, which then shuts the valve" {
+  tab = open_tab("/")
+  tab.type("Border flow", "500")
+  run_hours(tab, 2)
+  tab.type(total, "999")
+  expect text_of(tab, ".effect").starts_with("It can’t be under 1,000 t")
+  tab.type(total, "1000")
+  tab.click("Revise the order")
+  run_hours(tab, 1)
+  expect text_of(tab, ".crossed") == "1,000 t of 1,000 t"
+}
+
+test "a day's order can be canceled before any of it has crossed" {
+  tab = open_tab("/")
+  tab.type(total, "0")
+  tab.click("Revise the order")
+  run_hours(tab, 1)
+  expect text_of(tab, ".crossed") == "0 t of 0 t"
+  expect (tab.attribute(css(".done"), "style") else "").contains("100")
+}
+
 test "a total that's left in the form is checked again as the hours pass" {
   tab = open_tab("/")
   tab.type(total, "500")
