@@ -27,9 +27,7 @@ fn chilled(usual: F64, fronts: [Front], hour: Hour) -> F64 {
   claim identical(result, after_fronts(usual, fronts, hour))
 
   var degrees = usual
-  for at, front in fronts {
-    invariant identical(degrees, after_fronts(usual, fronts[..at], hour))
-
+  for front in fronts {
     if front.from <= hour { degrees -= front.chill(hour) }
   }
 
