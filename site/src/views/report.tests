@@ -37,6 +37,16 @@ test "a shift that follows every plan serves everyone, and is reported" {
   expect text_of(tab, ".clock") == "Monday 00:00" and tab.is_visible("Nothing has happened yet.")
 }
 
+test "a shift that takes all the advice matches “As advised”, even if a fix is ordered late" {
+  set_time_limit(120s)
+  tab = begin("First frost")
+  tab.click("Adopt new plans for me")
+  run_hours(tab, 42)
+  tab.click("Start the spare unit")
+  run_hours(tab, 30)
+  expect column(tab, 2) == column(tab, 1)
+}
+
 test "a shift that's left alone is reported as such" {
   set_time_limit(120s)
   tab = begin("Moving target")

@@ -73,3 +73,12 @@ test "the schedule can still be changed while a trip is unanswered, but no plan 
   for load in ["90", "95", "100"] { tab.type("Ashby load", load) }
   expect text_of(tab, ".station.ashby .figure") == "100%"
 }
+
+test "a fix's figures don't assume that another stopped station is never mended" {
+  set_time_limit(120s)
+  tab = open_tab("/")
+  for label in ["Trip", "Trip Crag", "Trip Ashby"] { tab.click(label) }
+  promised = text_of(tab, ".spare .result")
+  for _ in 0..2 { tab.click("Start the spare unit") }
+  expect promised == "{text_of(tab, ".advised b")} · {text_of(tab, ".advised span")}"
+}
