@@ -5,7 +5,6 @@ import ./planner/planner
 import ./rules/advice { Plan }
 import ./rules/calendar { Hour, Time, shift_hours }
 import ./rules/replay
-import ./rules/route { Station }
 import ./rules/scenarios { Event, Scenario }
 import ./rules/schedule { Control, Schedule }
 import ./rules/shift { Shift }
@@ -45,7 +44,7 @@ pub live plan = advice.recommend(@shift.run, @shift.forecast, @shift.schedule, @
 pub live is_on_plan = @plan.schedule == @shift.schedule
 
 // A station that has tripped, and is waiting for the dispatcher to choose a fix.
-pub live tripped = Station.all.first_where(station => @shift.forecast.needs_fix(station))
+pub live tripped = @shift.forecast.awaiting_fix()
 
 // There's no advice while a trip is unanswered, since it would assume that nothing is ever mended.
 pub live has_advice = not @is_on_plan and @tripped is none

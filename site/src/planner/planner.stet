@@ -18,6 +18,9 @@ const first_loads: Vector = [90.0, 60.0, 40.0]
 // The search keeps clear of the limits, and nobody should go short just for the sake of that. So
 // before it gives up any gas, this tries running closer. What it says of past hours means nothing.
 pub fn propose(run: Run, forecast: Forecast) -> Schedule {
+  // A plan that's made before a fix is chosen would take the station to be lost for good.
+  require forecast.awaiting_fix() is none
+
   careful = search_for(run, forecast, prices.clearance)
   cuts = cuts_under(careful, run, forecast)
   if cuts.is_empty() { return with_more_room(careful, run, forecast) }
@@ -40,6 +43,8 @@ pub fn refine(
   current: Schedule,
   take proposal: Schedule,
 ) -> Schedule {
+  require forecast.awaiting_fix() is none
+
   drafted = Plan(run, forecast, proposal)
   if drafted.reductions.is_empty() and crowding(drafted.projection, run.now()) == 0 {
     return proposal

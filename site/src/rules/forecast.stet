@@ -78,6 +78,14 @@ pub fn Forecast.needs_fix(self, station: Station) -> Bool {
   @outages.any(outage => outage.station == station and outage.work is none)
 }
 
+// The first station that's waiting for a fix, if any is.
+pub fn Forecast.awaiting_fix(self) -> Station? {
+  claim (result is none) == every outage in @outages { outage.work is not none }
+  claim if result is some(station) { @needs_fix(station) }
+
+  Station.all.first_where(station => @needs_fix(station))
+}
+
 // Returns false for a station that's already stopped, which has nothing to trip.
 pub fn Forecast.trip(edit self, station: Station, now: Hour) -> Bool {
   claim differ_only_for(old self, self, station, now)

@@ -82,3 +82,14 @@ test "a fix's figures don't assume that another stopped station is never mended"
   for _ in 0..2 { tab.click("Start the spare unit") }
   expect promised == "{text_of(tab, ".advised b")} · {text_of(tab, ".advised span")}"
 }
+
+test "a trip that's unanswered is still asked about after a reload" {
+  set_time_limit(120s)
+  tab = open_tab("/")
+  for label in ["Trip", "Trip Ashby"] { tab.click(label) }
+  figures = tab.texts(css(".trip .result"))
+  tab.reload()
+  expect figures.size == 2 and tab.texts(css(".trip .result")) == figures
+  tab.click("Start the spare unit")
+  expect figures[1] == "{text_of(tab, ".advised b")} · {text_of(tab, ".advised span")}"
+}
