@@ -33,8 +33,9 @@ pub live course = Plan(@shift.run, @shift.forecast, @shift.schedule)
 pub live all_shortfalls = shortfalls.all(@course.projection, @shift.forecast)
 
 // The planner is too slow to run at every change, so its answer is kept for as long as it's good.
-// A shift that was saved with its plans being adopted already has its plan, as its schedule.
-var proposal = if @is_automatic {
+// A shift that was saved with its plans being adopted already has its plan, as its schedule, and
+// one that was saved with a trip unanswered gets its plan with the fix.
+var proposal = if @is_automatic or @shift.forecast.awaiting_fix() is not none {
   @shift.schedule
 } else {
   refined(planner.propose(@shift.run, @shift.forecast))

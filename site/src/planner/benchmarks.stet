@@ -7,10 +7,12 @@ import ./planner
 
 pub fn left_alone(shift: Shift) -> Shift { replay.record(shift).work(again => again.schedule) }
 
-// A new plan is adopted at the start, and after each piece of news.
+// A new plan is adopted at the start, and after each piece of news. As at the console, there's none
+// while a trip is unanswered.
 pub fn as_advised(shift: Shift) -> Shift {
   var planned_for: Forecast? = none
   replay.record(shift).work(again => {
+    if again.forecast.awaiting_fix() is not none { return again.schedule }
     is_planned = planned_for == again.forecast
     if is_planned and not again.has_news() { return again.schedule }
     planned_for = again.forecast

@@ -11,10 +11,15 @@ import ../words
 import ./news
 
 pub view Trip(station: Station) {
+  live others = Station.all.filter(it => it != station and desk.shift.forecast.needs_fix(it))
+
   <section class="panel trip" aria-label="Compressor trip">
     <h2 class="eyebrow">"Compressor trip"</h2>
     <p class="headline">"{station.label} has stopped"</p>
     <p>"It stays stopped until you choose. Each figure is for the plan that would follow."</p>
+    for other in @others {
+      <p class="assumed">"The figures assume that {other.label} gets its spare unit."</p>
+    }
     for fix in Fix.all { <Choice station={station} fix={fix}/> }
   </section>
 }
@@ -54,7 +59,11 @@ fn who_is_short(cuts: [Shortfall]) -> Text {
   parts.join(", ")
 }
 
+// A plan needs a fix for every stopped station, so any other gets the same one under both choices.
 fn mended(take forecast: Forecast, station: Station, fix: Fix, now: Time) -> Forecast {
-  _ = forecast.mend(station, fix, now)
+  for other in Station.all {
+    _ = forecast.mend(other, if other == station { fix } else { :spare }, now)
+  }
+
   forecast
 }

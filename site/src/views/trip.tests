@@ -78,8 +78,12 @@ test "a fix's figures don't assume that another stopped station is never mended"
   set_time_limit(120s)
   tab = open_tab("/")
   for label in ["Trip", "Trip Crag", "Trip Ashby"] { tab.click(label) }
-  promised = text_of(tab, ".spare .result")
-  for _ in 0..2 { tab.click("Start the spare unit") }
+  expect text_of(tab, ".assumed") == "The figures assume that Crag gets its spare unit."
+  fix = each(Fix.all)
+  promised = text_of(tab, ".{fix.name} .result")
+  tab.click(fix.label)
+  expect tab.count(css(".assumed")) == 0
+  tab.click("Start the spare unit")
   expect promised == "{text_of(tab, ".advised b")} · {text_of(tab, ".advised span")}"
 }
 
