@@ -97,3 +97,16 @@ test "a trip that's unanswered is still asked about after a reload" {
   tab.click("Start the spare unit")
   expect figures[1] == "{text_of(tab, ".advised b")} · {text_of(tab, ".advised span")}"
 }
+
+test "a repair doesn't promise full strength while an earlier spare unit's limit still holds" {
+  set_time_limit(120s)
+  tab = open_tab("/")
+  for label in ["Trip", "Trip Ashby", "Start the spare unit"] { tab.click(label) }
+  run_hours(tab, 2)
+  tab.click("Trip Ashby")
+  expect text_of(tab, ".repair .promise")
+    == "Ashby is stopped until Mon 07:00, then at most 65% until Mon 15:00."
+  tab.click("Repair the main unit")
+  run_hours(tab, 5)
+  expect text_of(tab, ".station.ashby .figure").ends_with("%, spare")
+}
