@@ -1,6 +1,8 @@
 import test_tabs { css, open_tab }
 import ../helpers { run_hours, text_of }
-import ../rules/outages { Work }
+import ../rules/outages { Fix, Work }
+import ../rules/route { Station }
+import ../rules/shift { Shift }
 
 expect promise(Work { fix: :repair, ordered: 69 }) == "stopped until the shift ends."
 
@@ -18,4 +20,34 @@ test "the bulletin gives the briefing, and then the latest news" with test_tabs 
   expect text_of(tab, ".bulletin .item") == "New forecast: 4 °C colder from Tue 12:00 to Wed 04:00."
   run_hours(tab, 5)
   expect text_of(tab, ".bulletin .item") == "Monday’s border total was missed by 450 t."
+}
+
+// The hour that the words after `lead` name, if they're there.
+fn hour_after(words: Str, lead: Str) -> Int? {
+  rest = try words.cut_text(lead).1
+  if rest.starts_with("the shift ends") { return 72 }
+  List.filled_by(72, hour => stamp(hour)).find_where(name => rest.starts_with(name))
+}
+
+type Step = wait(u8) | trip(Station) | mend(Station, Fix)
+
+test "a station does just what was said of it when its fix was ordered" (steps: List<Step>) {
+  var shift = Shift(:moving_target)
+  for step in steps {
+    match step {
+      :wait(hours) => for _ in 0..hours % 8 { shift.advance() }
+      :trip(station) => _ = shift.add(:trip(station))
+      :mend(station, fix) => {
+        _ = shift.add(:trip(station))
+        if not shift.add(:mend(station, fix)) { continue }
+        said = tell(shift.log[shift.log.size - 1].news)
+        restarts = hour_after(said, "stopped until ") else panic("it should say when")
+        is_whole_at = hour_after(said, "at most 65% until ") else restarts
+        for hour in shift.now()..72 {
+          expect shift.forecast.top_load(station, hour)
+            == if hour < restarts { 0 } else if hour < is_whole_at { 65 } else { 100 }
+        }
+      }
+    }
+  }
 }
