@@ -52,6 +52,24 @@ pub fn Forecast.top_load(self, station: Station, hour: Hour) -> Percent {
   top
 }
 
+// When a station next runs at all, and when it's next whole. Either may be the shift's end.
+pub data Recovery { restarts: Time, ends: Time }
+
+pub fn Forecast.recovery(self, station: Station, now: Time) -> Recovery {
+  Recovery {
+    restarts: @first_hour_at(1, station, now),
+    ends: @first_hour_at(100, station, now),
+  }
+}
+
+fn Forecast.first_hour_at(self, load: Percent, station: Station, now: Time) -> Time {
+  for hour in now..shift_hours {
+    if @top_load(station, hour) >= load { return hour }
+  }
+
+  shift_hours
+}
+
 // Whether two forecasts say the same of an hour: its weather, its orders and its outages.
 pub spec fn agree_on(before: Forecast, after: Forecast, hour: Hour) -> Bool {
   identical(after.weather.temperature(hour), before.weather.temperature(hour))

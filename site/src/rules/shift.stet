@@ -1,8 +1,7 @@
 // One shift at the console: the line so far, what's known of the hours ahead, and the schedule.
 import ./calendar { Day, Hour, Time, day_of, shift_hours }
-import ./forecast { Buyer, Forecast, agree_on }
+import ./forecast { Buyer, Forecast, Recovery, agree_on }
 import ./orders { Rate }
-import ./outages { Work }
 import ./route { Customer, Station, kg_per_tonne }
 import ./run { Run, ran_as_set }
 import ./scenarios { Dated, Event, Scenario }
@@ -14,7 +13,7 @@ pub type News =
   | cold(Front)
   | revised(buyer: Buyer, day: Day, was: Int, total: Int)
   | tripped(Station)
-  | work_ordered(Station, Work)
+  | work_ordered(Station, Recovery)
   | restored(Station)
   | went_short(Customer)
   | day_closed(day: Day, short_kg: Int)
@@ -163,7 +162,7 @@ fn Shift.happen(edit self, event: Event) -> Bool {
     }
     :mend(station, fix) => {
       if not @forecast.mend(station, fix, now) { return false }
-      :work_ordered(station, Work { fix, ordered: now })
+      :work_ordered(station, @forecast.recovery(station, now))
     }
   }
 

@@ -1,7 +1,8 @@
 // The latest news, in a strip above the picture.
 import icons { Icon }
 import ../desk
-import ../rules/calendar { stamp }
+import ../rules/calendar { Time, stamp }
+import ../rules/forecast { Recovery }
 import ../rules/outages
 import ../rules/shift { News }
 import ../words
@@ -39,7 +40,7 @@ fn tell(news: News) -> Text {
       "New forecast: {front.degrees} °C colder from {stamp(front.from)} to {stamp(front.until)}."
     :revised(buyer, day, was, total) => "{buyer.customer.label} order for {day.label} revised from {words.whole(was)} to {words.whole(total)}."
     :tripped(station) => "{station.label} compressor has tripped."
-    :work_ordered(station, work) => "{station.label}: {promise(work)}"
+    :work_ordered(station, recovery) => "{station.label}: {promise(recovery)}"
     :restored(station) => "{station.label} is back to full strength."
     :went_short(:homes) => "Homes are going short of gas."
     :went_short(customer) => "{customer.label} is getting less than it ordered."
@@ -49,14 +50,14 @@ fn tell(news: News) -> Text {
   }
 }
 
-// What a station will be able to do, once this work is ordered.
-pub fn promise(work: outages.Work) -> Text {
-  stopped = "stopped until {when(work.restarts())}"
-  if work.fix.spare_hours == 0 or work.restarts() >= calendar.shift_hours { return "{stopped}." }
-  "{stopped}, then at most {outages.spare_load}% until {when(work.ends())}."
+// What a station will be able to do, once its fix is ordered.
+pub fn promise(recovery: Recovery) -> Text {
+  stopped = "stopped until {when(recovery.restarts)}"
+  if recovery.ends == recovery.restarts { return "{stopped}." }
+  "{stopped}, then at most {outages.spare_load}% until {when(recovery.ends)}."
 }
 
-fn when(time: Int) -> Text {
+fn when(time: Time) -> Text {
   if time < calendar.shift_hours { stamp(time) } else { "the shift ends" }
 }
 

@@ -1,13 +1,17 @@
 import test_tabs { css, open_tab }
 import ../helpers { run_hours, text_of }
-import ../rules/outages { Fix, Work }
+import ../rules/outages { Fix }
 import ../rules/route { Station }
 import ../rules/shift { Shift }
 
-expect promise(Work { fix: :repair, ordered: 69 }) == "stopped until the shift ends."
+fn promised(fix: Fix, now: calendar.Hour) -> Text {
+  var forecast = Shift(:moving_target).forecast
+  _ = forecast.trip(:crag, now) and forecast.mend(:crag, fix, now)
+  promise(forecast.recovery(:crag, now))
+}
 
-expect promise(Work { fix: :spare, ordered: 63 })
-  == "stopped until Wed 16:00, then at most 65% until the shift ends."
+expect promised(:repair, 69) == "stopped until the shift ends."
+expect promised(:spare, 63) == "stopped until Wed 16:00, then at most 65% until the shift ends."
 
 test "the bulletin gives the briefing, and then the latest news" with test_tabs {
   tab = open_tab("/")

@@ -4,7 +4,7 @@ import ../planner/planner
 import ../rules/advice
 import ../rules/calendar { Time }
 import ../rules/forecast { Forecast }
-import ../rules/outages { Fix, Work }
+import ../rules/outages { Fix }
 import ../rules/route { Customer, Station }
 import ../rules/shortfalls { Shortfall }
 import ../words
@@ -37,7 +37,7 @@ view Choice(station: Station, fix: Fix) {
   <div class="choice {fix.name}">
     <button on.click={desk.bring_about(:mend(station, fix))}>{fix.label}</button>
     <p class="promise">
-      "{station.label} is {news.promise(Work { fix, ordered: desk.shift.now() })}"
+      "{station.label} is {news.promise(@forecast.recovery(station, @run.now()))}"
     </p>
     <p class="result">
       <b class={if @short > 0 { "harm" } else { "good" }}>
