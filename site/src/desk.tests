@@ -57,6 +57,13 @@ test "a large cut is no more than 2% over what one slider is known to reach" {
   expect 0 < weighted_cuts(worked(scenario, hour, [fix, fix], is_advised)) <= most
 }
 
+test "gas isn't cut just to keep half a bar in hand" {
+  set_time_limit(120s)
+
+  // A schedule that comes within 0.2 bar of a floor is known to cut only 259 t.
+  expect 0 < weighted_cuts(worked(:long_night, 17, [], is_advised: true)) <= 265
+}
+
 test "the border isn't told of a cut just to give the power station a few tonnes more" {
   set_time_limit(120s)
   tab = worked(:tired_machines, 29, [each(Fix.all), each(Fix.all)], is_advised: true)
