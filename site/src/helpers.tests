@@ -80,9 +80,26 @@ fn is_far_under(after: Int, before: Int) -> Bool {
   before - after > 10_000 and (before - after) * 100 > before * 2
 }
 
-// Whether a line is at least half a bar inside every limit. The limits are written out again here.
+// Each section's limits in bar, written out again.
+const limits = [(50, 76), (50, 76), (48, 74), (48, 74), (52, 72), (52, 72)]
+
+// Whether a schedule makes a small cut to homes or the power station, though no section ever comes
+// within a third of a bar of its floor. A third of a bar in all six is 120 t, which is over a fifth
+// of such a cut. The border doesn't count, since its meter alone can force a cut.
+pub fn cuts_with_gas_in_hand(run: Run, forecast: Forecast, schedule: Schedule) -> Bool {
+  plan = Plan(run, forecast, schedule)
+  for reading in plan.projection.readings[run.now()..] {
+    for i, (floor, _) in limits {
+      if reading.line.gas[i] < floor * 60_000 + 20_000 { return false }
+    }
+  }
+
+  plan.reductions.any(cut => cut.customer != :border) and weighted(plan.reductions).0 < 500_000
+}
+
+// Whether a line is at least half a bar inside every limit.
 pub fn has_room(line: Line) -> Bool {
-  for i, (floor, ceiling) in [(50, 76), (50, 76), (48, 74), (48, 74), (52, 72), (52, 72)] {
+  for i, (floor, ceiling) in limits {
     if not (floor * 60_000 + 30_000 <= line.gas[i] <= ceiling * 60_000 - 30_000) { return false }
   }
 

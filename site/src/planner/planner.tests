@@ -1,4 +1,4 @@
-import ../helpers { has_room, plainly_better_move, way_to_keep_clear }
+import ../helpers { cuts_with_gas_in_hand, has_room, plainly_better_move, way_to_keep_clear }
 import ../rules/calendar { Hour, shift_hours }
 import ../rules/forecast { mild }
 import ../rules/orders { Orders }
@@ -103,6 +103,16 @@ test "no rule of thumb does less harm than the plan" {
       }
     }
   }
+}
+
+test "a plan draws the line down before it makes a small cut" {
+  set_time_limit(120s)
+  forecast = tripped(each(16, 18, 20, 22, 24, 28), each(Station.all), each(Fix.all))
+  run = after(each(0, 16, 30), forecast, usual)
+  in_force = Schedule.steady(usual)
+  proposal = refine(run, forecast, in_force, propose(run, forecast))
+  plan = advice.recommend(run, forecast, in_force, proposal)
+  expect not cuts_with_gas_in_hand(run, forecast, plan.schedule)
 }
 
 test "the planner gives up no gas where plain steady running would serve everyone" (
