@@ -11,6 +11,13 @@ pub fn dot(a: [F64], b: [F64]) -> F64 {
   total
 }
 
+// The matrix that's a part of the way from one to another.
+pub fn blend(from: Matrix, to: Matrix, part: F64) -> Matrix {
+  List.filled_by(from.size, row => List.filled_by(from[row].size, column => {
+    from[row][column] + part * (to[row][column] - from[row][column])
+  }))
+}
+
 pub fn times(matrix: [Vector], vector: [F64]) -> Vector { matrix.map(row => dot(row, vector)) }
 
 // The curvature of a cost as it's felt along each pair of these directions.

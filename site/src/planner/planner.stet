@@ -8,7 +8,7 @@ import ../rules/route
 import ../rules/run { Run }
 import ../rules/schedule { Schedule, Setting }
 import ../rules/shortfalls { Shortfall, harm }
-import ./matrix { Vector }
+import ./matrix { Matrix, Vector }
 import ./model { Model, Stage, slot_of }
 import ./search
 import ./sliders { Trial }
@@ -33,10 +33,11 @@ pub fn propose(run: Run, forecast: Forecast) -> Schedule {
   candidates.min_by(schedule => rank(schedule, run, forecast)) else careful
 }
 
-// Works on a proposal until no move of one slider plainly betters the plan that it leads to, and
-// that plan can be given no more room. The plan may be the `current` schedule, which then has to
-// meet the same tests. Each round lowers the harm, or else the crowding at no more harm, unless
-// it falls back to `current`. So a plan soon comes round again, which ends the work.
+// Works on a proposal until neither a move of one slider nor running closer to the limits plainly
+// betters the plan that it leads to, and that plan can be given no more room. The plan may be the
+// `current` schedule, which then has to meet the same tests. Each round lowers the harm, or else
+// the crowding at no more harm, unless it falls back to `current`. So a plan soon comes round
+// again, which ends the work.
 pub fn refine(
   run: Run,
   forecast: Forecast,
@@ -51,14 +52,42 @@ pub fn refine(
   }
 
   trial = Trial(run, forecast)
+  closer = if drafted.reductions.is_empty() { [] } else { closer_plans(run, forecast) }
   var seen = List<Schedule>()
   loop {
     plan = advice.recommend(run, forecast, current, proposal)
     if seen.has(plan.schedule) { return plan.schedule }
     seen.push(plan.schedule)
     proposal = sliders.better_move(trial, plan.schedule, plan.reductions, plan.harm_to_beat())
+      else with_less_room(plan, closer)
       else with_more_room(plan.schedule, run, forecast)
   }
+}
+
+// The clearance holds back gas that customers could have, so a search may also aim this close.
+const narrow_aim = 0.1
+
+// That close, a valve can act in the middle of an hour and cut someone else. So these plans go each
+// tenth of the way there from the usual aim.
+fn closer_plans(run: Run, forecast: Forecast) -> List<Plan> {
+  model = Model(run, forecast, narrow_aim)
+  (careful, close) = (choices_for(Model(run, forecast, prices.clearance)), choices_for(model))
+  List.filled_by(10, i => {
+    blended = schedule_of(model, matrix.blend(careful, close, F64(i + 1) / 10.0))
+    Plan(run, forecast, with_fewer_cuts(blended, run, forecast))
+  })
+}
+
+// The best of the `closer` plans that cut nobody new, and save a fifth of the harm. The gas that
+// they give up is what would meet the next trip, so it isn't spent on less.
+fn with_less_room(plan: Plan, closer: [Plan]) -> Schedule? {
+  limit = min(plan.harm_to_beat(), harm(plan.reductions) * 4 / 5)
+  better = closer.filter(other => {
+    harm(other.reductions) < limit
+      and other.reductions.all(cut => sliders.is_cut(plan.reductions, cut.customer, cut.day))
+  })
+
+  better.min_by(other => harm(other.reductions))?.schedule
 }
 
 // The search's limits are soft and its loads are rounded, so to be sure of the clearance it may
@@ -152,9 +181,15 @@ fn restore(edit schedule: Schedule, cut: Shortfall, now: Time) {
 
 fn search_for(run: Run, forecast: Forecast, aim: F64) -> Schedule {
   model = Model(run, forecast, aim)
-  first_guess = model.stages.map(stage => first_loads + stage.wanted[first_loads.size..])
-  choices = search.best_choices(model, first_guess)
+  schedule_of(model, choices_for(model))
+}
 
+fn choices_for(model: Model) -> Matrix {
+  first_guess = model.stages.map(stage => first_loads + stage.wanted[first_loads.size..])
+  search.best_choices(model, first_guess)
+}
+
+fn schedule_of(model: Model, choices: Matrix) -> Schedule {
   var schedule = Schedule.steady(Setting { loads: [0, 0, 0], border: 0 })
   var border_carry = 0.0
   for at, stage in model.stages {

@@ -43,7 +43,7 @@ export fn clearing_move(trial: Trial, schedule: Schedule, cuts: List<Shortfall>)
   trial.best_move(schedule, limit, (customer, day) => is_cut(cuts, customer, day), needs_room: true)
 }
 
-fn is_cut(cuts: [Shortfall], customer: Customer, day: Day) -> Bool {
+pub fn is_cut(cuts: [Shortfall], customer: Customer, day: Day) -> Bool {
   cuts.any(cut => cut.customer == customer and cut.day == day)
 }
 

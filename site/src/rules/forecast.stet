@@ -56,10 +56,7 @@ pub fn Forecast.top_load(self, station: Station, hour: Hour) -> Percent {
 pub data Recovery { restarts: Time, ends: Time }
 
 pub fn Forecast.recovery(self, station: Station, now: Time) -> Recovery {
-  Recovery {
-    restarts: @first_hour_at(1, station, now),
-    ends: @first_hour_at(100, station, now),
-  }
+  Recovery { restarts: @first_hour_at(1, station, now), ends: @first_hour_at(100, station, now) }
 }
 
 fn Forecast.first_hour_at(self, load: Percent, station: Station, now: Time) -> Time {
