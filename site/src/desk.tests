@@ -109,7 +109,7 @@ test "a plan that has no need to run close stays half a bar inside the limits" {
     (Scenario.first_frost, 19, Fix.spare, 19),  // The search used to stop at 0.47 bar.
     (Scenario.long_night, 8, Fix.spare, 8),
     (Scenario.first_frost, 39, Fix.spare, 39),   // The old schedule was kept, at 0.30 bar.
-    (Scenario.first_frost, 39, Fix.repair, 48),  // Tuesday has to run close, but not Wednesday.
+    (Scenario.first_frost, 39, Fix.repair, 44),  // It has to run close only until Crag is back.
   )
 
   seen = saved_shift(worked(scenario, hour, [fix], is_advised: true))
