@@ -1,8 +1,8 @@
 import json
 import test_tabs { BrowserTab, css, open_blank_tab, open_tab, wait }
 import ./helpers {
-  begin, cuts_with_gas_in_hand, has_room, number_in, plainly_better_move, run_hours, text_of,
-  way_to_keep_clear,
+  begin, cuts_with_gas_in_hand, has_room, needless_return, number_in, plainly_better_move,
+  run_hours, text_of, way_to_keep_clear,
 }
 import ./planner/benchmarks
 import ./rules/outages { Fix }
@@ -127,6 +127,7 @@ fn expect_sound_advice(scenario: Scenario, take fixes: List<Fix>) {
     if hour == 0 or seen.log.last()?.at == hour {
       expect plainly_better_move(seen.run, seen.forecast, seen.schedule) == none
       expect way_to_keep_clear(seen.run, seen.forecast, seen.schedule) == none
+      expect needless_return(seen.run, seen.forecast, seen.schedule) == none
       expect not cuts_with_gas_in_hand(seen.run, seen.forecast, seen.schedule)
     }
 

@@ -1,5 +1,6 @@
 // Steps and readings that the page's tests share.
 import test_tabs { BrowserTab, css, open_tab }
+import ./planner/planner
 import ./rules/advice { Plan }
 import ./rules/forecast { Forecast }
 import ./rules/line { Line }
@@ -130,6 +131,24 @@ pub fn way_to_keep_clear(run: Run, forecast: Forecast, schedule: Schedule) -> Te
         return "Steady running from hour {now}, with Brook at {load} and the border at {border}"
       }
     }
+  }
+
+  none
+}
+
+// An hour at which the line is clear and only the border is still to be cut, from which a schedule
+// comes close to a limit again, though a plan made then wouldn't and would take no more from anyone.
+pub fn needless_return(take run: Run, forecast: Forecast, schedule: Schedule) -> Int? {
+  while not keeps_clear(run, forecast, schedule) {
+    cuts = Plan(run, forecast, schedule).reductions
+    if has_room(run.line()) and cuts.all(cut => cut.customer == :border) {
+      anew = planner.propose(run, forecast)
+      if keeps_clear(run, forecast, anew) and cuts_no_more(Plan(run, forecast, anew), cuts) {
+        return run.now()
+      }
+    }
+
+    run.advance(forecast, schedule.hours[run.now()])
   }
 
   none

@@ -1,4 +1,4 @@
-import ../helpers { plainly_better_move, way_to_keep_clear }
+import ../helpers { needless_return, plainly_better_move, way_to_keep_clear }
 import ../rules/outages { Fix }
 import ../rules/route { Station }
 import ../rules/scenarios { Scenario }
@@ -46,6 +46,7 @@ test "in a surprise, no slider plainly betters the advice at any news" {
       advised = as_advised(shift)
       expect plainly_better_move(advised.run, advised.forecast, advised.schedule) == none
       expect way_to_keep_clear(advised.run, advised.forecast, advised.schedule) == none
+      expect needless_return(advised.run, advised.forecast, advised.schedule) == none
     }
 
     shift.advance()
