@@ -137,7 +137,8 @@ pub fn way_to_keep_clear(run: Run, forecast: Forecast, schedule: Schedule) -> Te
 }
 
 // An hour at which the line is clear and only the border is still to be cut, from which a schedule
-// comes close to a limit again, though a plan made then wouldn't and would take no more from anyone.
+// comes close to a limit again, though a plan made then wouldn't and would take no more from
+// anyone.
 pub fn needless_return(take run: Run, forecast: Forecast, schedule: Schedule) -> Int? {
   while not keeps_clear(run, forecast, schedule) {
     cuts = Plan(run, forecast, schedule).reductions

@@ -1,6 +1,6 @@
 // Proposes a schedule for the rest of the shift.
-import ../rules/advice { Plan, crowding }
-import ../rules/calendar { Day, Time, day_of }
+import ../rules/advice { Plan, crowding, past_clearance }
+import ../rules/calendar { Time, day_of, shift_hours }
 import ../rules/forecast { Forecast }
 import ../rules/orders
 import ../rules/prices
@@ -98,13 +98,14 @@ const wider_aims = [0.55, 0.8, 1.5]
 const rounding_harm = 30 * route.kg_per_tonne
 
 // Takes a schedule further from the limits, wherever that costs customers nothing. One that has to
-// run close today needn't do so tomorrow, so this searches from now and again from each midnight.
+// run close now needn't do so later, so this searches from now, from each midnight, and from each
+// hour at which the line comes clear.
 fn with_more_room(schedule: Schedule, run: Run, forecast: Forecast) -> Schedule {
   var plan = Plan(run, forecast, schedule), reached = copy run
-  for day in Day.all[Int(day_of(run.now()))..] {
-    if runs_out_of_gas(plan, day.start) { continue }
-    for hour in reached.now()..day.start { reached.advance(forecast, plan.schedule.hours[hour]) }
-    from = reached.now()
+  for from in run.now()..shift_hours {
+    is_fresh_start = from == run.now() or from == day_of(from).start or comes_clear(plan, from)
+    if not is_fresh_start or runs_out_of_gas(plan, from) { continue }
+    for hour in reached.now()..from { reached.advance(forecast, plan.schedule.hours[hour]) }
     for aim in wider_aims {
       if crowding(plan.projection, from) == 0 { break }
       tried = Plan(run, forecast, plan.schedule.then(search_for(reached, forecast, aim), from))
@@ -122,6 +123,13 @@ fn with_more_room(schedule: Schedule, run: Run, forecast: Forecast) -> Schedule 
 
   // The search knows nothing of the valves, so it can be slow to get a line off a limit.
   sliders.clearing_move(Trial(run, forecast), plan.schedule, plan.reductions) else plan.schedule
+}
+
+// Whether the hour that ends at this time takes the line from close to a limit to clear of them
+// all.
+fn comes_clear(plan: Plan, time: Time) -> Bool {
+  past_clearance(plan.projection.line_at(time - 1)) > 0
+    and past_clearance(plan.projection.line_at(time)) == 0
 }
 
 // Whether homes or the power station go short from this hour on. Until then a plan needs all that
