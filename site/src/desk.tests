@@ -200,7 +200,12 @@ test "a plan that comes during a touch that leaves no mark is adopted, and outla
   tab.finger_down(css(".control-ashby .plot"), 2.0, 50.0)
   wait(1500ms)
   expect text_of(tab, ".clock") == "Monday 09:00" and text_of(tab, ".own b") == "447 t short"
-  if each(true, false) { tab.cancel_touch() } else { tab.finger_up() }
+  match each("canceled", "lifted", "still down") {
+    "canceled" => tab.cancel_touch()
+    "lifted" => tab.finger_up()
+    else => {}
+  }
+
   tab.reload()
   expect tab.is_checked(switch)
   expect text_of(tab, ".verdict").ends_with("meets every delivery still to come.")
