@@ -19,11 +19,16 @@ pub var is_automatic = @saved.value.is_automatic
 // An edit is saved while it's still under way, so a reload has to count it as finished.
 live stays_automatic = @is_automatic and @shift.schedule == @finished_schedule
 
+live record = replay.record(@shift, is_automatic: @stays_automatic)
+
+// A reload takes the schedule to be the plan if plans are being adopted, so it has to be.
+tested claim if @record.is_automatic and @tripped is none { @record.schedule == @plan.schedule }
+
 // Each tab works its own shift, and the one that changed last is what a reload brings back.
 task save {
-  restart on @shift, @stays_automatic
+  restart on @record
 
-  @saved.set(replay.record(@shift, is_automatic: @stays_automatic))
+  @saved.set(@record)
 }
 
 // Where the dispatcher's own schedule leads.
