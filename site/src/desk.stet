@@ -16,10 +16,14 @@ pub var shift = @saved.value.restore()
 // Whether each new plan is adopted without asking.
 pub var is_automatic = @saved.value.is_automatic
 
-// An edit is saved while it's still under way, so a reload has to count it as finished.
+// An edit is saved while it's still under way, so a reload has to count it as finished. If it has
+// changed nothing, that includes adopting any plan that was waiting for it.
 live stays_automatic = @is_automatic and @shift.schedule == @finished_schedule
 
-live record = replay.record(@shift, is_automatic: @stays_automatic)
+live record = replay.Record {
+  ..replay.record(@shift, is_automatic: @stays_automatic),
+  schedule: if @stays_automatic and @has_advice { @plan.schedule } else { @shift.schedule },
+}
 
 // A reload takes the schedule to be the plan if plans are being adopted, so it has to be.
 tested claim if @record.is_automatic and @tripped is none { @record.schedule == @plan.schedule }
