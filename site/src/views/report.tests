@@ -68,6 +68,13 @@ test "choosing a shift stops the clock, and can be canceled" {
   expect text_of(tab, ".clock") == "Monday 02:00"
 }
 
+test "a schedule that's set before the first hour isn't thrown away without warning" {
+  tab = open_tab("/")
+  tab.type("Ashby load", "95")
+  tab.click("Shifts")
+  expect tab.is_visible("Starting one ends the shift that you’re working.")
+}
+
 test "nothing carries over into a new shift" {
   tab = open_tab("/")
   tab.type("Ashby load", "10")
