@@ -75,6 +75,26 @@ test "a schedule that's set before the first hour isn't thrown away without warn
   expect tab.is_visible("Starting one ends the shift that you’re working.")
 }
 
+test "choosing a shift warns just when something that was saved would be lost" {
+  set_time_limit(120s)
+  tab = open_tab("/")
+  fresh = tab.stored(:local, "shift")
+  presses: List<Text> = each(
+    [],
+    ["Fast"],
+    ["One hour"],
+    ["Adopt this plan"],
+    ["Adopt this plan", "Undo"],
+    ["Cold snap", "Send the forecast"],
+    ["Trip", "Trip Crag"],
+  )
+
+  for label in presses { tab.click(label) }
+  tab.click("Shifts")
+  expect tab.is_visible("Starting one ends the shift that you’re working.")
+    == (tab.stored(:local, "shift") != fresh)
+}
+
 test "nothing carries over into a new shift" {
   tab = open_tab("/")
   tab.type("Ashby load", "10")
