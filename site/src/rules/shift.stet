@@ -53,6 +53,8 @@ pub fn Shift.now(self) -> Time { @run.now() }
 
 pub fn Shift.is_over(self) -> Bool { @now() == shift_hours }
 
+pub fn Shift.is_untouched(self) -> Bool { self == Shift(@scenario, @seed) }
+
 pub fn Shift.has_news(self) -> Bool { @log.last()?.at == @now() }
 
 // Whether all that has happened is still as it was: what flowed, how the controls were set, the

@@ -6,7 +6,7 @@ import ../rules/scenarios { Scenario }
 pub view Picker(on.close) {
   <Dialog class="picker" aria-label="Choose a shift" on.close={on.close()}>
     <h2>"Choose a shift"</h2>
-    if desk.shift.now() > 0 and not desk.shift.is_over() {
+    if not desk.shift.is_untouched() and not desk.shift.is_over() {
       <p class="warning">"Starting one ends the shift that you’re working."</p>
     }
     <div class="choices">
