@@ -105,3 +105,12 @@ test "a slide that's interrupted can still be undone" {
   tab.click("Undo")
   expect drawn(tab, :crag)[0] == 44
 }
+
+test "the keyboard can set an hour that's still to come, and no other" {
+  tab = open_tab("/")
+  for key in ["right", "right", "up"] { tab.press_in(css(".control-ashby"), key) }
+  expect drawn(tab, :ashby)[..4] == [86, 86, 87, 86]
+  expect text_of(tab, ".control-ashby .value") == "87%"
+  tab.click("Undo")
+  expect drawn(tab, :ashby) == List.filled(72, 86)
+}
