@@ -109,6 +109,13 @@ test "the keys are left to a field or a dialog that has the focus" {
   expect tab.texts(css(".clock")) == ["Monday 00:00"]
 }
 
+test "the keyboard can reach every chart that takes a stroke, and every tooltip" {
+  tab = open_tab("/")
+  expect tab.count(css(".canvas")) == 5 and tab.count(css("[tabindex='0'] .canvas")) == 5
+  expect tab.count(css("[data-tip]")) > 0
+  expect tab.count(css("[data-tip]:not(button):not([tabindex='0'])")) == 0
+}
+
 test "the page fits a phone" {
   tab = open_tab("/")
   tab.resize(360, 740)

@@ -114,3 +114,25 @@ test "the keyboard can set an hour that's still to come, and no other" {
   tab.click("Undo")
   expect drawn(tab, :ashby) == List.filled(72, 86)
 }
+
+test "the keyboard can draw a level over a stretch of hours on any chart, as a pointer can" {
+  set_time_limit(120s)
+  control = each(Control.all)
+  (now, start, hours, change) = each((0, 0, 1, -1), (0, 23, 3, -23), (2, 2, 4, 12), (1, 70, 2, -40))
+  tab = open_tab("/")
+  run_hours(tab, now)
+  lane = css(".control-{control.name}")
+  var expected = drawn(tab, control)
+
+  // The pen can't go back into the hours that have gone, or past the last.
+  tab.press_in(lane, "shift+left")
+  for _ in now..start { tab.press_in(lane, "right") }
+  (leap, step) = if change > 0 { ("pageup", "up") } else { ("pagedown", "down") }
+  for _ in 0..change.abs() / 10 { tab.press_in(lane, leap) }
+  for _ in 0..change.abs() % 10 { tab.press_in(lane, step) }
+  for _ in 1..hours { tab.press_in(lane, "shift+right") }
+  if start + hours == 72 { tab.press_in(lane, "shift+right") }
+  level = min(expected[start] + change, control.top)
+  for hour in start..start + hours { expected[hour] = level }
+  expect drawn(tab, control) == expected
+}
