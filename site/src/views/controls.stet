@@ -15,7 +15,7 @@ pub view Controls() {
     <header>
       <hgroup>
         <h2 class="eyebrow">"Your schedule"</h2>
-        <p>"Draw on a chart, or move a slider."</p>
+        <p>"Draw on a chart, by pointer or arrow keys, or move a slider."</p>
       </hgroup>
       <div class="row">
         <span id="reach" class="muted">"Sliders hold for"</span>
@@ -47,6 +47,10 @@ view ControlLane(control: Control, reach: Reach) {
     low={0}
     high={control.top}
     class="control control-{control.name}"
+    role="group"
+    aria-label="Draw {control.label} with the arrow keys"
+    tabindex="0"
+    on.keydown={if event.target_is_self { draw_by_key(control, event) }}
   >
     view label() {
       <Readout name={control.label} value="{@hours[desk.shown_hour].get(control)}{control.unit}"/>
@@ -71,6 +75,29 @@ view ControlLane(control: Control, reach: Reach) {
     }
     <Canvas control={control}/>
   </Lane>
+}
+
+// The pen is at the hour that's being looked at, or at the present if that hour has gone.
+fn draw_by_key(control: Control, event: KeyEvent) {
+  if desk.shift.is_over() or event.ctrl or event.alt or event.meta { return }
+  hour = max(desk.shown_hour, desk.shift.now())
+  (along, rise) = match event.key {
+    "ArrowLeft" => (-1, 0)
+    "ArrowRight" => (1, 0)
+    "ArrowUp" => (0, 1)
+    "ArrowDown" => (0, -1)
+    "PageUp" => (0, 10)
+    "PageDown" => (0, -10)
+    else => return
+  }
+
+  event.prevent_default()
+  next = (hour + along).clamp(desk.shift.now(), shift_hours - 1)
+  desk.inspect(next)
+  if rise != 0 or event.shift {
+    desk.set(control, desk.shift.schedule.hours[hour].get(control) + rise, next, next + 1)
+    desk.finish_edit()
+  }
 }
 
 // The load that a station can't reach while it's stopped or on its spare unit.

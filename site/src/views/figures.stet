@@ -20,11 +20,14 @@ pub view Border() {
   <section class="panel border-total" aria-label="At the border">
     <h2 class="eyebrow">"{@day.label} at the border"</h2>
     <p class="crossed"><b>{words.tonnes(@crossed)}</b>" of {words.tonnes(@agreed)}"</p>
-    <div class="meter" aria-hidden="true">
+    <div class="meter">
       <div class="done" style.width="{percent(@crossed, @agreed)}%"></div>
       <div
         class="pace"
         style.left="{percent(@on_pace, @agreed)}%"
+        role="img"
+        aria-label="{words.tonnes(@on_pace)} ordered for the hours so far"
+        tabindex="0"
         data-tip="Ordered for the hours so far"
       ></div>
     </div>

@@ -25,6 +25,10 @@ pub view Help(on.close) {
           " looks to the end of the shift. If it can’t serve everyone, it gives up the power station’s gas first and homes’ last, and says so. It can’t see news coming, so you may do better by keeping more in hand."
         </p>
         <p><b>"Point at any chart"</b>" to see the line at that hour."</p>
+        <p>
+          <b>"To draw with the keyboard,"</b>
+          " tab to a chart of your schedule. Left and Right choose an hour, Up and Down set it, Page Up and Page Down go ten at a time, and Shift with Left or Right carries its level along."
+        </p>
       </div>
       <shortcuts.Sheet commands={keys.commands}/>
     </div>
