@@ -40,7 +40,8 @@ test "a plan that comes too late says which delivery it must reduce" {
   run_hours(tab, 23)
 
   // Of Monday's 11,250 t, 23 hours have sent 10,350, and the meter can't pass more than 600.
-  expect text_of(tab, ".reduced p") == "To keep pressures within limits, it must reduce:"
+  // No pressure comes into it, so the console mustn't give that as the reason.
+  expect text_of(tab, ".reduced p") == "It keeps every pressure within limits, but must reduce:"
   expect tab.texts(css(".cuts li")).first() == "Border by 300 t Monday’s total"
 }
 
