@@ -22,7 +22,7 @@ pub view Help(on.close) {
         </p>
         <p>
           <b>"The recommendation"</b>
-          " looks to the end of the shift. If it can’t serve everyone, it gives up the power station’s gas first and homes’ last, and says so. It can’t see news coming, so you may do better by keeping more in hand."
+          " looks to the end of the shift. If it can’t serve everyone, it counts a tonne short as 10 for homes, 3 for the border and 1 for the power station, and says who goes without. It can’t see news coming, so you may do better by keeping more in hand."
         </p>
         <p><b>"Point at any chart"</b>" to see the line at that hour."</p>
         <p>

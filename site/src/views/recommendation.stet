@@ -63,7 +63,7 @@ view Reductions(cuts: [Shortfall]) {
     </p>
   } else {
     <div class="verdict reduced">
-      <p>"To keep pressures within limits, it must reduce:"</p>
+      <p>"It keeps every pressure within limits, but must reduce:"</p>
       <ul class="cuts">
         for i, cut in cuts key i {
           <li>
