@@ -63,6 +63,13 @@ pub fn Run.totals(self) -> Flows {
   claim result.entered
     == result.delivered.total() + result.burned + (@line().stored() - @start.stored())
 
+  // The balance alone would let gas move from one of these figures to another.
+  claim result.entered == @readings.sum(reading => Int(reading.flows.entered))
+  claim result.burned == @readings.sum(reading => Int(reading.flows.burned))
+  claim every customer: Customer {
+    result.delivered.of(customer) == @readings.sum(it => Int(it.flows.delivered.of(customer)))
+  }
+
   var totals = Flows {}
   for hour, reading in @readings {
     invariant totals.surplus() == @readings[..hour].sum(done => done.flows.surplus())

@@ -83,6 +83,17 @@ pub fn Shift.adopt(edit self, schedule: Schedule) {
 // Sets a control for those of the hours `from..until` that are still to come.
 pub fn Shift.set(edit self, control: Control, value: Int, from: Time, until: Time) {
   claim identical(self, Shift { ..old self, schedule: @schedule })
+  claim every hour in @now()..shift_hours {
+    every other: Control {
+      is_set = other == control and from <= hour < until
+      @schedule.hours[hour].get(other)
+        == if is_set {
+          max(0, min(value, control.top))
+        } else {
+          (old @schedule).hours[hour].get(other)
+        }
+    }
+  }
 
   var edited = copy @schedule
   for hour in from..until { edited.hours[hour].set(control, value) }
