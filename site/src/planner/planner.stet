@@ -52,7 +52,8 @@ pub fn refine(
   }
 
   trial = Trial(run, forecast)
-  closer = if drafted.reductions.is_empty() { [] } else { closer_plans(run, forecast) }
+  is_small = 0 < drafted.reductions.sum(cut => cut.kg) < 5 * clearance_gas
+  closer = if is_small { closer_plans(run, forecast) } else { [] }
   var seen = List<Schedule>()
   loop {
     plan = advice.recommend(run, forecast, current, proposal)
@@ -64,7 +65,11 @@ pub fn refine(
   }
 }
 
-// The clearance holds back gas that customers could have, so a search may also aim this close.
+// The kilograms that the clearance keeps from customers, at both limits of every section. That
+// can't be a fifth of a large cut, so for those it isn't worth a search.
+const clearance_gas = 2 * route.section_count * prices.clearance_kg
+
+// To get at that gas, a search may aim this many bar inside the limits.
 const narrow_aim = 0.1
 
 // That close, a valve can act in the middle of an hour and cut someone else. So these plans go each
