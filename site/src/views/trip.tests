@@ -98,15 +98,18 @@ test "a trip that's unanswered is still asked about after a reload" {
   expect figures[1] == "{text_of(tab, ".advised b")} · {text_of(tab, ".advised span")}"
 }
 
-test "a repair doesn't promise full strength while an earlier spare unit's limit still holds" {
+test "a repair brings a station to full strength, even after its spare unit has tripped" {
   set_time_limit(120s)
   tab = open_tab("/")
-  for label in ["Trip", "Trip Ashby", "Start the spare unit"] { tab.click(label) }
+  for label in ["Trip", "Trip Crag", "Start the spare unit"] { tab.click(label) }
   run_hours(tab, 2)
-  tab.click("Trip Ashby")
-  expect text_of(tab, ".repair .promise")
-    == "Ashby is stopped until Mon 07:00, then at most 65% until Mon 15:00."
+  tab.click("Trip Crag")
+  expect text_of(tab, ".repair .promise") == "Crag is stopped until Mon 07:00."
+  expect text_of(tab, ".spare .promise")
+    == "Crag is stopped until Mon 03:00, then at most 65% until Mon 17:00."
   tab.click("Repair the main unit")
   run_hours(tab, 5)
-  expect text_of(tab, ".station.ashby .figure").ends_with("%, spare")
+  expect tab.texts(css(".bulletin .item")).has("Crag is back to full strength.")
+  tab.type("Crag load", "100")
+  expect text_of(tab, ".station.crag .figure") == "100%"
 }
