@@ -21,3 +21,26 @@ test "a spare unit can trip too" {
   expect forecast.trip(:crag, 8) and forecast.mend(:crag, :repair, 8)
   expect [7, 8, 12, 13, 19].map(hour => forecast.top_load(:crag, hour)) == [65, 0, 0, 65, 100]
 }
+
+type Step = wait(u8) | trip(Station) | mend(Station, Fix)
+
+test "a fix gives its station the same loads, whatever came before" (steps: List<Step>) {
+  var forecast = mild(), now = 0
+  for step in steps {
+    match step {
+      :wait(hours) => now = min(now + hours % 8, 71)
+      :trip(station) => _ = forecast.trip(station, now)
+      :mend(station, fix) => {
+        _ = forecast.trip(station, now)
+        if not forecast.mend(station, fix, now) { continue }
+        for hour in now..72 {
+          expect forecast.top_load(station, hour) == match (fix, hour - now) {
+            (:repair, 0..=4) | (:spare, 0) => 0
+            (:spare, 1..=14) => 65
+            else => 100
+          }
+        }
+      }
+    }
+  }
+}
