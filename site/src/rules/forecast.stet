@@ -5,6 +5,7 @@ import ./outages { Fix, Outage, Work }
 import ./route { Customer, Percent, Station, kg_per_tonne }
 import ./weather { Weather }
 
+// The outages are in the order of their trips.
 pub data Forecast { weather: Weather, border: Orders, power: Orders, outages: List<Outage> = [] }
 
 // The customers who place orders. Homes just take what the weather calls for.
@@ -38,18 +39,23 @@ pub fn Forecast.agreed_kg(self, day: Day) -> Int {
 }
 
 pub fn Forecast.top_load(self, station: Station, hour: Hour) -> Percent {
-  // A station is held to the worst of its own outages, and by nothing else.
-  claim every outage in @outages { outage.station != station or result <= outage.top_load(hour) }
+  // A station is held by the latest of its own trips up to this hour, and by nothing else.
+  claim every i, outage in @outages {
+    is_latest = every later in i + 1..@outages.size {
+      @outages[later].station != station or hour < @outages[later].from
+    }
+
+    if outage.station == station and outage.from <= hour and is_latest {
+      result == outage.top_load(hour)
+    }
+  }
+
   claim result == 100 or any outage in @outages {
     outage.station == station and result == outage.top_load(hour)
   }
 
-  var top: Percent = 100
-  for outage in @outages {
-    if outage.station == station { top = min(top, outage.top_load(hour)) }
-  }
-
-  top
+  latest = @outages.last_where(outage => outage.station == station and outage.from <= hour)
+  latest?.top_load(hour) else 100
 }
 
 // When a station next runs at all, and when it's next whole. Either may be the shift's end.

@@ -19,7 +19,7 @@ test "a spare unit can trip too" {
   var forecast = mild()
   expect forecast.trip(:crag, 4) and forecast.mend(:crag, :spare, 4)
   expect forecast.trip(:crag, 8) and forecast.mend(:crag, :repair, 8)
-  expect [7, 8, 12, 13, 19].map(hour => forecast.top_load(:crag, hour)) == [65, 0, 0, 65, 100]
+  expect [7, 8, 12, 13, 19].map(hour => forecast.top_load(:crag, hour)) == [65, 0, 0, 100, 100]
 }
 
 type Step = wait(u8) | trip(Station) | mend(Station, Fix)
