@@ -2,7 +2,7 @@ import json
 import test_tabs { BrowserTab, css, open_blank_tab, open_tab, wait }
 import ./helpers {
   begin, cuts_with_gas_in_hand, has_room, needless_return, number_in, plainly_better_move,
-  run_hours, text_of, way_to_keep_clear,
+  run_hours, send_cold_snap, text_of, way_to_keep_clear,
 }
 import ./planner/benchmarks
 import ./rules/outages { Fix }
@@ -56,6 +56,33 @@ test "a large cut is no more than 2% over what one slider is known to reach" {
   )
 
   expect 0 < weighted_cuts(worked(scenario, hour, [fix, fix], is_advised)) <= most
+}
+
+// The tonnes by which the recommendation says that it cuts a customer.
+fn cut_to(tab: BrowserTab, customer: Str) -> Int {
+  tab.texts(css(".cuts b")).filter_map(cut => cut.strip_prefix("{customer} by ")).sum(number_in)
+}
+
+test "homes aren't cut where the others can bear it" {
+  set_time_limit(120s)
+  tab = worked(:first_frost, 31, [], is_advised: true)
+  send_cold_snap(tab, 18)
+  for label in ["Trip", "Trip Brook"] { tab.click(label) }
+  expect not text_of(tab, ".repair .who").contains("Homes")
+  tab.click(Fix.repair.label)
+  expect cut_to(tab, "Homes") == 0 and 0 < weighted_cuts(tab) <= 8100
+}
+
+test "homes lose no more than with the others shut off, and the others are still served" {
+  set_time_limit(120s)
+  tab = worked(:long_night, 30, [], is_advised: false)
+  send_cold_snap(tab, 18)
+  for label in ["Trip", "Trip Ashby", Fix.repair.label, "Trip Brook"] { tab.click(label) }
+  promised = text_of(tab, ".spare .who")
+  tab.click(Fix.spare.label)
+  homes = cut_to(tab, "Homes")
+  expect 0 < homes <= 1182 and weighted_cuts(tab) - 10 * homes <= 24_200
+  expect promised.starts_with("Homes {homes.with_commas()} t,")
 }
 
 test "gas isn't cut just to keep half a bar in hand" {

@@ -19,6 +19,13 @@ pub fn run_hours(tab: BrowserTab, hours: Int) {
   for _ in 0..hours { tab.click("One hour") }
 }
 
+pub fn send_cold_snap(tab: BrowserTab, degrees: Int) {
+  tab.click("Cold snap")
+  tab.type("Degrees colder", "{degrees}")
+  tab.type("Hours of notice", "0")
+  tab.click("Send the forecast")
+}
+
 // The whole text of the one element that a selector finds.
 pub fn text_of(tab: BrowserTab, selector: Str) -> Text {
   [text] = tab.texts(css(selector)) else panic("{selector} should match just one element")
