@@ -6,7 +6,7 @@ import ./line { Line }
 import ./prices
 import ./route { Customer, Section }
 import ./run { Run }
-import ./schedule { Schedule }
+import ./schedule { Schedule, Setting }
 import ./shortfalls { Shortfall, harm, has_no_repeats, is_exact, is_told }
 
 // A schedule, where it leads, and the deliveries that it reduces in the hours still to come.
@@ -44,6 +44,8 @@ pub fn Plan.new(run: Run, forecast: Forecast, schedule: Schedule) -> Plan {
 
 // The kilograms of fuel that the plan burns beyond what `run` already has.
 pub fn Plan.fuel_after(self, run: Run) -> Int { @projection.totals().burned - run.totals().burned }
+
+pub fn Plan.homes_cut(self) -> Int { shortfalls.homes_tonnes(@reductions) }
 
 // A schedule that does less harm than this is plainly better: it serves everyone, or saves more
 // than 2% and more than 10 tonnes. That's counted from the cuts as they're shown, rounded up, since
@@ -90,10 +92,23 @@ spec fn earns_its_crowding(plan: Plan, other: Plan, now: Time) -> Bool {
     or harm(plan.reductions) < harm(other.reductions)
 }
 
+// The most that a plan may take from homes: no more than the schedule in force would, and no more
+// than shutting the others off would.
+spec fn homes_limit(run: Run, forecast: Forecast, current: Schedule) -> Int {
+  shut = Schedule.steady(Setting { loads: [100, 100, 0], border: 0, power: 0 })
+  min(
+    Plan(run, forecast, current).homes_cut(),
+    Plan(run, forecast, current.then(shut, run.now())).homes_cut(),
+  )
+}
+
 // Chooses between the schedule that's in force and a proposed one.
 pub fn recommend(run: Run, forecast: Forecast, current: Schedule, proposed: Schedule) -> Plan {
   claim is_truthful(result, run, forecast)
   claim result.schedule == current or result.schedule == current.then(proposed, run.now())
+
+  // Homes come first.
+  claim result.homes_cut() <= homes_limit(run, forecast, current)
 
   // Taking the advice never does the customers more harm than ignoring it.
   claim harm(result.reductions) <= harm(Plan(run, forecast, current).reductions)

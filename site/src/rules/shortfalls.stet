@@ -145,6 +145,15 @@ pub fn total_tonnes(shortfalls: [Shortfall]) -> Int {
   shortfalls.sum(shortfall => shortfall.tonnes())
 }
 
+// All that homes go without. It's rounded up once, and not day by day.
+pub fn homes_tonnes(shortfalls: [Shortfall]) -> Int {
+  spec kg = shortfalls.filter(cut => cut.customer == :homes).sum(cut => cut.kg)
+  claim (result - 1) * 1000 < kg <= result * 1000
+
+  homes = shortfalls.filter(cut => cut.customer == :homes)
+  homes.sum(cut => cut.kg).ceil_div(route.kg_per_tonne)
+}
+
 // One number for how bad some shortfalls are, by which two schedules can be compared.
 pub fn harm(shortfalls: [Shortfall]) -> Int {
   claim result == shortfalls.sum(cut => match cut.customer {
