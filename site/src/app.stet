@@ -18,7 +18,9 @@ import ./views/trip { Trip }
 import ./views/trouble { Trouble }
 
 // The searches run several times faster as Wasm.
-const config = site.Config { wasm: ["site/src/planner/search", "site/src/planner/sliders"] }
+const config = site.Config {
+  wasm: ["site/src/planner/homes", "site/src/planner/search", "site/src/planner/sliders"],
+}
 
 type Overlay = picker | help
 

@@ -95,6 +95,7 @@ test "the keys run the clock and speed it up, and help stops it" {
   tab.press("?")
   wait(5s)
   expect tab.has_text(css("dialog"), "The pipe is your store.")
+  expect tab.has_text(css("dialog"), "homes come first")
   tab.click("Close")
   expect tab.texts(css(".clock")) == ["Monday 03:00"]
 }

@@ -46,7 +46,8 @@ pub fn number_in(figure: Str) -> Int {
 // A move of one slider that plainly betters a schedule's cuts, if there is one. This is the rule as
 // README.md gives it, with every move projected in full, and it shares nothing with the planner.
 pub fn plainly_better_move(run: Run, forecast: Forecast, schedule: Schedule) -> Text? {
-  (exact, shown) = weighted(Plan(run, forecast, schedule).reductions)
+  cuts = Plan(run, forecast, schedule).reductions
+  (exact, shown) = weighted(cuts)
   if exact == 0 { return none }
   now = run.now()
   for until in Set.of([min(now + 3, 72), now / 24 * 24 + 24, 72]) {
@@ -54,7 +55,9 @@ pub fn plainly_better_move(run: Run, forecast: Forecast, schedule: Schedule) -> 
       for value in 0..=control.top {
         var moved = copy schedule
         for hour in now..until { moved.hours[hour].set(control, value) }
-        (left, left_shown) = weighted(Plan(run, forecast, moved).reductions)
+        moved_cuts = Plan(run, forecast, moved).reductions
+        if homes_short(moved_cuts) > homes_short(cuts) { continue }
+        (left, left_shown) = weighted(moved_cuts)
         if left == 0
             or is_far_under(left, exact)
             or (left < exact and is_far_under(left_shown, shown)) {
@@ -65,6 +68,10 @@ pub fn plainly_better_move(run: Run, forecast: Forecast, schedule: Schedule) -> 
   }
 
   none
+}
+
+pub fn homes_short(cuts: [Shortfall]) -> Int {
+  (cuts.sum(cut => if cut.customer == :homes { cut.kg } else { 0 }) + 999) / 1000
 }
 
 // The weighted shortfall in kilograms: exactly, and from the whole tonnes that the page shows.

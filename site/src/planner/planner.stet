@@ -8,6 +8,7 @@ import ../rules/route
 import ../rules/run { Run }
 import ../rules/schedule { Schedule, Setting }
 import ../rules/shortfalls { Shortfall, harm }
+import ./homes
 import ./matrix { Matrix, Vector }
 import ./model { Model, Stage, slot_of }
 import ./search
@@ -33,11 +34,11 @@ pub fn propose(run: Run, forecast: Forecast) -> Schedule {
   candidates.min_by(schedule => rank(schedule, run, forecast)) else careful
 }
 
-// Works on a proposal until neither a move of one slider nor running closer to the limits plainly
-// betters the plan that it leads to, and that plan can be given no more room. The plan may be the
-// `current` schedule, which then has to meet the same tests. Each round lowers the harm, or else
-// the crowding at no more harm, unless it falls back to `current`. So a plan soon comes round
-// again, which ends the work.
+// Puts homes first in a proposal. It then works on that until neither a move of one slider nor
+// running closer to the limits plainly betters the plan that it leads to, and that plan can be
+// given no more room. The plan may be the `current` schedule, which then has to meet the same
+// tests. Each round lowers the harm, or else the crowding at no more harm, unless it falls back to
+// `current`. So a plan soon comes round again, which ends the work. No round cuts homes more.
 pub fn refine(
   run: Run,
   forecast: Forecast,
@@ -54,6 +55,11 @@ pub fn refine(
   trial = Trial(run, forecast)
   is_small = 0 < drafted.reductions.sum(cut => cut.kg) < 5 * clearance_gas
   closer = if is_small { closer_plans(run, forecast) } else { [] }
+  safest = advice.yardstick(run, forecast, current)
+  if drafted.homes_cut() > safest.homes_cut() {
+    proposal = with_homes_first(proposal, safest, run, forecast)
+  }
+
   var seen = List<Schedule>()
   loop {
     plan = advice.recommend(run, forecast, current, proposal)
@@ -63,6 +69,18 @@ pub fn refine(
       else with_less_room(plan, closer)
       else with_more_room(plan.schedule, run, forecast)
   }
+}
+
+// Takes from the others what it must to cut homes no more than `safest` does. That leaves the line
+// in another state than the schedule was made for, so the hours that follow are planned again.
+fn with_homes_first(schedule: Schedule, safest: Plan, run: Run, forecast: Forecast) -> Schedule {
+  (trial, most) = (Trial(run, forecast), safest.homes_cut())
+  (first, until) = homes.within_limit(trial, schedule, safest.schedule, most)
+  var reached = copy run
+  for hour in run.now()..until { reached.advance(forecast, first.hours[hour]) }
+  replanned = first.then(propose(reached, forecast), until)
+  (second, _) = homes.within_limit(trial, replanned, safest.schedule, most)
+  [first, second].min_by(it => rank(it, run, forecast)) else first
 }
 
 // The kilograms that the clearance keeps from customers, at both limits of every section. That
@@ -83,12 +101,13 @@ fn closer_plans(run: Run, forecast: Forecast) -> List<Plan> {
   })
 }
 
-// The best of the `closer` plans that cut nobody new, and save a fifth of the harm. The gas that
-// they give up is what would meet the next trip, so it isn't spent on less.
+// The best of the `closer` plans that cut nobody new and homes no more, and save a fifth of the
+// harm. The gas that they give up is what would meet the next trip, so it isn't spent on less.
 fn with_less_room(plan: Plan, closer: [Plan]) -> Schedule? {
   limit = min(plan.harm_to_beat(), harm(plan.reductions) * 4 / 5)
   better = closer.filter(other => {
     harm(other.reductions) < limit
+      and other.homes_cut() <= plan.homes_cut()
       and other.reductions.all(cut => sliders.is_cut(plan.reductions, cut.customer, cut.day))
   })
 
@@ -116,9 +135,8 @@ fn with_more_room(schedule: Schedule, run: Run, forecast: Forecast) -> Schedule 
       tried = Plan(run, forecast, plan.schedule.then(search_for(reached, forecast, aim), from))
       lost = harm(tried.reductions) - harm(plan.reductions)
       if lost > rounding_harm { break }
-      if lost <= 0 and crowding(tried.projection, from) < crowding(plan.projection, from) {
-        plan = tried
-      }
+      if lost > 0 or tried.homes_cut() > plan.homes_cut() { continue }
+      if crowding(tried.projection, from) < crowding(plan.projection, from) { plan = tried }
     }
   }
 

@@ -1,4 +1,6 @@
-import ../helpers { cuts_with_gas_in_hand, has_room, plainly_better_move, way_to_keep_clear }
+import ../helpers {
+  cuts_with_gas_in_hand, has_room, homes_short, plainly_better_move, way_to_keep_clear,
+}
 import ../rules/calendar { Hour, shift_hours }
 import ../rules/forecast { mild }
 import ../rules/orders { Orders }
@@ -158,6 +160,33 @@ test "no slider plainly betters a new plan's cuts or its room, whatever the line
   plan = advice.recommend(run, forecast, in_force, proposal)
   expect plainly_better_move(run, forecast, plan.schedule) == none
   expect way_to_keep_clear(run, forecast, plan.schedule) == none
+
+  // The planner's own answer puts homes first, so the advice never has to shut the others off.
+  expect homes_short(cuts_under(proposal, run, forecast)) <= homes_limit(run, forecast, in_force)
+}
+
+fn homes_limit(run: Run, forecast: Forecast, current: Schedule) -> Int {
+  shut = Schedule.steady(Setting { loads: [100, 100, 0], border: 0, power: 0 })
+  min(homes_short(cuts_under(current, run, forecast)), homes_short(cuts_under(shut, run, forecast)))
+}
+
+test "putting homes first costs the plan little by weight" {
+  set_time_limit(5m)
+  var forecast = cold(each(32, 40))
+  now = each(30, 39)
+  run = after(now, forecast, Setting { ..usual, loads: [100, 80, 50] })
+  stopped: List<Station> = each([:ashby], [:brook], [:ashby, :brook])
+  fix = each(Fix.all)
+  for station in stopped {
+    expect forecast.trip(station, now) and forecast.mend(station, fix, now)
+  }
+
+  // With Ashby stopped, a slower Brook burns less, and can do more for homes than the yardstick.
+  in_force = Schedule.steady(each(usual, Setting { loads: [100, 70, 0], border: 0, power: 0 }))
+  by_weight = propose(run, forecast)
+  cuts = cuts_under(refine(run, forecast, in_force, by_weight), run, forecast)
+  expect homes_short(cuts) <= homes_limit(run, forecast, in_force)
+  expect harm(cuts) * 100 <= harm(cuts_under(by_weight, run, forecast)) * 102
 }
 
 test "a schedule that's kept, for being as good as the proposal, is refined too" {

@@ -1,5 +1,6 @@
 // Tries every move that a dispatcher could make with one slider: each control, at each value, for
 // each span. That's some 3,000 schedules, so each is run only for as long as it could be the best.
+// A move that cuts homes more is left out.
 import ../rules/advice { past_clearance }
 import ../rules/calendar { Day, Hour, Time, day_of, shift_hours }
 import ../rules/forecast { Forecast }
@@ -32,15 +33,21 @@ export fn better_move(
   limit: Int,
 ) -> Schedule? {
   if cuts.is_empty() { return none }
-  best = try trial.best_move(schedule, limit, (_, _) => true)
-  trial.best_move(schedule, limit, (customer, day) => is_cut(cuts, customer, day)) else best
+  best = try trial.best_move(schedule, cuts, limit, (_, _) => true)
+  trial.best_move(schedule, cuts, limit, (customer, day) => is_cut(cuts, customer, day)) else best
 }
 
 // The schedule after a move that keeps it half a bar inside every limit, if any does so without
 // doing more harm or cutting anyone new.
 export fn clearing_move(trial: Trial, schedule: Schedule, cuts: List<Shortfall>) -> Schedule? {
   limit = shortfalls.harm(cuts) + 1
-  trial.best_move(schedule, limit, (customer, day) => is_cut(cuts, customer, day), needs_room: true)
+  trial.best_move(
+    schedule,
+    cuts,
+    limit,
+    (customer, day) => is_cut(cuts, customer, day),
+    needs_room: true,
+  )
 }
 
 pub fn is_cut(cuts: [Shortfall], customer: Customer, day: Day) -> Bool {
@@ -52,17 +59,19 @@ pub fn is_cut(cuts: [Shortfall], customer: Customer, day: Day) -> Bool {
 fn Trial.best_move(
   self,
   schedule: Schedule,
+  cuts: [Shortfall],
   take limit: Int,
   may_cut: fn(Customer, Day) -> Bool,
   needs_room: Bool = false,
 ) -> Schedule? {
+  homes = shortfalls.homes_tonnes(cuts)
   var best: Schedule? = none
   for until in Set.of(Reach.all.map(reach => reach.until(@now))) {
     for control in Control.all {
       for value in nearest_first(control, schedule.hours[@now].get(control)) {
         var moved = copy schedule
         for edit setting in moved.hours[@now..until] { setting.set(control, value) }
-        if @harm_under(moved, limit, may_cut, needs_room: needs_room) is some(harm) {
+        if @harm_under(moved, limit, homes, may_cut, needs_room: needs_room) is some(harm) {
           (best, limit) = (some(moved), harm)
         }
       }
@@ -76,19 +85,26 @@ fn nearest_first(control: Control, present: Int) -> List<Int> {
   List.filled_by(control.top + 1, value => value).sorted_by(value => (value - present).abs())
 }
 
+// Whether a schedule cuts homes by no more than so many tonnes.
+pub fn Trial.spares_homes(self, schedule: Schedule, most: Int) -> Bool {
+  @harm_under(schedule, Int.max_value(), most, (_, _) => true) is not none
+}
+
 // The harm that's still to come under a schedule, or none as soon as it's sure to reach `limit`,
-// makes a cut that it may not, or lacks the room that it needs.
+// cuts homes by more than `homes` tonnes, makes a cut that it may not, or lacks the room that it
+// needs.
 fn Trial.harm_under(
   self,
   schedule: Schedule,
   limit: Int,
+  homes: Int,
   may_cut: fn(Customer, Day) -> Bool,
   needs_room: Bool = false,
 ) -> Int? {
   // Until an hour has been run, it counts for the least that it could come to.
   var least = [0; shift_hours]
   for hour in @now..shift_hours { least[hour] = weighed(@withheld(schedule, hour)) }
-  var harm = least.sum(), owed = copy @owed
+  var harm = least.sum(), owed = copy @owed, homes_missed = 0
   var line = Line.holding(@gas) else panic("a trial starts from a real line")
   for hour in @now..shift_hours {
     if harm >= limit { break }
@@ -104,6 +120,8 @@ fn Trial.harm_under(
       power: conditions.power - delivered.power,
     }
 
+    homes_missed += missed.homes
+    if homes_missed > homes * kg_per_tonne { return none }
     if Customer.all.any(it => missed.of(it) > 0 and not may_cut(it, day)) { return none }
     harm += weighed(missed) - least[hour]
   }

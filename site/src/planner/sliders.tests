@@ -20,10 +20,13 @@ test "a trial finds just the harm that a full projection does, and gives up only
     }
   }
 
-  harm = shortfalls.harm(Plan(shift.run, shift.forecast, shift.schedule).reductions)
+  plan = Plan(shift.run, shift.forecast, shift.schedule)
+  (harm, homes) = (shortfalls.harm(plan.reductions), plan.homes_cut())
   trial = Trial(shift.run, shift.forecast)
-  expect trial.harm_under(shift.schedule, harm + 1, (_, _) => true) == harm
-  expect trial.harm_under(shift.schedule, harm, (_, _) => true) is none
+  expect trial.harm_under(shift.schedule, harm + 1, homes, (_, _) => true) == harm
+  expect trial.harm_under(shift.schedule, harm, homes, (_, _) => true) is none
+  expect trial.spares_homes(shift.schedule, homes)
+  expect homes == 0 or not trial.spares_homes(shift.schedule, homes - 1)
 }
 
 fn improved(run: Run, schedule: Schedule, limit: Int) -> Schedule? {

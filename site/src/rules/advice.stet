@@ -102,32 +102,55 @@ spec fn homes_limit(run: Run, forecast: Forecast, current: Schedule) -> Int {
   )
 }
 
-// Chooses between the schedule that's in force and a proposed one.
-pub fn recommend(run: Run, forecast: Forecast, current: Schedule, proposed: Schedule) -> Plan {
-  claim is_truthful(result, run, forecast)
-  claim result.schedule == current or result.schedule == current.then(proposed, run.now())
+const others_off = Schedule.steady(Setting { loads: [100, 100, 0], border: 0, power: 0 })
 
-  // Homes come first.
-  claim result.homes_cut() <= homes_limit(run, forecast, current)
-
-  // Taking the advice never does the customers more harm than ignoring it.
-  claim harm(result.reductions) <= harm(Plan(run, forecast, current).reductions)
-
-  // A proposal that's plainly better is never turned down.
-  claim harm(Plan(run, forecast, current.then(proposed, run.now())).reductions)
-    >= result.harm_to_beat()
-
-  // It runs closer to the limits than either schedule would only if that saves a delivery.
-  claim earns_its_crowding(result, Plan(run, forecast, current), run.now())
-  claim earns_its_crowding(
-    result,
-    Plan(run, forecast, current.then(proposed, run.now())),
-    run.now(),
-  )
+// The plan that sets that limit. It's the schedule in force, unless shutting the others off is
+// better for homes.
+pub fn yardstick(run: Run, forecast: Forecast, current: Schedule) -> Plan {
+  spec own = Plan(run, forecast, current)
+  claim result.homes_cut() == homes_limit(run, forecast, current)
+  claim if result.schedule == current {
+    result == own
+  } else {
+    own.homes_cut() > result.homes_cut()
+      and result == Plan(run, forecast, current.then(others_off, run.now()))
+  }
 
   kept = Plan(run, forecast, current)
+  shut = Plan(run, forecast, current.then(others_off, run.now()))
+  if shut.homes_cut() < kept.homes_cut() { shut } else { kept }
+}
+
+// Chooses between the schedule that's in force and a proposed one. If both cut homes too far, it
+// falls back on shutting the others off, which the planner never leaves it to do.
+pub fn recommend(run: Run, forecast: Forecast, current: Schedule, proposed: Schedule) -> Plan {
+  spec limit = homes_limit(run, forecast, current)
+  spec own = Plan(run, forecast, current)
+  spec offer = Plan(run, forecast, current.then(proposed, run.now()))
+  claim is_truthful(result, run, forecast)
+  claim result.schedule == own.schedule
+    or result.schedule == offer.schedule
+    or (min(own.homes_cut(), offer.homes_cut()) > limit
+      and result.schedule == current.then(others_off, run.now()))
+
+  // Homes come first, and each claim that follows gives way only to this one.
+  claim result.homes_cut() <= limit
+
+  // Taking the advice never does the customers more harm than ignoring it.
+  claim harm(result.reductions) <= harm(own.reductions) or own.homes_cut() > limit
+
+  // A proposal that's plainly better is never turned down.
+  claim harm(offer.reductions) >= result.harm_to_beat() or offer.homes_cut() > limit
+
+  // It runs closer to the limits than either schedule would only if that saves a delivery.
+  claim earns_its_crowding(result, own, run.now()) or own.homes_cut() > limit
+  claim earns_its_crowding(result, offer, run.now()) or offer.homes_cut() > limit
+
+  safest = yardstick(run, forecast, current)
   changed = Plan(run, forecast, current.then(proposed, run.now()))
-  if is_worth_changing(kept, changed, run.now()) { changed } else { kept }
+  if changed.homes_cut() > safest.homes_cut() { return safest }
+  if safest.schedule != current { return changed }
+  if is_worth_changing(safest, changed, run.now()) { changed } else { safest }
 }
 
 // Unless a plan is plainly better or further from the limits, the dispatcher isn't asked to change

@@ -42,3 +42,13 @@ test "a schedule that ends within half a bar of a floor gives way, however littl
   expect recommend(run, mild(), steady(close), steady(clear)).schedule.hours[71] == clear
   expect recommend(run, mild(), steady(clear), steady(close)).schedule.hours[71] == clear
 }
+
+test "homes outrank the weights, and the others are shut off only if nothing else spares them" {
+  // Coast and Marsh are drained and Ashby is idle, so homes have only what Crag leaves them.
+  drawing = Setting { loads: [0, 100, 100], border: 600 }
+  run = after(68, mild(), Setting { ..drawing, loads: [40, 45, 35] })
+  (careful, drawn) = (steady(Setting { ..drawing, loads: [0, 100, 0] }), steady(drawing))
+  expect Plan(run, mild(), careful).homes_cut() < Plan(run, mild(), drawn).homes_cut()
+  expect recommend(run, mild(), drawn, drawn).schedule.hours[68] == others_off.hours[68]
+  expect recommend(run, mild(), drawn, steady(usual)).schedule.hours[68] == usual
+}
