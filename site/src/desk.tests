@@ -110,6 +110,17 @@ test "the hours that a cut is shown for are those in which its customer then goe
   expect shown == "Tue 05:00–21:00" and first == 24 + 5 and last == 24 + 20
 }
 
+test "a cut that's no longer needed is dropped, and the clock runs on" {
+  set_time_limit(120s)
+  tab = worked(:tired_machines, 35, [:repair, :repair], is_advised: true)
+  expect cut_to(tab, "Power station") > 0
+  tab.click("Run")
+  wait(1500ms)
+  expect text_of(tab, ".clock") == "Tuesday 12:00" and tab.is_visible("Pause")
+  expect text_of(tab, ".verdict").ends_with("meets every delivery still to come.")
+  expect tab.is_visible("Your schedule follows this plan.")
+}
+
 test "a cut that the border's meter forces is still named" {
   set_time_limit(120s)
   tab = worked(:moving_target, 42, [], is_advised: false)
