@@ -1,8 +1,9 @@
 import json
 import test_tabs { BrowserTab, css, open_blank_tab, open_tab, wait }
 import ./helpers {
-  begin, cuts_with_gas_in_hand, has_room, needless_return, number_in, plainly_better_move,
-  run_hours, send_cold_snap, text_of, way_to_keep_clear,
+  begin, cuts_with_gas_in_hand, has_room, homes_limit, homes_short, is_worth_a_quiet_change,
+  needless_return, number_in, plainly_better_move, run_hours, send_cold_snap, text_of,
+  way_to_keep_clear,
 }
 import ./planner/benchmarks
 import ./rules/outages { Fix }
@@ -192,6 +193,36 @@ test "no slider plainly betters the plan at any news in the shifts that have one
 test "no slider plainly betters the plan at any news in Tired machines, whatever the fixes" {
   set_time_limit(5m)
   expect_sound_advice(:tired_machines, [each(Fix.all), each(Fix.all), each(Fix.all)])
+}
+
+test "in a quiet hour, the plan changes just when a new one is worth it or homes need it" {
+  set_time_limit(10m)
+  (scenario, fix) = each(
+    (Scenario.tired_machines, Fix.repair),
+    (Scenario.tired_machines, Fix.spare),
+    (Scenario.long_night, Fix.repair),
+    (Scenario.long_night, Fix.spare),
+  )
+
+  tab = worked(scenario, 0, [], is_advised: true)
+  var fixes = List.filled(3, fix)
+  for _ in 1..shift_hours {
+    followed = saved_shift(tab).schedule
+    step(tab, edit fixes)
+    seen = saved_shift(tab)
+    (run, forecast) = (seen.run, seen.forecast)
+    cuts = Plan(run, forecast, seen.schedule).reductions
+    expect homes_short(cuts) <= homes_limit(run, forecast, followed)
+    if seen.has_news() { continue }
+    old_cuts = Plan(run, forecast, followed).reductions
+    if seen.schedule != followed {
+      expect is_worth_a_quiet_change(old_cuts, cuts)
+        or homes_short(old_cuts) > homes_limit(run, forecast, followed)
+    } else if cuts != [] {
+      anew = planner.refine(run, forecast, followed, planner.propose(run, forecast))
+      expect not is_worth_a_quiet_change(cuts, Plan(run, forecast, anew).reductions)
+    }
+  }
 }
 
 test "a schedule that's changed by hand and stands as the plan can't be plainly bettered either" {

@@ -74,6 +74,24 @@ pub fn homes_short(cuts: [Shortfall]) -> Int {
   (cuts.sum(cut => if cut.customer == :homes { cut.kg } else { 0 }) + 999) / 1000
 }
 
+// The most tonnes that a plan may take from homes.
+pub fn homes_limit(run: Run, forecast: Forecast, own: Schedule) -> Int {
+  shut = Schedule.steady(Setting { loads: [100, 100, 0], border: 0, power: 0 })
+  min(
+    homes_short(Plan(run, forecast, own).reductions),
+    homes_short(Plan(run, forecast, shut).reductions),
+  )
+}
+
+// Whether a new plan's cuts are reason enough to leave an old plan, in an hour with no news.
+pub fn is_worth_a_quiet_change(before: [Shortfall], after: [Shortfall]) -> Bool {
+  ((exact, shown), (left, left_shown)) = (weighted(before), weighted(after))
+  is_better = (left == 0 and exact > 0) or (is_far_under(left, exact) and is_far_under(left_shown, shown))
+  is_better and homes_short(after) <= homes_short(before) and after.all(new => {
+    before.any(cut => cut.customer == new.customer and cut.day == new.day)
+  })
+}
+
 // The weighted shortfall in kilograms: exactly, and from the whole tonnes that the page shows.
 fn weighted(cuts: [Shortfall]) -> (Int, Int) {
   var exact = 0, shown = 0

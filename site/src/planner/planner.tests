@@ -1,5 +1,5 @@
 import ../helpers {
-  cuts_with_gas_in_hand, has_room, homes_short, plainly_better_move, way_to_keep_clear,
+  cuts_with_gas_in_hand, has_room, homes_limit, homes_short, plainly_better_move, way_to_keep_clear,
 }
 import ../rules/calendar { Hour, shift_hours }
 import ../rules/forecast { mild }
@@ -163,11 +163,6 @@ test "no slider plainly betters a new plan's cuts or its room, whatever the line
 
   // The planner's own answer puts homes first, so the advice never has to shut the others off.
   expect homes_short(cuts_under(proposal, run, forecast)) <= homes_limit(run, forecast, in_force)
-}
-
-fn homes_limit(run: Run, forecast: Forecast, current: Schedule) -> Int {
-  shut = Schedule.steady(Setting { loads: [100, 100, 0], border: 0, power: 0 })
-  min(homes_short(cuts_under(current, run, forecast)), homes_short(cuts_under(shut, run, forecast)))
 }
 
 test "putting homes first costs the plan little by weight" {
