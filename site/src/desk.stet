@@ -50,6 +50,12 @@ var proposal = if @is_automatic or @shift.forecast.awaiting_fix() is not none {
   refined(planner.propose(@shift.run, @shift.forecast))
 }
 
+// The plan that was being followed when a quiet hour last made a proposal.
+var followed_plan: Schedule? = none
+
+// A dispatcher who lets a quiet hour's offer go by is still following a plan.
+live is_following = @finished_schedule == @proposal or @finished_schedule == @followed_plan
+
 pub live plan = advice.recommend(@shift.run, @shift.forecast, @shift.schedule, @proposal)
 pub live is_on_plan = @plan.schedule == @shift.schedule
 
@@ -101,15 +107,16 @@ task run_clock {
 // Runs one hour. The clock stops for anything that the dispatcher should see.
 pub fn advance() {
   if @shift.is_over() { return }
-  (hour, expected) = (@shift.now(), @shift.forecast)
+  (hour, expected, was_following) = (@shift.now(), @shift.forecast, @is_following)
+  standing = if was_following { @finished_schedule } else { @proposal }
   @shift.advance()
   if @shift.has_news() { @is_playing = false }
-  has_strayed = @shift.schedule.hours[hour] != @proposal.hours[hour]
-  if has_strayed or @shift.forecast != expected {
-    replan()
-  } else if @shift.has_news() {
-    reconsider()
-  }
+  if @tripped is not none { return }
+  has_strayed = @shift.schedule.hours[hour] != standing.hours[hour]
+  if has_strayed or @shift.forecast != expected { return replan() }
+  if was_following and not @shift.has_news() { return refresh(standing) }
+  @proposal = planner.redraft(@shift.run, @shift.forecast, standing)
+  if @proposal != standing or @shift.has_news() { reconsider() }
 }
 
 pub fn bring_about(event: Event) {
@@ -127,7 +134,12 @@ fn replan() {
 // What a slider can reach depends on the hour, so even an old plan may now be bettered by one.
 fn reconsider() {
   if @tripped is not none { return }
-  @proposal = refined(@proposal)
+  (@proposal, @followed_plan) = (refined(@proposal), none)
+  adopt_unasked()
+}
+
+fn refresh(standing: Schedule) {
+  (@proposal, @followed_plan) = (planner.refresh(@shift.run, @shift.forecast, standing), standing)
   adopt_unasked()
 }
 

@@ -122,6 +122,31 @@ test "a cut that's no longer needed is dropped, and the clock runs on" {
   expect tab.is_visible("Your schedule follows this plan.")
 }
 
+test "with the switch off, a fresher plan is offered and not adopted" {
+  set_time_limit(120s)
+  tab = worked(:tired_machines, 35, [:repair, :repair], is_advised: true)
+  tab.click(switch)
+  before = saved_shift(tab).schedule
+  run_hours(tab, 1)
+  expect (text_of(tab, ".own b"), text_of(tab, ".advised b")) == ("155 t short", "Nobody short")
+  expect saved_shift(tab).schedule == before
+}
+
+test "a dispatcher who lets an offer go by still isn't offered a cut to someone new" {
+  set_time_limit(5m)
+  tab = worked(:long_night, 53, [:spare], is_advised: true)
+  tab.click(switch)
+  var offers = 0
+  for _ in 54..67 {
+    run_hours(tab, 1)
+    if saved_shift(tab).has_news() { continue }
+    expect cut_to(tab, "Border") == 0
+    if tab.is_visible("Adopt this plan") { offers += 1 }
+  }
+
+  expect offers > 1
+}
+
 test "a cut that the border's meter forces is still named" {
   set_time_limit(120s)
   tab = worked(:moving_target, 42, [], is_advised: false)

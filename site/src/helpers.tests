@@ -86,7 +86,8 @@ pub fn homes_limit(run: Run, forecast: Forecast, own: Schedule) -> Int {
 // Whether a new plan's cuts are reason enough to leave an old plan, in an hour with no news.
 pub fn is_worth_a_quiet_change(before: [Shortfall], after: [Shortfall]) -> Bool {
   ((exact, shown), (left, left_shown)) = (weighted(before), weighted(after))
-  is_better = (left == 0 and exact > 0) or (is_far_under(left, exact) and is_far_under(left_shown, shown))
+  is_better =
+    (left == 0 and exact > 0) or (is_far_under(left, exact) and is_far_under(left_shown, shown))
   is_better and homes_short(after) <= homes_short(before) and after.all(new => {
     before.any(cut => cut.customer == new.customer and cut.day == new.day)
   })

@@ -71,6 +71,28 @@ pub fn refine(
   }
 }
 
+// What the plan that's being followed becomes in an hour with no news. If it now cuts homes too
+// far, it first takes just enough from the others, so that a new plan still has to earn its place.
+pub fn refresh(run: Run, forecast: Forecast, followed: Schedule) -> Schedule {
+  require forecast.awaiting_fix() is none
+
+  if cuts_under(followed, run, forecast).is_empty() { return followed }
+  safest = advice.yardstick(run, forecast, followed)
+  kept = if safest.schedule == followed {
+    followed
+  } else {
+    homes.within_limit(Trial(run, forecast), followed, safest.schedule, safest.homes_cut()).0
+  }
+
+  anew = Plan(run, forecast, refine(run, forecast, kept, propose(run, forecast)))
+  if advice.is_worth_a_quiet_change(Plan(run, forecast, kept), anew) { anew.schedule } else { kept }
+}
+
+// A plan that serves everyone stands for as long as its forecast does, and any other is made again.
+pub fn redraft(run: Run, forecast: Forecast, schedule: Schedule) -> Schedule {
+  if cuts_under(schedule, run, forecast).is_empty() { schedule } else { propose(run, forecast) }
+}
+
 // Takes from the others what it must to cut homes no more than `safest` does. That leaves the line
 // in another state than the schedule was made for, so the hours that follow are planned again.
 fn with_homes_first(schedule: Schedule, safest: Plan, run: Run, forecast: Forecast) -> Schedule {
@@ -108,7 +130,7 @@ fn with_less_room(plan: Plan, closer: [Plan]) -> Schedule? {
   better = closer.filter(other => {
     harm(other.reductions) < limit
       and other.homes_cut() <= plan.homes_cut()
-      and other.reductions.all(cut => sliders.is_cut(plan.reductions, cut.customer, cut.day))
+      and other.cuts_nobody_new(plan)
   })
 
   better.min_by(other => harm(other.reductions))?.schedule

@@ -1,5 +1,6 @@
 import ../helpers {
-  cuts_with_gas_in_hand, has_room, homes_limit, homes_short, plainly_better_move, way_to_keep_clear,
+  cuts_with_gas_in_hand, has_room, homes_limit, homes_short, is_worth_a_quiet_change,
+  plainly_better_move, way_to_keep_clear,
 }
 import ../rules/calendar { Hour, shift_hours }
 import ../rules/forecast { mild }
@@ -182,6 +183,28 @@ test "putting homes first costs the plan little by weight" {
   cuts = cuts_under(refine(run, forecast, in_force, by_weight), run, forecast)
   expect homes_short(cuts) <= homes_limit(run, forecast, in_force)
   expect harm(cuts) * 100 <= harm(cuts_under(by_weight, run, forecast)) * 102
+}
+
+test "in a quiet hour, any plan gives way only to a better one, or to spare homes" (
+  before: Setting,
+  now: Hour,
+  chill: u8,
+  tripping: Station,
+  fix: Fix,
+  current: Setting,
+) {
+  set_time_limit(10m)
+  var forecast = cold(Int(chill) % 41)
+  run = after(now, forecast, before)
+  expect forecast.trip(tripping, now) and forecast.mend(tripping, fix, now)
+  followed = Schedule.steady(current)
+  refreshed = refresh(run, forecast, followed)
+  (old_cuts, cuts) = (cuts_under(followed, run, forecast), cuts_under(refreshed, run, forecast))
+  limit = homes_limit(run, forecast, followed)
+  expect homes_short(cuts) <= limit
+  expect refreshed == followed
+    or is_worth_a_quiet_change(old_cuts, cuts)
+    or homes_short(old_cuts) > limit
 }
 
 test "a schedule that's kept, for being as good as the proposal, is refined too" {

@@ -8,7 +8,7 @@ import ../rules/line { Line }
 import ../rules/route { Amounts, Customer, kg_per_tonne, section_count }
 import ../rules/run { Conditions, Run }
 import ../rules/schedule { Control, Reach, Schedule }
-import ../rules/shortfalls { Shortfall }
+import ../rules/shortfalls { Shortfall, is_cut }
 
 // The rest of a shift, as plain data that can be passed to Wasm. `hours` has all of the shift's,
 // and `owed` has the kilograms that have yet to cross the border on each day.
@@ -48,10 +48,6 @@ export fn clearing_move(trial: Trial, schedule: Schedule, cuts: List<Shortfall>)
     (customer, day) => is_cut(cuts, customer, day),
     needs_room: true,
   )
-}
-
-pub fn is_cut(cuts: [Shortfall], customer: Customer, day: Day) -> Bool {
-  cuts.any(cut => cut.customer == customer and cut.day == day)
 }
 
 // The move that leaves the least harm. Of equal moves, the shortest is taken, and its slider goes

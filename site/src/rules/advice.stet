@@ -47,14 +47,26 @@ pub fn Plan.fuel_after(self, run: Run) -> Int { @projection.totals().burned - ru
 
 pub fn Plan.homes_cut(self) -> Int { shortfalls.homes_tonnes(@reductions) }
 
+// Whether the plan cuts a customer only on days when another does.
+pub fn Plan.cuts_nobody_new(self, other: Plan) -> Bool {
+  @reductions.all(cut => shortfalls.is_cut(other.reductions, cut.customer, cut.day))
+}
+
+// The harm of the cuts as they're shown, rounded up.
+fn Plan.shown_harm(self) -> Int {
+  @reductions.sum(cut => cut.tonnes() * route.kg_per_tonne * cut.customer.weight)
+}
+
 // A schedule that does less harm than this is plainly better: it serves everyone, or saves more
 // than 2% and more than 10 tonnes. That's counted from the cuts as they're shown, rounded up, since
 // those are what a dispatcher compares.
 pub fn Plan.harm_to_beat(self) -> Int {
-  shown = @reductions.sum(cut => cut.tonnes() * route.kg_per_tonne * cut.customer.weight)
-  margin = max(shown / 50, 10 * route.kg_per_tonne)
-  min(harm(@reductions), max(1, shown - margin))
+  claim result <= harm(@reductions)
+
+  min(harm(@reductions), max(1, plainly_under(@shown_harm())))
 }
+
+fn plainly_under(harm_kg: Int) -> Int { harm_kg - max(harm_kg / 50, 10 * route.kg_per_tonne) }
 
 // Whether every section is at least half a bar inside both of its limits.
 spec fn is_clear(line: Line) -> Bool {
@@ -151,6 +163,28 @@ pub fn recommend(run: Run, forecast: Forecast, current: Schedule, proposed: Sche
   if changed.homes_cut() > safest.homes_cut() { return safest }
   if safest.schedule != current { return changed }
   if is_worth_changing(safest, changed, run.now()) { changed } else { safest }
+}
+
+// Whether to leave the plan that's being followed for a new one, in an hour with no news.
+pub fn is_worth_a_quiet_change(followed: Plan, anew: Plan) -> Bool {
+  spec before = harm(followed.reductions)
+  spec saved = before - harm(anew.reductions)
+  claim if result {
+    anew.reductions.is_empty() or (saved > 10_000 and 100 * saved > 2 * before)
+  }
+
+  // Homes lose no more, and nobody hears of a cut on a day that had none.
+  claim if result { anew.homes_cut() <= followed.homes_cut() }
+  claim if result {
+    every new in anew.reductions {
+      any cut in followed.reductions { cut.customer == new.customer and cut.day == new.day }
+    }
+  }
+
+  if anew.homes_cut() > followed.homes_cut() or not anew.cuts_nobody_new(followed) { return false }
+  if anew.reductions.is_empty() { return not followed.reductions.is_empty() }
+  harm(anew.reductions) < plainly_under(harm(followed.reductions))
+    and anew.shown_harm() < plainly_under(followed.shown_harm())
 }
 
 // Unless a plan is plainly better or further from the limits, the dispatcher isn't asked to change

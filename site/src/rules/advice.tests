@@ -1,4 +1,5 @@
 import ./forecast { mild }
+import ./orders { Orders }
 import ./run { after, fresh, usual }
 import ./schedule { Setting }
 
@@ -51,4 +52,26 @@ test "homes outrank the weights, and the others are shut off only if nothing els
   expect Plan(run, mild(), careful).homes_cut() < Plan(run, mild(), drawn).homes_cut()
   expect recommend(run, mild(), drawn, drawn).schedule.hours[68] == others_off.hours[68]
   expect recommend(run, mild(), drawn, steady(usual)).schedule.hours[68] == usual
+}
+
+// The last hour's plan, which gives the power station this share of 100 t, and the border this much
+// of the 400 t that it's owed.
+fn last_hour(power: Int, border: Int = 400) -> Plan {
+  forecast = Forecast { ..mild(), power: Orders.flat(100) }
+  Plan(after(71, forecast, usual), forecast, steady(Setting { ..usual, power, border }))
+}
+
+test "a quiet hour's plan has to serve everyone, or save more than 10 and more than 2%" {
+  expect is_worth_a_quiet_change(last_hour(99), last_hour(100))
+  expect not is_worth_a_quiet_change(last_hour(100), last_hour(100))
+  expect is_worth_a_quiet_change(last_hour(50), last_hour(61))
+  expect not is_worth_a_quiet_change(last_hour(50), last_hour(60))
+
+  // The border's 300 t and the power station's 100 t weigh 1,000.
+  expect is_worth_a_quiet_change(last_hour(0, border: 100), last_hour(21, border: 100))
+  expect not is_worth_a_quiet_change(last_hour(0, border: 100), last_hour(20, border: 100))
+}
+
+test "a quiet hour's plan cuts nobody new, however much that would save" {
+  expect not is_worth_a_quiet_change(last_hour(0), last_hour(100, border: 399))
 }

@@ -133,6 +133,10 @@ pub fn all(run: Run, forecast: Forecast, since: Time = 0) -> List<Shortfall> {
   found
 }
 
+pub fn is_cut(cuts: [Shortfall], customer: Customer, day: Day) -> Bool {
+  cuts.any(cut => cut.customer == customer and cut.day == day)
+}
+
 // This is rounded up, so that a small shortfall never reads as none.
 pub fn Shortfall.tonnes(self) -> Int {
   claim (result - 1) * 1000 < @kg <= result * 1000

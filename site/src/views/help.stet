@@ -22,7 +22,7 @@ pub view Help(on.close) {
         </p>
         <p>
           <b>"The recommendation"</b>
-          " looks to the end of the shift. If it can’t serve everyone, homes come first: it never cuts them by more than your own schedule would, or than shutting off the border and the power station would. Within that, it counts a tonne short as 10 for homes, 3 for the border and 1 for the power station, and says who goes without. It can’t see news coming, so you may do better by keeping more in hand."
+          " looks to the end of the shift. If it can’t serve everyone, homes come first: it never cuts them by more than your own schedule would, or than shutting off the border and the power station would. Within that, it counts a tonne short as 10 for homes, 3 for the border and 1 for the power station, and says who goes without. While the plan that you’re following has a cut, it plans again every hour. It can’t see news coming, so you may do better by keeping more in hand."
         </p>
         <p><b>"Point at any chart"</b>" to see the line at that hour."</p>
         <p>

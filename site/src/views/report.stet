@@ -78,7 +78,7 @@ view Report(on.close, on.another) {
     </h2>
     <data_table.Table table={@table} label="Your shift and two others" cards={false}/>
     <p class="muted">
-      "The other two met the same news and made the same fixes. One adopted a new plan at each piece of news, and one never touched the controls."
+      "The other two met the same news and made the same fixes. One adopted every new plan, and one never touched the controls."
     </p>
     <footer>
       <button on.click={on.close()}>"Look over the shift"</button>
