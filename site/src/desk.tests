@@ -122,6 +122,21 @@ test "a cut that's no longer needed is dropped, and the clock runs on" {
   expect tab.is_visible("Your schedule follows this plan.")
 }
 
+test "Tired machines ends Tuesday with a small cut to the power station, and none to the border" {
+  set_time_limit(5m)
+  (fix, most) = each((Fix.repair, 880), (Fix.spare, 894))
+  tab = worked(:tired_machines, 28, [fix], is_advised: true)
+  var fixes: List<Fix> = [fix]
+  for _ in 28..48 {
+    step(tab, edit fixes)
+    expect cut_to(tab, "Border") == 0
+  }
+
+  seen = saved_shift(tab)
+  [cut] = shortfalls.all(seen.run, seen.forecast) else panic("there should be just one cut")
+  expect cut.customer == :power and cut.tonnes() <= most
+}
+
 test "with the switch off, a fresher plan is offered and not adopted" {
   set_time_limit(120s)
   tab = worked(:tired_machines, 35, [:repair, :repair], is_advised: true)

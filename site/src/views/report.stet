@@ -1,5 +1,6 @@
 // The end of a shift: how it went, beside how it might have.
 import fields
+import worker
 import extra/data_table
 import widgets/dialog { Dialog }
 import ../desk
@@ -21,6 +22,13 @@ fn verdict(cuts: [Shortfall]) -> Str {
 // This takes the recommendation's place, and opens the report as it appears.
 pub view ShiftOver(on.another) {
   var is_open = true
+  var advised: Shift? = none
+
+  // This makes every plan again, which can take seconds, so the report doesn't wait for it.
+  task work_as_advised {
+    own = desk.shift
+    @advised = await worker.run(() => benchmarks.as_advised(own)) else benchmarks.as_advised(own)
+  }
 
   <section class="panel" aria-label="The shift is over">
     <h2 class="eyebrow">"The shift is over"</h2>
@@ -32,6 +40,7 @@ pub view ShiftOver(on.another) {
   </section>
   if @is_open {
     <Report
+      advised={@advised}
       on.close={@is_open = false}
       on.another={
         @is_open = false
@@ -44,8 +53,8 @@ pub view ShiftOver(on.another) {
 data Line { measure: Text, own: Text, advised: Text, alone: Text }
 Line is fields.Fields
 
-fn lines(own: Shift) -> List<Line> {
-  shifts = [own, benchmarks.as_advised(own), benchmarks.left_alone(own)]
+fn lines(own: Shift, advised: Shift?) -> List<Line> {
+  shifts = [some(own), advised, some(benchmarks.left_alone(own))]
   var found = Customer.all.map(customer => line("{customer.label} short", shifts, shift => {
     words.whole(shortfalls.total_tonnes(missed(shift).filter(cut => cut.customer == customer)))
   }))
@@ -57,12 +66,13 @@ fn lines(own: Shift) -> List<Line> {
   found
 }
 
-fn line(measure: Str, shifts: [Shift], figure: fn(Shift) -> Text) -> Line {
-  Line { measure, own: figure(shifts[0]), advised: figure(shifts[1]), alone: figure(shifts[2]) }
+fn line(measure: Str, shifts: [Shift?], figure: fn(Shift) -> Text) -> Line {
+  cells = shifts.map(shift => shift.map(known => figure(known)) else "Working…")
+  Line { measure, own: cells[0], advised: cells[1], alone: cells[2] }
 }
 
-view Report(on.close, on.another) {
-  live rows = lines(desk.shift)
+view Report(advised: Shift?, on.close, on.another) {
+  live rows = lines(desk.shift, advised)
   live columns = [
     data_table.column("measure", "Three days", sortable: false),
     data_table.column("own", "You", sortable: false, numeric: true, cell_class: "own"),

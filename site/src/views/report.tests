@@ -8,6 +8,12 @@ fn column(tab: BrowserTab, at: Size) -> List<Text> {
   tab.texts(css(".report tbody td")).chunks(4).map(row => row[at])
 }
 
+// That column fills in after the report has opened.
+fn as_advised(tab: BrowserTab) -> List<Text> {
+  wait(100ms)
+  column(tab, 2)
+}
+
 fn cuts_to(customers: [Customer]) -> List<Shortfall> {
   customers.map(customer => Shortfall { customer, day: :monday, kg: 1, first: 23, last: 23 })
 }
@@ -25,7 +31,7 @@ test "a shift that follows every plan serves everyone, and is reported" {
   expect column(tab, 0)
     == ["Homes short", "Border short", "Power station short", "Fuel burned", "Change in the line"]
   expect column(tab, 1)[..4] == ["0 t", "0 t", "0 t", text_of(tab, ".fuel")]
-  expect column(tab, 2) == column(tab, 1) and column(tab, 3) != column(tab, 1)
+  expect as_advised(tab) == column(tab, 1) and column(tab, 3) != column(tab, 1)
 
   tab.click("Look over the shift")
   expect text_of(tab, ".clock") == "Wednesday 24:00"
@@ -44,7 +50,46 @@ test "a shift that takes all the advice matches “As advised”, even if a fix 
   run_hours(tab, 42)
   tab.click("Start the spare unit")
   run_hours(tab, 30)
-  expect column(tab, 2) == column(tab, 1)
+  expect as_advised(tab) == column(tab, 1)
+}
+
+test "the report opens before “As advised” is known, and the page goes on answering" {
+  set_time_limit(120s)
+  tab = begin("Moving target")
+  run_hours(tab, 72)
+  expect column(tab, 2) == List.filled(5, "Working…")
+  expect column(tab, 1) == column(tab, 3)
+  tab.click("Look over the shift")
+  tab.click("See the report")
+  expect as_advised(tab)[..3] == ["0 t", "0 t", "0 t"]
+}
+
+// Works a shift to its end with the switch on, and gives the figures that “As advised” shares.
+fn advised_report(tab: BrowserTab, fix: Str, reloads: Bool) -> List<Text> {
+  for _ in 0..72 {
+    run_hours(tab, 1)
+    if tab.is_visible("Compressor trip") { tab.click(fix) }
+    if reloads { tab.reload() }
+  }
+
+  expect as_advised(tab) == column(tab, 1)
+  column(tab, 1)
+}
+
+test "planning in every hour lowers the cuts, and a reload in every hour changes no figure" {
+  set_time_limit(10m)
+  (name, fix, most) = each(
+    ("Tired machines", "Repair the main unit", 950),
+    ("Tired machines", "Start the spare unit", 894),
+    ("The long night", "Start the spare unit", 5570),
+  )
+
+  tab = begin(name)
+  tab.click("Adopt new plans for me")
+  figures = advised_report(tab, fix, reloads: false)
+  expect 10 * number_in(figures[0]) + 3 * number_in(figures[1]) + number_in(figures[2]) <= most
+  for label in ["Choose the next shift", name] { tab.click(label) }
+  expect advised_report(tab, fix, reloads: true) == figures
 }
 
 test "a shift that's left alone is reported as such" {
@@ -54,7 +99,7 @@ test "a shift that's left alone is reported as such" {
   expect text_of(tab, ".report h2") == "The border went short"
   expect column(tab, 1) == column(tab, 3)
   expect number_in(column(tab, 1)[4]) == number_in(text_of(tab, ".storage .value")) - 21_480
-  expect column(tab, 1)[1] == text_of(tab, ".missed") and column(tab, 2)[1] == "0 t"
+  expect column(tab, 1)[1] == text_of(tab, ".missed") and as_advised(tab)[1] == "0 t"
 }
 
 test "choosing a shift stops the clock, and can be canceled" {
