@@ -287,6 +287,22 @@ test "a reload leaves the switch on, and the next revision is planned for" {
   expect tab.texts(css(".bulletin .item")) == ["Monday’s border total was met."]
 }
 
+test "a reload in a quiet hour offers what was offered before it, and no cut to someone new" {
+  set_time_limit(120s)
+
+  // At Tue 19:00 a new plan would cut the border, and at Tue 12:00 one would cut nobody.
+  (fix, hour, is_offered) = each((Fix.spare, 42, false), (Fix.repair, 35, true))
+  tab = worked(:tired_machines, hour, [fix, fix], is_advised: true)
+  tab.click(switch)
+  run_hours(tab, 1)
+  before = text_of(tab, ".recommendation")
+  for _ in 0..2 {
+    tab.reload()
+    expect text_of(tab, ".recommendation") == before and cut_to(tab, "Border") == 0
+    expect tab.is_visible("Adopt this plan") == is_offered
+  }
+}
+
 test "a reload leaves the switch off after a slider has turned it off" {
   tab = worked(:first_frost, 0, [], is_advised: true)
   tab.type("Brook load", "77")
@@ -331,6 +347,25 @@ test "a shift that was saved without the switch opens with it off" {
   tab.visit("/")
   expect text_of(tab, ".clock") == "Monday 03:00" and tab.value("Brook load") == "77"
   expect not tab.is_checked(switch)
+}
+
+test "an older save whose plan cuts homes too far gets a new plan, which the switch adopts" {
+  set_time_limit(120s)
+  tab = open_blank_tab()
+  hours = List.filled(shift_hours, `{"loads":[86,55,44],"border":450,"power":100}`).join(",")
+  tab.store(
+    :local,
+    "shift",
+    `{"scenario":"tired_machines","seed":0,"now":29,"schedule":{"hours":[`
+      + hours
+      + `]},"added":[`
+      + `{"at":7,"event":{"mend":["crag","spare"]}},{"at":29,"event":{"mend":["ashby","repair"]}}`
+      + `],"is_automatic":true}`,
+  )
+  tab.visit("/")
+  expect text_of(tab, ".clock") == "Tuesday 05:00" and tab.is_checked(switch)
+  expect tab.is_visible("Your schedule follows this plan.")
+  expect cut_to(tab, "Homes") == 0 and cut_to(tab, "Border") < 2000
 }
 
 type Act =
