@@ -18,11 +18,13 @@ pub var is_automatic = @saved.value.is_automatic
 
 // An edit is saved while it's still under way, so a reload has to count it as finished. If it has
 // changed nothing, that includes adopting any plan that was waiting for it.
-live stays_automatic = @is_automatic and @shift.schedule == @finished_schedule
+live is_unedited = @shift.schedule == @finished_schedule
+live stays_automatic = @is_automatic and @is_unedited
 
 live record = replay.Record {
   ..replay.record(@shift, is_automatic: @stays_automatic),
   schedule: if @stays_automatic and @has_advice { @plan.schedule } else { @shift.schedule },
+  is_following: @is_following and @is_unedited,
 }
 
 // A reload takes the schedule to be the plan if plans are being adopted, so it has to be.
@@ -41,17 +43,30 @@ pub live course = Plan(@shift.run, @shift.forecast, @shift.schedule)
 // What has been missed so far, and what will be under that schedule.
 pub live all_shortfalls = shortfalls.all(@course.projection, @shift.forecast)
 
-// The planner is too slow to run at every change, so its answer is kept for as long as it's good.
-// A shift that was saved with its plans being adopted already has its plan, as its schedule, and
-// one that was saved with a trip unanswered gets its plan with the fix.
-var proposal = if @is_automatic or @shift.forecast.awaiting_fix() is not none {
+// The plan that was being followed when a quiet hour last made a proposal.
+var followed_plan: Schedule? = if @saved.value.is_following and not @shift.has_news() {
   @shift.schedule
 } else {
-  refined(planner.propose(@shift.run, @shift.forecast))
+  none
 }
 
-// The plan that was being followed when a quiet hour last made a proposal.
-var followed_plan: Schedule? = none
+// The planner is too slow to run at every change, so its answer is kept for as long as it's good.
+var proposal = opening_proposal()
+
+// A shift that was saved with a trip unanswered gets its plan with the fix. One that was saved with
+// its plans being adopted has its plan as its schedule, unless that's from before homes came first.
+fn opening_proposal() -> Schedule {
+  (run, forecast, current) = (@shift.run, @shift.forecast, @shift.schedule)
+  if forecast.awaiting_fix() is not none { return current }
+  if @is_automatic and advice.yardstick(run, forecast, current).schedule == current {
+    return current
+  }
+
+  if @followed_plan is not none { return planner.refresh(run, forecast, current) }
+  refined(planner.propose(run, forecast))
+}
+
+task adopt_opening_plan { adopt_unasked() }
 
 // A dispatcher who lets a quiet hour's offer go by is still following a plan.
 live is_following = @finished_schedule == @proposal or @finished_schedule == @followed_plan

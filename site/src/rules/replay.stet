@@ -13,8 +13,10 @@ pub data Record {
   schedule: Schedule,
   added: List<Dated>,
 
-  // Whether new plans were being adopted without asking. That's for the desk to restore.
+  // Whether new plans were being adopted without asking, and whether the schedule was a plan that
+  // was being followed. Those are for the desk to restore.
   is_automatic: Bool = false,
+  is_following: Bool = false,
 }
 
 pub Record is Json
