@@ -421,6 +421,17 @@ test "a reload brings back the shift and who adopts its plans, whatever was done
   }
 }
 
+test "“As advised” takes each plan that came in an hour before the dispatcher's own trouble did" {
+  set_time_limit(5m)
+
+  // The plan changes at Tue 12:00, and that's the one that runs while the trip is unanswered.
+  tab = worked(:tired_machines, 36, [:repair, :repair], is_advised: true)
+  if each(false, true) { send_cold_snap(tab, 6) }
+  for label in ["Trip", "Trip Crag"] { tab.click(label) }
+  run_hours(tab, 2)
+  expect benchmarks.as_advised(saved_shift(tab)).run == saved_shift(tab).run
+}
+
 test "with the switch on, a shift that's reloaded again and again still goes as advised" {
   set_time_limit(5m)
   tab = worked(:long_night, 0, [], is_advised: true)
