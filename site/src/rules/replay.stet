@@ -34,15 +34,16 @@ pub fn record(shift: Shift, is_automatic: Bool = false) -> Record {
 
 pub fn Record.restore(self) -> Shift { @work(_ => @schedule) }
 
-// Meets the same news, with the schedule that `steer` gives at the start of each hour.
+// Meets the same news, with the schedule that `steer` gives at the start of each hour, and again
+// after each event that the dispatcher brought about.
 pub fn Record.work(self, steer: fn(Shift) -> Schedule) -> Shift {
   var shift = Shift(@scenario, @seed)
   loop {
+    shift.adopt(steer(shift))
     for dated in @added {
-      if dated.at == shift.now() { _ = shift.add(dated.event) }
+      if dated.at == shift.now() and shift.add(dated.event) { shift.adopt(steer(shift)) }
     }
 
-    shift.adopt(steer(shift))
     if shift.now() == @now { return shift }
     shift.advance()
   }
