@@ -104,6 +104,7 @@ test "the hours that a cut is shown for are those in which its customer then goe
   set_time_limit(120s)
   tab = worked(:tired_machines, 29, [:spare, :spare], is_advised: true)
   shown = text_of(tab, ".cuts span")
+  tab.click(switch)  // A later plan would end the cut sooner.
   run_hours(tab, 17)
   readings = saved_shift(tab).run.readings
   first = readings.find_where(it => it.flows.delivered.power < 150_000)
