@@ -44,7 +44,9 @@ fn weighted_cuts(tab: BrowserTab) -> Int {
 test "the border isn't cut by a few tonnes that a faster flow would deliver" {
   set_time_limit(120s)
   tab = worked(:tired_machines, 63, [each(Fix.all), :repair, :repair], is_advised: true)
-  expect text_of(tab, ".verdict").ends_with("meets every delivery still to come.")
+
+  // Gas that Tuesday's fresher plans spent is missed at this trip, by the power station alone.
+  expect weighted_cuts(tab) == cut_to(tab, "Power station") <= 60
 }
 
 test "a large cut is no more than 2% over what one slider is known to reach" {

@@ -67,6 +67,7 @@ pub fn refine(
     seen.push(plan.schedule)
     proposal = sliders.better_move(trial, plan.schedule, plan.reductions, plan.harm_to_beat())
       else with_less_room(plan, closer)
+      else sliders.tidying_move(trial, plan.schedule, plan.reductions)
       else with_more_room(plan.schedule, run, forecast)
   }
 }
