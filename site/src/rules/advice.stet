@@ -45,7 +45,11 @@ pub fn Plan.new(run: Run, forecast: Forecast, schedule: Schedule) -> Plan {
 // The kilograms of fuel that the plan burns beyond what `run` already has.
 pub fn Plan.fuel_after(self, run: Run) -> Int { @projection.totals().burned - run.totals().burned }
 
-pub fn Plan.homes_cut(self) -> Int { shortfalls.homes_tonnes(@reductions) }
+pub fn Plan.homes_cut(self) -> Int {
+  claim result == shortfalls.homes_tonnes(@reductions)
+
+  shortfalls.homes_tonnes(@reductions)
+}
 
 // Whether the plan cuts a customer only on days when another does.
 pub fn Plan.cuts_nobody_new(self, other: Plan) -> Bool {
