@@ -46,7 +46,8 @@ test "the border isn't cut by a few tonnes that a faster flow would deliver" {
   tab = worked(:tired_machines, 63, [each(Fix.all), :repair, :repair], is_advised: true)
 
   // Gas that Tuesday's fresher plans spent is missed at this trip, by the power station alone.
-  expect weighted_cuts(tab) == cut_to(tab, "Power station") <= 60
+  // The owner allows 950 for the shift, and Tuesday takes 858.
+  expect weighted_cuts(tab) == cut_to(tab, "Power station") <= 92
 }
 
 test "a large cut is no more than 2% over what one slider is known to reach" {

@@ -37,10 +37,10 @@ export fn better_move(
   trial.best_move(schedule, cuts, limit, (customer, day) => is_cut(cuts, customer, day)) else best
 }
 
-// The schedule after a move that lowers its harm, cuts nobody new, and ends a cut that's too small
-// to count as a plain gain. Its buyer would still have to act on it.
+// The schedule after a move that lowers its harm, cuts nobody new, and ends a cut of under a tonne.
+// That's too small to count as a plain gain, but its buyer would still have to act on it.
 export fn tidying_move(trial: Trial, schedule: Schedule, cuts: List<Shortfall>) -> Schedule? {
-  for small in cuts.filter(cut => shortfalls.harm([cut]) <= 10 * kg_per_tonne) {
+  for small in cuts.filter(cut => cut.kg < kg_per_tonne) {
     rest = cuts.filter(cut => cut != small)
     limit = shortfalls.harm(cuts)
     moved = trial.best_move(schedule, cuts, limit, (customer, day) => is_cut(rest, customer, day))

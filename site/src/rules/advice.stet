@@ -46,7 +46,8 @@ pub fn Plan.new(run: Run, forecast: Forecast, schedule: Schedule) -> Plan {
 pub fn Plan.fuel_after(self, run: Run) -> Int { @projection.totals().burned - run.totals().burned }
 
 pub fn Plan.homes_cut(self) -> Int {
-  claim result == shortfalls.homes_tonnes(@reductions)
+  spec kg = @reductions.filter(cut => cut.customer == :homes).sum(cut => cut.kg)
+  claim (result - 1) * 1000 < kg <= result * 1000
 
   shortfalls.homes_tonnes(@reductions)
 }
