@@ -119,7 +119,7 @@ spec fn homes_limit(run: Run, forecast: Forecast, current: Schedule) -> Int {
   )
 }
 
-const others_off = Schedule.steady(Setting { loads: [100, 100, 0], border: 0, power: 0 })
+const others_off = Setting { loads: [100, 100, 0], border: 0, power: 0 }
 
 // The plan that sets that limit. It's the schedule in force, unless shutting the others off is
 // better for homes.
@@ -130,11 +130,11 @@ pub fn yardstick(run: Run, forecast: Forecast, current: Schedule) -> Plan {
     result == own
   } else {
     own.homes_cut() > result.homes_cut()
-      and result == Plan(run, forecast, current.then(others_off, run.now()))
+      and result == Plan(run, forecast, current.then(Schedule.steady(others_off), run.now()))
   }
 
   kept = Plan(run, forecast, current)
-  shut = Plan(run, forecast, current.then(others_off, run.now()))
+  shut = Plan(run, forecast, current.then(Schedule.steady(others_off), run.now()))
   if shut.homes_cut() < kept.homes_cut() { shut } else { kept }
 }
 
@@ -148,7 +148,7 @@ pub fn recommend(run: Run, forecast: Forecast, current: Schedule, proposed: Sche
   claim result.schedule == own.schedule
     or result.schedule == offer.schedule
     or (min(own.homes_cut(), offer.homes_cut()) > limit
-      and result.schedule == current.then(others_off, run.now()))
+      and result.schedule == current.then(Schedule.steady(others_off), run.now()))
 
   // Homes come first, and each claim that follows gives way only to this one.
   claim result.homes_cut() <= limit

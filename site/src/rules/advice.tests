@@ -50,7 +50,7 @@ test "homes outrank the weights, and the others are shut off only if nothing els
   run = after(68, mild(), Setting { ..drawing, loads: [40, 45, 35] })
   (careful, drawn) = (steady(Setting { ..drawing, loads: [0, 100, 0] }), steady(drawing))
   expect Plan(run, mild(), careful).homes_cut() < Plan(run, mild(), drawn).homes_cut()
-  expect recommend(run, mild(), drawn, drawn).schedule.hours[68] == others_off.hours[68]
+  expect recommend(run, mild(), drawn, drawn).schedule.hours[68] == others_off
   expect recommend(run, mild(), drawn, steady(usual)).schedule.hours[68] == usual
 }
 
