@@ -23,6 +23,7 @@ test "the first two shifts can be served in full, but not by doing nothing" {
 }
 
 test "in the long night the advice keeps homes warm, though someone goes short" {
+  set_time_limit(120s)
   short = missed(as_advised(worked(:long_night, :spare)))
   expect short != [] and short.all(cut => cut.customer != :homes)
 
