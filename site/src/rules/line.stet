@@ -30,6 +30,22 @@ pub fn Line.holding(gas: [Int; section_count]) -> Line? {
 
 pub fn Line.stored(self) -> Int { @gas.sum() }
 
+// The most tonnes that a line can have in hand, with every section at its highest pressure.
+pub const most_in_hand = 8640
+
+expect Line.at([99; section_count]).in_hand() == most_in_hand
+
+// The whole tonnes that the sections hold above their lowest pressures.
+pub fn Line.in_hand(self) -> Int {
+  // The six lowest pressures come to 300 bar, at 60 t each.
+  claim result * 1000 <= @gas.sum() - 18_000_000 < (result + 1) * 1000
+  claim 0 <= result <= most_in_hand
+
+  (@stored() - floors_kg) / route.kg_per_tonne
+}
+
+pub const floors_kg = Section.all.sum(section => section.floor_kg())
+
 pub fn Line.pressure(self, section: Section) -> F64 { route.bar(@gas[Int(section)]) }
 
 // The gas that came into the line and the gas that left it, over some time.

@@ -56,3 +56,13 @@ test "any hour balances to the kilogram" (
   left = flows.delivered.homes + flows.delivered.border + flows.delivered.power + flows.burned
   expect flows.entered - left == line.gas.sum() - before
 }
+
+test "gas in hand is rounded down to the tonne" {
+  var gas = Line.at([0; section_count]).gas
+  expect Line.holding(gas)?.in_hand() == 0
+  gas[0] += 1400
+  gas[5] += 599
+  expect Line.holding(gas)?.in_hand() == 1
+  gas[3] += 1
+  expect Line.holding(gas)?.in_hand() == 2
+}

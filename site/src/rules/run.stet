@@ -80,6 +80,17 @@ pub fn Run.totals(self) -> Flows {
   totals
 }
 
+// The fewest tonnes in hand at the end of any of the hours `from..until`.
+pub fn Run.least_in_hand(self, from: Time, until: Time) -> Int {
+  require from < until <= @now()
+  claim every hour in from..until { result <= @readings[hour].line.in_hand() }
+  claim any hour in from..until { result == @readings[hour].line.in_hand() }
+
+  var least = @readings[from].line.in_hand()
+  for hour in from + 1..until { least = min(least, @readings[hour].line.in_hand()) }
+  least
+}
+
 // The kilograms that a customer has had so far on a day.
 pub fn Run.delivered(self, customer: Customer, day: Day) -> Int {
   hours = @readings[min(day.start, @now())..min(day.end(), @now())]

@@ -35,3 +35,8 @@ test "what's projected is what happens" (schedule: Schedule, now: Time) {
   for hour in 0..now { run.advance(mild(), schedule.hours[hour]) }
   expect run.project(mild(), schedule) == fresh().project(mild(), schedule)
 }
+
+test "the least in hand is taken over the ends of the hours, and not the start of the first" {
+  run = after(3, mild(), Setting { ..usual, loads: [100, 70, 60] })
+  expect run.start.in_hand() < run.least_in_hand(0, 3) == run.line_at(1).in_hand()
+}

@@ -26,6 +26,7 @@ polygon { fill: var(--layer); shape-rendering: crispEdges }
 }
 
 .storage { --lane-height: 104px; margin-top: 0 }
+.in-hand { --lane-height: 84px }
 .on-floor { fill: var(--harm); opacity: 0.4; shape-rendering: crispEdges }
 
 /* The margins line this up with the lanes' plots. */

@@ -1,6 +1,7 @@
 // The whole shift in charts: the demand, the gas that's stored and each section's pressure.
 import ../desk
 import ../rules/calendar { Day, Hour, shift_hours }
+import ../rules/line { most_in_hand }
 import ../rules/phases
 import ../rules/route { Customer, Section }
 import ../rules/run { Run }
@@ -25,6 +26,7 @@ pub view Outlook() {
     <Demand/>
     <Phases/>
     <Storage/>
+    <InHand/>
     for section in Section.all { <Pressure section={section}/> }
   </section>
 }
@@ -126,6 +128,25 @@ view Storage() {
     <OwnTrace points={chart.curve(time => F64(@own[time]))} base={@low}/>
     if desk.has_advice {
       <PlanTrace points={chart.curve(time => F64(@advised[time]), from: desk.shift.now())}/>
+    }
+  </Lane>
+}
+
+view InHand() {
+  live own = desk.course.projection
+
+  <Lane title="Gas in hand" low={0} high={most_in_hand} class="in-hand">
+    view label() {
+      <Readout name="In hand" value={words.whole(@own.line_at(desk.shown_time).in_hand())}/>
+    }
+    <OwnTrace points={chart.curve(time => F64(@own.line_at(time).in_hand()))} base={0}/>
+    if desk.has_advice {
+      <PlanTrace
+        points={chart.curve(
+          time => F64(desk.plan.projection.line_at(time).in_hand()),
+          from: desk.shift.now(),
+        )}
+      />
     }
   </Lane>
 }

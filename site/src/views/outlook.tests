@@ -1,5 +1,5 @@
 import test_tabs { BrowserTab, css, open_tab }
-import ../helpers { point_at_hour, run_hours, text_of }
+import ../helpers { number_in, point_at_hour, run_hours, text_of }
 import ../rules/shift { Shift }
 
 with test_tabs
@@ -39,9 +39,23 @@ test "each pressure that's drawn ahead is the one that the line then reaches" {
   expect stored[0] == "0,21480.0"
 }
 
+test "the gas in hand is shown for now, and along the outlook" {
+  tab = open_tab("/")
+
+  // The sections are 17, 7, 15, 8, 8 and 3 bar above their floors, at 60 t each.
+  expect text_of(tab, ".in-hand .value") == "3,480 t"
+  drawn = points(tab, ".in-hand polyline.own")
+  expect drawn[0] == "0,3480.0"
+  point_at_hour(tab, ".in-hand .plot", 8)
+  ahead = text_of(tab, ".in-hand .value")
+  expect drawn[8] == "8,{number_in(ahead)}.0" and ahead != "3,480 t"
+  run_hours(tab, 8)
+  expect text_of(tab, ".in-hand .value") == ahead
+}
+
 test "the dashed lines become the solid ones when the plan is adopted" {
   tab = open_tab("/")
-  lanes = [".storage", ".pressure-valley", ".pressure-pass"]
+  lanes = [".storage", ".in-hand", ".pressure-valley", ".pressure-pass"]
   advised = lanes.map(lane => points(tab, "{lane} polyline.advised"))
   expect advised != lanes.map(lane => points(tab, "{lane} polyline.own"))
   expect tab.count(css(".pressure-pass .on-floor")) > 0

@@ -63,6 +63,9 @@ fn lines(own: Shift, advised: Shift?) -> List<Line> {
   found.push(
     line("Change in the line", shifts, shift => words.change(shift.run.totals().surplus()))
   )
+  found.push(
+    line("Least in hand", shifts, shift => words.whole(shift.run.least_in_hand(0, shift.now())))
+  )
   found
 }
 

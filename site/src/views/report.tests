@@ -29,9 +29,10 @@ test "a shift that follows every plan serves everyone, and is reported" {
   run_hours(tab, 72)
   expect text_of(tab, ".report h2") == "Everyone was served"
   expect column(tab, 0)
-    == ["Homes short", "Border short", "Power station short", "Fuel burned", "Change in the line"]
+    == ["Homes short", "Border short", "Power station short", "Fuel burned", "Change in the line", "Least in hand"]
   expect column(tab, 1)[..4] == ["0 t", "0 t", "0 t", text_of(tab, ".fuel")]
   expect as_advised(tab) == column(tab, 1) and column(tab, 3) != column(tab, 1)
+  expect column(tab, 1)[3] == "1,437 t" and column(tab, 3)[5] == "2,309 t"
 
   tab.click("Look over the shift")
   expect text_of(tab, ".clock") == "Wednesday 24:00"
@@ -57,7 +58,7 @@ test "the report opens before “As advised” is known, and the page goes on an
   set_time_limit(120s)
   tab = begin("Moving target")
   run_hours(tab, 72)
-  expect column(tab, 2) == List.filled(5, "Working…")
+  expect column(tab, 2) == List.filled(6, "Working…")
   expect column(tab, 1) == column(tab, 3)
   tab.click("Look over the shift")
   tab.click("See the report")
