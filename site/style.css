@@ -16,6 +16,7 @@
   --advice: #ffc857;
   --harm: #ff7878;
   --good: #5fdba7;
+  --reserve: #f59ad3;
   --pack: #5fdba7;
   --draw: #c39bff;
   --hold: #93a4bf;

@@ -13,6 +13,7 @@ import ./views/picker { Picker }
 import ./views/pipeline { Pipeline }
 import ./views/recommendation { Recommendation }
 import ./views/report { ShiftOver }
+import ./views/reserve { ReserveForm }
 import ./views/toolbar { Toolbar }
 import ./views/trip { Trip }
 import ./views/trouble { Trouble }
@@ -48,7 +49,10 @@ view Page() {
       <div class="side">
         <div class="urgent" tabindex="-1"><Decision/><Border/></div>
         <div class="extras">
-          if not desk.shift.is_over() { <Trouble key={desk.shift.seed}/> }
+          if not desk.shift.is_over() {
+            <ReserveForm key={desk.shift.seed}/>
+            <Trouble key={desk.shift.seed}/>
+          }
           <Balance/>
           <Logbook/>
         </div>

@@ -350,7 +350,7 @@ test "a shift that was saved without the switch opens with it off" {
   )
   tab.visit("/")
   expect text_of(tab, ".clock") == "Monday 03:00" and tab.value("Brook load") == "77"
-  expect not tab.is_checked(switch)
+  expect not tab.is_checked(switch) and text_of(tab, ".kept") == "0 t"
 }
 
 test "an older save whose plan cuts homes too far gets a new plan, which the switch adopts" {

@@ -26,6 +26,11 @@ pub fn send_cold_snap(tab: BrowserTab, degrees: Int) {
   tab.click("Send the forecast")
 }
 
+pub fn set_reserve(tab: BrowserTab, tonnes: Int) {
+  tab.type("Reserve, in tonnes", "{tonnes}")
+  tab.click("Set the reserve")
+}
+
 // The whole text of the one element that a selector finds.
 pub fn text_of(tab: BrowserTab, selector: Str) -> Text {
   [text] = tab.texts(css(selector)) else panic("{selector} should match just one element")

@@ -5,6 +5,7 @@ import ./forecast { Buyer, Forecast }
 import ./line { Line }
 import ./orders { Orders, Rate }
 import ./outages { Fix }
+import ./reserves { Reserve }
 import ./route { Station }
 import ./schedule { Setting }
 import ./weather { Front, Weather }
@@ -15,6 +16,7 @@ pub type Event =
   | change(buyer: Buyer, day: Day, tonnes: Int)
   | trip(Station)
   | mend(Station, Fix)
+  | reserve(Reserve)
 
 pub data Dated { at: Hour, event: Event }
 

@@ -2,6 +2,7 @@
 import ./calendar { Day, Hour, Time, day_of, shift_hours }
 import ./forecast { Buyer, Forecast, Recovery, agree_on }
 import ./orders { Rate }
+import ./reserves { Reserve }
 import ./route { Customer, Station, kg_per_tonne }
 import ./run { Run, ran_as_set }
 import ./scenarios { Dated, Event, Scenario }
@@ -15,6 +16,7 @@ pub type News =
   | tripped(Station)
   | work_ordered(Station, Recovery)
   | restored(Station)
+  | reserve_changed(was: Reserve, tonnes: Reserve)
   | went_short(Customer)
   | day_closed(day: Day, short_kg: Int)
 
@@ -26,6 +28,7 @@ pub type Shift {
   pub readonly run: Run,
   pub readonly forecast: Forecast,
   pub readonly schedule: Schedule,
+  pub readonly reserve: Reserve = 0,
   pub readonly log: List<Entry> = [],
 
   // The events that the dispatcher brought about, as against those in the script.
@@ -104,6 +107,7 @@ pub fn Shift.set(edit self, control: Control, value: Int, from: Time, until: Tim
 pub fn Shift.add(edit self, event: Event) -> Bool {
   claim @run == old @run and @schedule == old @schedule
   claim result or identical(self, old self)
+  claim @reserve == if event is :reserve(tonnes) and not @is_over() { tonnes } else { old @reserve }
   claim if event is :change(buyer, day, tonnes) {
     keeps_other_orders(old self, self, buyer, day)
       and is_nearest(old self, self, buyer, day, tonnes)
@@ -152,7 +156,8 @@ pub fn Shift.advance(edit self) {
 }
 
 fn Shift.happen(edit self, event: Event) -> Bool {
-  claim identical(self, Shift { ..old self, forecast: @forecast, log: @log })
+  claim identical(self, Shift { ..old self, forecast: @forecast, reserve: @reserve, log: @log })
+  claim @reserve == if event is :reserve(tonnes) { tonnes } else { old @reserve }
   claim result or identical(self, old self)
   claim if event is :change(buyer, day, tonnes) {
     keeps_other_orders(old self, self, buyer, day)
@@ -176,6 +181,10 @@ fn Shift.happen(edit self, event: Event) -> Bool {
     :mend(station, fix) => {
       if not @forecast.mend(station, fix, now) { return false }
       :work_ordered(station, @forecast.recovery(station, now))
+    }
+    :reserve(tonnes) => {
+      if tonnes == @reserve { return false }
+      :reserve_changed(replace(edit @reserve, tonnes), tonnes)
     }
   }
 

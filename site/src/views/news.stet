@@ -42,6 +42,8 @@ fn tell(news: News) -> Text {
     :tripped(station) => "{station.label} compressor has tripped."
     :work_ordered(station, recovery) => "{station.label}: {promise(recovery)}"
     :restored(station) => "{station.label} is back to full strength."
+    :reserve_changed(was, tonnes) =>
+      "Reserve changed from {words.whole(was)} to {words.whole(tonnes)}."
     :went_short(:homes) => "Homes are going short of gas."
     :went_short(customer) => "{customer.label} is getting less than it ordered."
     :day_closed(day, 0) => "{day.label}’s border total was met."
@@ -75,6 +77,7 @@ fn icon_for(news: News) -> icons.Drawing {
     :revised(_, _, _, _) => icons.file_pen_line
     :tripped(_) | :went_short(_) => icons.triangle_alert
     :work_ordered(_, _) | :restored(_) => icons.wrench
+    :reserve_changed(_, _) => icons.shield
     :day_closed(_, _) => icons.flag
   }
 }

@@ -4,6 +4,7 @@ header { display: flex; flex-wrap: wrap; justify-content: space-between; gap: 4p
 .key span::before { content: ""; display: inline-block; width: 18px; margin-right: 6px; vertical-align: middle }
 .key-own::before { border-top: 2px solid var(--gas) }
 .key-plan::before { border-top: 2px dashed var(--advice) }
+.key-reserve::before { border-top: 2px solid var(--reserve) }
 .key-floor::before { height: 10px; background: #ff787866 }
 
 .temperature { --lane-height: 36px }
@@ -27,6 +28,7 @@ polygon { fill: var(--layer); shape-rendering: crispEdges }
 
 .storage { --lane-height: 104px; margin-top: 0 }
 .in-hand { --lane-height: 84px }
+.reserve-level { stroke: var(--reserve); stroke-width: 1.5 }
 .on-floor { fill: var(--harm); opacity: 0.4; shape-rendering: crispEdges }
 
 /* The margins line this up with the lanes' plots. */

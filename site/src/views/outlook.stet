@@ -16,6 +16,7 @@ pub view Outlook() {
       <p class="key">
         <span class="key-own">"Your schedule"</span>
         if desk.has_advice { <span class="key-plan">"Recommended"</span> }
+        if desk.shift.reserve > 0 { <span class="key-reserve">"Reserve"</span> }
         <span class="key-floor">"At the lowest pressure"</span>
       </p>
     </header>
@@ -140,6 +141,9 @@ view InHand() {
       <Readout name="In hand" value={words.whole(@own.line_at(desk.shown_time).in_hand())}/>
     }
     <OwnTrace points={chart.curve(time => F64(@own.line_at(time).in_hand()))} base={0}/>
+    if desk.shift.reserve > 0 {
+      <path class="reserve-level" d="M{desk.shift.now()} {desk.shift.reserve}H{shift_hours}"/>
+    }
     if desk.has_advice {
       <PlanTrace
         points={chart.curve(
