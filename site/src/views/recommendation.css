@@ -15,10 +15,12 @@ p, ol, ul { margin: 0; padding: 0 }
 
 .verdict { font-size: 0.93rem }
 .reduced { padding: 8px 10px; border-radius: 8px; background: #ff78781a }
-.cuts { margin-top: 3px; list-style: none }
-.cuts li { display: flex; flex-wrap: wrap; align-items: baseline; justify-content: space-between; gap: 0 8px; margin: 0 }
-.cuts span { font-size: 0.82rem }
+.keeping { padding: 8px 10px; border-radius: 8px; background: #f59ad314; font-size: 0.93rem }
+.cuts, .dips { margin-top: 3px; list-style: none }
+.cuts li, .dips li { display: flex; flex-wrap: wrap; align-items: baseline; justify-content: space-between; gap: 0 8px; margin: 0 }
+.cuts span, .dips span { font-size: 0.82rem }
 .cuts b { color: var(--harm) }
+.dips b { color: var(--reserve) }
 
 .outcomes { display: grid; grid-template-columns: 1fr 1fr; gap: 8px }
 .outcomes > * { display: grid; padding: 6px 10px 8px; border-radius: 0 0 8px 8px; background: var(--well) }

@@ -4,6 +4,7 @@ import ../desk
 import ../rules/advice { Plan }
 import ../rules/calendar { stamp }
 import ../rules/phases { Phase }
+import ../rules/reserves { Reserve }
 import ../rules/shortfalls { Shortfall }
 import ../words
 
@@ -25,6 +26,7 @@ pub view Recommendation() {
       }
     </ol>
     <Reductions cuts={desk.plan.reductions}/>
+    if desk.shift.reserve > 0 { <Keeping reserve={desk.shift.reserve}/> }
     if desk.is_on_plan {
       <p class="adopted"><Icon name={icons.check}/>"Your schedule follows this plan."</p>
     } else {
@@ -74,6 +76,26 @@ view Reductions(cuts: [Shortfall]) {
       </ul>
     </div>
   }
+}
+
+view Keeping(reserve: Reserve) {
+  live dips = reserves.dips(desk.plan.projection, reserve, desk.shift.now())
+
+  <div class="keeping">
+    if @dips.is_empty() {
+      <p>"It keeps the reserve of {words.whole(reserve)}."</p>
+    } else {
+      <p>"It falls under the reserve of {words.whole(reserve)}:"</p>
+      <ul class="dips">
+        for i, dip in @dips key i {
+          <li>
+            <b>"{stamp(dip.from)} to {stamp(dip.until)} "</b>
+            <span>"least {words.whole(dip.least)}"</span>
+          </li>
+        }
+      </ul>
+    }
+  </div>
 }
 
 // What's still to be missed and burned under a plan.

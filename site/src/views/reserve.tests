@@ -54,3 +54,15 @@ test "the reserve leaves the switch alone, outlasts Undo and a reload, and ends 
   for label in ["Shifts", "Moving target"] { tab.click(label) }
   expect text_of(tab, ".kept") == "0 t"
 }
+
+test "the recommendation keeps the reserve, or says when it doesn't and how low it goes" {
+  tab = begin("Moving target")
+  tab.click(switch)
+  expect tab.count(css(".keeping")) == 0
+  set_reserve(tab, 100)
+  expect text_of(tab, ".keeping p:first-child") == "It keeps the reserve of 100 t."
+  set_reserve(tab, 8640)
+  drawn = (tab.attribute(css(".in-hand polyline.own"), "points") else "").split(' ').list()
+  least = drawn[1..].filter_map(point => point.cut(',').1?.replace(".0", "").to_int()).min() else 0
+  expect text_of(tab, ".dips li") == "Mon 00:00 to Wed 24:00 least {least.with_commas()} t"
+}
