@@ -1,9 +1,10 @@
 // The console's recommendation. Any schedule may be proposed, by any means. It's tried here on the
 // real line, and what the plan says about itself is worked out from that trial.
-import ./calendar { Time, shift_hours }
+import ./calendar { Hour, Time, day_of, shift_hours }
 import ./forecast { Forecast }
 import ./line { Line }
 import ./prices
+import ./reserves { Reserve, deficit }
 import ./route { Customer, Section }
 import ./run { Run }
 import ./schedule { Schedule, Setting }
@@ -170,6 +171,89 @@ pub fn recommend(run: Run, forecast: Forecast, current: Schedule, proposed: Sche
   if is_worth_changing(safest, changed, run.now()) { changed } else { safest }
 }
 
+// What's proposed with no reserve, and what's proposed to keep it.
+pub data Proposal { plain: Schedule, guarded: Schedule }
+
+// One schedule as both, for when there's no reserve or nothing more to do for it.
+pub fn Proposal.just(schedule: Schedule) -> Proposal {
+  Proposal { plain: schedule, guarded: schedule }
+}
+
+// The recommendation. It's the one that `recommend` makes with no reserve, unless the schedule in
+// force or the guarded one can stand in for that.
+pub fn advise(
+  run: Run,
+  forecast: Forecast,
+  current: Schedule,
+  proposal: Proposal,
+  reserve: Reserve,
+) -> Plan {
+  spec now = run.now()
+  spec without = recommend(run, forecast, current, proposal.plain)
+  spec mine = Plan(run, forecast, current)
+  spec guarded = Plan(run, forecast, current.then(proposal.guarded, now))
+  claim is_truthful(result, run, forecast)
+  claim reserve > 0 or result == without
+
+  // A reserve never costs a delivery, to any customer on any day.
+  claim every cut in result.reductions {
+    any other in without.reductions {
+      other.customer == cut.customer and other.day == cut.day and cut.kg <= other.kg
+    }
+  }
+
+  // So homes still come first, and customers are still no worse off for taking the advice.
+  spec limit = homes_limit(run, forecast, current)
+  claim result.homes_cut() <= limit
+  claim harm(result.reductions) <= harm(mine.reductions) or mine.homes_cut() > limit
+
+  // Nor does it cost any of the half bar, or put off the border's gas.
+  claim crowding(result.projection, now) <= crowding(without.projection, now)
+  claim every hour in now..shift_hours {
+    crossed_by(result.projection, hour) >= crossed_by(without.projection, hour)
+  }
+
+  // It outranks fuel and the handover.
+  claim reserve == 0 or is_no_nearer(mine, result, without, reserve, now)
+  claim reserve == 0 or is_no_nearer(guarded, result, without, reserve, now)
+
+  plain = recommend(run, forecast, current, proposal.plain)
+  if reserve == 0 { return plain }
+  own = Plan(run, forecast, current)
+  kept = if own.can_stand_in(plain, run.now()) { own } else { plain }
+  offer = Plan(run, forecast, current.then(proposal.guarded, run.now()))
+  if not offer.can_stand_in(plain, run.now()) { return kept }
+  if is_worth_changing(kept, offer, run.now(), reserve: reserve) { offer } else { kept }
+}
+
+// Whether a plan that was passed over comes no nearer to the reserve than the one that was chosen,
+// or else couldn't stand in for the plain one, or is worse for deliveries or for the half bar.
+spec fn is_no_nearer(passed: Plan, chosen: Plan, plain: Plan, reserve: Reserve, now: Time) -> Bool {
+  deficit(chosen.projection, reserve, now) <= deficit(passed.projection, reserve, now)
+    or not passed.can_stand_in(plain, now)
+    or harm(chosen.reductions) < harm(passed.reductions)
+    or crowding(chosen.projection, now) < crowding(passed.projection, now)
+}
+
+// The kilograms that have crossed the border by the end of an hour, since the midnight before it.
+fn crossed_by(run: Run, hour: Hour) -> Int {
+  run.readings[day_of(hour).start..hour + 1].sum(reading => Int(reading.flows.delivered.border))
+}
+
+// Whether a plan gives up nothing that outranks a reserve, beside the plan that has none.
+pub fn Plan.can_stand_in(self, plain: Plan, now: Time) -> Bool {
+  for hour in now..shift_hours {
+    if crossed_by(@projection, hour) < crossed_by(plain.projection, hour) { return false }
+  }
+
+  @reductions.all(cut => plain.reductions.any(other => {
+    other.customer == cut.customer and other.day == cut.day and cut.kg <= other.kg
+  }))
+    and @homes_cut() <= plain.homes_cut()
+    and harm(@reductions) <= harm(plain.reductions)
+    and crowding(@projection, now) <= crowding(plain.projection, now)
+}
+
 // Whether to leave the plan that's being followed for a new one, in an hour with no news.
 pub fn is_worth_a_quiet_change(followed: Plan, anew: Plan) -> Bool {
   spec before = harm(followed.reductions)
@@ -192,19 +276,21 @@ pub fn is_worth_a_quiet_change(followed: Plan, anew: Plan) -> Bool {
     and anew.shown_harm() < plainly_under(followed.shown_harm())
 }
 
-// Unless a plan is plainly better or further from the limits, the dispatcher isn't asked to change
-// to it for a gain of less than this many tonnes.
+// Unless a plan is plainly better, further from the limits or nearer to the reserve, the dispatcher
+// isn't asked to change to it for a gain of less than this many tonnes.
 const least_gain = 10
 
-fn is_worth_changing(kept: Plan, changed: Plan, now: Time) -> Bool {
+pub fn is_worth_changing(kept: Plan, changed: Plan, now: Time, reserve: Reserve = 0) -> Bool {
   saved = harm(kept.reductions) - harm(changed.reductions)
   if saved < 0 { return false }
   if harm(changed.reductions) < kept.harm_to_beat() { return true }
   eased = crowding(kept.projection, now) - crowding(changed.projection, now)
   if eased > 0 { return true }
   if eased < 0 and saved == 0 { return false }
-  saved >= least_gain * route.kg_per_tonne
-    or upkeep(kept.projection) - upkeep(changed.projection) >= F64(least_gain)
+  if saved >= least_gain * route.kg_per_tonne { return true }
+  gained = deficit(kept.projection, reserve, now) - deficit(changed.projection, reserve, now)
+  if gained != 0 { return gained > 0 }
+  upkeep(kept.projection) - upkeep(changed.projection) >= F64(least_gain)
 }
 
 // What a shift costs besides its shortfalls: fuel, hours with little in hand, and a poor handover.

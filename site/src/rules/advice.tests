@@ -75,3 +75,44 @@ test "a quiet hour's plan has to serve everyone, or save more than 10 and more t
 test "a quiet hour's plan cuts nobody new, however much that would save" {
   expect not is_worth_a_quiet_change(last_hour(0), last_hour(100, border: 399))
 }
+
+// The usual loads leave the line mostly under 4,000 t in hand, and these take it over.
+const packing = Setting { ..usual, loads: [85, 47, 36] }
+
+// The setting that's advised for the first hour, where the usual one is proposed with no reserve.
+fn advised(current: Schedule, guarded: Schedule, reserve: Reserve) -> Setting {
+  advise(
+    fresh(),
+    mild(),
+    current,
+    Proposal { plain: steady(usual), guarded },
+    reserve,
+  ).schedule.hours[0]
+}
+
+test "a reserve outranks fuel, but no more is burned than it needs" {
+  current = steady(each(usual, packing))
+  expect advised(current, steady(packing), 4000) == packing
+  expect advised(current, steady(usual), 1000) == usual
+  expect advised(current, steady(packing), 0) == usual
+}
+
+test "a schedule that keeps more in hand at the cost of anything but fuel isn't advised" {
+  var costly = steady(packing)
+  match each("a delivery", "the half bar", "the border's hours") {
+    "a delivery" => costly.hours[70].power = 99
+    "the half bar" => for edit setting in costly.hours[40..] { setting.loads = [100, 100, 100] }
+    else => (costly.hours[0].border, costly.hours[23].border) = (399, 401)
+  }
+
+  expect advised(steady(usual), costly, 4000) == usual
+  expect advised(costly, steady(usual), 4000) == usual
+}
+
+test "a reserve doesn't move a cut to another day, even to make it smaller" {
+  var plain = steady(usual), guarded = steady(packing)
+  (plain.hours[30].power, guarded.hours[50].power) = (50, 99)
+  expect advise(fresh(), mild(), plain, Proposal { plain, guarded }, 4000).schedule == plain
+  guarded = plain.then(steady(packing), 31)
+  expect advise(fresh(), mild(), plain, Proposal { plain, guarded }, 4000).schedule == guarded
+}

@@ -47,3 +47,14 @@ pub fn dips(run: Run, reserve: Reserve, since: Time) -> List<Dip> {
 
   found
 }
+
+// How far a run is from keeping the reserve in the hours from `since` on: the tonnes by which each
+// ends under it, all added up.
+pub fn deficit(run: Run, reserve: Reserve, since: Time) -> Int {
+  claim result >= 0
+  claim (result == 0) == every hour in since..run.now() { not ends_under(run, reserve, hour) }
+
+  var total = 0
+  for hour in since..run.now() { total += max(0, reserve - run.readings[hour].line.in_hand()) }
+  total
+}
