@@ -21,13 +21,14 @@ pub fn Bowl.shift(edit self, by: [F64]) {
 // the i-th of the other variables turns out to have moved.
 pub data Move { step: Vector, reactions: Matrix }
 
-// Heads for the bottom of the bowl, while each of the first few variables stays between 0 and its
-// `most`. One that reaches a bound on the way is pinned there, and the others go on.
-pub fn Bowl.best_move(self, values: [F64], most: [F64]) -> Move {
+// Heads for the bottom of the bowl, while each of the first few variables stays between its
+// `least` and its `most`. One that reaches a bound on the way is pinned there, and the others go
+// on.
+pub fn Bowl.best_move(self, values: [F64], least: [F64], most: [F64]) -> Move {
   size = values.size
   var step = matrix.zeros(size)
   var is_pinned = List.filled_by(size, i => {
-    if @slope[i] > 0.0 { values[i] <= 0.0 } else { values[i] >= most[i] }
+    if @slope[i] > 0.0 { values[i] <= least[i] } else { values[i] >= most[i] }
   })
 
   loop {
@@ -36,7 +37,7 @@ pub fn Bowl.best_move(self, values: [F64], most: [F64]) -> Move {
     way = free.solve(downhill(slope, is_pinned))
     var reach = 1.0, blocked: Size? = none
     for i in 0..size {
-      room = (if way[i] > 0.0 { most[i] } else { 0.0 }) - values[i] - step[i]
+      room = (if way[i] > 0.0 { most[i] } else { least[i] }) - values[i] - step[i]
       if not is_pinned[i] and way[i].abs() * reach > room.abs() {
         (reach, blocked) = (room / way[i], some(i))
       }
@@ -73,10 +74,10 @@ test "a move goes to the bottom, unless a bound is in the way" {
     curve: [[4.0, -2.0, 0.0], [-2.0, 4.0, -2.0], [0.0, -2.0, 2.0]],
   }
 
-  free = bowl.best_move([0.0, 0.0], [9.0, 9.0])
+  free = bowl.best_move([0.0, 0.0], [0.0, 0.0], [9.0, 9.0])
   expect free.step.map(x => x.round_to(3)) == [2.667, 1.333]
 
-  held = bowl.best_move([0.0, 0.0], [1.0, 9.0])
+  held = bowl.best_move([0.0, 0.0], [0.0, 0.0], [1.0, 9.0])
   expect held.step.map(x => x.round_to(3)) == [1.0, 0.5]
   expect held.reactions[0].map(x => x.round_to(3)) == [0.0, 0.5]
 }

@@ -2,6 +2,7 @@
 // valves, so a pressure can pass a limit here, at a price.
 import ../rules/calendar { Hour, day_of, shift_hours }
 import ../rules/forecast { Forecast }
+import ../rules/line
 import ../rules/orders
 import ../rules/physics { steps_per_hour }
 import ../rules/prices { Cost }
@@ -18,12 +19,13 @@ pub const choice_size = 6
 
 pub fn slot_of(customer: Customer) -> Size { Station.all.size + Int(customer) }
 
-// One hour. `most` is the upper bound of each part of its choice, and `wanted` is what the
-// customers have asked for, in the same slots. `new_total` is set if the hour opens a day.
-pub data Stage { hour: Hour, most: Vector, wanted: Vector, new_total: F64? }
+// One hour. `least` and `most` bound each part of its choice, and `wanted` is what the customers
+// have asked for, in the same slots. `new_total` is set if the hour opens a day.
+pub data Stage { hour: Hour, least: Vector, most: Vector, wanted: Vector, new_total: F64? }
 
-// `aim` is how many bar inside the limits the search tries to stay.
-pub data Model { start: Vector, handover: Vector, stages: List<Stage>, aim: F64 }
+// `aim` is how many bar inside the limits the search tries to stay, and `reserve` is how many tonnes
+// it tries to keep in hand.
+pub data Model { start: Vector, handover: Vector, stages: List<Stage>, aim: F64, reserve: F64? = none }
 
 pub fn Model.new(run: Run, forecast: Forecast, aim: F64) -> Model {
   today = day_of(run.now())
@@ -45,6 +47,7 @@ fn stage_for(forecast: Forecast, hour: Hour) -> Stage {
   day = day_of(hour)
   Stage {
     hour,
+    least: matrix.zeros(choice_size),
     most,
     wanted: matrix.zeros(Station.all.size) + rates,
     new_total: if hour == day.start { F64(forecast.border.total(day)) } else { none },
@@ -117,4 +120,13 @@ pub fn Model.state_cost(self, hour: Hour, slot: Size, value: F64, firmness: F64)
   section = Section.all[slot]
   cost = prices.thin_cushion(section, value).plus(prices.near_limit(section, value, @aim, firmness))
   if hour + 1 == shift_hours { cost.plus(prices.handover(value, @handover[slot])) } else { cost }
+}
+
+// What the state at the end of an hour costs for being under the reserve, by any one pressure.
+pub fn Model.reserve_cost(self, state: Vector, firmness: F64) -> Cost {
+  reserve = @reserve else return Cost {}
+  per_bar = route.tonnes(route.kg_per_bar)
+  in_hand = state[..section_count].sum() * per_bar - route.tonnes(line.floors_kg)
+  cost = prices.under_reserve(reserve - in_hand, firmness)
+  Cost { amount: cost.amount, slope: -cost.slope * per_bar, curve: cost.curve * per_bar * per_bar }
 }

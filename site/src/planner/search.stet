@@ -2,6 +2,7 @@
 // round works back from the last hour, to learn how each hour's choice affects all that follows,
 // and then runs forward with better choices. Nothing here is trusted: rules/advice.stet tries the
 // answer on the real line.
+import ../rules/route { section_count }
 import ./bowl { Bowl, Move }
 import ./matrix { Matrix, Vector }
 import ./model { Model, Stage, choice_size, state_size }
@@ -38,12 +39,12 @@ fn follow(model: Model, firmness: F64, choose: fn(Size, Vector) -> Vector) -> Pa
   for at, stage in model.stages {
     var choice = choose(at, path.states[at])
     for slot in 0..choice_size {
-      choice[slot] = choice[slot].clamp(0.0, stage.most[slot])
+      choice[slot] = choice[slot].clamp(stage.least[slot], stage.most[slot])
       path.cost += stage.choice_cost(slot, choice[slot]).amount
     }
 
     (state, fuel) = stage.run(path.states[at], choice, firmness)
-    path.cost += fuel
+    path.cost += fuel + model.reserve_cost(state, firmness).amount
     for slot, value in state {
       path.cost += model.state_cost(stage.hour, slot, value, firmness).amount
     }
@@ -91,8 +92,15 @@ fn work_back(model: Model, path: Path, firmness: F64) -> List<Move> {
       ahead.curve[slot][slot] += cost.curve
     }
 
+    // The reserve is a matter of all the pressures together.
+    lack = model.reserve_cost(path.states[at + 1], firmness)
+    for row in 0..section_count {
+      ahead.slope[row] += lack.slope
+      for column in 0..section_count { ahead.curve[row][column] += lack.curve }
+    }
+
     var bowl = hour_bowl(stage, path.states[at], path.choices[at], ahead, firmness)
-    move = bowl.best_move(path.choices[at], stage.most)
+    move = bowl.best_move(path.choices[at], stage.least, stage.most)
     bowl.shift(move.step + matrix.zeros(state_size))
     ahead = bowl.along(List.filled_by(state_size, i => move.reactions[i] + unit(state_size, i)))
     moves.push(move)

@@ -207,8 +207,14 @@ pub fn advise(
   claim result.homes_cut() <= limit
   claim harm(result.reductions) <= harm(mine.reductions) or mine.homes_cut() > limit
 
-  // Nor does it cost any of the half bar, or put off the border's gas.
-  claim crowding(result.projection, now) <= crowding(without.projection, now)
+  // Nor does it cost any of the half bar, in all or in an hour that would have been clear.
+  claim earns_its_crowding(result, without, now)
+  claim harm(result.reductions) < harm(without.reductions) or every hour in now..shift_hours {
+    is_clear(result.projection.readings[hour].line)
+      or not is_clear(without.projection.readings[hour].line)
+  }
+
+  // The border's gas isn't put off for it.
   claim every hour in now..shift_hours {
     crossed_by(result.projection, hour) >= crossed_by(without.projection, hour)
   }
@@ -242,16 +248,24 @@ fn crossed_by(run: Run, hour: Hour) -> Int {
 
 // Whether a plan gives up nothing that outranks a reserve, beside the plan that has none.
 pub fn Plan.can_stand_in(self, plain: Plan, now: Time) -> Bool {
+  cuts_no_more = @reductions.all(cut => plain.reductions.any(other => {
+    other.customer == cut.customer and other.day == cut.day and cut.kg <= other.kg
+  }))
+
+  if not cuts_no_more or @homes_cut() > plain.homes_cut() { return false }
+  if harm(@reductions) > harm(plain.reductions) { return false }
   for hour in now..shift_hours {
     if crossed_by(@projection, hour) < crossed_by(plain.projection, hour) { return false }
   }
 
-  @reductions.all(cut => plain.reductions.any(other => {
-    other.customer == cut.customer and other.day == cut.day and cut.kg <= other.kg
-  }))
-    and @homes_cut() <= plain.homes_cut()
-    and harm(@reductions) <= harm(plain.reductions)
-    and crowding(@projection, now) <= crowding(plain.projection, now)
+  // As ever, the half bar may be spent on a delivery.
+  if harm(@reductions) < plain.harm_to_beat() { return true }
+  for hour in now..shift_hours {
+    has_room = past_clearance(plain.projection.readings[hour].line) == 0
+    if has_room and past_clearance(@projection.readings[hour].line) > 0 { return false }
+  }
+
+  crowding(@projection, now) <= crowding(plain.projection, now)
 }
 
 // Whether to leave the plan that's being followed for a new one, in an hour with no news.
@@ -278,7 +292,7 @@ pub fn is_worth_a_quiet_change(followed: Plan, anew: Plan) -> Bool {
 
 // Unless a plan is plainly better, further from the limits or nearer to the reserve, the dispatcher
 // isn't asked to change to it for a gain of less than this many tonnes.
-const least_gain = 10
+pub const least_gain = 10
 
 pub fn is_worth_changing(kept: Plan, changed: Plan, now: Time, reserve: Reserve = 0) -> Bool {
   saved = harm(kept.reductions) - harm(changed.reductions)

@@ -64,3 +64,13 @@ pub fn border_total(owed: F64, firmness: F64) -> Cost {
     curve: 0.2 * price / gap.abs(),
   }
 }
+
+// An hour that ends so many tonnes under the reserve. A tonne costs far more than the fuel that
+// would have packed it, and far less than the last half bar. The corner is rounded off, as above.
+pub fn under_reserve(lacking: F64, firmness: F64) -> Cost {
+  if lacking <= 0.0 { return Cost {} }
+  price = 1.0
+  rounding = 10.0 / firmness
+  if lacking <= rounding { return straying(lacking, 0.0, price / (2.0 * rounding)) }
+  Cost { amount: price * (lacking - rounding / 2.0), slope: price, curve: 0.2 * price / lacking }
+}

@@ -1,0 +1,53 @@
+import ../helpers { has_room }
+import ../rules/scenarios { Scenario }
+import ../rules/shift { Shift }
+import ../rules/weather { Front }
+import ./planner
+
+fn plain_plan(shift: Shift) -> Plan {
+  (run, forecast, current) = (shift.run, shift.forecast, shift.schedule)
+  proposal = planner.refine(run, forecast, current, planner.propose(run, forecast))
+  advice.recommend(run, forecast, current, proposal)
+}
+
+fn packed(shift: Shift, reserve: Reserve) -> Plan {
+  plain = plain_plan(shift)
+  nearest(plain, plain, shift.run, shift.forecast, reserve)
+}
+
+test "the compressors alone build a reserve, within hours and half a bar inside the limits" {
+  shift = Shift(:moving_target)
+  (plain, plan) = (plain_plan(shift), packed(shift, 4500))
+  expect plan.reductions == [] and plan.projection.readings.all(it => has_room(it.line))
+  expect plan.projection.least_in_hand(4, 72) >= 4500
+  expect plan.schedule.hours.map(it => (it.border, it.power))
+    == plain.schedule.hours.map(it => (it.border, it.power))
+}
+
+test "a cut on Wednesday doesn't stop the reserve from being built on Monday" {
+  set_time_limit(120s)
+  var shift = Shift(:moving_target)
+  chill = each(12, 13, 15, 20)
+  for degrees in [chill, chill + 4] {
+    expect shift.add(:front(Front { from: 52, until: 70, degrees }))
+  }
+
+  expect packed(shift, 4500).projection.least_in_hand(5, 54) >= 4500
+}
+
+test "a reserve is built again after the cuts that a trip makes" {
+  set_time_limit(120s)
+  var shift = Shift(:moving_target)
+  for _ in 0..14 { shift.advance() }
+  expect shift.add(:trip(:ashby)) and shift.add(:mend(:ashby, :repair))
+  plan = packed(shift, 4500)
+  expect plan.reductions != [] and plan.projection.least_in_hand(50, 72) >= 4500
+}
+
+test "a plan that's unpacked burns what one that never had a reserve does" {
+  shift = Shift(each(Scenario.moving_target, Scenario.first_frost))
+  plain = plain_plan(shift)
+  expect unpacked(plain, shift.run, shift.forecast) == plain
+  lean = unpacked(packed(shift, 6000), shift.run, shift.forecast)
+  expect (lean.fuel_after(shift.run) - plain.fuel_after(shift.run)).abs() < 5000
+}
