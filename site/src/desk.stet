@@ -1,8 +1,9 @@
 // The state of the console: the shift that's being worked, the advice for it, and its clock.
 import storage
 import extra/undo { History }
+import ./planner/guarding
 import ./planner/planner
-import ./rules/advice { Plan }
+import ./rules/advice { Plan, Proposal }
 import ./rules/calendar { Hour, Time, shift_hours }
 import ./rules/replay
 import ./rules/scenarios { Event, Scenario }
@@ -55,23 +56,28 @@ var proposal = opening_proposal()
 
 // A shift that was saved with a trip unanswered gets its plan with the fix. One that was saved with
 // its plans being adopted has its plan as its schedule, unless that's from before homes came first.
-fn opening_proposal() -> Schedule {
+fn opening_proposal() -> Proposal {
   (run, forecast, current) = (@shift.run, @shift.forecast, @shift.schedule)
-  if forecast.awaiting_fix() is not none { return current }
+  if forecast.awaiting_fix() is not none { return Proposal.just(current) }
   if @is_automatic and advice.yardstick(run, forecast, current).schedule == current {
-    return current
+    return Proposal.just(current)
   }
 
-  if @followed_plan is not none { return planner.refresh(run, forecast, current) }
+  if @followed_plan is not none {
+    return guarding.refresh(run, forecast, current, @shift.reserve)
+  }
+
   refined(planner.propose(run, forecast))
 }
 
 task adopt_opening_plan { adopt_unasked() }
 
 // A dispatcher who lets a quiet hour's offer go by is still following a plan.
-live is_following = @finished_schedule == @proposal or @finished_schedule == @followed_plan
+live is_following = @finished_schedule == @proposal.guarded or @finished_schedule == @followed_plan
 
-pub live plan = advice.recommend(@shift.run, @shift.forecast, @shift.schedule, @proposal)
+pub live plan =
+  advice.advise(@shift.run, @shift.forecast, @shift.schedule, @proposal, @shift.reserve)
+
 pub live is_on_plan = @plan.schedule == @shift.schedule
 
 // A station that has tripped, and is waiting for the dispatcher to choose a fix.
@@ -123,15 +129,18 @@ task run_clock {
 pub fn advance() {
   if @shift.is_over() { return }
   (hour, expected, was_following) = (@shift.now(), @shift.forecast, @is_following)
-  standing = if was_following { @finished_schedule } else { @proposal }
+  standing = if was_following { Proposal.just(@finished_schedule) } else { @proposal }
   @shift.advance()
   if @shift.has_news() { @is_playing = false }
   if @tripped is not none { return }
-  has_strayed = @shift.schedule.hours[hour] != standing.hours[hour]
+  has_strayed = @shift.schedule.hours[hour] != standing.guarded.hours[hour]
   if has_strayed or @shift.forecast != expected { return replan() }
-  if was_following and not @shift.has_news() { return refresh(standing) }
-  @proposal = planner.redraft(@shift.run, @shift.forecast, standing)
-  if @proposal != standing or @shift.has_news() { reconsider() }
+  if was_following and not @shift.has_news() { return refresh(standing.guarded) }
+  draft = planner.redraft(@shift.run, @shift.forecast, standing.plain)
+  if draft != standing.plain or @shift.has_news() { return reconsider(draft) }
+
+  // A schedule that has come to stand as the plan hasn't been made to keep the reserve.
+  if @shift.reserve > 0 and @is_on_plan { reconsider_own() }
 }
 
 pub fn bring_about(event: Event) {
@@ -142,24 +151,41 @@ pub fn bring_about(event: Event) {
 
 fn replan() {
   if @tripped is not none { return }
-  @proposal = planner.propose(@shift.run, @shift.forecast)
-  reconsider()
+  reconsider(planner.propose(@shift.run, @shift.forecast))
 }
 
 // What a slider can reach depends on the hour, so even an old plan may now be bettered by one.
-fn reconsider() {
+fn reconsider(draft: Schedule) {
   if @tripped is not none { return }
-  (@proposal, @followed_plan) = (refined(@proposal), none)
+  (@proposal, @followed_plan) = (refined(draft), none)
   adopt_unasked()
+}
+
+// If the dispatcher's schedule is as good as the proposal, with the reserve or without it, it now
+// stands as the plan, and has to meet the same tests.
+fn reconsider_own() {
+  own = @shift.schedule
+  if @is_on_plan
+      or advice.recommend(@shift.run, @shift.forecast, own, @proposal.plain).schedule == own {
+    reconsider(if @shift.reserve > 0 { own } else { @proposal.plain })
+  }
 }
 
 fn refresh(standing: Schedule) {
-  (@proposal, @followed_plan) = (planner.refresh(@shift.run, @shift.forecast, standing), standing)
+  @proposal = guarding.refresh(@shift.run, @shift.forecast, standing, @shift.reserve)
+  @followed_plan = standing
   adopt_unasked()
 }
 
-fn refined(draft: Schedule) -> Schedule {
-  planner.refine(@shift.run, @shift.forecast, @shift.schedule, draft)
+fn refined(draft: Schedule) -> Proposal {
+  guarding.refine(
+    @shift.run,
+    @shift.forecast,
+    @shift.schedule,
+    draft,
+    @shift.reserve,
+    is_released: @shift.has_released_reserve(),
+  )
 }
 
 pub fn adopt() {
@@ -191,11 +217,10 @@ pub fn finish_edit() {
   take_over()
 }
 
-// A dispatcher who changes the schedule by hand doesn't want it changed back unasked. If it's as
-// good as the proposal, it now stands as the plan, and has to meet the same test.
+// A dispatcher who changes the schedule by hand doesn't want it changed back unasked.
 fn take_over() {
   @is_automatic = false
-  if @is_on_plan { reconsider() }
+  reconsider_own()
 }
 
 pub fn cancel_edit() {

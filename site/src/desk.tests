@@ -1,9 +1,8 @@
-import json
 import test_tabs { BrowserTab, css, open_blank_tab, open_tab, wait }
 import ./helpers {
   begin, cuts_with_gas_in_hand, has_room, homes_limit, homes_short, is_worth_a_quiet_change,
-  needless_return, number_in, plainly_better_move, run_hours, send_cold_snap, text_of,
-  way_to_keep_clear,
+  needless_return, number_in, plainly_better_move, run_hours, saved_shift, send_cold_snap,
+  set_reserve, text_of, dips, way_to_keep_clear,
 }
 import ./planner/benchmarks
 import ./rules/outages { Fix }
@@ -23,10 +22,6 @@ fn worked(scenario: Scenario, hours: Int, take fixes: List<Fix>, is_advised: Boo
   if is_advised { tab.click(switch) }
   for _ in 0..hours { step(tab, edit fixes) }
   tab
-}
-
-fn saved_shift(tab: BrowserTab) -> Shift {
-  json.decode<replay.Record>(tab.stored(:local, "shift") else panic("nothing was saved")).restore()
 }
 
 // The weighted shortfall of the cuts that the recommendation lists.
@@ -445,5 +440,39 @@ test "with the switch on, a shift that's reloaded again and again still goes as 
     if tab.is_visible("Compressor trip") { tab.click(Fix.spare.label) }
   }
 
+  expect benchmarks.as_advised(saved_shift(tab)).run == saved_shift(tab).run
+}
+
+test "a reserve that's set after the long night's trip costs no delivery" {
+  set_time_limit(120s)
+  tab = worked(:long_night, 40, [:repair], is_advised: true)
+  before = ["Homes", "Border", "Power station"].map(customer => cut_to(tab, customer))
+  expect before == [1164, 1579, 1020]
+  set_reserve(tab, 6000)
+  expect tab.is_checked(switch) and tab.is_visible("Your schedule follows this plan.")
+  for i, customer in ["Homes", "Border", "Power station"] {
+    expect cut_to(tab, customer) <= before[i]
+  }
+
+  expect tab.texts(css(".cuts span")).all(span => span.starts_with("Tue"))
+  expect dips(tab) == ["Tue 16:00 to Wed 24:00"]
+}
+
+test "a reserve of 5,500 t sees everyone through Tired machines, and changes no quiet hour's plan" {
+  set_time_limit(5m)
+  tab = worked(:tired_machines, 0, [], is_advised: true)
+  set_reserve(tab, 5500)
+  var fixes = List.filled(3, each(Fix.all))
+  for hour in 1..=shift_hours {
+    followed = saved_shift(tab).schedule
+    step(tab, edit fixes)
+    expect saved_shift(tab).has_news() or saved_shift(tab).schedule == followed
+    if hour == 29 {
+      expect tab.count(css(".cuts")) == 0 and dips(tab)[0].starts_with("Tue 05:00 to ")
+    }
+  }
+
+  expect text_of(tab, ".report h2") == "Everyone was served"
+  expect number_in(text_of(tab, ".fuel")) <= 2100
   expect benchmarks.as_advised(saved_shift(tab)).run == saved_shift(tab).run
 }

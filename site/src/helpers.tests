@@ -1,11 +1,14 @@
 // Steps and readings that the page's tests share.
+import json
 import test_tabs { BrowserTab, css, open_tab }
 import ./planner/planner
 import ./rules/advice { Plan }
 import ./rules/forecast { Forecast }
 import ./rules/line { Line }
+import ./rules/replay
 import ./rules/run { Run }
 import ./rules/schedule { Control, Schedule, Setting }
+import ./rules/shift { Shift }
 import ./rules/shortfalls { Shortfall }
 
 pub fn begin(name: Str) -> BrowserTab {
@@ -29,6 +32,13 @@ pub fn send_cold_snap(tab: BrowserTab, degrees: Int) {
 pub fn set_reserve(tab: BrowserTab, tonnes: Int) {
   tab.type("Reserve, in tonnes", "{tonnes}")
   tab.click("Set the reserve")
+}
+
+// Each run of hours that the recommendation lists as under the reserve, as "Mon 00:00 to Mon 04:00".
+pub fn dips(tab: BrowserTab) -> List<Text> { tab.texts(css(".dips b")) }
+
+pub fn saved_shift(tab: BrowserTab) -> Shift {
+  json.decode<replay.Record>(tab.stored(:local, "shift") else panic("nothing was saved")).restore()
 }
 
 // The whole text of the one element that a selector finds.

@@ -1,8 +1,10 @@
-// How a shift would have gone in other hands, with the same news and the same fixes.
+// How a shift would have gone in other hands, with the same news, fixes and reserves.
 import ../rules/advice
 import ../rules/forecast { Forecast }
 import ../rules/replay
+import ../rules/reserves { Reserve }
 import ../rules/shift { Shift }
+import ./guarding
 import ./planner
 
 pub fn left_alone(shift: Shift) -> Shift { replay.record(shift).work(again => again.schedule) }
@@ -10,19 +12,24 @@ pub fn left_alone(shift: Shift) -> Shift { replay.record(shift).work(again => ag
 // Every plan is adopted, just as the console would offer it. There's none while a trip is
 // unanswered.
 pub fn as_advised(shift: Shift) -> Shift {
-  var planned_for: Forecast? = none
+  var planned_for: (Forecast, Reserve)? = none
   replay.record(shift).work(again => {
-    (run, forecast, current) = (again.run, again.forecast, again.schedule)
+    (run, forecast, current, reserve) = (again.run, again.forecast, again.schedule, again.reserve)
     if forecast.awaiting_fix() is not none { return current }
-    is_planned = planned_for == forecast
-    if is_planned and not again.has_news() { return planner.refresh(run, forecast, current) }
-    planned_for = forecast
+    is_planned = planned_for == (forecast, reserve)
+    if is_planned and not again.has_news() {
+      return guarding.refresh(run, forecast, current, reserve).guarded
+    }
+
+    planned_for = (forecast, reserve)
     draft = if is_planned {
       planner.redraft(run, forecast, current)
     } else {
       planner.propose(run, forecast)
     }
 
-    advice.recommend(run, forecast, current, planner.refine(run, forecast, current, draft)).schedule
+    is_released = again.has_released_reserve()
+    proposal = guarding.refine(run, forecast, current, draft, reserve, is_released: is_released)
+    advice.advise(run, forecast, current, proposal, reserve).schedule
   })
 }

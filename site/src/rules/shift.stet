@@ -60,6 +60,11 @@ pub fn Shift.is_untouched(self) -> Bool { self == Shift(@scenario, @seed) }
 
 pub fn Shift.has_news(self) -> Bool { @log.last()?.at == @now() }
 
+// Whether the very latest news is that the reserve has gone to 0.
+pub fn Shift.has_released_reserve(self) -> Bool {
+  @has_news() and @log.last()?.news is some(:reserve_changed(_, 0))
+}
+
 // Whether all that has happened is still as it was: what flowed, how the controls were set, the
 // weather, the orders and the outages, and so what each customer went without.
 spec fn keeps_the_past(before: Shift, after: Shift) -> Bool {

@@ -91,7 +91,7 @@ view Report(advised: Shift?, on.close, on.another) {
     </h2>
     <data_table.Table table={@table} label="Your shift and two others" cards={false}/>
     <p class="muted">
-      "The other two met the same news and made the same fixes. One adopted every new plan, and one never touched the controls."
+      "The other two met the same news and made the same fixes. One adopted every new plan, with your reserves, and one never touched the controls."
     </p>
     <footer>
       <button on.click={on.close()}>"Look over the shift"</button>

@@ -1,5 +1,5 @@
 import test_tabs { css, open_tab }
-import ../helpers { begin, run_hours, set_reserve, text_of }
+import ../helpers { begin, dips, has_room, number_in, run_hours, saved_shift, set_reserve, text_of }
 
 with test_tabs
 
@@ -65,4 +65,50 @@ test "the recommendation keeps the reserve, or says when it doesn't and how low 
   drawn = (tab.attribute(css(".in-hand polyline.own"), "points") else "").split(' ').list()
   least = drawn[1..].filter_map(point => point.cut(',').1?.replace(".0", "").to_int()).min() else 0
   expect text_of(tab, ".dips li") == "Mon 00:00 to Wed 24:00 least {least.with_commas()} t"
+}
+
+test "a reserve in reach is built within hours, on little more fuel than is known to do it" {
+  tab = begin("Moving target")
+  expect text_of(tab, ".advised span") == "1,175 t of fuel to go"
+  set_reserve(tab, 4500)
+  expect text_of(tab, ".advised b") == "Nobody short"
+  expect dips(tab) == ["Mon 00:00 to Mon 04:00"]
+  expect number_in(text_of(tab, ".advised span")) <= 1420
+}
+
+test "a reserve out of reach is neared by the compressors, inside the half bar" {
+  tab = begin("Moving target")
+  tab.click(switch)
+  set_reserve(tab, 8640)
+  expect dips(tab) == ["Mon 00:00 to Wed 24:00"] and tab.count(css(".cuts")) == 0
+  seen = saved_shift(tab)
+  ahead = seen.run.project(seen.forecast, seen.schedule)
+  expect ahead.readings.all(reading => has_room(reading.line))
+  expect ahead.line_at(24).in_hand() >= 5500
+  expect seen.schedule.hours[..24].all(setting => setting.border >= 400)
+}
+
+test "a schedule that falls under the reserve for nothing is advised against" {
+  set_time_limit(120s)
+  tab = begin("Moving target")
+  set_reserve(tab, 4500)
+  tab.click("Adopt this plan")
+  run_hours(tab, each(0, 5))
+  expect tab.is_visible("Your schedule follows this plan.")
+  before = dips(tab)
+  tab.click("3 hours")
+  tab.type("Ashby load", "80")
+  tab.press_in("Ashby load", "tab")
+  expect tab.texts(css(".outcomes b")) == ["Nobody short", "Nobody short"]
+  expect tab.is_visible("Adopt this plan") and dips(tab) == before
+}
+
+test "a reserve that's lowered or dropped stops burning fuel for the old one" {
+  set_time_limit(120s)
+  (lower, most) = each((4500, 1420), (0, 1175))
+  tab = begin("Moving target")
+  set_reserve(tab, each(5000, 8640))
+  tab.click("Adopt this plan")
+  set_reserve(tab, lower)
+  expect number_in(text_of(tab, ".advised span")) <= most
 }

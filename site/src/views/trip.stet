@@ -1,5 +1,6 @@
 // The question that a tripped compressor asks, with the best that can be done after each answer.
 import ../desk
+import ../planner/guarding
 import ../planner/planner
 import ../rules/advice
 import ../rules/calendar { Time }
@@ -29,9 +30,10 @@ view Choice(station: Station, fix: Fix) {
   live run = desk.shift.run
   live forecast = mended(desk.shift.forecast, station, fix, @run.now())
   live draft = planner.propose(@run, @forecast)
-  live proposal = planner.refine(@run, @forecast, desk.finished_schedule, @draft)
+  live reserve = desk.shift.reserve
+  live proposal = guarding.refine(@run, @forecast, desk.finished_schedule, @draft, @reserve)
 
-  live plan = advice.recommend(@run, @forecast, desk.shift.schedule, @proposal)
+  live plan = advice.advise(@run, @forecast, desk.shift.schedule, @proposal, @reserve)
   live short = shortfalls.total_tonnes(@plan.reductions)
 
   <div class="choice {fix.name}">

@@ -1,0 +1,85 @@
+// Makes the plan with no reserve, and from that the one that keeps it.
+import ../rules/advice { Plan, Proposal }
+import ../rules/forecast { Forecast }
+import ../rules/reserves { Reserve, deficit }
+import ../rules/run { Run }
+import ../rules/schedule { Schedule }
+import ./packing
+import ./planner
+import ./sliders { Trial }
+
+// `is_released` says that the reserve has only just gone to 0, so `current` may still be packing.
+pub fn refine(
+  run: Run,
+  forecast: Forecast,
+  current: Schedule,
+  draft: Schedule,
+  reserve: Reserve,
+  is_released: Bool = false,
+) -> Proposal {
+  refined = planner.refine(run, forecast, current, draft)
+  if reserve == 0 and not is_released { return Proposal.just(refined) }
+  plain = advice.recommend(run, forecast, current, refined)
+  if advice.recommend(run, forecast, current, draft).schedule != current {
+    return guarded(plain, run, forecast, current, reserve)
+  }
+
+  // The draft was no better, so the plan comes from the schedule in force.
+  lean = packing.unpacked(plain, run, forecast)
+  if reserve > 0 { return guarded(lean, run, forecast, current, reserve) }
+  Proposal.just(planner.refine(run, forecast, current, lean.schedule))
+}
+
+// In an hour with no news, the reserve is planned for only if the plan has to change anyway.
+pub fn refresh(run: Run, forecast: Forecast, followed: Schedule, reserve: Reserve) -> Proposal {
+  refreshed = planner.refresh(run, forecast, followed)
+  if reserve == 0 or refreshed == followed { return Proposal.just(refreshed) }
+  plain = packing.unpacked(advice.recommend(run, forecast, followed, refreshed), run, forecast)
+  guarded(plain, run, forecast, followed, reserve)
+}
+
+fn guarded(
+  plain: Plan,
+  run: Run,
+  forecast: Forecast,
+  current: Schedule,
+  reserve: Reserve,
+) -> Proposal {
+  now = run.now()
+  var best = copy plain
+  if deficit(plain.projection, reserve, now) > 0 {
+    best = packing.nearest(plain, plain, run, forecast, reserve)
+
+    // A schedule that was made for a larger reserve can be a few tonnes nearer to this one. It
+    // would then stand as the plan, with all of its fuel.
+    own = Plan(run, forecast, current)
+    is_nearer = deficit(own.projection, reserve, now) < deficit(best.projection, reserve, now)
+    if is_nearer and own.can_stand_in(plain, now) {
+      best = packing.nearest(own, plain, run, forecast, reserve)
+    }
+  }
+
+  while spent(best, plain, run, forecast) is some(served) {
+    best = packing.nearest(served, served, run, forecast, reserve)
+    if not best.can_stand_in(plain, now) { best = served }
+  }
+
+  // Whichever schedule is chosen is the one that a dispatcher then follows.
+  proposal = Proposal { plain: plain.schedule, guarded: best.schedule }
+  Proposal { ..proposal, guarded: advice.advise(run, forecast, current, proposal, reserve).schedule }
+}
+
+// The gas that a plan has gained may serve a customer. This makes each slider move that plainly
+// does, for as long as the plan still stands in for `plain`. It's none if there's no such move.
+fn spent(plan: Plan, plain: Plan, run: Run, forecast: Forecast) -> Plan? {
+  if plan.schedule == plain.schedule { return none }
+  trial = Trial(run, forecast)
+  var best = copy plan
+  while sliders.better_move(trial, best.schedule, best.reductions, best.harm_to_beat()) is some(moved) {
+    served = Plan(run, forecast, moved)
+    if not served.can_stand_in(plain, run.now()) { break }
+    best = served
+  }
+
+  if best.schedule == plan.schedule { none } else { best }
+}
