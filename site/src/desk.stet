@@ -26,6 +26,7 @@ live record = replay.Record {
   ..replay.record(@shift, is_automatic: @stays_automatic),
   schedule: if @stays_automatic and @has_advice { @plan.schedule } else { @shift.schedule },
   is_following: @is_following and @is_unedited,
+  unreserved: if @proposal.plain == @proposal.guarded { none } else { @proposal.plain },
 }
 
 // A reload takes the schedule to be the plan if plans are being adopted, so it has to be.
@@ -52,7 +53,7 @@ var followed_plan: Schedule? = if @saved.value.is_following and not @shift.has_n
 }
 
 // The planner is too slow to run at every change, so its answer is kept for as long as it's good.
-var proposal = opening_proposal()
+pub var proposal = opening_proposal()
 
 // A shift that was saved with a trip unanswered gets its plan with the fix. One that was saved with
 // its plans being adopted has its plan as its schedule, unless that's from before homes came first.
@@ -60,7 +61,7 @@ fn opening_proposal() -> Proposal {
   (run, forecast, current) = (@shift.run, @shift.forecast, @shift.schedule)
   if forecast.awaiting_fix() is not none { return Proposal.just(current) }
   if @is_automatic and advice.yardstick(run, forecast, current).schedule == current {
-    return Proposal.just(current)
+    return Proposal { plain: @saved.value.unreserved else current, guarded: current }
   }
 
   if @followed_plan is not none {

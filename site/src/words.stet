@@ -46,7 +46,7 @@ pub fn brief(customer: Customer) -> Str {
   if customer == :power { "Power" } else { customer.label }
 }
 
-fn whole_tonnes(kg: Int) -> Int { kg.sign() * ((kg.abs() + kg_per_tonne / 2) / kg_per_tonne) }
+pub fn whole_tonnes(kg: Int) -> Int { kg.sign() * ((kg.abs() + kg_per_tonne / 2) / kg_per_tonne) }
 
 fn sign(n: Int) -> Str {
   if n > 0 { "+" } else if n < 0 { "−" } else { "" }

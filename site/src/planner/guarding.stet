@@ -38,6 +38,18 @@ pub fn refresh(run: Run, forecast: Forecast, followed: Schedule, reserve: Reserv
   guarded(plain, run, forecast, followed, reserve)
 }
 
+// The plan with no reserve, whose fuel a proposal's is set beside. Where the proposal has no such
+// plan of its own, as in a quiet hour, it's made now.
+pub fn unreserved(run: Run, forecast: Forecast, proposal: Proposal, reserve: Reserve) -> Plan {
+  plain = Plan(run, forecast, proposal.plain)
+  if proposal.plain != proposal.guarded { return plain }
+  anew = advice.recommend(run, forecast, plain.schedule, planner.propose(run, forecast))
+  lean = if anew.schedule == plain.schedule { packing.unpacked(plain, run, forecast) } else { anew }
+
+  // If that keeps the reserve too, whatever it saves has nothing to do with one.
+  if deficit(lean.projection, reserve, run.now()) == 0 { plain } else { lean }
+}
+
 fn guarded(
   plain: Plan,
   run: Run,

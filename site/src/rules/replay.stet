@@ -17,6 +17,9 @@ pub data Record {
   // was being followed. Those are for the desk to restore.
   is_automatic: Bool = false,
   is_following: Bool = false,
+
+  // The plan with no reserve, if the reserve made the plan another. That's for the desk too.
+  unreserved: Schedule? = none,
 }
 
 pub Record is Json

@@ -22,6 +22,8 @@ p, ol, ul { margin: 0; padding: 0 }
 .cuts b { color: var(--harm) }
 .dips b { color: var(--reserve) }
 
+.extra { margin-top: 3px; color: var(--dim) }
+
 .outcomes { display: grid; grid-template-columns: 1fr 1fr; gap: 8px }
 .outcomes > * { display: grid; padding: 6px 10px 8px; border-radius: 0 0 8px 8px; background: var(--well) }
 .outcomes small, .outcomes span { color: var(--dim); font-size: 0.85rem }

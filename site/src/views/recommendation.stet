@@ -1,6 +1,7 @@
 // What the console advises, and how that compares with the dispatcher's own schedule.
 import icons { Icon }
 import ../desk
+import ../planner/guarding
 import ../rules/advice { Plan }
 import ../rules/calendar { stamp }
 import ../rules/phases { Phase }
@@ -81,6 +82,14 @@ view Reductions(cuts: [Shortfall]) {
 view Keeping(reserve: Reserve) {
   live dips = reserves.dips(desk.plan.projection, reserve, desk.shift.now())
 
+  // These are kept apart from an edit that's under way, so that drawing doesn't run the planner.
+  live run = desk.shift.run
+  live forecast = desk.shift.forecast
+  live unreserved = guarding.unreserved(@run, @forecast, desk.proposal, reserve)
+
+  // Each is rounded first, so that this is the difference of the figures that the two would show.
+  live extra = words.whole_tonnes(desk.plan.fuel_after(@run)) - words.whole_tonnes(@unreserved.fuel_after(@run))
+
   <div class="keeping">
     if @dips.is_empty() {
       <p>"It keeps the reserve of {words.whole(reserve)}."</p>
@@ -95,6 +104,9 @@ view Keeping(reserve: Reserve) {
         }
       </ul>
     }
+    <p class="extra">
+      "It burns {if @extra > 0 { words.whole(@extra) } else { "no" }} more fuel than a plan with no reserve."
+    </p>
   </div>
 }
 

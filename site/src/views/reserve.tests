@@ -1,4 +1,4 @@
-import test_tabs { css, open_tab }
+import test_tabs { BrowserTab, css, open_tab }
 import ../helpers { begin, dips, has_room, number_in, run_hours, saved_shift, set_reserve, text_of }
 
 with test_tabs
@@ -111,4 +111,45 @@ test "a reserve that's lowered or dropped stops burning fuel for the old one" {
   tab.click("Adopt this plan")
   set_reserve(tab, lower)
   expect number_in(text_of(tab, ".advised span")) <= most
+}
+
+fn extra_fuel(tab: BrowserTab) -> Int {
+  said = text_of(tab, ".extra").replace("It burns ", "")
+  expect said.ends_with(" more fuel than a plan with no reserve.")
+  if said.starts_with("no ") { 0 } else { number_in(said) }
+}
+
+test "the reserve's fuel is what the plan burns beyond the one that was offered without it" {
+  set_time_limit(120s)
+  tab = begin("Tired machines")
+  if each(false, true) {
+    run_hours(tab, 14)
+    for label in ["Start the spare unit", "Trip", "Trip Ashby", "Repair the main unit"] {
+      tab.click(label)
+    }
+  }
+
+  without = number_in(text_of(tab, ".advised span"))
+  set_reserve(tab, 100)
+  expect extra_fuel(tab) == 0 and number_in(text_of(tab, ".advised span")) == without
+  set_reserve(tab, 4500)
+  extra = number_in(text_of(tab, ".advised span")) - without
+  expect extra_fuel(tab) == extra > 100
+  tab.click(switch)
+  expect extra_fuel(tab) == extra
+  tab.reload()
+  expect extra_fuel(tab) == extra
+}
+
+test "in a quiet hour, the reserve's fuel is what dropping it would then save" {
+  set_time_limit(120s)
+  tab = begin("Moving target")
+  set_reserve(tab, 4500)
+  tab.click("Adopt this plan")
+  run_hours(tab, 5)
+  extra = extra_fuel(tab)
+  set_reserve(tab, 0)
+  expect extra
+    == number_in(text_of(tab, ".own span")) - number_in(text_of(tab, ".advised span"))
+    > 100
 }
