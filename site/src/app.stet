@@ -20,7 +20,10 @@ import ./views/trouble { Trouble }
 
 // The searches run several times faster as Wasm.
 const config = site.Config {
-  wasm: ["site/src/planner/homes", "site/src/planner/loads", "site/src/planner/search", "site/src/planner/sliders"],
+  wasm: [
+    "site/src/planner/homes", "site/src/planner/loads", "site/src/planner/search",
+    "site/src/planner/sliders",
+  ],
 }
 
 type Overlay = picker | help

@@ -177,8 +177,9 @@ test "the first two shifts serve everyone when every plan is adopted" {
     (Scenario.moving_target, Fix.repair),
   )
 
-  expect text_of(worked(scenario, 72, [fix], is_advised: true), ".report h2")
-    == "Everyone was served"
+  tab = worked(scenario, 72, [fix], is_advised: true)
+  expect text_of(tab, ".report h2") == "Everyone was served"
+  if (scenario, fix) == (:first_frost, :repair) { expect text_of(tab, ".fuel") == "1,650 t" }
 }
 
 test "a plan that has no need to run close stays half a bar inside the limits" {
@@ -373,6 +374,7 @@ type Act =
   | run(hours: u8)
   | slide(Control, value: u8)
   | undo
+  | reserve(hundreds: u8)
   | begin(Scenario)
   | reload
 
@@ -385,7 +387,11 @@ fn as_left(tab: BrowserTab) -> (Bool, List<Text?>, List<Text>) {
   (
     is_on,
     lines,
-    tab.texts(css(if is_on { ".clock, .pressure, .recommendation" } else { ".clock, .pressure" })),
+    tab.texts(
+      css(
+        if is_on { ".clock, .pressure, .kept, .recommendation" } else { ".clock, .pressure, .kept" }
+      )
+    ),
   )
 }
 
@@ -407,6 +413,10 @@ test "a reload brings back the shift and who adopts its plans, whatever was done
         tab.press_in(control.label, "tab")
       }
       :undo => if tab.is_enabled("Undo") { tab.click("Undo") }
+      :reserve(hundreds) => {
+        tab.type("Reserve, in tonnes", "{Int(hundreds) % 87 * 100}")
+        tab.press_in("Reserve, in tonnes", "enter")
+      }
       :begin(scenario) => {
         tab.click("Shifts")
         tab.click(scenario.label)

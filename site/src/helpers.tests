@@ -34,7 +34,8 @@ pub fn set_reserve(tab: BrowserTab, tonnes: Int) {
   tab.click("Set the reserve")
 }
 
-// Each run of hours that the recommendation lists as under the reserve, as "Mon 00:00 to Mon 04:00".
+// Each run of hours that the recommendation lists as under the reserve, as "Mon 00:00 to Mon
+// 04:00".
 pub fn dips(tab: BrowserTab) -> List<Text> { tab.texts(css(".dips b")) }
 
 pub fn saved_shift(tab: BrowserTab) -> Shift {
@@ -212,7 +213,7 @@ fn keeps_clear(take run: Run, forecast: Forecast, schedule: Schedule) -> Bool {
   true
 }
 
-fn cuts_no_more(plan: Plan, cuts: [Shortfall]) -> Bool {
+pub fn cuts_no_more(plan: Plan, cuts: [Shortfall]) -> Bool {
   plan.reductions.all(new => {
     cuts.any(cut => cut.customer == new.customer and cut.day == new.day and cut.kg >= new.kg)
   })

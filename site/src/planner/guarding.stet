@@ -78,7 +78,10 @@ fn guarded(
 
   // Whichever schedule is chosen is the one that a dispatcher then follows.
   proposal = Proposal { plain: plain.schedule, guarded: best.schedule }
-  Proposal { ..proposal, guarded: advice.advise(run, forecast, current, proposal, reserve).schedule }
+  Proposal {
+    ..proposal,
+    guarded: advice.advise(run, forecast, current, proposal, reserve).schedule,
+  }
 }
 
 // The gas that a plan has gained may serve a customer. This makes each slider move that plainly
@@ -87,7 +90,8 @@ fn spent(plan: Plan, plain: Plan, run: Run, forecast: Forecast) -> Plan? {
   if plan.schedule == plain.schedule { return none }
   trial = Trial(run, forecast)
   var best = copy plan
-  while sliders.better_move(trial, best.schedule, best.reductions, best.harm_to_beat()) is some(moved) {
+  while sliders.better_move(trial, best.schedule, best.reductions, best.harm_to_beat())
+      is some(moved) {
     served = Plan(run, forecast, moved)
     if not served.can_stand_in(plain, run.now()) { break }
     best = served

@@ -23,9 +23,15 @@ pub fn slot_of(customer: Customer) -> Size { Station.all.size + Int(customer) }
 // have asked for, in the same slots. `new_total` is set if the hour opens a day.
 pub data Stage { hour: Hour, least: Vector, most: Vector, wanted: Vector, new_total: F64? }
 
-// `aim` is how many bar inside the limits the search tries to stay, and `reserve` is how many tonnes
-// it tries to keep in hand.
-pub data Model { start: Vector, handover: Vector, stages: List<Stage>, aim: F64, reserve: F64? = none }
+// `aim` is how many bar inside the limits the search tries to stay, and `reserve` is how many
+// tonnes it tries to keep in hand.
+pub data Model {
+  start: Vector,
+  handover: Vector,
+  stages: List<Stage>,
+  aim: F64,
+  reserve: F64? = none,
+}
 
 pub fn Model.new(run: Run, forecast: Forecast, aim: F64) -> Model {
   today = day_of(run.now())

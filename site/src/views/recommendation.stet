@@ -88,7 +88,8 @@ view Keeping(reserve: Reserve) {
   live unreserved = guarding.unreserved(@run, @forecast, desk.proposal, reserve)
 
   // Each is rounded first, so that this is the difference of the figures that the two would show.
-  live extra = words.whole_tonnes(desk.plan.fuel_after(@run)) - words.whole_tonnes(@unreserved.fuel_after(@run))
+  live extra = words.whole_tonnes(desk.plan.fuel_after(@run))
+    - words.whole_tonnes(@unreserved.fuel_after(@run))
 
   <div class="keeping">
     if @dips.is_empty() {

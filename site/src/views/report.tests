@@ -1,5 +1,5 @@
 import test_tabs { BrowserTab, css, open_tab, wait }
-import ../helpers { begin, number_in, run_hours, text_of }
+import ../helpers { begin, number_in, run_hours, set_reserve, text_of }
 
 with test_tabs
 
@@ -28,8 +28,14 @@ test "a shift that follows every plan serves everyone, and is reported" {
   tab.click("Adopt new plans for me")
   run_hours(tab, 72)
   expect text_of(tab, ".report h2") == "Everyone was served"
-  expect column(tab, 0)
-    == ["Homes short", "Border short", "Power station short", "Fuel burned", "Change in the line", "Least in hand"]
+  expect column(tab, 0) == [
+    "Homes short",
+    "Border short",
+    "Power station short",
+    "Fuel burned",
+    "Change in the line",
+    "Least in hand",
+  ]
   expect column(tab, 1)[..4] == ["0 t", "0 t", "0 t", text_of(tab, ".fuel")]
   expect as_advised(tab) == column(tab, 1) and column(tab, 3) != column(tab, 1)
   expect column(tab, 1)[3] == "1,437 t" and column(tab, 3)[5] == "2,309 t"
@@ -66,8 +72,18 @@ test "the report opens before “As advised” is known, and the page goes on an
 }
 
 // Works a shift to its end with the switch on, and gives the figures that “As advised” shares.
-fn advised_report(tab: BrowserTab, fix: Str, reloads: Bool) -> List<Text> {
-  for _ in 0..72 {
+// `reserves` has each hour at which one is set, and its tonnes.
+fn advised_report(
+  tab: BrowserTab,
+  fix: Str,
+  reloads: Bool,
+  reserves: [(Int, Int)] = [],
+) -> List<Text> {
+  for hour in 0..72 {
+    for (at, tonnes) in reserves {
+      if at == hour { set_reserve(tab, tonnes) }
+    }
+
     run_hours(tab, 1)
     if tab.is_visible("Compressor trip") { tab.click(fix) }
     if reloads { tab.reload() }
@@ -91,6 +107,21 @@ test "planning in every hour lowers the cuts, and a reload in every hour changes
   expect 10 * number_in(figures[0]) + 3 * number_in(figures[1]) + number_in(figures[2]) <= most
   for label in ["Choose the next shift", name] { tab.click(label) }
   expect advised_report(tab, fix, reloads: true) == figures
+}
+
+test "“As advised” keeps the same reserves from the same hours, and a reload changes no figure" {
+  set_time_limit(10m)
+  fix = each("Repair the main unit", "Start the spare unit")
+  drops = each(false, true)
+  reserves: List<(Int, Int)> = if drops { [(0, 5500), (36, 0)] } else { [(0, 5500)] }
+  tab = begin("Tired machines")
+  tab.click("Adopt new plans for me")
+  figures = advised_report(tab, fix, reloads: false, reserves: reserves)
+
+  // Reloads are slow, so each fix has them with one of the two runs of reserves.
+  if drops == fix.starts_with("Repair") { return }
+  for label in ["Choose the next shift", "Tired machines"] { tab.click(label) }
+  expect advised_report(tab, fix, reloads: true, reserves: reserves) == figures
 }
 
 test "a shift that's left alone is reported as such" {

@@ -1,0 +1,145 @@
+import ../helpers { cuts_no_more, has_room, is_worth_a_quiet_change, plainly_better_move }
+import ../rules/calendar { Hour }
+import ../rules/outages { Fix }
+import ../rules/route { Station }
+import ../rules/scenarios { Scenario }
+import ../rules/schedule { Setting }
+import ../rules/shift { Shift }
+import ../rules/weather { Front }
+
+// The plan that news would bring, with this reserve.
+fn offered(shift: Shift, reserve: Reserve) -> Plan {
+  (run, forecast, current) = (shift.run, shift.forecast, shift.schedule)
+  proposal = refine(run, forecast, current, planner.propose(run, forecast), reserve)
+  advice.advise(run, forecast, current, proposal, reserve)
+}
+
+fn mend_all(edit shift: Shift, fix: Fix) {
+  for station in Station.all { _ = shift.add(:mend(station, fix)) }
+}
+
+// The tonnes under the reserve, added up over the hours to come. It's written out again.
+fn lack(run: Run, reserve: Reserve, now: Int) -> Int {
+  run.readings[now..].sum(it => max(0, reserve - (it.line.gas.sum() - 18_000_000) / 1000))
+}
+
+// A shift that has been run at one setting, and then has a cold snap ahead and perhaps a trip.
+data Trouble { before: Setting, now: Hour, chill: u8, notice: u8, tripping: Station?, fix: Fix }
+
+fn troubled(trouble: Trouble) -> Shift {
+  var shift = Shift(:moving_target)
+  shift.adopt(Schedule.steady(trouble.before))
+  for _ in 0..trouble.now { shift.advance() }
+  from = min(trouble.now + Int(trouble.notice) % 48, 71)
+  front = Front { from, until: min(from + 18, 72), degrees: Int(trouble.chill) % 20 + 1 }
+  expect shift.add(:front(front))
+  if trouble.tripping is some(station) { expect shift.add(:trip(station)) }
+  mend_all(edit shift, trouble.fix)
+  shift
+}
+
+test "a reserve costs no delivery, nor the half bar, beside the plan that's made with none" (
+  trouble: Trouble,
+  reserve: Reserve,
+) {
+  set_time_limit(10m)
+  shift = troubled(trouble)
+  (plain, plan) = (offered(shift, 0), offered(shift, reserve))
+  expect cuts_no_more(plan, plain.reductions)
+  if plan.reductions != plain.reductions { return }
+  expect lack(plan.projection, reserve, shift.now()) <= lack(plain.projection, reserve, shift.now())
+  for hour in shift.now()..72 {
+    expect has_room(plan.projection.readings[hour].line)
+      or not has_room(plain.projection.readings[hour].line)
+  }
+}
+
+// A move of one station's slider that would bring a plan plainly nearer to the reserve, with every
+// delivery made and the half bar kept. It's tried on plans that do both of those.
+fn nearer_move(shift: Shift, plan: Plan, reserve: Reserve) -> Text? {
+  (now, before) = (shift.now(), lack(plan.projection, reserve, shift.now()))
+  for until in [min(now + 3, 72), now / 24 * 24 + 24, 72] {
+    for station in 0..3 {
+      for load in 0..=100 by 5 {
+        var moved = copy plan.schedule
+        for edit setting in moved.hours[now..until] { setting.loads[station] = load }
+        tried = Plan(shift.run, shift.forecast, moved)
+        after = lack(tried.projection, reserve, now)
+        if is_easy(tried, now) and after * 100 < before * 99 {
+          return "Station {station} at {load} until {until} takes {before} to {after}"
+        }
+      }
+    }
+  }
+
+  none
+}
+
+fn is_easy(plan: Plan, now: Int) -> Bool {
+  plan.reductions == [] and plan.projection.readings[now..].all(reading => has_room(reading.line))
+}
+
+test "at each piece of news, no slider plainly betters a plan's cuts or brings it nearer its reserve" {
+  set_time_limit(10m)
+  (scenario, fix, reserve) = each(
+    (Scenario.first_frost, Fix.repair, 4500),
+    (Scenario.moving_target, Fix.repair, 8640),
+    (Scenario.tired_machines, Fix.spare, 4000),
+    (Scenario.long_night, Fix.repair, 5000),
+  )
+
+  var shift = Shift(scenario)
+  while not shift.is_over() {
+    mend_all(edit shift, fix)
+    if shift.now() == 0 or shift.has_news() {
+      plan = offered(shift, reserve)
+      expect cuts_no_more(plan, offered(shift, 0).reductions)
+      expect plainly_better_move(shift.run, shift.forecast, plan.schedule) == none
+      if is_easy(plan, shift.now()) { expect nearer_move(shift, plan, reserve) == none }
+      shift.adopt(plan.schedule)
+    }
+
+    shift.advance()
+  }
+}
+
+// Tired machines at Ashby's trip, with each plan so far made for no reserve.
+fn at_ashbys_trip() -> Shift {
+  var shift = Shift(:tired_machines)
+  loop {
+    mend_all(edit shift, :repair)
+    if shift.now() == 0 or shift.has_news() { shift.adopt(offered(shift, 0).schedule) }
+    if shift.now() == 29 { return shift }
+    shift.advance()
+  }
+}
+
+test "gas that's gained for the reserve goes to a customer who's short" {
+  set_time_limit(120s)
+  shift = at_ashbys_trip()
+  plan = offered(shift, 4500)
+  expect plan.reductions != [] and cuts_no_more(plan, offered(shift, 0).reductions)
+  expect plainly_better_move(shift.run, shift.forecast, plan.schedule) == none
+}
+
+test "in a quiet hour a plan changes only for its cuts, and then still builds the reserve" {
+  set_time_limit(5m)
+  var shift = at_ashbys_trip(), changes = 0
+  shift.adopt(offered(shift, 4500).schedule)
+  while shift.now() < 45 {
+    shift.advance()
+    (run, forecast, followed) = (shift.run, shift.forecast, shift.schedule)
+    plan = advice.advise(run, forecast, followed, refresh(run, forecast, followed, 4500), 4500)
+    expect cuts_no_more(
+      plan,
+      Plan(run, forecast, planner.refresh(run, forecast, followed)).reductions,
+    )
+    if plan.schedule == followed { continue }
+    expect is_worth_a_quiet_change(Plan(run, forecast, followed).reductions, plan.reductions)
+    expect plan.projection.least_in_hand(68, 72) >= 4500
+    shift.adopt(plan.schedule)
+    changes += 1
+  }
+
+  expect changes > 0
+}
