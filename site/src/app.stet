@@ -17,6 +17,7 @@ import ./views/reserve { ReserveForm }
 import ./views/toolbar { Toolbar }
 import ./views/trip { Trip }
 import ./views/trouble { Trouble }
+import ./views/what_if { WhatIf }
 
 // The searches run several times faster as Wasm.
 const config = site.Config {
@@ -54,6 +55,7 @@ view Page() {
         <div class="extras">
           if not desk.shift.is_over() {
             <ReserveForm key={desk.shift.seed}/>
+            <WhatIf key={desk.shift.seed}/>
             <Trouble key={desk.shift.seed}/>
           }
           <Balance/>

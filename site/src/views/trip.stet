@@ -34,21 +34,27 @@ view Choice(station: Station, fix: Fix) {
   live proposal = guarding.refine(@run, @forecast, desk.finished_schedule, @draft, @reserve)
 
   live plan = advice.advise(@run, @forecast, desk.shift.schedule, @proposal, @reserve)
-  live short = shortfalls.total_tonnes(@plan.reductions)
 
   <div class="choice {fix.name}">
     <button on.click={desk.bring_about(:mend(station, fix))}>{fix.label}</button>
     <p class="promise">
       "{station.label} is {news.promise(@forecast.recovery(station, @run.now()))}"
     </p>
-    <p class="result">
-      <b class={if @short > 0 { "harm" } else { "good" }}>
-        {words.shortage(@short)}
-      </b>
-      " · {words.tonnes(@plan.fuel_after(@run))} of fuel to go"
-    </p>
-    if @short > 0 { <p class="who">{who_is_short(@plan.reductions)}</p> }
+    <Cost cuts={@plan.reductions} fuel={@plan.fuel_after(@run)}/>
   </div>
+}
+
+// What the plan that follows a fix would miss and burn.
+pub view Cost(cuts: [Shortfall], fuel: Int) {
+  short = shortfalls.total_tonnes(cuts)
+
+  <p class="result">
+    <b class={if short > 0 { "harm" } else { "good" }}>
+      {words.shortage(short)}
+    </b>
+    " · {words.tonnes(fuel)} of fuel to go"
+  </p>
+  if short > 0 { <p class="who">{who_is_short(cuts)}</p> }
 }
 
 // The same tonnes are far worse if they're taken from homes, so a total isn't enough to choose by.
@@ -62,7 +68,7 @@ fn who_is_short(cuts: [Shortfall]) -> Text {
 }
 
 // A plan needs a fix for every stopped station, so any other gets the same one under both choices.
-fn mended(take forecast: Forecast, station: Station, fix: Fix, now: Time) -> Forecast {
+pub fn mended(take forecast: Forecast, station: Station, fix: Fix, now: Time) -> Forecast {
   for other in Station.all {
     _ = forecast.mend(other, if other == station { fix } else { :spare }, now)
   }
