@@ -96,6 +96,8 @@ test "the keys run the clock and speed it up, and help stops it" {
   wait(5s)
   expect tab.has_text(css("dialog"), "The pipe is your store.")
   expect tab.has_text(css("dialog"), "homes come first")
+  expect tab.has_text(css("dialog"), "The reserve is how much gas you want kept in hand")
+  expect tab.has_text(css("dialog"), "What if a station trips?")
   tab.click("Close")
   expect tab.texts(css(".clock")) == ["Monday 03:00"]
 }

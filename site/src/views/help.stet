@@ -24,6 +24,14 @@ pub view Help(on.close) {
           <b>"The recommendation"</b>
           " looks to the end of the shift. If it can’t serve everyone, homes come first: it never cuts them by more than your own schedule would, or than shutting off the border and the power station would. Within that, it counts a tonne short as 10 for homes, 3 for the border and 1 for the power station, and says who goes without. While the plan that you’re following has a cut, it plans again every hour. It can’t see news coming, so you may do better by keeping more in hand."
         </p>
+        <p>
+          <b>"The reserve"</b>
+          " is how much gas you want kept in hand, which means above the sections’ lowest pressures. The plan builds it with the compressors, and ends each hour with that much, or as near as it can. Deliveries and half a bar inside the limits come first, so it’s spent to serve a customer and then built again. The recommendation says when it falls under the reserve, and how much more fuel it burns."
+        </p>
+        <p>
+          <b>"What if a station trips?"</b>
+          " Choose a station and an hour. Your schedule runs until then on what’s known now, and the station stops. You’re shown how many whole hours go by before anyone gets less for it, if you change nothing, and what each fix would cost. Asking changes nothing."
+        </p>
         <p><b>"Point at any chart"</b>" to see the line at that hour."</p>
         <p>
           <b>"To draw with the keyboard,"</b>
