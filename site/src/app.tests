@@ -125,6 +125,17 @@ test "the page fits a phone" {
   expect not tab.overflows_horizontally(css("html"))
 }
 
+test "on a phone the whole pipeline is in sight, with words large enough to read" {
+  tab = open_tab("/")
+  tab.resize(390, 800)
+  expect not tab.overflows_horizontally(css("figure"))
+  for place in ["field", "power", "homes", "border"] {
+    box = tab.bounding_box(css(".place.{place}"))
+    expect 0.0 <= box.x and box.x + box.width <= 390.0
+    expect tab.bounding_box(css(".place.{place} .figure")).height >= 9.0
+  }
+}
+
 test "clicking about at random breaks nothing" {
   set_time_limit(5m)
   open_tab("/").run_random_steps(150)

@@ -7,8 +7,7 @@ figure {
   border-radius: 12px;
 }
 
-.scroller { overflow-x: auto }
-svg { display: block; width: 100%; min-width: 860px; height: auto }
+svg { display: block; width: 100%; height: auto }
 
 figcaption {
   position: absolute;
@@ -48,6 +47,28 @@ text { fill: var(--foreground); font-size: 15px; text-anchor: middle }
 .stopped .casing { stroke: var(--harm) }
 .dial { fill: none; stroke: var(--state); stroke-width: 5; transition: stroke-dasharray 0.4s }
 .rotor { fill: #a9bbd8 }
+
+/* The caption would cover the gas field in a small picture. */
+@media (max-width: 1270px) {
+  figure { display: flex; flex-direction: column-reverse; background: var(--well) }
+  figcaption { position: static; border-radius: 0 }
+}
+
+/* On a phone the picture's words are drawn larger, and moved apart to make room. */
+@media (max-width: 760px) {
+  svg { margin-bottom: 4px; overflow: visible }
+  .name { font-size: 29px }
+  .figure, .pressure { font-size: 31px }
+  .sign { stroke-width: 7px }
+  .place .name { translate: 0 -28px }
+  .place .figure { translate: 0 -15px }
+  .field .sign { text-anchor: start; transform: translateX(-42px) }
+  .border .sign { text-anchor: end; transform: translateX(56px) }
+  .station .name { translate: 0 -12px }
+  .station .figure { translate: 0 2px }
+  .tank .name { translate: 0 10px }
+  .tank .pressure { font-size: 29px; translate: 0 3px }
+}
 
 /* Nothing in the picture moves while the clock is stopped, so a page that's left open costs nothing. */
 figure { --motion: paused }

@@ -22,31 +22,29 @@ pub view Pipeline() {
   live celsius = desk.shift.forecast.weather.temperature(@hour)
 
   <figure class.running={desk.is_playing}>
-    <div class="scroller">
-      <svg
-        viewBox="0 0 {scenery.width} {scenery.height}"
-        role="img"
-        aria-label="The pipeline, from the gas field to the border"
-      >
-        <scenery.Sky hour={@hour} celsius={@celsius}/>
-        <Pipe d="M50 {ground + 3}V{pipe_y}H{border_x}V{ground + 3}" is_flowing={true}/>
-        <g class="place field" transform="translate(50 {ground})">
-          <scenery.Derrick/>
-          <Sign name="Gas field" figure={words.rate(@reading.flows.entered)}/>
-        </g>
-        for customer in Customer.all {
-          <Offtake customer={customer} kg={@reading.flows.delivered.of(customer)} hour={@hour}/>
-        }
-        for section in Section.all { <Tank section={section} line={@line}/> }
-        for i, station in Station.all key station {
-          <Compressor
-            station={station}
-            load={@reading.loads[i]}
-            top={desk.shift.forecast.top_load(station, @hour)}
-          />
-        }
-      </svg>
-    </div>
+    <svg
+      viewBox="0 0 {scenery.width} {scenery.height}"
+      role="img"
+      aria-label="The pipeline, from the gas field to the border"
+    >
+      <scenery.Sky hour={@hour} celsius={@celsius}/>
+      <Pipe d="M50 {ground + 3}V{pipe_y}H{border_x}V{ground + 3}" is_flowing={true}/>
+      <g class="place field" transform="translate(50 {ground})">
+        <scenery.Derrick/>
+        <Sign name="Gas field" figure={words.rate(@reading.flows.entered)}/>
+      </g>
+      for customer in Customer.all {
+        <Offtake customer={customer} kg={@reading.flows.delivered.of(customer)} hour={@hour}/>
+      }
+      for section in Section.all { <Tank section={section} line={@line}/> }
+      for i, station in Station.all key station {
+        <Compressor
+          station={station}
+          load={@reading.loads[i]}
+          top={desk.shift.forecast.top_load(station, @hour)}
+        />
+      }
+    </svg>
     <figcaption class.away={desk.shown_time != desk.shift.now()}>
       "{tense(desk.shown_time, desk.shift.now())} · {calendar.stamp(desk.shown_time)} · {words.degrees(@celsius)}"
     </figcaption>
