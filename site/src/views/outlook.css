@@ -36,6 +36,9 @@ polygon { fill: var(--layer); shape-rendering: crispEdges }
 .phases small { position: absolute; right: calc(100% + 12px); color: var(--dim); white-space: nowrap }
 .phases span {
   position: absolute;
+  display: flex;
+  flex-wrap: wrap;
+  justify-content: center;
   height: 100%;
   overflow: hidden;
   border-bottom: 2px solid var(--trend);
@@ -44,9 +47,12 @@ polygon { fill: var(--layer); shape-rendering: crispEdges }
   font-size: 0.78rem;
   font-weight: 600;
   line-height: 18px;
-  text-align: center;
   white-space: nowrap;
 }
+
+/* A label that's wider than its phase wraps below this strut, where it's wholly out of sight. */
+.phases span::before { content: ""; width: 1px; height: 100% }
+.phases b { overflow: hidden; font-weight: inherit }
 
 @media (max-width: 760px) {
   .phases { margin: 8px 42px 0 0 }

@@ -102,7 +102,7 @@ view Phases() {
         style.left="{share(phase.from)}%"
         style.width="{share(hours)}%"
       >
-        if hours >= 6 { {words.verb(phase.trend)} }
+        if hours >= 6 { <b>{words.verb(phase.trend)}</b> }
       </span>
     }
   </div>

@@ -87,6 +87,33 @@ test "the recommended phases are laid over their hours" {
   expect style.contains("left: 40.28%") and style.contains("width: 23.61%")
 }
 
+test "a phase's label is shown whole, or not at all" {
+  set_time_limit(120s)
+  tab = open_tab("/")
+  tab.resize(each(390, 800), 900)
+  tab.click("Adopt new plans for me")
+  run_hours(tab, 28)
+
+  // The phase that's under way, which is drawing down, narrows by the hour.
+  phase = ".outlook .phases .trend-draw:first-of-type"
+  var shown = 0, hidden = 0
+  for _ in 0..12 {
+    run_hours(tab, 1)
+    if tab.count(css("{phase} b")) == 0 { continue }
+    (room, label) = (tab.bounding_box(css(phase)), tab.bounding_box(css("{phase} b")))
+    if label.y < room.y + room.height - 2.0 {
+      expect not tab.overflows_horizontally(css("{phase} b")) and label.width <= room.width
+      shown += 1
+    } else {
+      hidden += 1
+    }
+
+    if tab.is_visible("Compressor trip") { tab.click("Start the spare unit") }
+  }
+
+  expect shown > 0 and hidden > 0
+}
+
 test "an hour is marked in red if it ends at the lowest pressure" {
   shift = Shift(:first_frost)
   projection = shift.run.project(shift.forecast, shift.schedule)
