@@ -100,7 +100,7 @@ view Keeping(reserve: Reserve) {
         for i, dip in @dips key i {
           <li>
             <b>"{stamp(dip.from)} to {stamp(dip.until)} "</b>
-            <span>"least {words.whole(dip.least)}"</span>
+            <span>"least in hand {words.whole(dip.least)}"</span>
           </li>
         }
       </ul>

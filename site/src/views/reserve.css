@@ -7,3 +7,4 @@ dd { font-size: 1.25rem; font-weight: 700 }
 input { width: 100%; min-width: 0 }
 .refusal { margin: 0; font-size: 0.88rem }
 .refusal:empty { margin-top: -8px }
+button { place-self: end stretch }

@@ -64,7 +64,7 @@ test "the recommendation keeps the reserve, or says when it doesn't and how low 
   set_reserve(tab, 8640)
   drawn = (tab.attribute(css(".in-hand polyline.own"), "points") else "").split(' ').list()
   least = drawn[1..].filter_map(point => point.cut(',').1?.replace(".0", "").to_int()).min() else 0
-  expect text_of(tab, ".dips li") == "Mon 00:00 to Wed 24:00 least {least.with_commas()} t"
+  expect text_of(tab, ".dips li") == "Mon 00:00 to Wed 24:00 least in hand {least.with_commas()} t"
 }
 
 test "a reserve in reach is built within hours, on little more fuel than is known to do it" {
