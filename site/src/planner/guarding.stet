@@ -4,6 +4,7 @@ import ../rules/forecast { Forecast }
 import ../rules/reserves { Reserve, deficit }
 import ../rules/run { Run }
 import ../rules/schedule { Schedule }
+import ./loads
 import ./packing
 import ./planner
 import ./sliders { Trial }
@@ -71,9 +72,10 @@ fn guarded(
     }
   }
 
-  while spent(best, plain, run, forecast) is some(served) {
-    best = packing.nearest(served, served, run, forecast, reserve)
-    if not best.can_stand_in(plain, now) { best = served }
+  // What's spent on a customer is built again, and deliveries then have the last word.
+  if spent(best, plain, run, forecast) is some(served) {
+    rebuilt = packing.nearest(served, served, run, forecast, reserve)
+    best = if rebuilt.can_stand_in(plain, now) { spent(rebuilt, plain, run, forecast) else rebuilt } else { served }
   }
 
   // Whichever schedule is chosen is the one that a dispatcher then follows.
@@ -90,8 +92,10 @@ fn spent(plan: Plan, plain: Plan, run: Run, forecast: Forecast) -> Plan? {
   if plan.schedule == plain.schedule { return none }
   trial = Trial(run, forecast)
   var best = copy plan
-  while sliders.better_move(trial, best.schedule, best.reductions, best.harm_to_beat())
-      is some(moved) {
+  loop {
+    limit = best.harm_to_beat()
+    moved =
+      loads.serving_move(trial, best.schedule, best.reductions, limit, plain.schedule) else break
     served = Plan(run, forecast, moved)
     if not served.can_stand_in(plain, run.now()) { break }
     best = served

@@ -3,8 +3,9 @@ import ../rules/calendar { Hour }
 import ../rules/outages { Fix }
 import ../rules/route { Station }
 import ../rules/scenarios { Scenario }
-import ../rules/schedule { Setting }
+import ../rules/schedule { Control, Setting }
 import ../rules/shift { Shift }
+import ../rules/shortfalls
 import ../rules/weather { Front }
 
 // The plan that news would bring, with this reserve.
@@ -38,6 +39,29 @@ fn troubled(trouble: Trouble) -> Shift {
   shift
 }
 
+// A move of one slider, by tens, that plainly betters a plan's cuts and can still stand in for the
+// plan with no reserve.
+fn serving_move(shift: Shift, plan: Plan, plain: Plan) -> Text? {
+  if plan.reductions == [] { return none }
+  now = shift.now()
+  for until in Set.of([min(now + 3, 72), now / 24 * 24 + 24, 72]) {
+    for control in Control.all {
+      for value in 0..=control.top by 10 {
+        var moved = copy plan.schedule
+        for edit setting in moved.hours[now..until] { setting.set(control, value) }
+        tried = Plan(shift.run, shift.forecast, moved)
+        if shortfalls.harm(tried.reductions) < plan.harm_to_beat()
+            and tried.homes_cut() <= plan.homes_cut()
+            and tried.can_stand_in(plain, now) {
+          return "{control.label} at {value} until {until}"
+        }
+      }
+    }
+  }
+
+  none
+}
+
 test "a reserve costs no delivery, nor the half bar, beside the plan that's made with none" (
   trouble: Trouble,
   reserve: Reserve,
@@ -46,6 +70,7 @@ test "a reserve costs no delivery, nor the half bar, beside the plan that's made
   shift = troubled(trouble)
   (plain, plan) = (offered(shift, 0), offered(shift, reserve))
   expect cuts_no_more(plan, plain.reductions)
+  expect serving_move(shift, plan, plain) == none
   if plan.reductions != plain.reductions { return }
   expect lack(plan.projection, reserve, shift.now()) <= lack(plain.projection, reserve, shift.now())
   for hour in shift.now()..72 {

@@ -1,11 +1,12 @@
-// Settles a schedule's loads on the real line, which has the valves and the whole percents that the
-// search knows nothing of. It changes no other control.
+// Settles a schedule that's meant to keep a reserve on the real line, which has the valves and the
+// whole percents that the search knows nothing of.
 import ../rules/advice { past_clearance }
 import ../rules/calendar { Hour, Time, day_of, shift_hours }
 import ../rules/line { Line, Loads }
 import ../rules/reserves { Reserve }
 import ../rules/route { Amounts, Percent, Section, Station }
 import ../rules/schedule { Schedule, Setting }
+import ../rules/shortfalls { Shortfall }
 import ./matrix { Matrix, Vector }
 import ./sliders { Trial }
 
@@ -75,8 +76,9 @@ fn distance(line: Line, pressures: Vector) -> Int {
 }
 
 // A schedule's tally beside the plain plan's. `excess` is the kilograms by which it does worse in
-// what outranks the reserve, and `deficit` is the tonnes by which its hours end under that.
-data Score { tally: Tally, excess: Int = 0, deficit: Int = 0 }
+// what outranks the reserve, and `withheld` is the part of those that customers get late or never.
+// `deficit` is the tonnes by which its hours end under the reserve.
+data Score { tally: Tally, excess: Int = 0, withheld: Int = 0, deficit: Int = 0 }
 
 // In kilograms under the reserve, if one of excess is worth `price` of those.
 fn Score.cost(self, price: Int) -> Int { @excess * price + @deficit * route.kg_per_tonne }
@@ -104,13 +106,15 @@ fn Judge.run(self, edit score: Score, hour: Hour, setting: Setting) {
   score.tally.run(@trial, hour, setting)
   (tally, plain) = (score.tally, @plain[hour - @trial.now])
   score.deficit += max(0, @reserve - tally.line.in_hand())
-  score.excess += max(0, Int(tally.owed) - plain.owed)
-  if past_clearance(plain.line) == 0 { score.excess += past_clearance(tally.line) }
+  var withheld = max(0, Int(tally.owed) - plain.owed)
   if hour + 1 == day_of(hour).end() {
-    score.excess += max(0, Int(tally.missed.homes) - plain.missed.homes)
-    score.excess += max(0, Int(tally.missed.power) - plain.missed.power)
+    withheld += max(0, Int(tally.missed.homes) - plain.missed.homes)
+    withheld += max(0, Int(tally.missed.power) - plain.missed.power)
   }
 
+  score.withheld += withheld
+  score.excess += withheld
+  if past_clearance(plain.line) == 0 { score.excess += past_clearance(tally.line) }
   if hour + 1 == shift_hours { score.excess += max(0, tally.crowding - plain.crowding) }
 }
 
@@ -200,4 +204,24 @@ fn Judge.nudged(self, take schedule: Schedule) -> Schedule {
   }
 
   schedule
+}
+
+// The schedule after a slider move that brings its harm under `limit`, if any does so and keeps
+// from nobody what `plain` would give.
+export fn serving_move(
+  trial: Trial,
+  schedule: Schedule,
+  cuts: List<Shortfall>,
+  limit: Int,
+  plain: Schedule,
+) -> Schedule? {
+  if cuts.is_empty() { return none }
+  judge = Judge(trial, plain, 0)
+  trial.best_move(
+    schedule,
+    cuts,
+    limit,
+    (_, _) => true,
+    is_allowed: moved => judge.score(moved).withheld == 0,
+  )
 }

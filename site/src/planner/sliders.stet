@@ -65,13 +65,14 @@ export fn clearing_move(trial: Trial, schedule: Schedule, cuts: List<Shortfall>)
 
 // The move that leaves the least harm. Of equal moves, the shortest is taken, and its slider goes
 // no further than it has to.
-fn Trial.best_move(
+pub fn Trial.best_move(
   self,
   schedule: Schedule,
   cuts: [Shortfall],
   take limit: Int,
   may_cut: fn(Customer, Day) -> Bool,
   needs_room: Bool = false,
+  is_allowed: fn(Schedule) -> Bool = any_schedule,
 ) -> Schedule? {
   homes = shortfalls.homes_tonnes(cuts)
   var best: Schedule? = none
@@ -80,15 +81,16 @@ fn Trial.best_move(
       for value in nearest_first(control, schedule.hours[@now].get(control)) {
         var moved = copy schedule
         for edit setting in moved.hours[@now..until] { setting.set(control, value) }
-        if @harm_under(moved, limit, homes, may_cut, needs_room: needs_room) is some(harm) {
-          (best, limit) = (some(moved), harm)
-        }
+        harm = @harm_under(moved, limit, homes, may_cut, needs_room: needs_room) else continue
+        if is_allowed(moved) { (best, limit) = (some(moved), harm) }
       }
     }
   }
 
   best
 }
+
+pub fn any_schedule(_: Schedule) -> Bool { true }
 
 fn nearest_first(control: Control, present: Int) -> List<Int> {
   List.filled_by(control.top + 1, value => value).sorted_by(value => (value - present).abs())
