@@ -75,7 +75,11 @@ fn guarded(
   // What's spent on a customer is built again, and deliveries then have the last word.
   if spent(best, plain, run, forecast) is some(served) {
     rebuilt = packing.nearest(served, served, run, forecast, reserve)
-    best = if rebuilt.can_stand_in(plain, now) { spent(rebuilt, plain, run, forecast) else rebuilt } else { served }
+    best = if rebuilt.can_stand_in(plain, now) {
+      spent(rebuilt, plain, run, forecast) else rebuilt
+    } else {
+      served
+    }
   }
 
   // Whichever schedule is chosen is the one that a dispatcher then follows.

@@ -16,6 +16,8 @@ pub type Plan {
   pub readonly projection: Run,
   pub readonly reductions: List<Shortfall>,
 }
+  claim @projection.now() == shift_hours
+  claim every cut in @reductions { cut.kg > 0 }
 
 spec fn is_truthful(plan: Plan, run: Run, forecast: Forecast) -> Bool {
   (cuts, projection) = (plan.reductions, plan.projection)
@@ -196,11 +198,7 @@ pub fn advise(
   claim reserve > 0 or result == without
 
   // A reserve never costs a delivery, to any customer on any day.
-  claim every cut in result.reductions {
-    any other in without.reductions {
-      other.customer == cut.customer and other.day == cut.day and cut.kg <= other.kg
-    }
-  }
+  claim cuts_no_more(result, without)
 
   // So homes still come first, and customers are still no worse off for taking the advice.
   spec limit = homes_limit(run, forecast, current)
@@ -209,15 +207,11 @@ pub fn advise(
 
   // Nor does it cost any of the half bar, in all or in an hour that would have been clear.
   claim earns_its_crowding(result, without, now)
-  claim harm(result.reductions) < harm(without.reductions) or every hour in now..shift_hours {
-    is_clear(result.projection.readings[hour].line)
-      or not is_clear(without.projection.readings[hour].line)
-  }
+  claim earns_its_crowding(result, mine, now) or mine.homes_cut() > limit
+  claim keeps_its_room(result, without, now) or harm(result.reductions) < harm(without.reductions)
 
   // The border's gas isn't put off for it.
-  claim every hour in now..shift_hours {
-    crossed_by(result.projection, hour) >= crossed_by(without.projection, hour)
-  }
+  claim sends_no_later(result, without, now)
 
   // It outranks fuel and the handover.
   claim reserve == 0 or is_no_nearer(mine, result, without, reserve, now)
@@ -241,6 +235,29 @@ spec fn is_no_nearer(passed: Plan, chosen: Plan, plain: Plan, reserve: Reserve, 
     or crowding(chosen.projection, now) < crowding(passed.projection, now)
 }
 
+// Whether a plan cuts each customer, on each day, by no more than the plain one does.
+spec fn cuts_no_more(plan: Plan, plain: Plan) -> Bool {
+  every cut in plan.reductions {
+    any other in plain.reductions {
+      other.customer == cut.customer and other.day == cut.day and cut.kg <= other.kg
+    }
+  }
+}
+
+// Whether a plan is half a bar inside the limits in every hour that the plain one is.
+spec fn keeps_its_room(plan: Plan, plain: Plan, now: Time) -> Bool {
+  every hour in now..shift_hours {
+    is_clear(plan.projection.readings[hour].line)
+      or not is_clear(plain.projection.readings[hour].line)
+  }
+}
+
+spec fn sends_no_later(plan: Plan, plain: Plan, now: Time) -> Bool {
+  every hour in now..shift_hours {
+    crossed_by(plan.projection, hour) >= crossed_by(plain.projection, hour)
+  }
+}
+
 // The kilograms that have crossed the border by the end of an hour, since the midnight before it.
 fn crossed_by(run: Run, hour: Hour) -> Int {
   run.readings[day_of(hour).start..hour + 1].sum(reading => Int(reading.flows.delivered.border))
@@ -248,24 +265,55 @@ fn crossed_by(run: Run, hour: Hour) -> Int {
 
 // Whether a plan gives up nothing that outranks a reserve, beside the plan that has none.
 pub fn Plan.can_stand_in(self, plain: Plan, now: Time) -> Bool {
-  cuts_no_more = @reductions.all(cut => plain.reductions.any(other => {
+  claim result
+    == (cuts_no_more(self, plain)
+      and @homes_cut() <= plain.homes_cut()
+      and harm(@reductions) <= harm(plain.reductions)
+      and sends_no_later(self, plain, now)
+      and (harm(@reductions) < plain.harm_to_beat()
+        or (keeps_its_room(self, plain, now)
+          and crowding(@projection, now) <= crowding(plain.projection, now))))
+
+  is_covered = @reductions.all(cut => plain.reductions.any(other => {
     other.customer == cut.customer and other.day == cut.day and cut.kg <= other.kg
   }))
 
-  if not cuts_no_more or @homes_cut() > plain.homes_cut() { return false }
-  if harm(@reductions) > harm(plain.reductions) { return false }
-  for hour in now..shift_hours {
-    if crossed_by(@projection, hour) < crossed_by(plain.projection, hour) { return false }
-  }
+  if not is_covered or @homes_cut() > plain.homes_cut() { return false }
+  if harm(@reductions) > harm(plain.reductions) or @puts_off_border(plain, now) { return false }
 
   // As ever, the half bar may be spent on a delivery.
   if harm(@reductions) < plain.harm_to_beat() { return true }
+  not @loses_room(plain, now) and crowding(@projection, now) <= crowding(plain.projection, now)
+}
+
+fn Plan.puts_off_border(self, plain: Plan, now: Time) -> Bool {
+  claim result == not sends_no_later(self, plain, now)
+
   for hour in now..shift_hours {
-    has_room = past_clearance(plain.projection.readings[hour].line) == 0
-    if has_room and past_clearance(@projection.readings[hour].line) > 0 { return false }
+    invariant every done in now..hour {
+      crossed_by(@projection, done) >= crossed_by(plain.projection, done)
+    }
+
+    if crossed_by(@projection, hour) < crossed_by(plain.projection, hour) { return true }
   }
 
-  crowding(@projection, now) <= crowding(plain.projection, now)
+  false
+}
+
+fn Plan.loses_room(self, plain: Plan, now: Time) -> Bool {
+  claim result == not keeps_its_room(self, plain, now)
+
+  for hour in now..shift_hours {
+    invariant every done in now..hour {
+      is_clear(@projection.readings[done].line)
+        or not is_clear(plain.projection.readings[done].line)
+    }
+
+    has_room = past_clearance(plain.projection.readings[hour].line) == 0
+    if has_room and past_clearance(@projection.readings[hour].line) > 0 { return true }
+  }
+
+  false
 }
 
 // Whether to leave the plan that's being followed for a new one, in an hour with no news.

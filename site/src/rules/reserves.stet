@@ -36,6 +36,12 @@ pub fn dips(run: Run, reserve: Reserve, since: Time) -> List<Dip> {
 
   var found = List<Dip>(), from = since
   while from < run.now() {
+    invariant since <= from
+    invariant from >= run.now() or from == since or not ends_under(run, reserve, from - 1)
+    invariant every dip in found { is_exact(dip, run, reserve, since) }
+    invariant every dip in found { dip.until < from or from >= run.now() }
+    invariant every i in 1..found.size { found[i - 1].until < found[i].from }
+
     var until = from
     while until < run.now() and run.readings[until].line.in_hand() < reserve { until += 1 }
     if until > from {
@@ -51,10 +57,15 @@ pub fn dips(run: Run, reserve: Reserve, since: Time) -> List<Dip> {
 // How far a run is from keeping the reserve in the hours from `since` on: the tonnes by which each
 // ends under it, all added up.
 pub fn deficit(run: Run, reserve: Reserve, since: Time) -> Int {
+  claim result == range_list(since, run.now()).sum(hour => lack(run, reserve, hour))
   claim result >= 0
   claim (result == 0) == every hour in since..run.now() { not ends_under(run, reserve, hour) }
 
   var total = 0
   for hour in since..run.now() { total += max(0, reserve - run.readings[hour].line.in_hand()) }
   total
+}
+
+spec fn lack(run: Run, reserve: Reserve, hour: Int) -> Int {
+  if ends_under(run, reserve, hour) { reserve - run.readings[hour].line.in_hand() } else { 0 }
 }
