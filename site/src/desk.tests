@@ -486,3 +486,16 @@ test "a reserve of 5,500 t sees everyone through Tired machines, and changes no 
   expect number_in(text_of(tab, ".fuel")) <= 2100
   expect benchmarks.as_advised(saved_shift(tab)).run == saved_shift(tab).run
 }
+
+test "“As advised” follows a reserve that changes among cuts, and while a trip is unanswered" {
+  set_time_limit(5m)
+  tab = worked(:long_night, 20, [], is_advised: true)
+  for (hours, tonnes) in [(0, 6000), (4, 4000), (16, 5000), (3, 0), (0, 8640), (7, 0)] {
+    run_hours(tab, hours)
+    set_reserve(tab, tonnes)
+    if tab.is_visible("Compressor trip") { tab.click(Fix.spare.label) }
+  }
+
+  run_hours(tab, 8)
+  expect benchmarks.as_advised(saved_shift(tab)).run == saved_shift(tab).run
+}

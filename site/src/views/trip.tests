@@ -1,5 +1,5 @@
 import test_tabs { BrowserTab, css, open_tab }
-import ../helpers { run_hours, text_of }
+import ../helpers { run_hours, set_reserve, text_of }
 
 with test_tabs
 
@@ -112,4 +112,16 @@ test "a repair brings a station to full strength, even after its spare unit has 
   expect tab.texts(css(".bulletin .item")).has("Crag is back to full strength.")
   tab.type("Crag load", "100")
   expect text_of(tab, ".station.crag .figure") == "100%"
+}
+
+test "a fix's figures count the reserve, even one that's set while the trip is unanswered" {
+  set_time_limit(120s)
+  tab = open_tab("/")
+  for label in ["Trip", "Trip Crag"] { tab.click(label) }
+  without = text_of(tab, ".spare .result")
+  set_reserve(tab, 4500)
+  promised = text_of(tab, ".spare .result")
+  tab.click("Start the spare unit")
+  expect promised != without
+  expect promised == "{text_of(tab, ".advised b")} · {text_of(tab, ".advised span")}"
 }
