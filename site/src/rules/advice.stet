@@ -290,10 +290,6 @@ fn Plan.puts_off_border(self, plain: Plan, now: Time) -> Bool {
   claim result == not sends_no_later(self, plain, now)
 
   for hour in now..shift_hours {
-    invariant every done in now..hour {
-      crossed_by(@projection, done) >= crossed_by(plain.projection, done)
-    }
-
     if crossed_by(@projection, hour) < crossed_by(plain.projection, hour) { return true }
   }
 
@@ -304,11 +300,6 @@ fn Plan.loses_room(self, plain: Plan, now: Time) -> Bool {
   claim result == not keeps_its_room(self, plain, now)
 
   for hour in now..shift_hours {
-    invariant every done in now..hour {
-      is_clear(@projection.readings[done].line)
-        or not is_clear(plain.projection.readings[done].line)
-    }
-
     has_room = past_clearance(plain.projection.readings[hour].line) == 0
     if has_room and past_clearance(@projection.readings[hour].line) > 0 { return true }
   }

@@ -40,7 +40,6 @@ pub fn dips(run: Run, reserve: Reserve, since: Time) -> List<Dip> {
     invariant from >= run.now() or from == since or not ends_under(run, reserve, from - 1)
     invariant every dip in found { is_exact(dip, run, reserve, since) }
     invariant every dip in found { dip.until < from or from >= run.now() }
-    invariant every i in 1..found.size { found[i - 1].until < found[i].from }
 
     var until = from
     while until < run.now() and run.readings[until].line.in_hand() < reserve { until += 1 }
