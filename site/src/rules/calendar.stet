@@ -17,6 +17,12 @@ pub table Day | label: Str  | start: Int {
 // The first hour that's past this day.
 pub fn Day.end(self) -> Time { @start + hours_per_day }
 
+pub fn Day.next(self) -> Day? {
+  claim if result is some(next) { next.start == @end() } else { @end() == shift_hours }
+
+  Day.all.get(Int(self) + 1)
+}
+
 // The very end of the shift counts as its last day.
 pub fn day_of(time: Time) -> Day {
   claim result.start <= time

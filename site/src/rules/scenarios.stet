@@ -10,13 +10,15 @@ import ./route { Station }
 import ./schedule { Setting }
 import ./weather { Front, Weather }
 
-// `change` asks for so many more tonnes on a day, or fewer.
+// `change` asks for so many more tonnes on a day, or fewer. `move` asks for so many of a day's
+// border total to be sent on the next day instead.
 pub type Event =
   | front(Front)
   | change(buyer: Buyer, day: Day, tonnes: Int)
   | trip(Station)
   | mend(Station, Fix)
   | reserve(Reserve)
+  | move(day: Day, tonnes: Int)
 
 pub data Dated { at: Hour, event: Event }
 

@@ -10,9 +10,13 @@ import ./schedule { Control, Schedule }
 import ./shortfalls { gas_short }
 import ./weather { Front }
 
+// Tonnes that have gone from one day's border total to the next's, and the two totals that leaves.
+pub data Move { tonnes: Int, from: Day, to: Day, from_total: Int, to_total: Int }
+
 pub type News =
   | cold(Front)
   | revised(buyer: Buyer, day: Day, was: Int, total: Int)
+  | moved(Move)
   | tripped(Station)
   | work_ordered(Station, Recovery)
   | restored(Station)
@@ -179,6 +183,7 @@ fn Shift.happen(edit self, event: Event) -> Bool {
       :cold(front)
     }
     :change(buyer, day, tonnes) => @revise(buyer, day, tonnes) else return false
+    :move(day, tonnes) => :moved(@move(day, tonnes) else return false)
     :trip(station) => {
       if not @forecast.trip(station, now) { return false }
       :tripped(station)
@@ -289,6 +294,37 @@ fn Shift.revise(edit self, buyer: Buyer, day: Day, change: Int) -> News? {
   if total == was { return none }
   orders.revise(day, now, total, had) catch _ { return none }
   :revised(buyer, day, was, total)
+}
+
+// The most tonnes that could now go from a day's border total to the next day's.
+pub fn Shift.movable(self, day: Day) -> Int {
+  next = day.next() else return 0
+  if @now() >= day.end() { return 0 }
+  (least, _) = @order_limits(:border, day)
+  (_, most) = @order_limits(:border, next)
+  min(@forecast.border.total(day) - least, most - @forecast.border.total(next))
+}
+
+// A shift that can't move all that's asked moves as much as it can. That happens in the report's
+// other shifts, which may have sent the gas already.
+fn Shift.move(edit self, day: Day, asked: Int) -> Move? {
+  next = try day.next()
+  tonnes = min(asked, @movable(day))
+  if tonnes <= 0 { return none }
+  _ = @revise(:border, day, -tonnes)
+  _ = @revise(:border, next, tonnes)
+  Move {
+    tonnes,
+    from: day,
+    to: next,
+    from_total: @forecast.border.total(day),
+    to_total: @forecast.border.total(next),
+  }
+}
+
+// All the tonnes that have been moved to a next day. Gas that's moved twice counts twice.
+pub fn Shift.tonnes_moved(self) -> Int {
+  @log.sum(entry => if entry.news is :moved(move) { move.tonnes } else { 0 })
 }
 
 // What there is to say about an hour that has just run.

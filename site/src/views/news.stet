@@ -39,6 +39,7 @@ fn tell(news: News) -> Text {
     :cold(front) =>
       "New forecast: {front.degrees} °C colder from {stamp(front.from)} to {stamp(front.until)}."
     :revised(buyer, day, was, total) => "{buyer.customer.label} order for {day.label} revised from {words.whole(was)} to {words.whole(total)}."
+    :moved(move) => "{words.whole(move.tonnes)} moved to the next day. {move.from.label}’s border total is now {words.whole(move.from_total)}, and {move.to.label}’s is {words.whole(move.to_total)}."
     :tripped(station) => "{station.label} compressor has tripped."
     :work_ordered(station, recovery) => "{station.label}: {promise(recovery)}"
     :restored(station) => "{station.label} is back to full strength."
@@ -75,6 +76,7 @@ fn icon_for(news: News) -> icons.Drawing {
   match news {
     :cold(_) => icons.snowflake
     :revised(_, _, _, _) => icons.file_pen_line
+    :moved(_) => icons.calendar_clock
     :tripped(_) | :went_short(_) => icons.triangle_alert
     :work_ordered(_, _) | :restored(_) => icons.wrench
     :reserve_changed(_, _) => icons.shield
