@@ -4,7 +4,7 @@ import extra/undo { History }
 import ./planner/guarding
 import ./planner/planner
 import ./rules/advice { Plan, Proposal }
-import ./rules/calendar { Hour, Time, shift_hours }
+import ./rules/calendar { Day, Hour, Time, shift_hours }
 import ./rules/replay
 import ./rules/scenarios { Event, Scenario }
 import ./rules/schedule { Control, Schedule }
@@ -148,6 +148,11 @@ pub fn bring_about(event: Event) {
   if not @shift.add(event) { return }
   @is_playing = false
   replan()
+}
+
+// A press moves just the tonnes that it names, or nothing if the shift has gone past that.
+pub fn move(day: Day, tonnes: Int) {
+  if tonnes <= @shift.movable(day) { bring_about(:move(day, tonnes)) }
 }
 
 fn replan() {

@@ -8,6 +8,7 @@ import ../rules/phases { Phase }
 import ../rules/reserves { Reserve }
 import ../rules/shortfalls { Shortfall }
 import ../words
+import ./move { MoveOffer }
 
 pub view Recommendation() {
   live ahead = phases.since(desk.plan.projection, desk.shift.now())
@@ -72,6 +73,7 @@ view Reductions(cuts: [Shortfall]) {
           <li>
             <b>"{cut.customer.label} by {words.whole(cut.tonnes())} "</b>
             <span>{words.span(cut)}</span>
+            <MoveOffer cut={cut}/>
           </li>
         }
       </ul>

@@ -42,7 +42,8 @@ test "a plan that comes too late says which delivery it must reduce" {
   // Of Monday's 11,250 t, 23 hours have sent 10,350, and the meter can't pass more than 600.
   // No pressure comes into it, so the console mustn't give that as the reason.
   expect text_of(tab, ".reduced p") == "It keeps every pressure within limits, but must reduce:"
-  expect tab.texts(css(".cuts li")).first() == "Border by 300 t Monday’s total"
+  expect tab.texts(css(".cuts li")).first()
+    == "Border by 300 t Monday’s total Send 300 t on Tuesday"
 }
 
 test "the line is packed by as much as the plan said, and until the hour that it said" {

@@ -1,0 +1,26 @@
+// The button that sends a border cut on the next day, or the reason why it can't be sent.
+import ../desk
+import ../rules/moves
+import ../rules/shortfalls { Shortfall }
+import ../words
+
+pub view MoveOffer(cut: Shortfall) {
+  offer = moves.offer(desk.shift, cut) else return
+
+  match offer {
+    // A move can't be undone, so another offer is another button, which a double click won't press.
+    :send(tonnes, next) => <button
+      class="move small"
+      key={offer}
+      on.click={desk.move(cut.day, tonnes)}
+    >
+      "Send {words.whole(tonnes)} on {next.label}"
+    </button>
+    :full(next) => <p class="unmoved">
+      "None of it can be moved: {next.label}’s total is already {words.whole(moves.top_total)}, the most that a day can have."
+    </p>
+    :spent => <p class="unmoved">
+      "None of it can be moved: all of {cut.day.label}’s total has crossed or was ordered for hours that have gone."
+    </p>
+  }
+}
