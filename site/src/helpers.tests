@@ -29,6 +29,13 @@ pub fn send_cold_snap(tab: BrowserTab, degrees: Int) {
   tab.click("Send the forecast")
 }
 
+// Sets the border's flow to 0, for one of the sliders' spans.
+pub fn hold_the_border(tab: BrowserTab, span: Str) {
+  tab.click(span)
+  tab.type("Border flow", "0")
+  tab.press_in("Border flow", "tab")
+}
+
 pub fn set_reserve(tab: BrowserTab, tonnes: Int) {
   tab.type("Reserve, in tonnes", "{tonnes}")
   tab.click("Set the reserve")

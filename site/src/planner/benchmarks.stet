@@ -1,4 +1,4 @@
-// How a shift would have gone in other hands, with the same news, fixes and reserves.
+// How a shift would have gone in other hands, with the same news, fixes, reserves and moves.
 import ../rules/advice
 import ../rules/forecast { Forecast }
 import ../rules/replay

@@ -1,5 +1,5 @@
 import test_tabs { BrowserTab, css, wait }
-import ../helpers { begin, number_in, run_hours, text_of }
+import ../helpers { begin, hold_the_border, number_in, run_hours, text_of }
 
 with test_tabs
 
@@ -16,12 +16,6 @@ fn log(tab: BrowserTab) -> List<Text> { tab.texts(css(".logbook .item")) }
 fn buttons(tab: BrowserTab) -> List<Text> { tab.texts(css(".cuts button")) }
 
 fn cuts(tab: BrowserTab) -> List<Text> { tab.texts(css(".cuts b")) }
-
-fn hold_the_border(tab: BrowserTab, span: Str) {
-  tab.click(span)
-  tab.type("Border flow", "0")
-  tab.press_in("Border flow", "tab")
-}
 
 fn revise(tab: BrowserTab, day: Str, total: Int) {
   tab.type("Day", day)

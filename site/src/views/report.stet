@@ -66,6 +66,7 @@ fn lines(own: Shift, advised: Shift?) -> List<Line> {
   found.push(
     line("Least in hand", shifts, shift => words.whole(shift.run.least_in_hand(0, shift.now())))
   )
+  found.push(line("Moved to the next day", shifts, shift => words.whole(shift.tonnes_moved())))
   found
 }
 
@@ -91,7 +92,7 @@ view Report(advised: Shift?, on.close, on.another) {
     </h2>
     <data_table.Table table={@table} label="Your shift and two others" cards={false}/>
     <p class="muted">
-      "The other two met the same news and made the same fixes. One adopted every new plan, with your reserves, and one never touched the controls."
+      "The other two met the same news, made the same fixes and were asked for the same moves. One adopted every new plan, with your reserves, and one never touched the controls."
     </p>
     <footer>
       <button on.click={on.close()}>"Look over the shift"</button>

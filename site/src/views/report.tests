@@ -1,5 +1,7 @@
 import test_tabs { BrowserTab, css, open_tab, wait }
-import ../helpers { begin, number_in, run_hours, set_reserve, text_of }
+import ../helpers {
+  begin, hold_the_border, number_in, run_hours, saved_shift, set_reserve, text_of,
+}
 
 with test_tabs
 
@@ -12,6 +14,11 @@ fn column(tab: BrowserTab, at: Size) -> List<Text> {
 fn as_advised(tab: BrowserTab) -> List<Text> {
   wait(100ms)
   column(tab, 2)
+}
+
+// The row "Moved to the next day", from your own column to "Left alone".
+fn moved(tab: BrowserTab) -> List<Text> {
+  [column(tab, 1)[6], as_advised(tab)[6], column(tab, 3)[6]]
 }
 
 fn cuts_to(customers: [Customer]) -> List<Shortfall> {
@@ -35,6 +42,7 @@ test "a shift that follows every plan serves everyone, and is reported" {
     "Fuel burned",
     "Change in the line",
     "Least in hand",
+    "Moved to the next day",
   ]
   expect column(tab, 1)[..4] == ["0 t", "0 t", "0 t", text_of(tab, ".fuel")]
   expect as_advised(tab) == column(tab, 1) and column(tab, 3) != column(tab, 1)
@@ -64,7 +72,7 @@ test "the report opens before “As advised” is known, and the page goes on an
   set_time_limit(120s)
   tab = begin("Moving target")
   run_hours(tab, 72)
-  expect column(tab, 2) == List.filled(6, "Working…")
+  expect column(tab, 2) == List.filled(7, "Working…")
   expect column(tab, 1) == column(tab, 3)
   tab.click("Look over the shift")
   tab.click("See the report")
@@ -132,6 +140,47 @@ test "a shift that's left alone is reported as such" {
   expect column(tab, 1) == column(tab, 3)
   expect number_in(column(tab, 1)[4]) == number_in(text_of(tab, ".storage .value")) - 21_480
   expect column(tab, 1)[1] == text_of(tab, ".missed") and as_advised(tab)[1] == "0 t"
+  expect moved(tab) == ["0 t", "0 t", "0 t"]
+}
+
+test "gas that's moved isn't a shortfall, and the other two shifts move it too" {
+  set_time_limit(120s)
+  tab = begin("Moving target")
+  run_hours(tab, 42)
+  for label in ["Send 1,300 t on Wednesday", "Adopt new plans for me"] { tab.click(label) }
+  run_hours(tab, 17)
+
+  // The buyer asks for 13,000 t. The hours gone ordered 4,854 t, and 13 × 600 is all that can
+  // follow.
+  expect text_of(tab, ".bulletin")
+    == "Wed 11:00 Border order for Wednesday revised from 10,600 t to 12,654 t."
+  run_hours(tab, 13)
+  expect text_of(tab, ".report h2") == "Everyone was served"
+  expect moved(tab) == ["1,300 t", "1,300 t", "1,300 t"] and column(tab, 3)[1] == "3,297 t"
+}
+
+test "a shift that takes all the advice and makes a move matches “As advised”" {
+  set_time_limit(5m)
+  tab = begin("The long night")
+  tab.click("Adopt new plans for me")
+  run_hours(tab, 40)
+  for label in ["Repair the main unit", "Send 1,579 t on Wednesday"] { tab.click(label) }
+  run_hours(tab, 32)
+  expect as_advised(tab) == column(tab, 1) and moved(tab) == ["1,579 t", "1,579 t", "1,579 t"]
+}
+
+test "a shift that has already sent the gas moves only what it still can" {
+  set_time_limit(120s)
+  tab = begin("Moving target")
+  hold_the_border(tab, "Rest of today")
+  run_hours(tab, 22)
+
+  // Monday's total is 9,900 t, and its last two hours' orders are 350 t each. Left alone, all of it
+  // has crossed by now, at 450 t/h. As advised, 9,243 t has.
+  expect benchmarks.as_advised(saved_shift(tab)).run.delivered(:border, :monday) == 9_243_000
+  tab.click("Send 700 t on Tuesday")
+  run_hours(tab, 50)
+  expect moved(tab) == ["700 t", "657 t", "0 t"]
 }
 
 test "choosing a shift stops the clock, and can be canceled" {
