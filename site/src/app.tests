@@ -97,6 +97,7 @@ test "the keys run the clock and speed it up, and help stops it" {
   expect tab.has_text(css("dialog"), "The pipe is your store.")
   expect tab.has_text(css("dialog"), "homes come first")
   expect tab.has_text(css("dialog"), "The reserve is how much gas you want kept in hand")
+  expect tab.has_text(css("dialog"), "A border cut can be sent a day later.")
   expect tab.has_text(css("dialog"), "What if a station trips?")
   tab.click("Close")
   expect tab.texts(css(".clock")) == ["Monday 03:00"]

@@ -25,6 +25,10 @@ pub view Help(on.close) {
           " looks to the end of the shift. If it can’t serve everyone, homes come first: it never cuts them by more than your own schedule would, or than shutting off the border and the power station would. Within that, it counts a tonne short as 10 for homes, 3 for the border and 1 for the power station, and says who goes without. While the plan that you’re following has a cut, it plans again every hour. It can’t see news coming, so you may do better by keeping more in hand."
         </p>
         <p>
+          <b>"A border cut can be sent a day later."</b>
+          " The button beside a cut of Monday’s or Tuesday’s total takes those tonnes off that day and adds them to the next, and you get one new plan for both. It offers as much as can be moved: no day’s total can go over 14,400 t, or under what has crossed or was ordered for the hours gone. Gas that’s moved isn’t a shortfall. Only you can make a move, and Undo doesn’t take it back."
+        </p>
+        <p>
           <b>"The reserve"</b>
           " is how much gas you want kept in hand, which means above the sections’ lowest pressures. The plan builds it with the compressors, and ends each hour with that much, or as near as it can. Deliveries and half a bar inside the limits come first, so it’s spent to serve a customer and then built again. The recommendation says when it falls under the reserve, and how much more fuel it burns."
         </p>
