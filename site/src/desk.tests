@@ -166,7 +166,8 @@ test "a cut that the border's meter forces is still named" {
   tab = worked(:moving_target, 42, [], is_advised: false)
 
   // 13,000 - 8,100 - 6 × 600
-  expect tab.texts(css(".cuts li")) == ["Border by 1,300 t Tuesday’s total Send 1,300 t on Wednesday"]
+  expect tab.texts(css(".cuts li"))
+    == ["Border by 1,300 t Tuesday’s total Send 1,300 t on Wednesday"]
 }
 
 test "the first two shifts serve everyone when every plan is adopted" {

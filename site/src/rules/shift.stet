@@ -41,6 +41,8 @@ pub type Shift {
 }
   // However an order is revised, no more has crossed the border on a day than is agreed for it.
   claim every day: Day { @run.delivered(:border, day) <= @forecast.agreed_kg(day) }
+  // Only the dispatcher makes a move.
+  claim every dated in @script { dated.event is not :move(_, _) }
   // This covers a method that's added later, too.
   claim every method { keeps_the_past(old self, self) }
 
@@ -120,8 +122,24 @@ pub fn Shift.add(edit self, event: Event) -> Bool {
   claim if event is :change(buyer, day, tonnes) {
     keeps_other_orders(old self, self, buyer, day)
       and is_nearest(old self, self, buyer, day, tonnes)
+  } else if event is :move(day, tonnes) {
+    moves_its_most(old self, self, day, tonnes)
   } else {
     @forecast.border == old @forecast.border and @forecast.power == old @forecast.power
+  }
+
+  // A move is one piece of news, and nothing else counts as one.
+  claim if event is :move(day, _) {
+    not result or tells_of_move(old self, self, day)
+  } else {
+    moved_in(@log) == moved_in(old @log)
+  }
+
+  // The buyer is owed as much over the three days as before, and a move that's in reach is made
+  // whole.
+  claim if event is :move(day, tonnes) {
+    owed_in_all(self) == owed_in_all(old self)
+      and (not can_move(old self, day, tonnes) or moved_in(@log) == moved_in(old @log) + tonnes)
   }
 
   if @is_over() { return false }
@@ -147,6 +165,8 @@ pub fn Shift.advance(edit self) {
   claim @now() == min(old @now() + 1, shift_hours) and @schedule == old @schedule
   claim old @is_over() or ran_as_set(@run, old @forecast, @schedule.hours[old @now()], old @now())
 
+  claim moved_in(@log) == moved_in(old @log)
+
   // An order changes only if this hour's news revises that buyer's order for that day.
   claim every buyer: Buyer {
     every hour in 0..shift_hours {
@@ -158,8 +178,15 @@ pub fn Shift.advance(edit self) {
   if @is_over() { return }
   hour = @now()
   @run.advance(@forecast, @schedule.hours[hour])
-  for news in @news_of(hour) { @log.push(Entry { at: hour + 1, news }) }
+  for news in @news_of(hour) {
+    invariant moved_in(@log) == moved_in(old @log)
+
+    @log.push(Entry { at: hour + 1, news })
+  }
+
   for dated in copy @script {
+    invariant moved_in(@log) == moved_in(old @log)
+
     if dated.at == @now() { _ = @happen(dated.event) }
   }
 }
@@ -171,8 +198,16 @@ fn Shift.happen(edit self, event: Event) -> Bool {
   claim if event is :change(buyer, day, tonnes) {
     keeps_other_orders(old self, self, buyer, day)
       and is_nearest(old self, self, buyer, day, tonnes)
+  } else if event is :move(day, tonnes) {
+    moves_its_most(old self, self, day, tonnes)
   } else {
     @forecast.border == old @forecast.border and @forecast.power == old @forecast.power
+  }
+
+  claim if event is :move(day, _) {
+    not result or tells_of_move(old self, self, day)
+  } else {
+    moved_in(@log) == moved_in(old @log)
   }
 
   now = @now()
@@ -220,7 +255,7 @@ spec fn ordered(shift: Shift, buyer: Buyer, day: Day) -> [Rate] {
 }
 
 // Whether the hours that remain of a day could bring a buyer's order to this total.
-spec fn is_in_reach(shift: Shift, buyer: Buyer, day: Day, total: Int) -> Bool {
+pub spec fn is_in_reach(shift: Shift, buyer: Buyer, day: Day, total: Int) -> Bool {
   gone = min(max(shift.now() - day.start, 0), 24)
   rest = total - ordered(shift, buyer, day)[..gone].sum()
   gone < 24 and 0 <= rest <= (24 - gone) * 600 and total * 1000 >= gas_had(shift, buyer, day)
@@ -274,6 +309,13 @@ fn Shift.revise(edit self, buyer: Buyer, day: Day, change: Int) -> News? {
 
   claim keeps_other_orders(old self, self, buyer, day)
   claim is_nearest(old self, self, buyer, day, change)
+  claim every other: Day {
+    other == day or ordered(self, buyer, other) == ordered(old self, buyer, other)
+  }
+
+  // A total that's in reach is given exactly.
+  spec asked = ordered(old self, buyer, day).sum() + change
+  claim if is_in_reach(old self, buyer, day, asked) { ordered(self, buyer, day).sum() == asked }
 
   // There's news just when the total changes, and it gives the true figures.
   claim if result is some(news) {
@@ -296,8 +338,67 @@ fn Shift.revise(edit self, buyer: Buyer, day: Day, change: Int) -> News? {
   :revised(buyer, day, was, total)
 }
 
+pub spec fn border_total(shift: Shift, day: Day) -> Int { ordered(shift, :border, day).sum() }
+
+spec fn owed_in_all(shift: Shift) -> Int {
+  border_total(shift, :monday) + border_total(shift, :tuesday) + border_total(shift, :wednesday)
+}
+
+spec fn moved_in(log: [Entry]) -> Int {
+  log.sum(entry => if entry.news is :moved(move) { move.tonnes } else { 0 })
+}
+
+// Whether the hours that remain could bear so many tonnes going from a day's total to the next's.
+pub spec fn can_move(shift: Shift, day: Day, tonnes: Int) -> Bool {
+  next = day.next() else return false
+  tonnes > 0
+    and is_in_reach(shift, :border, day, border_total(shift, day) - tonnes)
+    and border_total(shift, next) + tonnes <= 14_400
+}
+
+// Whether just so many tonnes have left a day's border total and joined the next's, and every other
+// order is as it was.
+spec fn has_moved(before: Shift, after: Shift, day: Day, tonnes: Int) -> Bool {
+  after.forecast.power == before.forecast.power and every other: Day {
+    if other == day {
+      border_total(after, other) == border_total(before, other) - tonnes
+    } else if other.start == day.start + 24 {
+      border_total(after, other) == border_total(before, other) + tonnes
+    } else {
+      ordered(after, :border, other) == ordered(before, :border, other)
+    }
+  }
+}
+
+// Whether a shift has moved, and counted as moved, the most that it could of what was asked.
+spec fn moves_its_most(before: Shift, after: Shift, day: Day, asked: Int) -> Bool {
+  moved = moved_in(after.log) - moved_in(before.log)
+  has_moved(before, after, day, moved)
+    and (moved == 0 or (moved <= asked and can_move(before, day, moved)))
+    and every more: Int { not (moved < more <= asked and can_move(before, day, more)) }
+}
+
+// Whether a move gives the tonnes that really left a day, and both days' true totals.
+spec fn is_true_of(move: Move, before: Shift, after: Shift, day: Day) -> Bool {
+  move.from == day
+    and move.to.start == day.start + 24
+    and move.tonnes == border_total(before, day) - border_total(after, day)
+    and move.from_total == border_total(after, day)
+    and move.to_total == border_total(after, move.to)
+}
+
+spec fn tells_of_move(before: Shift, after: Shift, day: Day) -> Bool {
+  entry = after.log.last() else return false
+  after.log == before.log + [entry]
+    and entry.at == before.now()
+    and entry.news is :moved(move)
+    and is_true_of(move, before, after, day)
+}
+
 // The most tonnes that could now go from a day's border total to the next day's.
 pub fn Shift.movable(self, day: Day) -> Int {
+  claim every tonnes: Int { can_move(self, day, tonnes) == (0 < tonnes <= result) }
+
   next = day.next() else return 0
   if @now() >= day.end() { return 0 }
   (least, _) = @order_limits(:border, day)
@@ -308,6 +409,20 @@ pub fn Shift.movable(self, day: Day) -> Int {
 // A shift that can't move all that's asked moves as much as it can. That happens in the report's
 // other shifts, which may have sent the gas already.
 fn Shift.move(edit self, day: Day, asked: Int) -> Move? {
+  spec most = min(asked, old @movable(day))
+  claim identical(self, Shift {
+    ..old self,
+    forecast: Forecast { ..old @forecast, border: @forecast.border },
+  })
+
+  claim if result is some(move) {
+    move.tonnes == most > 0
+      and has_moved(old self, self, day, most)
+      and is_true_of(move, old self, self, day)
+  } else {
+    most <= 0 and identical(self, old self)
+  }
+
   next = try day.next()
   tonnes = min(asked, @movable(day))
   if tonnes <= 0 { return none }
@@ -324,11 +439,15 @@ fn Shift.move(edit self, day: Day, asked: Int) -> Move? {
 
 // All the tonnes that have been moved to a next day. Gas that's moved twice counts twice.
 pub fn Shift.tonnes_moved(self) -> Int {
+  claim result == moved_in(@log)
+
   @log.sum(entry => if entry.news is :moved(move) { move.tonnes } else { 0 })
 }
 
 // What there is to say about an hour that has just run.
 fn Shift.news_of(self, hour: Hour) -> List<News> {
+  claim every news in result { news is not :moved(_) }
+
   var news = List<News>()
   for customer in [Customer.homes, Customer.power] {
     was_short = hour > 0 and @missed(customer, hour - 1) > 0
