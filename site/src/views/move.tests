@@ -1,5 +1,7 @@
 import test_tabs { BrowserTab, css, wait }
-import ../helpers { begin, hold_the_border, number_in, run_hours, text_of }
+import ../helpers {
+  begin, hold_the_border, number_in, plainly_better_move, run_hours, saved_shift, text_of,
+}
 
 with test_tabs
 
@@ -83,6 +85,12 @@ test "a move leaves the switch on, which adopts the new plan and makes no move i
   expect totals(tab) == [10_800, 10_221, 12_379]
   expect tab.is_checked(switch) and tab.is_visible("Your schedule follows this plan.")
   expect cuts(tab).filter_map(cut => cut.strip_prefix("Homes by ")).sum(number_in) <= 1164
+  seen = saved_shift(tab)
+  expect plainly_better_move(seen.run, seen.forecast, seen.schedule) == none
+
+  before = text_of(tab, ".recommendation")
+  tab.reload()
+  expect tab.is_checked(switch) and text_of(tab, ".recommendation") == before
 }
 
 test "a cut of Wednesday's total has no button" {
