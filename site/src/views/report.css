@@ -4,3 +4,8 @@ section { display: grid; gap: 10px }
 .verdict { margin: 2px 0 8px; font-size: 1.7rem }
 .report :global(td.own) { color: var(--gas); font-weight: 700 }
 .muted { font-size: 0.88rem }
+
+/* The measures' names wrap, so that a phone has room for all three shifts. */
+@media (max-width: 480px) {
+  .report :global(td:first-child), .report :global(th) { white-space: normal }
+}

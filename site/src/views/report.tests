@@ -183,6 +183,17 @@ test "a shift that has already sent the gas moves only what it still can" {
   expect moved(tab) == ["700 t", "657 t", "0 t"]
 }
 
+test "on a phone, all three shifts' figures are in sight" {
+  set_time_limit(120s)
+  tab = begin("Moving target")
+  tab.resize(390, 800)
+  run_hours(tab, 72)
+  expect as_advised(tab)[6] == "0 t"
+  last = tab.bounding_box(css(".report tbody tr:last-child td:last-child"))
+  dialog = tab.bounding_box(css(".report"))
+  expect last.x + last.width <= dialog.x + dialog.width
+}
+
 test "choosing a shift stops the clock, and can be canceled" {
   tab = open_tab("/")
   tab.click("Run")
