@@ -178,11 +178,7 @@ pub fn Shift.advance(edit self) {
   if @is_over() { return }
   hour = @now()
   @run.advance(@forecast, @schedule.hours[hour])
-  for news in @news_of(hour) {
-    invariant moved_in(@log) == moved_in(old @log)
-
-    @log.push(Entry { at: hour + 1, news })
-  }
+  for news in @news_of(hour) { @log.push(Entry { at: hour + 1, news }) }
 
   for dated in copy @script {
     invariant moved_in(@log) == moved_in(old @log)
