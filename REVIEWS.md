@@ -60,3 +60,73 @@ All of it was on the built page, in Chromium.
 5. **One press in an old tab replaces the shift that another saved, with no warning.** Open Moving
    target at Tue 18:00 in two tabs. In one, send the 1,300 t and run three hours. In the other, adopt
    the plan. Reload the first, and the move and the three hours are gone. README.md names this limit.
+
+## 2027-01-09, a second review, at 287af54
+
+Two bugs, both on a touch screen, and five small things for the owner to decide. The code is the same
+as in the review above, whose findings aren't repeated here.
+
+### What was tried
+
+All of it was on the released page, in Chromium. Touch was Chromium's emulation, not a real phone.
+
+- 94 random shifts, beside a model of the line written again in another language. In 3,624 states,
+  the gas balance matched to the kilogram, and the plan's cuts to the tonne. So did 1,272 lists of
+  hours under the reserve, and the figures beside 299 fixes. None of 570 reloads changed the plan's
+  weighted shortfall by more than 3% or 30, whichever is larger. Nothing panicked.
+- A separate search for smaller cuts, from about 1,000 of those plans and from the four fixed shifts.
+- 16 saves made by four earlier versions of the page. Each came back with the same hour, log and gas.
+- Swipes, pinches and double taps, and double clicks on the fixes, "Adopt this plan" and a cold snap.
+- Enter held on a button, shortcut letters in the drop-down lists, a dialog opened during a stroke,
+  Back, storage that's blocked, a server that goes away after loading, and 39 quick "what if"
+  questions. All of those held.
+
+### Bugs
+
+1. **On a phone, scrolling the page from a slider changes the schedule, and turns the switch off.**
+   - Input: on a touch screen of 390 × 844, start First frost and turn on "Adopt new plans for me".
+     Scroll down to "Your schedule". Put a finger on the track of "Border flow", a quarter of the way
+     along, and swipe straight up to go on scrolling.
+   - Right answer: the page scrolls, and nothing else changes. That's what the same swipe does on the
+     chart just below, and the tests say "a touch that turns into a scroll leaves no mark". The five
+     sliders span most of the screen's width, and have to be passed to reach the reserve or the log.
+   - What it did: the page scrolled, and the border's flow went from 467 to 141 t/h for the rest of
+     the day. Monday went from all served to 7,416 t short, and the switch went off, so no plan puts
+     that right unasked. The slider scrolls away, and the switch is out of sight. Undo brings back
+     the hours still to come, but not the switch. "Ashby load" did the same, and went to 24%.
+2. **With two stations tripped, a double tap on a fix orders it for both.**
+   - Input: on the same screen, start First frost, and trip Ashby and Crag in "Make trouble". Scroll
+     to the top, where it says "Ashby has stopped", and double-tap "Repair the main unit".
+   - Right answer: Ashby's repair is ordered, and the console asks about Crag. Each trip is its own
+     choice, with its own figures, and a fix can't be changed or undone.
+   - What it did: it logged "Ashby: stopped until Mon 05:00" and "Crag: stopped until Mon 05:00". The
+     question about Crag was answered before it could be read.
+   - It depends on where the button lands after the first tap. I also saw it at 820 × 1180, and with
+     a mouse at 390 × 800, on either fix. I didn't see it in windows 1,024 or more wide.
+
+### For the owner to decide
+
+1. **"Must reduce" can name twice the cut that's needed, or one that isn't needed at all.** README.md
+   says that a cut may not be the smallest possible, but not by how much. The page itself gave each
+   of these figures, once it had the better schedule. In the first two, that schedule runs sections
+   at their lowest pressures, but saves more than the fifth for which README.md spends the half bar.
+   - In Moving target, adopt the first plan, and at Mon 10:00 trip Ashby and repair it. The plan cuts
+     the power station by 432 t, where 216 t is enough. Two sliders get to 327 t: adopt the plan, set
+     Brook to 100% for "Rest of today", and the power supply to 100% for "3 hours".
+   - In Tired machines with the switch on and both repairs, at Tue 05:00, it cuts the power station by
+     1,013 t, where 728 t is enough.
+   - With both spare units instead, at Tue 19:00, it cuts it by 54 t, though everyone can be served.
+2. **An order that the meter could pass is refused, and the meter is given as the reason.** In First
+   frost, set the border's flow to 600 t/h, and run to Mon 08:00, when 4,523 t has crossed. A total of
+   14,000 t gets "It can't be over 13,200 t, as a meter passes 600 t/h at most", though the 16 hours
+   left could bring it to 14,123 t. Should gas that has been sent early count towards that limit?
+3. **Two more slips of the hand change the shift.** A double click on "Send the forecast" sends two
+   cold snaps, which can't be undone. A pinch on a chart of your schedule doesn't zoom: it draws on
+   the chart, and turns the switch off.
+4. **Dropping a reserve doesn't always save the fuel that it was said to cost.** In The long night,
+   adopt the first plan, set a reserve of 2,500 t, run to Mon 10:00 and adopt again. "It burns 26 t
+   more fuel than a plan with no reserve." Set the reserve to 0, and the same schedule stands as the
+   plan. That was the only gap of over 25 t in 122 tries.
+5. **The weather stops at −30 °C, and neither README.md nor "How it works" says so.** In The long
+   night at Tue 17:00, send two 20-degree cold snaps with no notice. The log has "20 °C colder" for
+   both, but the second leaves the night at −30 °C, where the first had put it.
