@@ -35,6 +35,19 @@ test "an order that can't be kept is refused, with the reason" {
   expect tab.is_visible("Nothing has happened yet.")
 }
 
+test "a total that isn't a whole number is refused, and the form says so" {
+  tab = open_tab("/")
+  for typed in ["11000.5", "1e4", "abc", ""] {
+    tab.type(total, typed)
+    expect text_of(tab, ".effect") == "The total must be a whole number of tonnes."
+    expect tab.is_disabled("Revise the order")
+  }
+
+  tab.type(total, "11,000")
+  tab.click("Revise the order")
+  expect text_of(tab, ".crossed") == "0 t of 11,000 t"
+}
+
 test "the form holds a total to the gas that has really crossed, which then shuts the valve" {
   tab = open_tab("/")
   tab.type("Border flow", "500")
