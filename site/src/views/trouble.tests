@@ -48,6 +48,28 @@ test "a total that isn't a whole number is refused, and the form says so" {
   expect text_of(tab, ".crossed") == "0 t of 11,000 t"
 }
 
+table Key | text: Str {
+  zero    | "0"
+  one     | "1"
+  nine    | "9"
+  noughts | "000"
+  comma   | ","
+  point   | "."
+  minus   | "-"
+  space   | " "
+  letter  | "e"
+}
+
+test "whatever is typed, the form either takes it or says why not" (keys: List<Key>) {
+  set_time_limit(120s)
+  tab = open_tab("/")
+  tab.type(total, keys.map(key => key.text).join(""))
+  said = text_of(tab, ".effect")
+  is_reason = ["can’t be", "must be", "already"].any(phrase => said.contains(phrase))
+  expect tab.is_disabled("Revise the order") == is_reason
+  expect said.contains("is spread over") != is_reason
+}
+
 test "the form holds a total to the gas that has really crossed, which then shuts the valve" {
   tab = open_tab("/")
   tab.type("Border flow", "500")
