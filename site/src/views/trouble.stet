@@ -46,7 +46,7 @@ view OrderForm() {
   live now = desk.shift.now()
   live day = if @chosen_day.end() > @now { @chosen_day } else { day_of(@now) }
   live current = desk.shift.forecast.orders_of(@buyer).total(@day)
-  live problem = problem_with(try @typed, @current, desk.shift.order_limits(@buyer, @day))
+  live problem = problem_with(@typed, @current, desk.shift.order_limits(@buyer, @day))
 
   fn revise() {
     total = @typed else return
@@ -79,7 +79,7 @@ view OrderForm() {
         "New total, in tonnes"
         <input inputmode="numeric" placeholder="{@current}" value={edit @typed}/>
       </label>
-      <button disabled={@typed is none or @problem is not none}>"Revise the order"</button>
+      <button disabled={@problem is not none}>"Revise the order"</button>
     </div>
     <p class="effect" class.harm={@problem is not none} aria-live="polite">
       {@problem else effect(@buyer, @day, @typed else @current)}
@@ -87,7 +87,8 @@ view OrderForm() {
   </form>
 }
 
-fn problem_with(total: Int, current: Int, limits: (Int, Int)) -> Text? {
+fn problem_with(typed: Int?, current: Int, limits: (Int, Int)) -> Text? {
+  total = typed else return "The total must be a whole number of tonnes."
   (least, most) = limits
   if total == current { return "That’s already the total." }
   if total < least {
