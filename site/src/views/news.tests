@@ -1,5 +1,5 @@
-import test_tabs { css, open_tab }
-import ../helpers { run_hours, text_of }
+import test_tabs { css, open_tab, wait }
+import ../helpers { begin, run_hours, text_of }
 import ../rules/outages { Fix }
 import ../rules/route { Station }
 import ../rules/shift { Shift }
@@ -24,6 +24,33 @@ test "the bulletin gives the briefing, and then the latest news" with test_tabs 
   expect text_of(tab, ".bulletin .item") == "New forecast: 4 °C colder from Tue 12:00 to Wed 04:00."
   run_hours(tab, 5)
   expect text_of(tab, ".bulletin .item") == "Monday’s border total was missed by 450 t."
+}
+
+test "a rise that can't be had at all stops the clock, and is logged as refused" with test_tabs {
+  tab = open_tab("/")
+  tab.type("New total, in tonnes", "14400")
+  for label in ["Revise the order", "Run"] { tab.click(label) }
+  wait(12s)
+  expect text_of(tab, ".clock") == "Monday 09:00" and tab.is_visible("Run")
+  for _ in 0..2 {
+    expect tab.texts(css(".logbook .item")) == [
+      "Border order for Monday: the buyer asked for 450 t more. All of it was refused, as a meter passes 600 t/h at most. The total stays at 14,400 t.",
+      "Border order for Monday revised from 10,800 t to 14,400 t.",
+    ]
+
+    tab.reload()
+  }
+}
+
+test "a fall that comes too late is logged as refused" with test_tabs {
+  set_time_limit(120s)
+  tab = begin("Moving target")
+  run_hours(tab, 14)
+  tab.type("New total, in tonnes", "6300")
+  tab.click("Revise the order")
+  run_hours(tab, 1)
+  expect text_of(tab, ".bulletin")
+    == "Mon 15:00 Border order for Monday: the buyer asked for 900 t less. All of it was refused, as 6,300 t has already been delivered. The total stays at 6,300 t."
 }
 
 // The hour that the words after `lead` name, if they're there.

@@ -150,10 +150,9 @@ test "gas that's moved isn't a shortfall, and the other two shifts move it too" 
   for label in ["Send 1,300 t on Wednesday", "Adopt new plans for me"] { tab.click(label) }
   run_hours(tab, 17)
 
-  // The buyer asks for 13,000 t. The hours gone ordered 4,854 t, and 13 × 600 is all that can
-  // follow.
+  // The hours gone ordered 4,854 t, and 13 × 600 is all that can follow.
   expect text_of(tab, ".bulletin")
-    == "Wed 11:00 Border order for Wednesday revised from 10,600 t to 12,654 t."
+    == "Wed 11:00 Border order for Wednesday: the buyer asked for 2,400 t more. 346 t of it was refused, as a meter passes 600 t/h at most. The total went from 10,600 t to 12,654 t."
   run_hours(tab, 13)
   expect text_of(tab, ".report h2") == "Everyone was served"
   expect moved(tab) == ["1,300 t", "1,300 t", "1,300 t"] and column(tab, 3)[1] == "3,297 t"
