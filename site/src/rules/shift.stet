@@ -13,9 +13,24 @@ import ./weather { Front }
 // Tonnes that have gone from one day's border total to the next's, and the two totals that leaves.
 pub data Move { tonnes: Int, from: Day, to: Day, from_total: Int, to_total: Int }
 
+// What stops an order from changing any further.
+pub type Limit = day_over | meter | zero | delivered | hours_gone
+
+// A buyer's change that didn't all fit. `asked` and `refused` are negative for a fall.
+pub data Refusal {
+  buyer: Buyer,
+  day: Day,
+  asked: Int,
+  refused: Int,
+  limit: Limit,
+  was: Int,
+  total: Int,
+}
+
 pub type News =
   | cold(Front)
   | revised(buyer: Buyer, day: Day, was: Int, total: Int)
+  | refused(Refusal)
   | moved(Move)
   | tripped(Station)
   | work_ordered(Station, Recovery)
@@ -142,6 +157,12 @@ pub fn Shift.add(edit self, event: Event) -> Bool {
       and (not can_move(old self, day, tonnes) or moved_in(@log) == moved_in(old @log) + tonnes)
   }
 
+  // Every tonne of a buyer's change is in the day's total or logged as refused, in just one entry.
+  claim if event is :change(buyer, day, tonnes) and not @is_over() {
+    accounted(self, buyer, day) == accounted(old self, buyer, day) + tonnes
+      and (tonnes == 0 or (result and tells_of_change(old self, self, buyer, day, tonnes)))
+  }
+
   if @is_over() { return false }
   at = @now()
   has_happened = @happen(event)
@@ -160,6 +181,50 @@ spec fn revises(event: Event, buyer: Buyer, hour: Hour) -> Bool {
   event is :change(who, day, _) and who == buyer and day.start <= hour < day.start + 24
 }
 
+// The tonnes that an event asks to have added to a buyer's order for a day.
+spec fn asks_for(event: Event, buyer: Buyer, day: Day) -> Int {
+  if event is :change(who, when, tonnes) and who == buyer and when == day { tonnes } else { 0 }
+}
+
+// A day's order, together with all that the log says was refused of it.
+spec fn accounted(shift: Shift, buyer: Buyer, day: Day) -> Int {
+  ordered(shift, buyer, day).sum() + shift.log.sum(entry => {
+    if entry.news is :refused(it) and it.buyer == buyer and it.day == day { it.refused } else { 0 }
+  })
+}
+
+// Whether news gives the true figures of a buyer's change, and a true reason for any refusal.
+spec fn is_true_of_change(
+  news: News,
+  before: Shift,
+  after: Shift,
+  buyer: Buyer,
+  day: Day,
+  asked: Int,
+) -> Bool {
+  (was, total) = (ordered(before, buyer, day).sum(), ordered(after, buyer, day).sum())
+  if total == was + asked { return news == :revised(buyer, day, was, total) }
+  :refused(it) = news else return false
+  gone = min(max(before.now() - day.start, 0), 24)
+  elapsed = ordered(before, buyer, day)[..gone].sum()
+  (it.buyer, it.day, it.asked, it.was, it.total) == (buyer, day, asked, was, total)
+    and it.refused == was + asked - total
+    and match it.limit {
+      :day_over => gone == 24
+      :meter => it.refused > 0 and total == elapsed + (24 - gone) * 600
+      :zero => it.refused < 0 and total == 0
+      :delivered => it.refused < 0 and (total - 1) * 1000 < gas_had(before, buyer, day)
+      :hours_gone => it.refused < 0 and total == elapsed
+    }
+}
+
+spec fn tells_of_change(before: Shift, after: Shift, buyer: Buyer, day: Day, asked: Int) -> Bool {
+  entry = after.log.last() else return false
+  after.log == before.log + [entry]
+    and entry.at == before.now()
+    and is_true_of_change(entry.news, before, after, buyer, day, asked)
+}
+
 // Runs an hour, and then hears whatever news comes at the start of the next.
 pub fn Shift.advance(edit self) {
   claim @now() == min(old @now() + 1, shift_hours) and @schedule == old @schedule
@@ -172,6 +237,16 @@ pub fn Shift.advance(edit self) {
     every hour in 0..shift_hours {
       keeps_order(old self, self, buyer, hour)
         or @script.any(dated => dated.at == @now() and revises(dated.event, buyer, hour))
+    }
+  }
+
+  // Every tonne that this hour's news asks for is in its day's total, or logged as refused.
+  claim old @is_over() or every buyer: Buyer {
+    every day: Day {
+      accounted(self, buyer, day)
+        == accounted(old self, buyer, day) + @script.sum(dated => {
+          if dated.at == @now() { asks_for(dated.event, buyer, day) } else { 0 }
+        })
     }
   }
 

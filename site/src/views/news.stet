@@ -3,8 +3,9 @@ import icons { Icon }
 import ../desk
 import ../rules/calendar { Time, stamp }
 import ../rules/forecast { Recovery }
+import ../rules/orders
 import ../rules/outages
-import ../rules/shift { News }
+import ../rules/shift { News, Refusal }
 import ../words
 
 pub view Bulletin() {
@@ -39,6 +40,7 @@ fn tell(news: News) -> Text {
     :cold(front) =>
       "New forecast: {front.degrees} °C colder from {stamp(front.from)} to {stamp(front.until)}."
     :revised(buyer, day, was, total) => "{buyer.customer.label} order for {day.label} revised from {words.whole(was)} to {words.whole(total)}."
+    :refused(refusal) => tell_refusal(refusal)
     :moved(move) => "{words.whole(move.tonnes)} moved to the next day. {move.from.label}’s border total is now {words.whole(move.from_total)}, and {move.to.label}’s is {words.whole(move.to_total)}."
     :tripped(station) => "{station.label} compressor has tripped."
     :work_ordered(station, recovery) => "{station.label}: {promise(recovery)}"
@@ -51,6 +53,22 @@ fn tell(news: News) -> Text {
     :day_closed(day, kg) =>
       "{day.label}’s border total was missed by {words.whole(kg.ceil_div(1000))}."
   }
+}
+
+fn tell_refusal(refusal: Refusal) -> Text {
+  Refusal { buyer, day, asked, refused, limit, was, total } = refusal
+  change = "{words.whole(asked.abs())} {if asked > 0 { "more" } else { "less" }}"
+  part = if refused == asked { "All" } else { words.whole(refused.abs()) }
+  reason = match limit {
+    :day_over => "the day is over"
+    :meter => "a meter passes {orders.top_rate} t/h at most"
+    :zero => "a total can’t be under 0 t"
+    :delivered => "{words.whole(total)} has already been delivered"
+    :hours_gone => "{words.whole(total)} was ordered for the hours gone"
+  }
+
+  outcome = if total == was { "stays at" } else { "went from {words.whole(was)} to" }
+  "{buyer.customer.label} order for {day.label}: the buyer asked for {change}. {part} of it was refused, as {reason}. The total {outcome} {words.whole(total)}."
 }
 
 // What a station will be able to do, once its fix is ordered.
@@ -66,7 +84,7 @@ fn when(time: Time) -> Text {
 
 fn is_bad(news: News) -> Bool {
   match news {
-    :tripped(_) | :went_short(_) => true
+    :refused(_) | :tripped(_) | :went_short(_) => true
     :day_closed(_, kg) => kg > 0
     else => false
   }
@@ -75,7 +93,7 @@ fn is_bad(news: News) -> Bool {
 fn icon_for(news: News) -> icons.Drawing {
   match news {
     :cold(_) => icons.snowflake
-    :revised(_, _, _, _) => icons.file_pen_line
+    :revised(_, _, _, _) | :refused(_) => icons.file_pen_line
     :moved(_) => icons.calendar_clock
     :tripped(_) | :went_short(_) => icons.triangle_alert
     :work_ordered(_, _) | :restored(_) => icons.wrench
