@@ -186,6 +186,10 @@ spec fn asks_for(event: Event, buyer: Buyer, day: Day) -> Int {
   if event is :change(who, when, tonnes) and who == buyer and when == day { tonnes } else { 0 }
 }
 
+spec fn asked_at(script: [Dated], time: Time, buyer: Buyer, day: Day) -> Int {
+  script.sum(dated => if dated.at == time { asks_for(dated.event, buyer, day) } else { 0 })
+}
+
 // A day's order, together with all that the log says was refused of it.
 spec fn accounted(shift: Shift, buyer: Buyer, day: Day) -> Int {
   ordered(shift, buyer, day).sum() + shift.log.sum(entry => {
@@ -244,9 +248,7 @@ pub fn Shift.advance(edit self) {
   claim old @is_over() or every buyer: Buyer {
     every day: Day {
       accounted(self, buyer, day)
-        == accounted(old self, buyer, day) + @script.sum(dated => {
-          if dated.at == @now() { asks_for(dated.event, buyer, day) } else { 0 }
-        })
+        == accounted(old self, buyer, day) + asked_at(@script, @now(), buyer, day)
     }
   }
 
@@ -255,8 +257,14 @@ pub fn Shift.advance(edit self) {
   @run.advance(@forecast, @schedule.hours[hour])
   for news in @news_of(hour) { @log.push(Entry { at: hour + 1, news }) }
 
-  for dated in copy @script {
+  for done, dated in copy @script {
     invariant moved_in(@log) == moved_in(old @log)
+    invariant every buyer: Buyer {
+      every day: Day {
+        accounted(self, buyer, day)
+          == accounted(old self, buyer, day) + asked_at(@script[..done], @now(), buyer, day)
+      }
+    }
 
     if dated.at == @now() { _ = @happen(dated.event) }
   }
@@ -279,6 +287,16 @@ fn Shift.happen(edit self, event: Event) -> Bool {
     not result or tells_of_move(old self, self, day)
   } else {
     moved_in(@log) == moved_in(old @log)
+  }
+
+  claim if event is :change(buyer, day, tonnes) and tonnes != 0 {
+    result and tells_of_change(old self, self, buyer, day, tonnes)
+  }
+
+  claim event is :move(_, _) or every buyer: Buyer {
+    every day: Day {
+      accounted(self, buyer, day) == accounted(old self, buyer, day) + asks_for(event, buyer, day)
+    }
   }
 
   now = @now()
@@ -371,7 +389,8 @@ spec fn is_nearest(before: Shift, after: Shift, buyer: Buyer, day: Day, change: 
   }
 }
 
-// A buyer who asks for more of a change than the remaining hours allow gets as much as they do.
+// A buyer who asks for more of a change than the remaining hours allow gets as much as they do, and
+// the rest is refused.
 fn Shift.revise(edit self, buyer: Buyer, day: Day, change: Int) -> News? {
   claim identical(self, Shift {
     ..old self,
@@ -388,25 +407,39 @@ fn Shift.revise(edit self, buyer: Buyer, day: Day, change: Int) -> News? {
   spec asked = ordered(old self, buyer, day).sum() + change
   claim if is_in_reach(old self, buyer, day, asked) { ordered(self, buyer, day).sum() == asked }
 
-  // There's news just when the total changes, and it gives the true figures.
-  claim if result is some(news) {
-    (before, after) = (ordered(old self, buyer, day).sum(), ordered(self, buyer, day).sum())
-    after != before and news == :revised(buyer, day, before, after)
-  } else {
-    identical(self, old self)
-  }
+  // There's news just when something is asked for or the total changes, with the true figures.
+  spec before = ordered(old self, buyer, day).sum()
+  claim (result is none) == (change == 0 and ordered(self, buyer, day).sum() == before)
+  claim if result is some(news) { is_true_of_change(news, old self, self, buyer, day, change) }
+  claim if ordered(self, buyer, day).sum() == before { identical(self, old self) }
 
   // Gas that has really been delivered can't be ordered back.
-  claim result is none or ordered(self, buyer, day).sum() * 1000 >= gas_had(self, buyer, day)
+  claim identical(self, old self)
+    or ordered(self, buyer, day).sum() * 1000 >= gas_had(self, buyer, day)
 
   (least, most) = @order_limits(buyer, day)
   (now, had) = (@now(), @tonnes_had(buyer, day))
   edit orders = @forecast.orders_of(buyer)
   was = orders.total(day)
-  total = max(least, min(was.saturating_add(change), most))
-  if total == was { return none }
-  orders.revise(day, now, total, had) catch _ { return none }
-  :revised(buyer, day, was, total)
+  is_open = now < day.end()
+  total = if is_open { max(least, min(was.saturating_add(change), most)) } else { was }
+  if total == was and change == 0 { return none }
+  if total != was {
+    orders.revise(day, now, total, had) catch _ { panic("a total within its limits is taken") }
+  }
+
+  refused = change - (total - was)
+  if refused == 0 { return :revised(buyer, day, was, total) }
+  limit = limit_of(is_open, refused > 0, total == 0, total == had)
+  :refused(Refusal { buyer, day, asked: change, refused, limit, was, total })
+}
+
+table limit_of(is_open: Bool, is_rise: Bool, is_zero: Bool, is_all_had: Bool) -> Limit {
+  false | _    | _    | _    => :day_over
+  _     | true | _    | _    => :meter
+  _     | _    | true | _    => :zero
+  _     | _    | _    | true => :delivered
+  _     | _    | _    | _    => :hours_gone
 }
 
 pub spec fn border_total(shift: Shift, day: Day) -> Int { ordered(shift, :border, day).sum() }
@@ -517,7 +550,7 @@ pub fn Shift.tonnes_moved(self) -> Int {
 
 // What there is to say about an hour that has just run.
 fn Shift.news_of(self, hour: Hour) -> List<News> {
-  claim every news in result { news is not :moved(_) }
+  claim every news in result { news is not :moved(_) and news is not :refused(_) }
 
   var news = List<News>()
   for customer in [Customer.homes, Customer.power] {

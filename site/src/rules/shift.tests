@@ -4,6 +4,13 @@ fn Shift.run_until(edit self, time: Time) {
 
 fn news(shift: Shift) -> List<(Int, News)> { shift.log.map(entry => (Int(entry.at), entry.news)) }
 
+// The tonnes that each refusal in the log turned down, why, and the total that it left.
+fn refusals(shift: Shift) -> List<(Int, Limit, Int)> {
+  shift.log.filter_map(entry => {
+    if entry.news is :refused(it) { some((it.refused, it.limit, it.total)) } else { none }
+  })
+}
+
 test "news comes at its hour, and a revision falls on the hours after it" {
   var shift = Shift(:first_frost)
   shift.run_until(8)
@@ -20,8 +27,9 @@ test "an order can't be cut below what has already crossed" {
   shift.set(:border, 500, 0, 72)
   shift.run_until(4)
   expect shift.add(:change(:border, :monday, -10_000))
-  expect news(shift) == [(4, :revised(:border, :monday, 10_800, 2000))]
-  expect not shift.add(:change(:border, :monday, -1))
+  expect shift.add(:change(:border, :monday, -1))
+  expect refusals(shift) == [(-1200, :delivered, 2000), (-1, :delivered, 2000)]
+  expect shift.log.size == 2 and not shift.add(:change(:border, :monday, 0))
 }
 
 test "a revision of any size stops at what the meter can pass, and touches no other order" {
@@ -92,9 +100,11 @@ test "nothing can be done to the hours that have gone" {
   shift.run_until(30)
   shift.set(:ashby, 10, 28, 32)
   expect shift.schedule.hours[28..33].map(setting => setting.get(:ashby)) == [86, 86, 10, 10, 86]
-  expect not shift.add(:change(:border, :monday, 500))
   expect not shift.add(:front(Front { from: 29, until: 40, degrees: 5 }))
   expect shift.added == []
+  before = copy shift.forecast
+  expect shift.add(:change(:border, :monday, 500)) and shift.forecast == before
+  expect refusals(shift) == [(500, :day_over, 11_250)]
 }
 
 test "a mended station is reported when it's whole again" {

@@ -2,6 +2,7 @@ import test_tabs { css, open_tab, wait }
 import ../helpers { begin, run_hours, text_of }
 import ../rules/outages { Fix }
 import ../rules/route { Station }
+import ../rules/scenarios { Event }
 import ../rules/shift { Shift }
 
 fn promised(fix: Fix, now: calendar.Hour) -> Text {
@@ -51,6 +52,24 @@ test "a fall that comes too late is logged as refused" with test_tabs {
   run_hours(tab, 1)
   expect text_of(tab, ".bulletin")
     == "Mon 15:00 Border order for Monday: the buyer asked for 900 t less. All of it was refused, as 6,300 t has already been delivered. The total stays at 6,300 t."
+}
+
+test "each refusal is worded for what stands in its way" {
+  var shift = Shift(:tired_machines)
+  shift.set(:border, 400, 0, 72)
+  for _ in 0..2 { shift.advance() }
+  (event, said) = each(
+    (
+      Event.change(:border, :monday, -10_000),
+      "Border order for Monday: the buyer asked for 10,000 t less. 100 t of it was refused, as 900 t was ordered for the hours gone. The total went from 10,800 t to 900 t.",
+    ),
+    (
+      Event.change(:power, :wednesday, -4000),
+      "Power station order for Wednesday: the buyer asked for 4,000 t less. 400 t of it was refused, as a total can’t be under 0 t. The total went from 3,600 t to 0 t.",
+    ),
+  )
+
+  expect shift.add(event) and tell(shift.log[shift.log.size - 1].news) == said
 }
 
 // The hour that the words after `lead` name, if they're there.
