@@ -1,5 +1,5 @@
-import test_tabs { css, open_tab, wait }
-import ./helpers { run_hours }
+import test_tabs { BrowserTab, css, open_tab, wait }
+import ./helpers { begin, double_tap, open_phone, run_hours, text_of }
 
 with test_tabs
 
@@ -140,4 +140,45 @@ test "on a phone the whole pipeline is in sight, with words large enough to read
 test "clicking about at random breaks nothing" {
   set_time_limit(5m)
   open_tab("/").run_random_steps(150)
+}
+
+fn log(tab: BrowserTab) -> List<Text> { tab.texts(css(".logbook .item")) }
+
+test "a double tap orders one fix, and a tap a second later orders the next" {
+  set_time_limit(120s)
+  tab = open_phone()
+  for label in ["Trip", "Trip Ashby", "Trip Crag"] { tab.click(label) }
+  before = log(tab)
+  tab.scroll_by(css(".trouble"), 0.0, -9000.0)
+  double_tap(tab, "Repair the main unit")
+  expect log(tab) == ["Ashby: stopped until Mon 05:00."] + before
+  expect text_of(tab, ".headline") == "Crag has stopped"
+  wait(1s)
+  tab.tap("Start the spare unit")
+  expect log(tab)[0].starts_with("Crag: stopped until Mon 01:00, then at most 65%")
+}
+
+test "a double click sends one forecast, but runs two hours" {
+  tab = open_tab("/")
+  tab.click("Cold snap")
+  tab.double_click("Send the forecast")
+  expect log(tab) == ["New forecast: 8 °C colder from Mon 06:00 to Mon 18:00."]
+  tab.double_click("One hour")
+  expect text_of(tab, ".clock") == "Monday 02:00"
+}
+
+test "a double click makes one move, though the same tonnes are offered again" {
+  set_time_limit(5m)
+  tab = begin("The long night")
+  tab.resize(1920, 1080)
+  tab.click("Adopt this plan")
+  run_hours(tab, 40)
+  tab.click("Start the spare unit")
+  for _ in 0..3 {
+    if tab.count(css(".cuts button")) == 0 { break }
+    before = log(tab)
+    wait(1s)
+    tab.double_click(css(".cuts button"))
+    expect log(tab)[1..] == before and log(tab)[0].contains(" moved to the next day.")
+  }
 }

@@ -1,6 +1,6 @@
 // Steps and readings that the page's tests share.
 import json
-import test_tabs { BrowserTab, css, open_tab }
+import test_tabs { BrowserTab, css, open_blank_tab, open_tab }
 import ./planner/planner
 import ./rules/advice { Plan }
 import ./rules/forecast { Forecast }
@@ -16,6 +16,30 @@ pub fn begin(name: Str) -> BrowserTab {
   tab.click("Shifts")
   tab.click(name)
   tab
+}
+
+pub fn open_phone(browser: Str = "phone") -> BrowserTab {
+  tab = open_blank_tab(browser: browser)
+  tab.add_touch_screen()
+  tab.resize(390, 844)
+  tab.visit("/")
+  tab
+}
+
+// The second tap falls on whatever is then in the same place.
+pub fn double_tap(tab: BrowserTab, target: Str) {
+  tab.hover(target)
+  box = tab.bounding_box(target)
+  for _ in 0..2 {
+    page = tab.bounding_box(css("body"))
+    tab.finger_down(
+      css("body"),
+      box.x + box.width / 2.0 - page.x,
+      box.y + box.height / 2.0 - page.y,
+    )
+    tab.finger_up()
+    test_tabs.wait(150ms)
+  }
 }
 
 pub fn run_hours(tab: BrowserTab, hours: Int) {
