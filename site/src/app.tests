@@ -182,3 +182,31 @@ test "a double click makes one move, though the same tonnes are offered again" {
     expect log(tab)[1..] == before and log(tab)[0].contains(" moved to the next day.")
   }
 }
+
+// All that a press can change: what's saved, the clock, Undo, and which dialog is open.
+fn outcome(tab: BrowserTab) -> (Text?, List<Text>, Int) {
+  saved = tab.stored(:local, "shift").map(text => text.cut_text(`"now"`).1 else "")
+  (saved, tab.texts(css("header, dialog h2")), tab.count(css("button:disabled")))
+}
+
+test "pressing any button twice does what pressing it once does, whatever is then under it" {
+  set_time_limit(10m)
+  is_touch = each(true, false)
+  (once, twice) = if is_touch {
+    (open_phone(browser: "once"), open_phone(browser: "twice"))
+  } else {
+    (open_tab("/", browser: "once"), open_tab("/", browser: "twice"))
+  }
+
+  // A dialog's button leaves a chart or a slider under the pointer, and the switch is on for those.
+  for label in [
+    "Fast", "Adopt this plan", "Adopt new plans for me", "How it works", "Close", "Shifts",
+    "Tired machines", "Cold snap", "Send the forecast", "Trip", "Trip Crag", "Trip Brook",
+    "Start the spare unit", "Repair the main unit", "Undo", "Run",
+  ] {
+    wait(1s)
+    once.click(label)
+    if is_touch { double_tap(twice, label) } else { twice.double_click(label) }
+    expect (label, outcome(twice)) == (label, outcome(once))
+  }
+}
