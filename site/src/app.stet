@@ -2,6 +2,7 @@ import site
 import widgets/shortcuts
 import widgets/tooltips { Tooltips }
 import ./desk
+import ./hand
 import ./keys
 import ./views/controls { Controls }
 import ./views/deliveries { Deliveries }
@@ -45,7 +46,12 @@ view Page() {
     if action == :help { open(:help) } else { keys.run(action) }
   }
 
-  <div class="console" on.keydown={hear(event)}>
+  <div
+    class="console"
+    on.keydown={hear(event)}
+    on.pointerdown={hand.press(event)}
+    on.pointerup={hand.lift(event)}
+  >
     <Toolbar on.pick={open(:picker)} on.help={open(:help)}/>
     <Bulletin/>
     <main>

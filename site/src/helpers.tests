@@ -1,6 +1,6 @@
 // Steps and readings that the page's tests share.
 import json
-import test_tabs { BrowserTab, css, open_blank_tab, open_tab }
+import test_tabs { BrowserTab, css, open_blank_tab, open_tab, wait }
 import ./planner/planner
 import ./rules/advice { Plan }
 import ./rules/forecast { Forecast }
@@ -26,20 +26,19 @@ pub fn open_phone(browser: Str = "phone") -> BrowserTab {
   tab
 }
 
-// The second tap falls on whatever is then in the same place.
+// The second tap falls on whatever is then in the same place. That's near the target's foot, since
+// the news may hang over its head.
 pub fn double_tap(tab: BrowserTab, target: Str) {
   tab.hover(target)
   box = tab.bounding_box(target)
-  for _ in 0..2 {
-    page = tab.bounding_box(css("body"))
-    tab.finger_down(
-      css("body"),
-      box.x + box.width / 2.0 - page.x,
-      box.y + box.height / 2.0 - page.y,
-    )
-    tab.finger_up()
-    test_tabs.wait(150ms)
-  }
+  (x, y) = (box.width / 2.0, box.height - 5.0)
+  tab.finger_down(target, x, y)
+  tab.finger_up()
+  wait(150ms)
+  top = css(if tab.count(css("dialog")) > 0 { "dialog" } else { "body" })
+  frame = tab.bounding_box(top)
+  tab.finger_down(top, box.x + x - frame.x, box.y + y - frame.y)
+  tab.finger_up()
 }
 
 pub fn run_hours(tab: BrowserTab, hours: Int) {

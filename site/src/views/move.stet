@@ -8,12 +8,7 @@ pub view MoveOffer(cut: Shortfall) {
   offer = moves.offer(desk.shift, cut) else return
 
   match offer {
-    // A move can't be undone, so another offer is another button, which a double click won't press.
-    :send(tonnes, next) => <button
-      class="move small"
-      key={offer}
-      on.click={desk.move(cut.day, tonnes)}
-    >
+    :send(tonnes, next) => <button class="move small" on.click={desk.move(cut.day, tonnes)}>
       "Send {words.whole(tonnes)} on {next.label}"
     </button>
     :full(next) => <p class="unmoved">
