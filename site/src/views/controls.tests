@@ -1,7 +1,9 @@
-import test_tabs { BrowserTab, css, open_tab }
-import ../helpers { point_at_hour, run_hours, text_of }
+import test_tabs { BoundingBox, BrowserTab, css, open_tab }
+import ../helpers { open_phone, point_at_hour, run_hours, saved_shift, text_of }
 
 with test_tabs
+
+const switch = "Adopt new plans for me"
 
 // A control's setting in each hour, as its chart draws it.
 fn drawn(tab: BrowserTab, control: Control) -> List<Int> {
@@ -83,6 +85,53 @@ test "a touch that turns into a scroll leaves no mark" {
   expect drawn(tab, :ashby) != List.filled(72, 86)
   tab.cancel_touch()
   expect drawn(tab, :ashby) == List.filled(72, 86) and tab.is_disabled("Undo")
+}
+
+// Scrolls a target to the middle of a phone's screen, clear of the bars that hang over its top.
+fn bring_to_hand(tab: BrowserTab, target: Str) -> BoundingBox {
+  tab.scroll_by(css(".title"), 0.0, tab.bounding_box(target).y - 450.0)
+  tab.bounding_box(target)
+}
+
+// Moves a finger by so many pixels, from a quarter of the way along a target.
+fn swipe(tab: BrowserTab, target: Str, right: F64, down: F64) {
+  box = bring_to_hand(tab, target)
+  tab.finger_down(target, box.width / 4.0, box.height / 2.0)
+  tab.finger_move(target, box.width / 4.0 + right, box.height / 2.0 + down)
+  tab.finger_up()
+}
+
+fn pinch(tab: BrowserTab, target: Str) {
+  box = bring_to_hand(tab, target)
+  (x, y) = (box.width / 2.0, box.height / 2.0)
+  tab.finger_down(target, x - 25.0, y)
+  tab.finger_down(target, x + 25.0, y, finger: 2)
+  tab.finger_move(target, x - 70.0, y)
+  tab.finger_move(target, x + 70.0, y, finger: 2)
+  tab.finger_up()
+  tab.finger_up(finger: 2)
+}
+
+test "on a phone, a swipe up a slider scrolls and a pinch draws nothing, but a drag still slides" {
+  set_time_limit(120s)
+  tab = open_phone()
+  tab.tap(switch)
+  before = saved_shift(tab).schedule
+  for control in Control.all {
+    top = bring_to_hand(tab, control.label).y
+    swipe(tab, control.label, 0.0, -150.0)
+    expect tab.bounding_box(control.label).y < top - 50.0
+  }
+
+  pinch(tab, css(".control-border .plot"))
+  for _ in 0..2 {
+    expect tab.is_checked(switch) and saved_shift(tab).schedule == before
+    tab.reload()
+  }
+
+  swipe(tab, "Border flow", 80.0, 0.0)
+  expect 295 <= drawn(tab, :border)[0] <= 305 and not tab.is_checked(switch)
+  expect tab.value("Border flow") == "{drawn(tab, :border)[0]}"
 }
 
 test "adopting the plan sets each control to its dashed line" {
