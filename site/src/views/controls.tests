@@ -1,4 +1,4 @@
-import test_tabs { BoundingBox, BrowserTab, css, open_tab }
+import test_tabs { BoundingBox, BrowserTab, css, open_tab, wait }
 import ../helpers { open_phone, point_at_hour, run_hours, saved_shift, text_of }
 
 with test_tabs
@@ -132,6 +132,65 @@ test "on a phone, a swipe up a slider scrolls and a pinch draws nothing, but a d
   swipe(tab, "Border flow", 80.0, 0.0)
   expect 295 <= drawn(tab, :border)[0] <= 305 and not tab.is_checked(switch)
   expect tab.value("Border flow") == "{drawn(tab, :border)[0]}"
+}
+
+// Everything that a finger can set, in the shift or in a form.
+fn settings(tab: BrowserTab) -> (Text?, Bool, List<Text>) {
+  (tab.stored(:local, "shift"), tab.is_disabled("Undo"), tab.texts(css(".trouble .effect")))
+}
+
+test "no scroll or pinch changes anything even for a moment, on any slider or chart" {
+  set_time_limit(10m)
+  tab = open_phone()
+  for label in [switch, "Cold snap"] { tab.click(label) }
+  var targets: List<Text> = ["Degrees colder", "Hours of notice"]
+  for control in Control.all {
+    targets += [control.label, css(".control-{control.name} .plot")]
+  }
+
+  expect tab.count(css("[type=range], .canvas")) == targets.size
+  before = settings(tab)
+  for target in targets {
+    always(
+      () => settings(tab) == before,
+      () => {
+        for (right, down) in [(0.0, -120.0), (60.0, 90.0)] { swipe(tab, target, right, down) }
+        pinch(tab, target)
+      },
+    )
+  }
+}
+
+test "a scroll or a pinch leaves no mark, however it begins, even on an hour that runs meanwhile" {
+  set_time_limit(5m)
+  target = each("Border flow", css(".control-border .plot"))
+  tab = open_phone()
+  tab.click(switch)
+  planned = saved_shift(tab).schedule
+
+  // The finger rests on the hour that's about to run, and then drifts sideways before it goes up.
+  tab.click("Run")
+  _ = bring_to_hand(tab, target)
+  tab.finger_down(target, 3.0, 12.0)
+  wait(1500ms)
+  tab.finger_move(target, 12.0, 12.0)
+  tab.finger_move(target, 12.0, -100.0)
+  tab.finger_up()
+  tab.click("Pause")
+
+  // A second finger comes down somewhere else, either at once or when the first has begun to slide.
+  for slide in [0.0, 40.0] {
+    _ = bring_to_hand(tab, target)
+    tab.finger_down(target, 100.0, 10.0)
+    if slide > 0.0 { tab.finger_move(target, 100.0 + slide, 10.0) }
+    tab.finger_down(css(".control-power .name"), 5.0, 5.0, finger: 2)
+    tab.finger_move(target, 200.0, 10.0)
+    tab.finger_up(finger: 2)
+    tab.finger_up()
+  }
+
+  expect saved_shift(tab).now() == 1 and saved_shift(tab).schedule == planned
+  expect tab.is_checked(switch) and tab.value("Border flow") == "{planned.hours[1].border}"
 }
 
 test "adopting the plan sets each control to its dashed line" {
