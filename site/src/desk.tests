@@ -323,7 +323,10 @@ test "a plan that comes during a touch that leaves no mark is adopted, and outla
   tab.click(switch)
   run_hours(tab, 8)
   tab.click("Run")
+
+  // This stroke stays in the hours that have gone.
   tab.finger_down(css(".control-ashby .plot"), 2.0, 50.0)
+  tab.finger_move(css(".control-ashby .plot"), 30.0, 50.0)
   wait(1500ms)
   expect text_of(tab, ".clock") == "Monday 09:00" and text_of(tab, ".own b") == "447 t short"
   match each("canceled", "lifted", "still down") {

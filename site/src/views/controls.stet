@@ -2,11 +2,13 @@
 // draws it hour by hour.
 import icons { Icon }
 import ../desk
+import ../hand
 import ../rules/calendar { Hour, shift_hours }
 import ../rules/route { Station }
 import ../rules/schedule { Control, Reach }
 import ./chart { Days, Lane, OwnTrace, PlanTrace, Readout }
 import ./outlook { DayOutcome }
+import ./slider { Slider }
 
 pub view Controls() {
   var reach = Reach.today
@@ -38,6 +40,8 @@ pub view Controls() {
   </section>
 }
 
+// Undo takes back a change by hand, but doesn't turn the switch on again. So the second press of a
+// double may set the schedule only while that's off.
 view ControlLane(control: Control, reach: Reach) {
   live hours = desk.shift.schedule.hours
   live now = desk.shift.now()
@@ -50,20 +54,19 @@ view ControlLane(control: Control, reach: Reach) {
     role="group"
     aria-label="Draw {control.label} with the arrow keys"
     tabindex="0"
+    data-repeatable={if desk.is_automatic { none } else { some("") }}
     on.keydown={if event.target_is_self { draw_by_key(control, event) }}
   >
     view label() {
       <Readout name={control.label} value="{@hours[desk.shown_hour].get(control)}{control.unit}"/>
-      <input
-        type="range"
+      <Slider
+        level={@hours[min(@now, shift_hours - 1)].get(control)}
+        low={0}
+        high={control.top}
         aria-label={control.label}
-        max={control.top}
         disabled={desk.shift.is_over()}
-        value={@hours[min(@now, shift_hours - 1)].get(control)}
-        on.input={desk.set(control, value, @now, reach.until(@now))}
-        on.change={desk.finish_edit()}
-        on.pointerup={desk.finish_edit()}
-        on.pointercancel={desk.finish_edit()}
+        on.slide={desk.set(control, value, @now, reach.until(@now))}
+        on.finish={desk.finish_edit()}
       />
     }
     <OwnTrace points={chart.steps(hour => @hours[hour].get(control))} base={0}/>
@@ -110,13 +113,16 @@ view Unavailable(station: Station) {
 data Point { hour: Hour, value: Int }
 
 view Canvas(control: Control) {
-  // Where the stroke that's being drawn has got to.
+  // Where the stroke has got to. Nothing is drawn until a press is known to be one.
   var pen: Point? = none
 
-  fn draw_to(event: PointerEvent) {
+  fn point_of(event: PointerEvent) -> Point {
     value =
       ((1.0 - event.y / event.height) * F64(control.top)).round().to_int_clamped(0, control.top)
-    point = Point { hour: chart.hour_at(event), value }
+    Point { hour: chart.hour_at(event), value }
+  }
+
+  fn draw_to(point: Point) {
     for step in between(@pen else point, point) {
       desk.set(control, step.value, step.hour, step.hour + 1)
     }
@@ -124,20 +130,32 @@ view Canvas(control: Control) {
     @pen = point
   }
 
+  fn lift_pen() {
+    @pen = none
+    desk.finish_edit()
+  }
+
   <rect
     class="canvas"
+    role="presentation"
     width={shift_hours}
     height={control.top}
-    on.pointerdown={if event.button == 0 { draw_to(event) }}
-    on.pointermove={if @pen is not none { draw_to(event) }}
-    on.pointerup={
-      @pen = none
-      desk.finish_edit()
+    on.pointerdown={if event.button == 0 { @pen = point_of(event) }}
+    on.mousedown={
+      if hand.is_dropped(event) { @pen = none }
+      if @pen is some(point) and hand.follow(event) { draw_to(point) }
     }
+    on.pointermove={if @pen is not none and hand.follow(event) { draw_to(point_of(event)) }}
+    on.pointerup={lift_pen()}
     on.pointercancel={
-      // A finger that turns out to be scrolling the page leaves no mark.
       @pen = none
       desk.cancel_edit()
+    }
+    on.click={
+      if hand.is_tap(event) {
+        draw_to(point_of(event))
+        lift_pen()
+      }
     }
   />
 }

@@ -76,12 +76,13 @@ test "a stroke draws every hour that it crosses, apart from those that have gone
   expect drawn(tab, :ashby) == List.filled(72, 86) and tab.is_disabled("Undo")
 }
 
-test "a touch that turns into a scroll leaves no mark" {
+test "a finger's stroke that's interrupted leaves no mark" {
   tab = test_tabs.open_blank_tab()
   tab.add_touch_screen()
   tab.resize(1440, 1400)
   tab.visit("/")
   tab.finger_down(css(".control-ashby .plot"), 200.0, 50.0)
+  tab.finger_move(css(".control-ashby .plot"), 240.0, 50.0)
   expect drawn(tab, :ashby) != List.filled(72, 86)
   tab.cancel_touch()
   expect drawn(tab, :ashby) == List.filled(72, 86) and tab.is_disabled("Undo")
@@ -129,8 +130,8 @@ test "on a phone, a swipe up a slider scrolls and a pinch draws nothing, but a d
     tab.reload()
   }
 
-  swipe(tab, "Border flow", 80.0, 0.0)
-  expect 295 <= drawn(tab, :border)[0] <= 305 and not tab.is_checked(switch)
+  swipe(tab, "Border flow", tab.bounding_box("Border flow").width / 4.0, 0.0)
+  expect drawn(tab, :border)[0] == 300 and not tab.is_checked(switch)
   expect tab.value("Border flow") == "{drawn(tab, :border)[0]}"
 }
 
@@ -191,6 +192,45 @@ test "a scroll or a pinch leaves no mark, however it begins, even on an hour tha
 
   expect saved_shift(tab).now() == 1 and saved_shift(tab).schedule == planned
   expect tab.is_checked(switch) and tab.value("Border flow") == "{planned.hours[1].border}"
+}
+
+test "a tap sets a slider or an hour, and a tap on a slider's label sets nothing" {
+  set_time_limit(120s)
+  tab = open_phone()
+  for label in [switch, "Cold snap"] { tab.click(label) }
+  planned = drawn(tab, :ashby)
+  tab.tap("Border flow")
+  expect 298 <= drawn(tab, :border)[0] <= 302 and not tab.is_checked(switch)
+  tab.tap(css(".control-ashby .plot"))
+  expect drawn(tab, :ashby).count(load => 48 <= load <= 52) == 1
+  tab.click("Undo")
+  expect drawn(tab, :ashby) == planned
+
+  label = css(".trouble label:first-child")
+  _ = bring_to_hand(tab, label)
+  tab.finger_down(label, 10.0, 4.0)
+  tab.finger_up()
+  expect tab.value("Degrees colder") == "8"
+  tab.tap("Degrees colder")
+  expect tab.value("Degrees colder") == "11"
+}
+
+test "a double click that closes a dialog doesn't set the chart or the slider that was under it" {
+  set_time_limit(120s)
+  tab = open_tab("/")
+  tab.click(switch)
+  planned = saved_shift(tab).schedule
+  target = each("Border flow", css(".control-border .plot"))
+
+  // The dialog's backdrop closes it, so the first click can fall right over the target.
+  box = bring_to_hand(tab, target)
+  tab.click("Shifts")
+  frame = tab.bounding_box(css("dialog"))
+  x = if target == "Border flow" { box.x + 20.0 } else { box.x + 10.0 }
+  tab.point_at(css("dialog"), x - frame.x, box.y + 10.0 - frame.y)
+  tab.double_click(css("dialog"))
+  expect tab.count(css("dialog")) == 0
+  expect tab.is_checked(switch) and saved_shift(tab).schedule == planned
 }
 
 test "adopting the plan sets each control to its dashed line" {

@@ -21,7 +21,7 @@ pub view Toolbar(on.pick, on.help) {
           <Icon name={icons.play}/> "Run"
         }
       </button>
-      <button disabled={@is_over} data-allow-double-press="" on.click={desk.advance()}>
+      <button disabled={@is_over} data-repeatable="" on.click={desk.advance()}>
         <Icon name={icons.step_forward}/>"One hour"
       </button>
       <button class="ghost" aria-pressed={desk.is_fast} on.click={desk.toggle_speed()}>

@@ -7,6 +7,7 @@ import ../rules/orders
 import ../rules/route { Station }
 import ../rules/weather { Chill, Front }
 import ../words
+import ./slider { Slider }
 
 table Kind | label: Str {
   order    | "Order"
@@ -123,9 +124,13 @@ view ColdForm() {
   live front = Front { from: @from, until: min(@from + snap_hours, shift_hours), degrees: @degrees }
 
   <form on.submit={desk.bring_about(:front(@front))}>
-    <div class="pair">
-      <label>"Degrees colder" <input type="range" min="2" max="20" value={edit @degrees}/></label>
-      <label>"Hours of notice" <input type="range" min="0" max="24" value={edit @notice}/></label>
+    <div class="pair" data-repeatable="">
+      <label>
+        "Degrees colder" <Slider level={@degrees} low={2} high={20} on.slide={@degrees = value}/>
+      </label>
+      <label>
+        "Hours of notice" <Slider level={@notice} low={0} high={24} on.slide={@notice = value}/>
+      </label>
     </div>
     <p class="effect">"{@degrees} °C colder from {stamp(@front.from)} to {stamp(@front.until)}."</p>
     <button>"Send the forecast"</button>
