@@ -93,6 +93,55 @@ test "a move leaves the switch on, which adopts the new plan and makes no move i
   expect tab.is_checked(switch) and text_of(tab, ".recommendation") == before
 }
 
+// The weighted shortfall of the plan's cuts, which mustn't be of homes or Tuesday's border total.
+fn weight_once_moved(tab: BrowserTab) -> Int {
+  tab.texts(css(".cuts li")).sum(cut => {
+    expect not cut.starts_with("Homes") and not cut.contains("Tuesday’s total")
+    number_in(cut.cut_text(" by ").1 else "") * if cut.starts_with("Border") { 3 } else { 1 }
+  })
+}
+
+test "a small cut that has been moved doesn't come back" {
+  set_time_limit(5m)
+  tab = begin("The long night")
+  tab.click(switch)
+  run_hours(tab, 35)
+  tab.click("Send 5 t on Wednesday")
+  expect weight_once_moved(tab) <= 224
+  run_hours(tab, 5)
+  tab.click("Repair the main unit")
+  run_hours(tab, 32)
+  wait(100ms)
+  rows = tab.texts(css(".report tbody td")).chunks(4).list()
+  expect rows.size == 7 and rows.all(row => row[1] == row[2])
+}
+
+test "a large cut that has been moved doesn't come back before midnight" {
+  set_time_limit(5m)
+  tab = begin("The long night")
+  tab.click(switch)
+  run_hours(tab, 40)
+  for label in ["Start the spare unit", "Send 798 t on Wednesday"] { tab.click(label) }
+  expect weight_once_moved(tab) <= 3950
+  run_hours(tab, 8)
+  expect log(tab).has("Tuesday’s border total was met.")
+}
+
+test "a cut that has been moved doesn't come back with the switch off, nor with a reload" {
+  set_time_limit(5m)
+  tab = begin("The long night")
+  tab.click("Adopt this plan")
+  run_hours(tab, 24)
+  for label in ["Trip", "Trip Ashby", "Start the spare unit", "Send 1,059 t on Wednesday"] {
+    tab.click(label)
+  }
+
+  expect weight_once_moved(tab) <= 4200
+  before = text_of(tab, ".recommendation")
+  tab.reload()
+  expect text_of(tab, ".recommendation") == before
+}
+
 test "a cut of Wednesday's total has no button" {
   set_time_limit(120s)
   tab = begin("Moving target")
