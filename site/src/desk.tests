@@ -1,6 +1,6 @@
 import test_tabs { BrowserTab, css, open_blank_tab, open_tab, wait }
 import ./helpers {
-  begin, cuts_with_gas_in_hand, has_room, homes_limit, homes_short, is_worth_a_quiet_change,
+  begin, cut_to, cuts_with_gas_in_hand, has_room, homes_limit, homes_short, is_worth_a_quiet_change,
   needless_return, number_in, plainly_better_move, run_hours, saved_shift, send_cold_snap,
   set_reserve, text_of, dips, way_to_keep_clear,
 }
@@ -55,11 +55,6 @@ test "a large cut is no more than 2% over what one slider is known to reach" {
   )
 
   expect 0 < weighted_cuts(worked(scenario, hour, [fix, fix], is_advised)) <= most
-}
-
-// The tonnes by which the recommendation says that it cuts a customer.
-fn cut_to(tab: BrowserTab, customer: Str) -> Int {
-  tab.texts(css(".cuts b")).filter_map(cut => cut.strip_prefix("{customer} by ")).sum(number_in)
 }
 
 test "homes aren't cut where the others can bear it" {

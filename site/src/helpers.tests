@@ -68,6 +68,11 @@ pub fn set_reserve(tab: BrowserTab, tonnes: Int) {
 // 04:00".
 pub fn dips(tab: BrowserTab) -> List<Text> { tab.texts(css(".dips b")) }
 
+// The tonnes by which the recommendation says that it cuts a customer.
+pub fn cut_to(tab: BrowserTab, customer: Str) -> Int {
+  tab.texts(css(".cuts b")).filter_map(cut => cut.strip_prefix("{customer} by ")).sum(number_in)
+}
+
 pub fn saved_shift(tab: BrowserTab) -> Shift {
   json.decode<replay.Record>(tab.stored(:local, "shift") else panic("nothing was saved")).restore()
 }

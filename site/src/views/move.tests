@@ -1,7 +1,9 @@
 import test_tabs { BrowserTab, css, wait }
 import ../helpers {
-  begin, hold_the_border, number_in, plainly_better_move, run_hours, saved_shift, text_of,
+  begin, cut_to, set_reserve, hold_the_border, number_in, plainly_better_move, run_hours,
+  saved_shift, text_of,
 }
+import ../planner/benchmarks
 
 with test_tabs
 
@@ -140,6 +142,68 @@ test "a cut that has been moved doesn't come back with the switch off, nor with 
   before = text_of(tab, ".recommendation")
   tab.reload()
   expect text_of(tab, ".recommendation") == before
+}
+
+// The tonnes that the plan takes from homes, and its weighted shortfall.
+fn homes_and_weight(tab: BrowserTab) -> (Int, Int) {
+  (homes, border, power) =
+    (cut_to(tab, "Homes"), cut_to(tab, "Border"), cut_to(tab, "Power station"))
+  (homes, 10 * homes + 3 * border + power)
+}
+
+// The button that would move all of a cut, and that cut's span, if the plan has such a cut.
+fn whole_move(tab: BrowserTab) -> (Text, Text)? {
+  for cut in tab.texts(css(".cuts li")) {
+    (amount, some(rest)) = cut.replace("Border by ", "").cut_text(" t ") else continue
+    (day, some(button)) = rest.cut_text(" total ") else continue
+    if button.starts_with("Send {amount} t") { return (button, "{day} total") }
+  }
+
+  none
+}
+
+test "whenever a whole cut is moved, the new plan spares that day and is hardly worse for it" {
+  set_time_limit(10m)
+  (name, is_advised, reserve, hour) = each(
+    ("First frost", true, 0, 27),
+    ("First frost", false, 0, 14),
+    ("First frost", false, 0, 20),
+    ("The long night", true, 4000, 27),
+    ("Moving target", false, 0, 38),
+    ("Tired machines", false, 4000, 14),
+    ("The long night", true, 0, 20),
+  )
+
+  tab = begin(name)
+  if is_advised { tab.click(switch) }
+  if reserve > 0 { set_reserve(tab, reserve) }
+  for _ in 0..hour {
+    run_hours(tab, 1)
+    if tab.is_visible("Compressor trip") { tab.click("Repair the main unit") }
+  }
+
+  for label in ["Trip", "Trip Ashby", "Repair the main unit"] { tab.click(label) }
+  (button, span) = whole_move(tab) else panic("there should be a whole cut to move")
+  (homes, weight) = homes_and_weight(tab)
+  tab.click(button)
+  (new_homes, new_weight) = homes_and_weight(tab)
+  expect new_homes < homes or new_weight <= weight + max(weight / 50, 10)
+
+  // Nor is the cut brought back by a reload, by another reserve or by following the plan.
+  for step in ["move", "reload", "reserve", "adopt", "hour", "hour"] {
+    match step {
+      "reload" => tab.reload()
+      "reserve" => set_reserve(tab, if reserve > 0 { 0 } else { 3000 })
+      "adopt" => tab.press_in("One hour", "a")
+      "hour" => run_hours(tab, 1)
+      else => {}
+    }
+
+    expect (step, tab.texts(css(".cuts span")).has(span)) == (step, false)
+  }
+
+  seen = saved_shift(tab)
+  if is_advised { expect benchmarks.as_advised(seen).run == seen.run }
 }
 
 test "a cut of Wednesday's total has no button" {
