@@ -23,8 +23,8 @@ import ./views/what_if { WhatIf }
 // The searches run several times faster as Wasm.
 const config = site.Config {
   wasm: [
-    "site/src/planner/homes", "site/src/planner/loads", "site/src/planner/search",
-    "site/src/planner/sliders",
+    "site/src/planner/homes", "site/src/planner/loads", "site/src/planner/making_up",
+    "site/src/planner/search", "site/src/planner/sliders",
   ],
 }
 

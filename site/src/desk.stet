@@ -3,8 +3,10 @@ import storage
 import extra/undo { History }
 import ./planner/guarding
 import ./planner/planner
+import ./planner/precedents
 import ./rules/advice { Plan, Proposal }
 import ./rules/calendar { Day, Hour, Time, shift_hours }
+import ./rules/forecast { Forecast }
 import ./rules/replay
 import ./rules/scenarios { Event, Scenario }
 import ./rules/schedule { Control, Schedule }
@@ -27,7 +29,10 @@ live record = replay.Record {
   schedule: if @stays_automatic and @has_advice { @plan.schedule } else { @shift.schedule },
   is_following: @is_following and @is_unedited,
   unreserved: if @proposal.plain == @proposal.guarded { none } else { @proposal.plain },
+  proposed: if @has_moved { @proposal.plain } else { none },
 }
+
+live has_moved = not @shift.forecast.border.days_moved_from(@shift.now()).is_empty()
 
 // A reload takes the schedule to be the plan if plans are being adopted, so it has to be.
 tested claim if @record.is_automatic and @tripped is none { @record.schedule == @plan.schedule }
@@ -68,7 +73,8 @@ fn opening_proposal() -> Proposal {
     return guarding.refresh(run, forecast, current, @shift.reserve)
   }
 
-  refined(planner.propose(run, forecast))
+  draft = @saved.value.proposed else planner.propose(run, forecast)
+  refined(draft, draft, forecast)
 }
 
 task adopt_opening_plan { adopt_unasked() }
@@ -106,7 +112,7 @@ pub fn start(scenario: Scenario) {
   @shift = Shift(scenario, seed: Random.below(1_000_000))
   @history.clear()
   (@is_playing, @inspected, @before_edit) = (false, none, none)
-  replan()
+  replan(@shift.schedule, @shift.forecast)
 }
 
 pub fn pause() { @is_playing = false }
@@ -135,19 +141,22 @@ pub fn advance() {
   if @shift.has_news() { @is_playing = false }
   if @tripped is not none { return }
   has_strayed = @shift.schedule.hours[hour] != standing.guarded.hours[hour]
-  if has_strayed or @shift.forecast != expected { return replan() }
+  if has_strayed or @shift.forecast != expected { return replan(standing.guarded, expected) }
   if was_following and not @shift.has_news() { return refresh(standing.guarded) }
   draft = planner.redraft(@shift.run, @shift.forecast, standing.plain)
-  if draft != standing.plain or @shift.has_news() { return reconsider(draft) }
+  if draft != standing.plain or @shift.has_news() {
+    return reconsider(draft, standing.guarded, expected)
+  }
 
   // A schedule that has come to stand as the plan hasn't been made to keep the reserve.
   if @shift.reserve > 0 and @is_on_plan { reconsider_own() }
 }
 
 pub fn bring_about(event: Event) {
+  (replaced, expected) = (@plan.schedule, @shift.forecast)
   if not @shift.add(event) { return }
   @is_playing = false
-  replan()
+  replan(replaced, expected)
 }
 
 // A press moves just the tonnes that it names, or nothing if the shift has gone past that.
@@ -155,15 +164,16 @@ pub fn move(day: Day, tonnes: Int) {
   if tonnes <= @shift.movable(day) { bring_about(:move(day, tonnes)) }
 }
 
-fn replan() {
+// `replaced` was the plan until now, while the forecast was as `expected`.
+fn replan(replaced: Schedule, expected: Forecast) {
   if @tripped is not none { return }
-  reconsider(planner.propose(@shift.run, @shift.forecast))
+  reconsider(planner.propose(@shift.run, @shift.forecast), replaced, expected)
 }
 
 // What a slider can reach depends on the hour, so even an old plan may now be bettered by one.
-fn reconsider(draft: Schedule) {
+fn reconsider(draft: Schedule, replaced: Schedule, expected: Forecast) {
   if @tripped is not none { return }
-  (@proposal, @followed_plan) = (refined(draft), none)
+  (@proposal, @followed_plan) = (refined(draft, replaced, expected), none)
   adopt_unasked()
 }
 
@@ -173,7 +183,7 @@ fn reconsider_own() {
   own = @shift.schedule
   if @is_on_plan
       or advice.recommend(@shift.run, @shift.forecast, own, @proposal.plain).schedule == own {
-    reconsider(if @shift.reserve > 0 { own } else { @proposal.plain })
+    reconsider(if @shift.reserve > 0 { own } else { @proposal.plain }, own, @shift.forecast)
   }
 }
 
@@ -183,7 +193,7 @@ fn refresh(standing: Schedule) {
   adopt_unasked()
 }
 
-fn refined(draft: Schedule) -> Proposal {
+fn refined(draft: Schedule, replaced: Schedule, expected: Forecast) -> Proposal {
   guarding.refine(
     @shift.run,
     @shift.forecast,
@@ -191,6 +201,7 @@ fn refined(draft: Schedule) -> Proposal {
     draft,
     @shift.reserve,
     is_released: @shift.has_released_reserve(),
+    precedent: precedents.of(@shift.run, @shift.forecast, replaced, expected),
   )
 }
 

@@ -6,6 +6,7 @@ import ../rules/reserves { Reserve }
 import ../rules/shift { Shift }
 import ./guarding
 import ./planner
+import ./precedents
 
 pub fn left_alone(shift: Shift) -> Shift { replay.record(shift).work(again => again.schedule) }
 
@@ -21,6 +22,7 @@ pub fn as_advised(shift: Shift) -> Shift {
       return guarding.refresh(run, forecast, current, reserve).guarded
     }
 
+    precedent = precedents.of(run, forecast, current, planned_for.map(it => it.0) else forecast)
     planned_for = (forecast, reserve)
     draft = if is_planned {
       planner.redraft(run, forecast, current)
@@ -29,7 +31,15 @@ pub fn as_advised(shift: Shift) -> Shift {
     }
 
     is_released = again.has_released_reserve()
-    proposal = guarding.refine(run, forecast, current, draft, reserve, is_released: is_released)
+    proposal = guarding.refine(
+      run,
+      forecast,
+      current,
+      draft,
+      reserve,
+      is_released: is_released,
+      precedent: precedent,
+    )
     advice.advise(run, forecast, current, proposal, reserve).schedule
   })
 }

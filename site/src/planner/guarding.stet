@@ -7,6 +7,7 @@ import ../rules/schedule { Schedule }
 import ./loads
 import ./packing
 import ./planner
+import ./precedents { Precedent }
 import ./sliders { Trial }
 
 // `is_released` says that the reserve has only just gone to 0, so `current` may still be packing.
@@ -17,8 +18,9 @@ pub fn refine(
   draft: Schedule,
   reserve: Reserve,
   is_released: Bool = false,
+  precedent: Precedent? = none,
 ) -> Proposal {
-  refined = planner.refine(run, forecast, current, draft)
+  refined = precedents.refine(run, forecast, current, draft, precedent)
   if reserve == 0 and not is_released { return Proposal.just(refined) }
   plain = advice.recommend(run, forecast, current, refined)
   if advice.recommend(run, forecast, current, draft).schedule != current {
@@ -28,7 +30,7 @@ pub fn refine(
   // The draft was no better, so the plan comes from the schedule in force.
   lean = packing.unpacked(plain, run, forecast)
   if reserve > 0 { return guarded(lean, run, forecast, current, reserve) }
-  Proposal.just(planner.refine(run, forecast, current, lean.schedule))
+  Proposal.just(precedents.refine(run, forecast, current, lean.schedule, precedent))
 }
 
 // In an hour with no news, the reserve is planned for only if the plan has to change anyway.

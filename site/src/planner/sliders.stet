@@ -150,6 +150,6 @@ fn Trial.withheld(self, schedule: Schedule, hour: Hour) -> Amounts {
   Amounts { power, border: max(0, Int(@owed[Int(day)]) - offered * kg_per_tonne) }
 }
 
-fn weighed(missed: Amounts) -> Int {
+pub fn weighed(missed: Amounts) -> Int {
   Customer.all.sum(customer => customer.weight * missed.of(customer))
 }

@@ -8,7 +8,7 @@ import ./reserves { Reserve, deficit }
 import ./route { Customer, Section }
 import ./run { Run }
 import ./schedule { Schedule, Setting }
-import ./shortfalls { Shortfall, harm, has_no_repeats, is_exact, is_told }
+import ./shortfalls { Shortfall, harm, has_no_repeats, is_cut, is_exact, is_told }
 
 // A schedule, where it leads, and the deliveries that it reduces in the hours still to come.
 pub type Plan {
@@ -57,11 +57,11 @@ pub fn Plan.homes_cut(self) -> Int {
 
 // Whether the plan cuts a customer only on days when another does.
 pub fn Plan.cuts_nobody_new(self, other: Plan) -> Bool {
-  @reductions.all(cut => shortfalls.is_cut(other.reductions, cut.customer, cut.day))
+  @reductions.all(cut => is_cut(other.reductions, cut.customer, cut.day))
 }
 
 // The harm of the cuts as they're shown, rounded up.
-fn Plan.shown_harm(self) -> Int {
+pub fn Plan.shown_harm(self) -> Int {
   @reductions.sum(cut => cut.tonnes() * route.kg_per_tonne * cut.customer.weight)
 }
 
@@ -170,7 +170,16 @@ pub fn recommend(run: Run, forecast: Forecast, current: Schedule, proposed: Sche
   changed = Plan(run, forecast, current.then(proposed, run.now()))
   if changed.homes_cut() > safest.homes_cut() { return safest }
   if safest.schedule != current { return changed }
+  if ends_a_second_cut(safest, changed, forecast) { return changed }
   if is_worth_changing(safest, changed, run.now()) { changed } else { safest }
+}
+
+// A buyer who has agreed to one move would have to agree to another, so any gain is enough for
+// that.
+fn ends_a_second_cut(kept: Plan, changed: Plan, forecast: Forecast) -> Bool {
+  harm(changed.reductions) < harm(kept.reductions) and forecast.border.moved_from.any(day => {
+    is_cut(kept.reductions, :border, day) and not is_cut(changed.reductions, :border, day)
+  })
 }
 
 // What's proposed with no reserve, and what's proposed to keep it.

@@ -6,7 +6,8 @@ pub const top_rate = 600
 
 pub type Rate = Int where 0 <= it <= top_rate
 
-pub type Orders { pub readonly hourly: [Rate; shift_hours] }
+// `moved_from` has the days that have had some of their total moved to the next.
+pub type Orders { pub readonly hourly: [Rate; shift_hours], pub moved_from: List<Day> = [] }
 
 pub fn Orders.flat(rate: Rate) -> Orders { Orders { hourly: [rate; shift_hours] } }
 
@@ -15,6 +16,11 @@ pub fn Orders.total(self, day: Day) -> Int { @hourly[day.start..day.end()].sum()
 // The part of a day's order that belongs to hours that have gone.
 pub fn Orders.elapsed(self, day: Day, now: Time) -> Int {
   @hourly[day.start..first_open(day, now)].sum()
+}
+
+// The days that have had some of their total moved, and still have hours to run.
+pub fn Orders.days_moved_from(self, now: Time) -> List<Day> {
+  @moved_from.filter(day => now < day.end())
 }
 
 pub fn hours_left(day: Day, now: Time) -> Int { day.end() - first_open(day, now) }

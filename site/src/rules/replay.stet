@@ -20,6 +20,10 @@ pub data Record {
 
   // The plan with no reserve, if the reserve made the plan another. That's for the desk too.
   unreserved: Schedule? = none,
+
+  // What was proposed after a move. It depends on the plan that it replaced, so it can't be made
+  // again.
+  proposed: Schedule? = none,
 }
 
 pub Record is Json

@@ -532,6 +532,7 @@ fn Shift.move(edit self, day: Day, asked: Int) -> Move? {
   if tonnes <= 0 { return none }
   _ = @revise(:border, day, -tonnes)
   _ = @revise(:border, next, tonnes)
+  if not @forecast.border.moved_from.has(day) { @forecast.border.moved_from.push(day) }
   Move {
     tonnes,
     from: day,

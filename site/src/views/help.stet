@@ -26,7 +26,7 @@ pub view Help(on.close) {
         </p>
         <p>
           <b>"A border cut can be sent a day later."</b>
-          " The button beside a cut of Monday’s or Tuesday’s total takes those tonnes off that day and adds them to the next, and you get one new plan for both. It offers as much as can be moved: no day’s total can go over 14,400 t, or under what has crossed or was ordered for the hours gone. Gas that’s moved isn’t a shortfall. Only you can make a move, and Undo doesn’t take it back."
+          " The button beside a cut of Monday’s or Tuesday’s total takes those tonnes off that day and adds them to the next, and you get one new plan for both. It offers as much as can be moved: no day’s total can go over 14,400 t, or under what has crossed or was ordered for the hours gone. Once all of a cut is moved, the new plan doesn’t cut that day’s total again if it can help it. Gas that’s moved isn’t a shortfall. Only you can make a move, and Undo doesn’t take it back."
         </p>
         <p>
           <b>"The reserve"</b>

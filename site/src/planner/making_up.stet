@@ -1,0 +1,73 @@
+// Makes up the last tonnes of a day's border total on the real line, whose valves and whole numbers
+// the search knows nothing of.
+import ../rules/calendar { Day, Time, day_of, shift_hours }
+import ../rules/line { Line }
+import ../rules/route { Amounts, kg_per_tonne }
+import ../rules/schedule { Control, Schedule }
+import ./sliders { Trial }
+
+// Where a schedule has got to. `lacking` is what the days that matter have missed at the border.
+data Tally { line: Line, owed: List<Size>, homes: Int = 0, harm: Int = 0, lacking: Int = 0 }
+
+fn Tally.run(edit self, trial: Trial, schedule: Schedule, days: [Day], from: Time, until: Time) {
+  for hour in from..until {
+    (day, conditions) = (day_of(hour), trial.hours[hour])
+    reading = conditions.run(@line, schedule.hours[hour], @owed[Int(day)])
+    delivered = reading.flows.delivered
+    @line = reading.line
+    @owed[Int(day)] -= delivered.border
+    missed = Amounts {
+      homes: conditions.homes - delivered.homes,
+      border: if hour + 1 == day.end() { @owed[Int(day)] } else { 0 },
+      power: conditions.power - delivered.power,
+    }
+
+    @homes += missed.homes
+    @harm += sliders.weighed(missed)
+    if days.has(day) { @lacking += missed.border }
+  }
+}
+
+// What a kilogram that's lacking costs in each sweep of the hours, over its usual weight. It starts
+// low, so that the cheapest gas is found first.
+const sweep_prices = [1, 1, 3, 3, 10, 30, 100, 1000]
+
+// Moves one control in one hour at a time, until the border's totals for those days are met.
+export fn made_up(trial: Trial, take schedule: Schedule, days: List<Day>) -> Schedule {
+  line = Line.holding(trial.gas) else panic("a trial starts from a real line")
+  opening = Tally { line, owed: trial.owed }
+  var best = copy opening
+  best.run(trial, schedule, days, trial.now, shift_hours)
+  most_homes = best.homes
+  end = days.map(day => Int(day.end())).max() else return schedule
+  for price in sweep_prices {
+    for hour in reverse trial.now..end {
+      if best.lacking == 0 { return schedule }
+      var reached = copy opening
+      reached.run(trial, schedule, days, trial.now, hour)
+
+      // Turning the border's flow down does nothing until it's under what really crosses.
+      var after = copy reached
+      after.run(trial, schedule, days, hour, hour + 1)
+      crossing = (reached.owed.sum() - after.owed.sum()).ceil_div(kg_per_tonne)
+      for control in Control.all {
+        for way in [1, -1] {
+          var step = way
+          while best.lacking > 0 {
+            var moved = copy schedule, tried = copy reached
+            var level = schedule.hours[hour].get(control)
+            if control == :border and way < 0 { level = min(level, crossing) }
+            moved.hours[hour].set(control, level + step)
+            if moved.hours[hour] == schedule.hours[hour] { break }
+            tried.run(trial, moved, days, hour, shift_hours)
+            if tried.homes > most_homes or tried.lacking >= best.lacking { break }
+            if tried.harm + price * tried.lacking >= best.harm + price * best.lacking { break }
+            (schedule, best, step) = (moved, tried, 2 * step)
+          }
+        }
+      }
+    }
+  }
+
+  schedule
+}
