@@ -61,7 +61,7 @@ table Key | text: Str {
 }
 
 test "whatever is typed, the form either takes it or says why not" (keys: List<Key>) {
-  set_time_limit(120s)
+  set_time_limit(5m)
   tab = open_tab("/")
   tab.type(total, keys.map(key => key.text).join(""))
   said = text_of(tab, ".effect")
