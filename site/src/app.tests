@@ -1,5 +1,5 @@
 import test_tabs { BrowserTab, css, open_tab, wait }
-import ./helpers { begin, double_tap, open_phone, run_hours, text_of }
+import ./page_steps { begin, double_tap, open_phone, run_hours, text_of }
 
 with test_tabs
 

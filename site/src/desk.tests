@@ -1,10 +1,12 @@
 import test_tabs { BrowserTab, css, open_blank_tab, open_tab, wait }
-import ./helpers {
-  begin, cut_to, cuts_with_gas_in_hand, has_room, homes_limit, homes_short, is_worth_a_quiet_change,
-  needless_return, number_in, plainly_better_move, run_hours, saved_shift, send_cold_snap,
-  set_reserve, text_of, dips, way_to_keep_clear,
+import ./page_steps {
+  begin, cut_to, dips, number_in, run_hours, saved_shift, send_cold_snap, set_reserve, text_of,
 }
 import ./planner/benchmarks
+import ./planner/plan_checks {
+  cuts_with_gas_in_hand, has_room, homes_limit, homes_short, is_worth_a_quiet_change,
+  needless_return, plainly_better_move, way_to_keep_clear,
+}
 import ./rules/outages { Fix }
 
 with test_tabs

@@ -1,8 +1,8 @@
-import ../helpers { needless_return, plainly_better_move, way_to_keep_clear }
 import ../rules/outages { Fix }
 import ../rules/route { Station }
 import ../rules/scenarios { Scenario }
 import ../rules/shortfalls { Shortfall }
+import ./plan_checks { needless_return, plainly_better_move, way_to_keep_clear }
 
 fn worked(scenario: Scenario, fix: Fix, seed: Int = 0) -> Shift {
   var shift = Shift(scenario, seed)

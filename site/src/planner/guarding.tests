@@ -1,4 +1,3 @@
-import ../helpers { cuts_no_more, has_room, is_worth_a_quiet_change, plainly_better_move }
 import ../rules/calendar { Hour }
 import ../rules/outages { Fix }
 import ../rules/route { Station }
@@ -7,6 +6,9 @@ import ../rules/schedule { Control, Setting }
 import ../rules/shift { Shift }
 import ../rules/shortfalls
 import ../rules/weather { Front }
+import ./plan_checks {
+  cuts_no_more, find_slider_move, has_room, is_worth_a_quiet_change, plainly_better_move,
+}
 
 // The plan that news would bring, with this reserve.
 fn offered(shift: Shift, reserve: Reserve) -> Plan {
@@ -43,23 +45,12 @@ fn troubled(trouble: Trouble) -> Shift {
 // plan with no reserve.
 fn serving_move(shift: Shift, plan: Plan, plain: Plan) -> Text? {
   if plan.reductions == [] { return none }
-  now = shift.now()
-  for until in Set.of([min(now + 3, 72), now / 24 * 24 + 24, 72]) {
-    for control in Control.all {
-      for value in 0..=control.top by 10 {
-        var moved = copy plan.schedule
-        for edit setting in moved.hours[now..until] { setting.set(control, value) }
-        tried = Plan(shift.run, shift.forecast, moved)
-        if shortfalls.harm(tried.reductions) < plan.harm_to_beat()
-            and tried.homes_cut() <= plan.homes_cut()
-            and tried.can_stand_in(plain, now) {
-          return "{control.label} at {value} until {until}"
-        }
-      }
-    }
-  }
-
-  none
+  find_slider_move(plan.schedule, shift.now(), Control.all, 10, moved => {
+    tried = Plan(shift.run, shift.forecast, moved)
+    shortfalls.harm(tried.reductions) < plan.harm_to_beat()
+      and tried.homes_cut() <= plan.homes_cut()
+      and tried.can_stand_in(plain, shift.now())
+  })
 }
 
 test "a reserve costs no delivery, nor the half bar, beside the plan that's made with none" (
@@ -83,21 +74,10 @@ test "a reserve costs no delivery, nor the half bar, beside the plan that's made
 // delivery made and the half bar kept. It's tried on plans that do both of those.
 fn nearer_move(shift: Shift, plan: Plan, reserve: Reserve) -> Text? {
   (now, before) = (shift.now(), lack(plan.projection, reserve, shift.now()))
-  for until in [min(now + 3, 72), now / 24 * 24 + 24, 72] {
-    for station in 0..3 {
-      for load in 0..=100 by 5 {
-        var moved = copy plan.schedule
-        for edit setting in moved.hours[now..until] { setting.loads[station] = load }
-        tried = Plan(shift.run, shift.forecast, moved)
-        after = lack(tried.projection, reserve, now)
-        if is_easy(tried, now) and after * 100 < before * 99 {
-          return "Station {station} at {load} until {until} takes {before} to {after}"
-        }
-      }
-    }
-  }
-
-  none
+  find_slider_move(plan.schedule, now, [:ashby, :brook, :crag], 5, moved => {
+    tried = Plan(shift.run, shift.forecast, moved)
+    is_easy(tried, now) and lack(tried.projection, reserve, now) * 100 < before * 99
+  })
 }
 
 fn is_easy(plan: Plan, now: Int) -> Bool {

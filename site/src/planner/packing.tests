@@ -1,7 +1,7 @@
-import ../helpers { has_room }
 import ../rules/scenarios { Scenario }
 import ../rules/shift { Shift }
 import ../rules/weather { Front }
+import ./plan_checks { has_room }
 import ./planner
 
 fn plain_plan(shift: Shift) -> Plan {

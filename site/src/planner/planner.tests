@@ -1,7 +1,3 @@
-import ../helpers {
-  cuts_with_gas_in_hand, has_room, homes_limit, homes_short, is_worth_a_quiet_change,
-  plainly_better_move, way_to_keep_clear,
-}
 import ../rules/calendar { Hour, shift_hours }
 import ../rules/forecast { mild }
 import ../rules/orders { Orders }
@@ -9,6 +5,10 @@ import ../rules/outages { Fix, Outage, Work }
 import ../rules/route { Customer, Section, Station }
 import ../rules/run { after, fresh, usual }
 import ../rules/weather { Front, Weather }
+import ./plan_checks {
+  cuts_with_gas_in_hand, has_room, homes_limit, homes_short, is_worth_a_quiet_change,
+  plainly_better_move, way_to_keep_clear,
+}
 
 fn cold(degrees: Int) -> Forecast {
   Forecast {

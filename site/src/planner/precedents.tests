@@ -1,7 +1,7 @@
-import ../helpers { homes_limit, homes_short, plainly_better_move, way_to_keep_clear }
 import ../rules/scenarios { Event, Scenario }
 import ../rules/shift { Shift }
 import ../rules/weather { Front }
+import ./plan_checks { homes_limit, homes_short, plainly_better_move, way_to_keep_clear }
 
 fn offered(shift: Shift, precedent: Precedent?) -> Plan {
   (run, forecast, current) = (shift.run, shift.forecast, shift.schedule)

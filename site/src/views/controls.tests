@@ -1,5 +1,5 @@
 import test_tabs { BoundingBox, BrowserTab, css, open_tab, wait }
-import ../helpers { open_phone, point_at_hour, run_hours, saved_shift, text_of }
+import ../page_steps { open_phone, point_at_hour, run_hours, saved_shift, text_of }
 
 with test_tabs
 

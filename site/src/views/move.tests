@@ -1,9 +1,9 @@
 import test_tabs { BrowserTab, css, wait }
-import ../helpers {
-  begin, cut_to, set_reserve, hold_the_border, number_in, plainly_better_move, run_hours,
-  saved_shift, text_of,
+import ../page_steps {
+  begin, cut_to, hold_the_border, number_in, run_hours, saved_shift, set_reserve, text_of,
 }
 import ../planner/benchmarks
+import ../planner/plan_checks { plainly_better_move }
 
 with test_tabs
 

@@ -1,5 +1,5 @@
 import test_tabs { css, open_tab, wait }
-import ../helpers { begin, run_hours, text_of }
+import ../page_steps { begin, run_hours, text_of }
 import ../rules/outages { Fix }
 import ../rules/route { Station }
 import ../rules/scenarios { Event }

@@ -1,5 +1,5 @@
 import test_tabs { BrowserTab, css, open_tab }
-import ../helpers { number_in, point_at_hour, run_hours, text_of }
+import ../page_steps { number_in, point_at_hour, run_hours, text_of }
 import ../rules/shift { Shift }
 
 with test_tabs

@@ -1,5 +1,5 @@
 import test_tabs { css, open_tab }
-import ../helpers { number_in, run_hours, text_of }
+import ../page_steps { number_in, run_hours, text_of }
 
 with test_tabs
 

@@ -1,5 +1,5 @@
 import test_tabs { BrowserTab, css, open_tab, wait }
-import ../helpers {
+import ../page_steps {
   begin, hold_the_border, number_in, run_hours, saved_shift, set_reserve, text_of,
 }
 

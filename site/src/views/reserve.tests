@@ -1,5 +1,6 @@
 import test_tabs { BrowserTab, css, open_tab }
-import ../helpers { begin, dips, has_room, number_in, run_hours, saved_shift, set_reserve, text_of }
+import ../page_steps { begin, dips, number_in, run_hours, saved_shift, set_reserve, text_of }
+import ../planner/plan_checks { has_room }
 
 with test_tabs
 

@@ -1,5 +1,5 @@
 import test_tabs { css, open_tab }
-import ../helpers { run_hours, text_of }
+import ../page_steps { run_hours, text_of }
 
 with test_tabs
 

@@ -1,5 +1,5 @@
 import test_tabs { BrowserTab, css, open_tab, wait }
-import ../helpers { begin, run_hours, set_reserve, text_of }
+import ../page_steps { begin, run_hours, set_reserve, text_of }
 
 with test_tabs
 

@@ -1,124 +1,50 @@
-// Steps and readings that the page's tests share.
-import json
-import test_tabs { BrowserTab, css, open_blank_tab, open_tab, wait }
-import ./planner/planner
-import ./rules/advice { Plan }
-import ./rules/forecast { Forecast }
-import ./rules/line { Line }
-import ./rules/replay
-import ./rules/run { Run }
-import ./rules/schedule { Control, Schedule, Setting }
-import ./rules/shift { Shift }
-import ./rules/shortfalls { Shortfall }
+// The tests' own checks of a plan. They state README.md's rules again, apart from the planner's
+// code, so that one slip can't change both.
+import ../rules/advice { Plan }
+import ../rules/calendar { Time }
+import ../rules/forecast { Forecast }
+import ../rules/line { Line }
+import ../rules/run { Run }
+import ../rules/schedule { Control, Schedule, Setting }
+import ../rules/shortfalls { Shortfall }
+import ./planner
 
-pub fn begin(name: Str) -> BrowserTab {
-  tab = open_tab("/")
-  tab.click("Shifts")
-  tab.click(name)
-  tab
-}
-
-pub fn open_phone(browser: Str = "phone") -> BrowserTab {
-  tab = open_blank_tab(browser: browser)
-  tab.add_touch_screen()
-  tab.resize(390, 844)
-  tab.visit("/")
-  tab
-}
-
-// The second tap falls on whatever is then in the same place. That's near the target's foot, since
-// the news may hang over its head.
-pub fn double_tap(tab: BrowserTab, target: Str) {
-  tab.hover(target)
-  box = tab.bounding_box(target)
-  (x, y) = (box.width / 2.0, box.height - 5.0)
-  tab.finger_down(target, x, y)
-  tab.finger_up()
-  wait(150ms)
-  top = css(if tab.count(css("dialog")) > 0 { "dialog" } else { "body" })
-  frame = tab.bounding_box(top)
-  tab.finger_down(top, box.x + x - frame.x, box.y + y - frame.y)
-  tab.finger_up()
-}
-
-pub fn run_hours(tab: BrowserTab, hours: Int) {
-  for _ in 0..hours { tab.click("One hour") }
-}
-
-pub fn send_cold_snap(tab: BrowserTab, degrees: Int) {
-  tab.click("Cold snap")
-  tab.type("Degrees colder", "{degrees}")
-  tab.type("Hours of notice", "0")
-  tab.click("Send the forecast")
-}
-
-// Sets the border's flow to 0, for one of the sliders' spans.
-pub fn hold_the_border(tab: BrowserTab, span: Str) {
-  tab.click(span)
-  tab.type("Border flow", "0")
-  tab.press_in("Border flow", "tab")
-}
-
-pub fn set_reserve(tab: BrowserTab, tonnes: Int) {
-  tab.type("Reserve, in tonnes", "{tonnes}")
-  tab.click("Set the reserve")
-}
-
-// Each run of hours that the recommendation lists as under the reserve, as "Mon 00:00 to Mon
-// 04:00".
-pub fn dips(tab: BrowserTab) -> List<Text> { tab.texts(css(".dips b")) }
-
-// The tonnes by which the recommendation says that it cuts a customer.
-pub fn cut_to(tab: BrowserTab, customer: Str) -> Int {
-  tab.texts(css(".cuts b")).filter_map(cut => cut.strip_prefix("{customer} by ")).sum(number_in)
-}
-
-pub fn saved_shift(tab: BrowserTab) -> Shift {
-  json.decode<replay.Record>(tab.stored(:local, "shift") else panic("nothing was saved")).restore()
-}
-
-// The whole text of the one element that a selector finds.
-pub fn text_of(tab: BrowserTab, selector: Str) -> Text {
-  [text] = tab.texts(css(selector)) else panic("{selector} should match just one element")
-  text
-}
-
-// Moves the pointer to the middle of an hour on a chart, at a share of the chart's height.
-pub fn point_at_hour(tab: BrowserTab, selector: Str, hour: Int, height: F64 = 0.5) {
-  box = tab.bounding_box(css(selector))
-  tab.point_at(css(selector), box.width * (F64(hour) + 0.5) / 72.0, box.height * (1.0 - height))
-}
-
-// The whole number in a figure such as "−1,250 t" or "813 t/h".
-pub fn number_in(figure: Str) -> Int {
-  figure.cut(' ').0.replace(",", "").replace("−", "-").to_int() else panic("{figure} has no number")
-}
-
-// A move of one slider that plainly betters a schedule's cuts, if there is one. This is the rule as
-// README.md gives it, with every move projected in full, and it shares nothing with the planner.
-pub fn plainly_better_move(run: Run, forecast: Forecast, schedule: Schedule) -> Text? {
-  cuts = Plan(run, forecast, schedule).reductions
-  (exact, shown) = weighted(cuts)
-  if exact == 0 { return none }
-  now = run.now()
+// Tries each slider at every `step` of its range, for each of the three spans, and names the first
+// move that gives a schedule that's wanted.
+pub fn find_slider_move(
+  schedule: Schedule,
+  now: Time,
+  controls: [Control],
+  step: Size,
+  is_wanted: fn(Schedule) -> Bool,
+) -> Text? {
   for until in Set.of([min(now + 3, 72), now / 24 * 24 + 24, 72]) {
-    for control in Control.all {
-      for value in 0..=control.top {
+    for control in controls {
+      for value in 0..=control.top by step {
         var moved = copy schedule
         for hour in now..until { moved.hours[hour].set(control, value) }
-        moved_cuts = Plan(run, forecast, moved).reductions
-        if homes_short(moved_cuts) > homes_short(cuts) { continue }
-        (left, left_shown) = weighted(moved_cuts)
-        if left == 0
-            or is_far_under(left, exact)
-            or (left < exact and is_far_under(left_shown, shown)) {
-          return "{control.label} at {value} from hour {now} to {until} takes {exact} to {left}"
+        if is_wanted(moved) {
+          return "{control.label} at {value} from hour {now} to {until}"
         }
       }
     }
   }
 
   none
+}
+
+// A move of one slider that plainly betters a schedule's cuts, if there is one. Every move is
+// projected in full.
+pub fn plainly_better_move(run: Run, forecast: Forecast, schedule: Schedule) -> Text? {
+  cuts = Plan(run, forecast, schedule).reductions
+  (exact, shown) = weighted(cuts)
+  if exact == 0 { return none }
+  find_slider_move(schedule, run.now(), Control.all, 1, moved => {
+    moved_cuts = Plan(run, forecast, moved).reductions
+    if homes_short(moved_cuts) > homes_short(cuts) { return false }
+    (left, left_shown) = weighted(moved_cuts)
+    left == 0 or is_far_under(left, exact) or (left < exact and is_far_under(left_shown, shown))
+  })
 }
 
 pub fn homes_short(cuts: [Shortfall]) -> Int {
@@ -196,18 +122,11 @@ pub fn has_room(line: Line) -> Bool {
 pub fn way_to_keep_clear(run: Run, forecast: Forecast, schedule: Schedule) -> Text? {
   if keeps_clear(run, forecast, schedule) { return none }
   (now, cuts) = (run.now(), Plan(run, forecast, schedule).reductions)
-  for until in Set.of([min(now + 3, 72), now / 24 * 24 + 24, 72]) {
-    for control in Control.all {
-      for value in 0..=control.top {
-        var moved = copy schedule
-        for hour in now..until { moved.hours[hour].set(control, value) }
-        if keeps_clear(run, forecast, moved) and cuts_no_more(Plan(run, forecast, moved), cuts) {
-          return "{control.label} at {value} from hour {now} to {until}"
-        }
-      }
-    }
-  }
+  move = find_slider_move(schedule, now, Control.all, 1, moved => {
+    keeps_clear(run, forecast, moved) and cuts_no_more(Plan(run, forecast, moved), cuts)
+  })
 
+  if move is not none { return move }
   for load in 40..=100 by 10 {
     for border in [450, 500, 600] {
       steady = Schedule.steady(Setting { loads: [min(load + 30, 100), load, load - 20], border })
