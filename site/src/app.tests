@@ -1,5 +1,5 @@
 import test_tabs { BrowserTab, css, open_tab, wait }
-import ./page_steps { begin, double_tap, open_phone, run_hours, text_of }
+import ./page_steps { begin, double_tap, log, open_phone, run_hours, switch, text_of }
 
 with test_tabs
 
@@ -142,8 +142,6 @@ test "clicking about at random breaks nothing" {
   open_tab("/").run_random_steps(150)
 }
 
-fn log(tab: BrowserTab) -> List<Text> { tab.texts(css(".logbook .item")) }
-
 test "a double tap orders one fix, and a tap a second later orders the next" {
   set_time_limit(120s)
   tab = open_phone()
@@ -200,7 +198,7 @@ test "pressing any button twice does what pressing it once does, whatever is the
 
   // A dialog's button leaves a chart or a slider under the pointer, and the switch is on for those.
   for label in [
-    "Fast", "Adopt this plan", "Adopt new plans for me", "How it works", "Close", "Shifts",
+    "Fast", "Adopt this plan", switch, "How it works", "Close", "Shifts",
     "Tired machines", "Cold snap", "Send the forecast", "Trip", "Trip Crag", "Trip Brook",
     "Start the spare unit", "Repair the main unit", "Undo", "Run",
   ] {

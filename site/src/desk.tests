@@ -1,6 +1,7 @@
 import test_tabs { BrowserTab, css, open_blank_tab, open_tab, wait }
 import ./page_steps {
-  begin, cut_to, dips, number_in, run_hours, saved_shift, send_cold_snap, set_reserve, text_of,
+  begin, cut_to, dips, number_in, run_hours, saved_shift, send_cold_snap, set_reserve, switch,
+  text_of, weighted_shortfall, work_hours, worked,
 }
 import ./planner/benchmarks
 import ./planner/plan_checks {
@@ -11,40 +12,13 @@ import ./rules/outages { Fix }
 
 with test_tabs
 
-const switch = "Adopt new plans for me"
-
-// Runs an hour, and answers a trip with the first of the fixes that are left.
-fn step(tab: BrowserTab, edit fixes: List<Fix>) {
-  run_hours(tab, 1)
-  if tab.is_visible("Compressor trip") { tab.click(fixes.remove(0).label) }
-}
-
-fn worked(scenario: Scenario, hours: Int, take fixes: List<Fix>, is_advised: Bool) -> BrowserTab {
-  tab = begin(scenario.label)
-  if is_advised { tab.click(switch) }
-  for _ in 0..hours { step(tab, edit fixes) }
-  tab
-}
-
-// The weighted shortfall of the cuts that the recommendation lists.
-fn weighted_cuts(tab: BrowserTab) -> Int {
-  tab.texts(css(".cuts b")).sum(cut => {
-    (customer, some(amount)) = cut.cut_text(" by ") else panic("{cut} has no amount")
-    number_in(amount) * match customer {
-      "Homes" => 10
-      "Border" => 3
-      else => 1
-    }
-  })
-}
-
 test "the border isn't cut by a few tonnes that a faster flow would deliver" {
   set_time_limit(120s)
   tab = worked(:tired_machines, 63, [each(Fix.all), :repair, :repair], is_advised: true)
 
   // Gas that Tuesday's fresher plans spent is missed at this trip, by the power station alone.
   // The owner allows 950 for the shift, and Tuesday takes 858.
-  expect weighted_cuts(tab) == cut_to(tab, "Power station") <= 92
+  expect weighted_shortfall(tab) == cut_to(tab, "Power station") <= 92
 }
 
 test "a large cut is no more than 2% over what one slider is known to reach" {
@@ -56,7 +30,7 @@ test "a large cut is no more than 2% over what one slider is known to reach" {
     (Scenario.long_night, 40, Fix.repair, false, 32_530),
   )
 
-  expect 0 < weighted_cuts(worked(scenario, hour, [fix, fix], is_advised)) <= most
+  expect 0 < weighted_shortfall(worked(scenario, hour, [fix, fix], is_advised)) <= most
 }
 
 test "homes aren't cut where the others can bear it" {
@@ -66,7 +40,7 @@ test "homes aren't cut where the others can bear it" {
   for label in ["Trip", "Trip Brook"] { tab.click(label) }
   expect not text_of(tab, ".repair .who").contains("Homes")
   tab.click(Fix.repair.label)
-  expect cut_to(tab, "Homes") == 0 and 0 < weighted_cuts(tab) <= 8100
+  expect cut_to(tab, "Homes") == 0 and 0 < weighted_shortfall(tab) <= 8100
 }
 
 test "homes lose no more than with the others shut off, and the others are still served" {
@@ -77,7 +51,7 @@ test "homes lose no more than with the others shut off, and the others are still
   promised = text_of(tab, ".spare .who")
   tab.click(Fix.spare.label)
   homes = cut_to(tab, "Homes")
-  expect 0 < homes <= 1182 and weighted_cuts(tab) - 10 * homes <= 24_200
+  expect 0 < homes <= 1182 and weighted_shortfall(tab) - 10 * homes <= 24_200
   expect promised.starts_with("Homes {homes.with_commas()} t,")
 }
 
@@ -85,7 +59,7 @@ test "gas isn't cut just to keep half a bar in hand" {
   set_time_limit(120s)
 
   // A schedule that comes within 0.2 bar of a floor is known to cut only 259 t.
-  expect 0 < weighted_cuts(worked(:long_night, 17, [], is_advised: true)) <= 265
+  expect 0 < weighted_shortfall(worked(:long_night, 17, [], is_advised: true)) <= 265
 }
 
 test "the border isn't told of a cut just to give the power station a few tonnes more" {
@@ -122,9 +96,8 @@ test "Tired machines ends Tuesday with a small cut to the power station, and non
   set_time_limit(5m)
   (fix, most) = each((Fix.repair, 880), (Fix.spare, 894))
   tab = worked(:tired_machines, 28, [fix], is_advised: true)
-  var fixes: List<Fix> = [fix]
   for _ in 28..48 {
-    step(tab, edit fixes)
+    work_hours(tab, 1, [fix, fix])
     expect cut_to(tab, "Border") == 0
   }
 
@@ -197,7 +170,7 @@ test "a plan that has no need to run close stays half a bar inside the limits" {
 
 // Works a shift with every plan adopted, and tries every slider move at each piece of news, both
 // for smaller cuts and for keeping clear of the limits.
-fn expect_sound_advice(scenario: Scenario, take fixes: List<Fix>) {
+fn expect_sound_advice(scenario: Scenario, fixes: [Fix]) {
   tab = worked(scenario, 0, [], is_advised: true)
   for hour in 0..shift_hours {
     seen = saved_shift(tab)
@@ -208,7 +181,7 @@ fn expect_sound_advice(scenario: Scenario, take fixes: List<Fix>) {
       expect not cuts_with_gas_in_hand(seen.run, seen.forecast, seen.schedule)
     }
 
-    step(tab, edit fixes)
+    work_hours(tab, 1, fixes)
   }
 
   // The report's "As advised" is that same shift.
@@ -243,10 +216,10 @@ test "in a quiet hour, the plan changes just when a new one is worth it or homes
   )
 
   tab = worked(scenario, 0, [], is_advised: true)
-  var fixes = List.filled(3, fix)
+  fixes = [fix; 3]
   for _ in 1..shift_hours {
     followed = saved_shift(tab).schedule
-    step(tab, edit fixes)
+    work_hours(tab, 1, fixes)
     seen = saved_shift(tab)
     (run, forecast) = (seen.run, seen.forecast)
     cuts = Plan(run, forecast, seen.schedule).reductions
@@ -403,12 +376,11 @@ test "a reload brings back the shift and who adopts its plans, whatever was done
   set_time_limit(10m)
   tab = open_tab("/")
   if is_advised { tab.click(switch) }
-  var fixes = List.filled(9, Fix.spare)
   for act in acts + [:reload] {
     match act {
       :flip => tab.click(switch)
       :adopt => if tab.is_visible("Adopt this plan") { tab.click("Adopt this plan") }
-      :run(hours) => for _ in 0..hours % 8 { step(tab, edit fixes) }
+      :run(hours) => work_hours(tab, hours % 8, [Fix.spare; 9])
       :slide(control, value) => {
         tab.type(control.label, "{value % 101}")
         tab.press_in(control.label, "tab")
@@ -473,10 +445,10 @@ test "a reserve of 5,500 t sees everyone through Tired machines, and changes no 
   set_time_limit(5m)
   tab = worked(:tired_machines, 0, [], is_advised: true)
   set_reserve(tab, 5500)
-  var fixes = List.filled(3, each(Fix.all))
+  fixes = [each(Fix.all); 3]
   for hour in 1..=shift_hours {
     followed = saved_shift(tab).schedule
-    step(tab, edit fixes)
+    work_hours(tab, 1, fixes)
     expect saved_shift(tab).has_news() or saved_shift(tab).schedule == followed
     if hour == 29 {
       expect tab.count(css(".cuts")) == 0 and dips(tab)[0].starts_with("Tue 05:00 to ")

@@ -1,8 +1,12 @@
 // Steps and readings that the page's tests share.
 import json
 import test_tabs { BrowserTab, css, open_blank_tab, open_tab, wait }
+import ./rules/outages { Fix }
 import ./rules/replay
+import ./rules/scenarios { Scenario }
 import ./rules/shift { Shift }
+
+pub const switch = "Adopt new plans for me"
 
 pub fn begin(name: Str) -> BrowserTab {
   tab = open_tab("/")
@@ -38,6 +42,24 @@ pub fn run_hours(tab: BrowserTab, hours: Int) {
   for _ in 0..hours { tab.click("One hour") }
 }
 
+// Runs some hours, and answers any trip: the shift's first with `fixes[0]`, and so on.
+pub fn work_hours(tab: BrowserTab, hours: Int, fixes: [Fix]) {
+  for _ in 0..hours {
+    tab.click("One hour")
+    if tab.is_visible("Compressor trip") {
+      tab.click(fixes[saved_shift(tab).forecast.outages.size - 1].label)
+    }
+  }
+}
+
+// A new shift that has been worked for some hours. If it `is_advised`, the switch is on.
+pub fn worked(scenario: Scenario, hours: Int, fixes: [Fix], is_advised: Bool) -> BrowserTab {
+  tab = begin(scenario.label)
+  if is_advised { tab.click(switch) }
+  work_hours(tab, hours, fixes)
+  tab
+}
+
 pub fn send_cold_snap(tab: BrowserTab, degrees: Int) {
   tab.click("Cold snap")
   tab.type("Degrees colder", "{degrees}")
@@ -65,6 +87,21 @@ pub fn dips(tab: BrowserTab) -> List<Text> { tab.texts(css(".dips b")) }
 pub fn cut_to(tab: BrowserTab, customer: Str) -> Int {
   tab.texts(css(".cuts b")).filter_map(cut => cut.strip_prefix("{customer} by ")).sum(number_in)
 }
+
+// The weighted shortfall of the cuts that the recommendation lists.
+pub fn weighted_shortfall(tab: BrowserTab) -> Int {
+  tab.texts(css(".cuts b")).sum(cut => {
+    (customer, some(amount)) = cut.cut_text(" by ") else panic("{cut} has no amount")
+    number_in(amount) * match customer {
+      "Homes" => 10
+      "Border" => 3
+      else => 1
+    }
+  })
+}
+
+// The log's entries, newest first.
+pub fn log(tab: BrowserTab) -> List<Text> { tab.texts(css(".logbook .item")) }
 
 pub fn saved_shift(tab: BrowserTab) -> Shift {
   json.decode<replay.Record>(tab.stored(:local, "shift") else panic("nothing was saved")).restore()

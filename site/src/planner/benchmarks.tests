@@ -4,7 +4,7 @@ import ../rules/scenarios { Scenario }
 import ../rules/shortfalls { Shortfall }
 import ./plan_checks { needless_return, plainly_better_move, way_to_keep_clear }
 
-fn worked(scenario: Scenario, fix: Fix, seed: Int = 0) -> Shift {
+fn unattended(scenario: Scenario, fix: Fix, seed: Int = 0) -> Shift {
   var shift = Shift(scenario, seed)
   while not shift.is_over() {
     for station in Station.all { _ = shift.add(:mend(station, fix)) }
@@ -17,14 +17,14 @@ fn worked(scenario: Scenario, fix: Fix, seed: Int = 0) -> Shift {
 fn missed(shift: Shift) -> List<Shortfall> { shortfalls.all(shift.run, shift.forecast) }
 
 test "the first two shifts can be served in full, but not by doing nothing" {
-  shift = worked(each(Scenario.first_frost, Scenario.moving_target), each(Fix.all))
+  shift = unattended(each(Scenario.first_frost, Scenario.moving_target), each(Fix.all))
   expect missed(as_advised(shift)) == []
   expect left_alone(shift) == shift and missed(shift) != []
 }
 
 test "in the long night the advice keeps homes warm, though someone goes short" {
   set_time_limit(120s)
-  short = missed(as_advised(worked(:long_night, :spare)))
+  short = missed(as_advised(unattended(:long_night, :spare)))
   expect short != [] and short.all(cut => cut.customer != :homes)
 
   // Wednesday's total was once missed by 2 t, for the sake of the search's clearance.
@@ -33,7 +33,7 @@ test "in the long night the advice keeps homes warm, though someone goes short" 
 
 test "in a surprise, the advice does less harm than doing nothing" {
   set_time_limit(120s)
-  shift = worked(:surprise, :spare, seed: each(0..12))
+  shift = unattended(:surprise, :spare, seed: each(0..12))
   expect shortfalls.harm(missed(as_advised(shift))) < shortfalls.harm(missed(shift))
 }
 

@@ -1,9 +1,7 @@
 import test_tabs { BoundingBox, BrowserTab, css, open_tab, wait }
-import ../page_steps { open_phone, point_at_hour, run_hours, saved_shift, text_of }
+import ../page_steps { open_phone, point_at_hour, run_hours, saved_shift, switch, text_of }
 
 with test_tabs
-
-const switch = "Adopt new plans for me"
 
 // A control's setting in each hour, as its chart draws it.
 fn drawn(tab: BrowserTab, control: Control) -> List<Int> {
@@ -55,10 +53,10 @@ test "undoing leaves the hours that have run" {
 
 test "a change by hand stops plans from being adopted unasked" {
   tab = open_tab("/")
-  tab.click("Adopt new plans for me")
+  tab.click(switch)
   tab.type("Ashby load", "20")
   run_hours(tab, 1)
-  expect not tab.is_checked("Adopt new plans for me") and tab.value("Ashby load") == "20"
+  expect not tab.is_checked(switch) and tab.value("Ashby load") == "20"
 }
 
 test "a stroke draws every hour that it crosses, apart from those that have gone" {

@@ -1,21 +1,18 @@
 import test_tabs { BrowserTab, css, wait }
 import ../page_steps {
-  begin, cut_to, hold_the_border, number_in, run_hours, saved_shift, set_reserve, text_of,
+  begin, cut_to, hold_the_border, log, number_in, run_hours, saved_shift, set_reserve, switch,
+  text_of, weighted_shortfall, work_hours,
 }
 import ../planner/benchmarks
 import ../planner/plan_checks { plainly_better_move }
 
 with test_tabs
 
-const switch = "Adopt new plans for me"
-
 // The three days' border totals, from the table of deliveries.
 fn totals(tab: BrowserTab) -> List<Int> {
   rows = tab.texts(css(".deliveries tbody td")).chunks(6).filter(row => row[1] == "Border")
   rows.map(row => number_in(row[2]))
 }
-
-fn log(tab: BrowserTab) -> List<Text> { tab.texts(css(".logbook .item")) }
 
 fn buttons(tab: BrowserTab) -> List<Text> { tab.texts(css(".cuts button")) }
 
@@ -95,12 +92,8 @@ test "a move leaves the switch on, which adopts the new plan and makes no move i
   expect tab.is_checked(switch) and text_of(tab, ".recommendation") == before
 }
 
-// The weighted shortfall of the plan's cuts, which mustn't be of homes or Tuesday's border total.
-fn weight_once_moved(tab: BrowserTab) -> Int {
-  tab.texts(css(".cuts li")).sum(cut => {
-    expect not cut.starts_with("Homes") and not cut.contains("Tuesday’s total")
-    number_in(cut.cut_text(" by ").1 else "") * if cut.starts_with("Border") { 3 } else { 1 }
-  })
+fn spares_homes_and_tuesdays_total(tab: BrowserTab) -> Bool {
+  cut_to(tab, "Homes") == 0 and not tab.texts(css(".cuts span")).has("Tuesday’s total")
 }
 
 test "a small cut that has been moved doesn't come back" {
@@ -109,7 +102,7 @@ test "a small cut that has been moved doesn't come back" {
   tab.click(switch)
   run_hours(tab, 35)
   tab.click("Send 5 t on Wednesday")
-  expect weight_once_moved(tab) <= 224
+  expect spares_homes_and_tuesdays_total(tab) and weighted_shortfall(tab) <= 224
   run_hours(tab, 5)
   tab.click("Repair the main unit")
   run_hours(tab, 32)
@@ -124,7 +117,7 @@ test "a large cut that has been moved doesn't come back before midnight" {
   tab.click(switch)
   run_hours(tab, 40)
   for label in ["Start the spare unit", "Send 798 t on Wednesday"] { tab.click(label) }
-  expect weight_once_moved(tab) <= 3950
+  expect spares_homes_and_tuesdays_total(tab) and weighted_shortfall(tab) <= 3950
   run_hours(tab, 8)
   expect log(tab).has("Tuesday’s border total was met.")
 }
@@ -138,17 +131,10 @@ test "a cut that has been moved doesn't come back with the switch off, nor with 
     tab.click(label)
   }
 
-  expect weight_once_moved(tab) <= 4200
+  expect spares_homes_and_tuesdays_total(tab) and weighted_shortfall(tab) <= 4200
   before = text_of(tab, ".recommendation")
   tab.reload()
   expect text_of(tab, ".recommendation") == before
-}
-
-// The tonnes that the plan takes from homes, and its weighted shortfall.
-fn homes_and_weight(tab: BrowserTab) -> (Int, Int) {
-  (homes, border, power) =
-    (cut_to(tab, "Homes"), cut_to(tab, "Border"), cut_to(tab, "Power station"))
-  (homes, 10 * homes + 3 * border + power)
 }
 
 // The button that would move all of a cut, and that cut's span, if the plan has such a cut.
@@ -177,16 +163,12 @@ test "whenever a whole cut is moved, the new plan spares that day and is hardly 
   tab = begin(name)
   if is_advised { tab.click(switch) }
   if reserve > 0 { set_reserve(tab, reserve) }
-  for _ in 0..hour {
-    run_hours(tab, 1)
-    if tab.is_visible("Compressor trip") { tab.click("Repair the main unit") }
-  }
-
+  work_hours(tab, hour, [:repair, :repair])
   for label in ["Trip", "Trip Ashby", "Repair the main unit"] { tab.click(label) }
   (button, span) = whole_move(tab) else panic("there should be a whole cut to move")
-  (homes, weight) = homes_and_weight(tab)
+  (homes, weight) = (cut_to(tab, "Homes"), weighted_shortfall(tab))
   tab.click(button)
-  (new_homes, new_weight) = homes_and_weight(tab)
+  (new_homes, new_weight) = (cut_to(tab, "Homes"), weighted_shortfall(tab))
   expect new_homes < homes or new_weight <= weight + max(weight / 50, 10)
 
   // Nor is the cut brought back by a reload, by another reserve or by following the plan.

@@ -1,5 +1,5 @@
 import test_tabs { css, open_tab, wait }
-import ../page_steps { begin, run_hours, text_of }
+import ../page_steps { begin, log, run_hours, text_of }
 import ../rules/outages { Fix }
 import ../rules/route { Station }
 import ../rules/scenarios { Event }
@@ -34,7 +34,7 @@ test "a rise that can't be had at all stops the clock, and is logged as refused"
   wait(12s)
   expect text_of(tab, ".clock") == "Monday 09:00" and tab.is_visible("Run")
   for _ in 0..2 {
-    expect tab.texts(css(".logbook .item")) == [
+    expect log(tab) == [
       "Border order for Monday: the buyer asked for 450 t more. All of it was refused, as a meter passes 600 t/h at most. The total stays at 14,400 t.",
       "Border order for Monday revised from 10,800 t to 14,400 t.",
     ]

@@ -1,5 +1,5 @@
 import test_tabs { BrowserTab, css, open_tab }
-import ../page_steps { number_in, point_at_hour, run_hours, text_of }
+import ../page_steps { number_in, point_at_hour, run_hours, switch, text_of }
 import ../rules/shift { Shift }
 
 with test_tabs
@@ -91,7 +91,7 @@ test "a phase's label is shown whole, or not at all" {
   set_time_limit(120s)
   tab = open_tab("/")
   tab.resize(each(390, 800), 900)
-  tab.click("Adopt new plans for me")
+  tab.click(switch)
   run_hours(tab, 28)
 
   // The phase that's under way, which is drawing down, narrows by the hour.

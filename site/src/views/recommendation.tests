@@ -1,5 +1,5 @@
 import test_tabs { css, open_tab }
-import ../page_steps { number_in, run_hours, text_of }
+import ../page_steps { number_in, run_hours, switch, text_of }
 
 with test_tabs
 
@@ -28,7 +28,7 @@ test "a revised order calls for a new plan" {
 
 test "new plans can be adopted without asking" {
   tab = open_tab("/")
-  tab.click("Adopt new plans for me")
+  tab.click(switch)
   expect tab.is_visible("Your schedule follows this plan.")
   run_hours(tab, 9)
   expect tab.is_visible("Your schedule follows this plan.")

@@ -1,7 +1,9 @@
 import test_tabs { BrowserTab, css, open_tab, wait }
 import ../page_steps {
-  begin, hold_the_border, number_in, run_hours, saved_shift, set_reserve, text_of,
+  begin, hold_the_border, number_in, run_hours, saved_shift, set_reserve, switch, text_of,
+  work_hours,
 }
+import ../rules/outages { Fix }
 
 with test_tabs
 
@@ -32,7 +34,7 @@ expect verdict(cuts_to([:border, :homes])) == "Homes went cold"
 test "a shift that follows every plan serves everyone, and is reported" {
   set_time_limit(120s)
   tab = begin("Moving target")
-  tab.click("Adopt new plans for me")
+  tab.click(switch)
   run_hours(tab, 72)
   expect text_of(tab, ".report h2") == "Everyone was served"
   expect column(tab, 0) == [
@@ -61,7 +63,7 @@ test "a shift that follows every plan serves everyone, and is reported" {
 test "a shift that takes all the advice matches “As advised”, even if a fix is ordered late" {
   set_time_limit(120s)
   tab = begin("First frost")
-  tab.click("Adopt new plans for me")
+  tab.click(switch)
   run_hours(tab, 42)
   tab.click("Start the spare unit")
   run_hours(tab, 30)
@@ -83,7 +85,7 @@ test "the report opens before “As advised” is known, and the page goes on an
 // `reserves` has each hour at which one is set, and its tonnes.
 fn advised_report(
   tab: BrowserTab,
-  fix: Str,
+  fix: Fix,
   reloads: Bool,
   reserves: [(Int, Int)] = [],
 ) -> List<Text> {
@@ -92,8 +94,7 @@ fn advised_report(
       if at == hour { set_reserve(tab, tonnes) }
     }
 
-    run_hours(tab, 1)
-    if tab.is_visible("Compressor trip") { tab.click(fix) }
+    work_hours(tab, 1, [fix; 3])
     if reloads { tab.reload() }
   }
 
@@ -104,13 +105,13 @@ fn advised_report(
 test "planning in every hour lowers the cuts, and a reload in every hour changes no figure" {
   set_time_limit(10m)
   (name, fix, most) = each(
-    ("Tired machines", "Repair the main unit", 950),
-    ("Tired machines", "Start the spare unit", 894),
-    ("The long night", "Start the spare unit", 5570),
+    ("Tired machines", Fix.repair, 950),
+    ("Tired machines", Fix.spare, 894),
+    ("The long night", Fix.spare, 5570),
   )
 
   tab = begin(name)
-  tab.click("Adopt new plans for me")
+  tab.click(switch)
   figures = advised_report(tab, fix, reloads: false)
   expect 10 * number_in(figures[0]) + 3 * number_in(figures[1]) + number_in(figures[2]) <= most
   for label in ["Choose the next shift", name] { tab.click(label) }
@@ -119,15 +120,15 @@ test "planning in every hour lowers the cuts, and a reload in every hour changes
 
 test "“As advised” keeps the same reserves from the same hours, and a reload changes no figure" {
   set_time_limit(10m)
-  fix = each("Repair the main unit", "Start the spare unit")
+  fix = each(Fix.all)
   drops = each(false, true)
   reserves: List<(Int, Int)> = if drops { [(0, 5500), (36, 0)] } else { [(0, 5500)] }
   tab = begin("Tired machines")
-  tab.click("Adopt new plans for me")
+  tab.click(switch)
   figures = advised_report(tab, fix, reloads: false, reserves: reserves)
 
   // Reloads are slow, so each fix has them with one of the two runs of reserves.
-  if drops == fix.starts_with("Repair") { return }
+  if drops == (fix == :repair) { return }
   for label in ["Choose the next shift", "Tired machines"] { tab.click(label) }
   expect advised_report(tab, fix, reloads: true, reserves: reserves) == figures
 }
@@ -147,7 +148,7 @@ test "gas that's moved isn't a shortfall, and the other two shifts move it too" 
   set_time_limit(120s)
   tab = begin("Moving target")
   run_hours(tab, 42)
-  for label in ["Send 1,300 t on Wednesday", "Adopt new plans for me"] { tab.click(label) }
+  for label in ["Send 1,300 t on Wednesday", switch] { tab.click(label) }
   run_hours(tab, 17)
 
   // The hours gone ordered 4,854 t, and 13 × 600 is all that can follow.
@@ -161,7 +162,7 @@ test "gas that's moved isn't a shortfall, and the other two shifts move it too" 
 test "a shift that takes all the advice and makes a move matches “As advised”" {
   set_time_limit(5m)
   tab = begin("The long night")
-  tab.click("Adopt new plans for me")
+  tab.click(switch)
   run_hours(tab, 40)
   for label in ["Repair the main unit", "Send 1,579 t on Wednesday"] { tab.click(label) }
   run_hours(tab, 32)

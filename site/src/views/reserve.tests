@@ -1,11 +1,12 @@
 import test_tabs { BrowserTab, css, open_tab }
-import ../page_steps { begin, dips, number_in, run_hours, saved_shift, set_reserve, text_of }
+import ../page_steps {
+  begin, dips, number_in, run_hours, saved_shift, set_reserve, switch, text_of,
+}
 import ../planner/plan_checks { has_room }
 
 with test_tabs
 
 const field = "Reserve, in tonnes"
-const switch = "Adopt new plans for me"
 
 test "a change of the reserve is news, and is drawn from now on" {
   tab = open_tab("/")

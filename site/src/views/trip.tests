@@ -1,5 +1,5 @@
 import test_tabs { BrowserTab, css, open_tab }
-import ../page_steps { run_hours, set_reserve, text_of }
+import ../page_steps { run_hours, set_reserve, switch, text_of }
 
 with test_tabs
 
@@ -11,7 +11,7 @@ expect who_is_short([
 
 fn at_first_trip() -> BrowserTab {
   tab = open_tab("/")
-  tab.click("Adopt new plans for me")
+  tab.click(switch)
   run_hours(tab, 39)
   tab
 }

@@ -1,9 +1,7 @@
 import test_tabs { BrowserTab, css, open_tab, wait }
-import ../page_steps { begin, run_hours, set_reserve, text_of }
+import ../page_steps { begin, run_hours, set_reserve, switch, text_of }
 
 with test_tabs
-
-const switch = "Adopt new plans for me"
 
 fn ask(tab: BrowserTab, station: Str, at: Str) {
   tab.type("Station", station)
