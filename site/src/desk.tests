@@ -1,7 +1,7 @@
 import test_tabs { BrowserTab, css, open_blank_tab, open_tab, wait }
 import ./page_steps {
-  begin, cut_to, dips, number_in, run_hours, saved_shift, send_cold_snap, set_reserve, switch,
-  text_of, weighted_shortfall, work_hours, worked,
+  begin, cut_to, dips, number_in, run_hours, saved_shift, send_cold_snap, set_reserve, slide,
+  switch, text_of, weighted_shortfall, work_hours, worked,
 }
 import ./planner/benchmarks
 import ./planner/plan_checks {
@@ -340,6 +340,32 @@ test "an older save whose plan cuts homes too far gets a new plan, which the swi
   expect text_of(tab, ".clock") == "Tuesday 05:00" and tab.is_checked(switch)
   expect tab.is_visible("Your schedule follows this plan.")
   expect cut_to(tab, "Homes") == 0 and cut_to(tab, "Border") < 2000
+}
+
+// A save that an earlier build wrote, at the moment that the next test reaches.
+const earlier_save: Str = embed "saves/move_and_reserve.json"
+
+test "the plan after a move and a new reserve comes back from a reload, and from an earlier save" {
+  set_time_limit(5m)
+  tab = begin("The long night")
+  tab.click("Adopt this plan")
+  run_hours(tab, 24)
+  for label in ["Trip", "Trip Ashby", "Start the spare unit", "Send 1,059 t on Wednesday"] {
+    tab.click(label)
+  }
+
+  set_reserve(tab, 4000)
+  expect tab.texts(css(".cuts li"))
+    == ["Power station by 3,873 t Tue 00:00–23:00", "Power station by 206 t Wed 01:00–20:00"]
+  expect text_of(tab, ".extra") == "It burns 21 t more fuel than a plan with no reserve."
+  before = text_of(tab, ".recommendation")
+  tab.reload()
+  expect text_of(tab, ".recommendation") == before
+
+  other = open_blank_tab(browser: "other")
+  other.store(:local, "shift", earlier_save)
+  other.visit("/")
+  expect text_of(other, ".recommendation") == before
 }
 
 type Act =

@@ -67,11 +67,11 @@ pub fn send_cold_snap(tab: BrowserTab, degrees: Int) {
   tab.click("Send the forecast")
 }
 
-// Sets the border's flow to 0, for one of the sliders' spans.
-pub fn hold_the_border(tab: BrowserTab, span: Str) {
+// Moves a slider and lets it go, for one of the sliders' spans.
+pub fn slide(tab: BrowserTab, slider: Str, value: Int, span: Str) {
   tab.click(span)
-  tab.type("Border flow", "0")
-  tab.press_in("Border flow", "tab")
+  tab.type(slider, "{value}")
+  tab.press_in(slider, "tab")
 }
 
 pub fn set_reserve(tab: BrowserTab, tonnes: Int) {

@@ -1,7 +1,7 @@
 import test_tabs { BrowserTab, css, wait }
 import ../page_steps {
-  begin, cut_to, hold_the_border, log, number_in, run_hours, saved_shift, set_reserve, switch,
-  text_of, weighted_shortfall, work_hours,
+  begin, cut_to, log, number_in, run_hours, saved_shift, set_reserve, slide, switch, text_of,
+  weighted_shortfall, work_hours,
 }
 import ../planner/benchmarks
 import ../planner/plan_checks { plainly_better_move }
@@ -46,7 +46,7 @@ test "one press sends a cut on the next day, with one entry and a plan for both 
 test "Undo leaves a move alone, and a buyer's later change is added to the new total" {
   set_time_limit(120s)
   tab = begin("Moving target")
-  hold_the_border(tab, "3 hours")
+  slide(tab, "Border flow", 0, "3 hours")
   run_hours(tab, 3)
   revise(tab, "Monday", 13_000)
   expect buttons(tab) == ["Send 400 t on Tuesday"]
@@ -199,7 +199,7 @@ test "a cut of Wednesday's total has no button" {
 test "what was ordered for the hours gone stays where it is, and the console says so" {
   set_time_limit(120s)
   tab = begin("First frost")
-  hold_the_border(tab, "Rest of today")
+  slide(tab, "Border flow", 0, "Rest of today")
   run_hours(tab, 22)
 
   // Nothing has crossed, and the last two hours' orders are 480 t each.
@@ -214,7 +214,7 @@ test "a new plan's own cut can be moved again, but not by the second half of a d
   set_time_limit(120s)
   tab = begin("The long night")
   revise(tab, "Tuesday", 14_000)
-  hold_the_border(tab, "3 hours")
+  slide(tab, "Border flow", 0, "3 hours")
   run_hours(tab, 2)
   revise(tab, "Monday", 13_000)
   run_hours(tab, 1)

@@ -43,6 +43,20 @@ test "a rise that can't be had at all stops the clock, and is logged as refused"
   }
 }
 
+test "a rise that only partly fits is one entry, which says how much was refused" with test_tabs {
+  set_time_limit(120s)
+  tab = begin("Moving target")
+  tab.type("Buyer", "Power station")
+  tab.type("Day", "Tuesday")
+  tab.type("New total, in tonnes", "14000")
+  tab.click("Revise the order")
+  run_hours(tab, 31)
+  expect log(tab).filter(entry => entry.starts_with("Power station order")) == [
+    "Power station order for Tuesday: the buyer asked for 1,300 t more. 1,019 t of it was refused, as a meter passes 600 t/h at most. The total went from 14,000 t to 14,281 t.",
+    "Power station order for Tuesday revised from 3,360 t to 14,000 t.",
+  ]
+}
+
 test "a fall that comes too late is logged as refused" with test_tabs {
   set_time_limit(120s)
   tab = begin("Moving target")

@@ -1,5 +1,5 @@
 import test_tabs { css, open_tab }
-import ../page_steps { number_in, run_hours, switch, text_of }
+import ../page_steps { begin, number_in, run_hours, slide, switch, text_of }
 
 with test_tabs
 
@@ -44,6 +44,20 @@ test "a plan that comes too late says which delivery it must reduce" {
   expect text_of(tab, ".reduced p") == "It keeps every pressure within limits, but must reduce:"
   expect tab.texts(css(".cuts li")).first()
     == "Border by 300 t Monday’s total Send 300 t on Tuesday"
+}
+
+test "a schedule that makes a smaller cut than the planner found stands as the plan" {
+  set_time_limit(120s)
+  tab = begin("Moving target")
+  tab.click("Adopt this plan")
+  run_hours(tab, 10)
+  for label in ["Trip", "Trip Ashby", "Repair the main unit"] { tab.click(label) }
+  expect tab.texts(css(".cuts b")) == ["Power station by 432 t"]
+  tab.click("Adopt this plan")
+  slide(tab, "Brook load", 100, "Rest of today")
+  slide(tab, "Power supply", 100, "3 hours")
+  expect tab.is_visible("Your schedule follows this plan.")
+  expect tab.texts(css(".cuts b")) == ["Power station by 327 t"]
 }
 
 test "the line is packed by as much as the plan said, and until the hour that it said" {

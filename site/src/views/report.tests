@@ -1,7 +1,6 @@
 import test_tabs { BrowserTab, css, open_tab, wait }
 import ../page_steps {
-  begin, hold_the_border, number_in, run_hours, saved_shift, set_reserve, switch, text_of,
-  work_hours,
+  begin, number_in, run_hours, saved_shift, set_reserve, slide, switch, text_of, work_hours,
 }
 import ../rules/outages { Fix }
 
@@ -172,7 +171,7 @@ test "a shift that takes all the advice and makes a move matches â€œAs advisedâ€
 test "a shift that has already sent the gas moves only what it still can" {
   set_time_limit(120s)
   tab = begin("Moving target")
-  hold_the_border(tab, "Rest of today")
+  slide(tab, "Border flow", 0, "Rest of today")
   run_hours(tab, 22)
 
   // Monday's total is 9,900 t, and its last two hours' orders are 350 t each. Left alone, all of it

@@ -43,6 +43,17 @@ test "anything but whole tonnes from 0 to 8,640 is refused, with the reason" {
   expect text_of(tab, ".kept") == "8,640 t" and tab.count(css(".logbook li")) == 1
 }
 
+test "a reserve may have a plus sign but no stray comma, and an empty field gives no reason" {
+  tab = open_tab("/")
+  expect text_of(tab, ".refusal") == "" and tab.is_disabled("Set the reserve")
+  tab.type(field, "45,00")
+  expect text_of(tab, ".refusal") == "It has to be a whole number of tonnes, from 0 to 8,640."
+  expect tab.is_disabled("Set the reserve")
+  tab.type(field, "+4500")
+  tab.click("Set the reserve")
+  expect text_of(tab, ".kept") == "4,500 t"
+}
+
 test "the reserve leaves the switch alone, outlasts Undo and a reload, and ends with its shift" {
   tab = open_tab("/")
   is_on = each(false, true)

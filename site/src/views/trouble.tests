@@ -1,5 +1,5 @@
 import test_tabs { css, open_tab }
-import ../page_steps { run_hours, text_of }
+import ../page_steps { run_hours, send_cold_snap, slide, text_of }
 
 with test_tabs
 
@@ -48,6 +48,16 @@ test "a total that isn't a whole number is refused, and the form says so" {
   expect text_of(tab, ".crossed") == "0 t of 11,000 t"
 }
 
+test "a total may have a plus sign, but not a comma in the wrong place" {
+  tab = open_tab("/")
+  tab.type(total, "110,00")
+  expect text_of(tab, ".effect") == "The total must be a whole number of tonnes."
+  expect tab.is_disabled("Revise the order")
+  tab.type(total, "+11002")
+  tab.click("Revise the order")
+  expect text_of(tab, ".crossed") == "0 t of 11,002 t"
+}
+
 table Key | text: Str {
   zero    | "0"
   one     | "1"
@@ -80,6 +90,21 @@ test "the form holds a total to the gas that has really crossed, which then shut
   tab.click("Revise the order")
   run_hours(tab, 1)
   expect text_of(tab, ".crossed") == "1,000 t of 1,000 t"
+}
+
+test "gas that was sent early doesn't raise the most that a day's total can be" {
+  tab = open_tab("/")
+  slide(tab, "Border flow", 600, "Rest of today")
+  run_hours(tab, 8)
+  expect text_of(tab, ".crossed") == "4,523 t of 10,800 t"
+
+  // 8 × 450 + 16 × 600
+  tab.type(total, "13201")
+  expect text_of(tab, ".effect") == "It can’t be over 13,200 t, as a meter passes 600 t/h at most."
+  expect tab.is_disabled("Revise the order")
+  tab.type(total, "13200")
+  tab.click("Revise the order")
+  expect text_of(tab, ".crossed") == "4,523 t of 13,200 t"
 }
 
 test "a day's order can be canceled before any of it has crossed" {
@@ -124,6 +149,15 @@ test "a cold snap with no notice raises demand at once" {
 
   // A quarter of it comes in the first hour: (110 + 11 × 17.1) × 0.58.
   expect text_of(tab, ".homes .figure") == "173 t/h"
+}
+
+test "the weather stops at −30 °C, however many cold snaps come" {
+  set_time_limit(120s)
+  tab = open_tab("/")
+  for _ in 0..2 { send_cold_snap(tab, 20) }
+  run_hours(tab, 4)
+  expect text_of(tab, "figcaption") == "Now · Mon 04:00 · −30 °C"
+  expect text_of(tab, ".demand .value") == "951 t/h" and text_of(tab, ".homes .figure") == "351 t/h"
 }
 
 test "two trips at once are answered in turn, and a stopped station can't trip again" {

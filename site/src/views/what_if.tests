@@ -1,5 +1,5 @@
 import test_tabs { BrowserTab, css, open_tab, wait }
-import ../page_steps { begin, run_hours, set_reserve, switch, text_of }
+import ../page_steps { begin, run_hours, set_reserve, switch, text_of, worked }
 
 with test_tabs
 
@@ -76,6 +76,20 @@ test "asking changes nothing, and the real trip then shows the same figures" {
 
   expect (tab.stored(:local, "shift"), tab.texts(rest)) == before
   run_hours(tab, 5)
+  expect real_figures(tab) == promised
+}
+
+test "the figures are the real trip's after a move and a new reserve too" {
+  set_time_limit(5m)
+  tab = worked(:long_night, 35, [], is_advised: true)
+  tab.click("Send 5 t on Wednesday")
+  set_reserve(tab, 4000)
+  ask(tab, "Brook", "Tue 11:00")
+  promised = figures(tab)
+  expect lasting(tab) == "lasts 2 hours (the border)."
+  expect tab.texts(css(".what-if .result"))
+    == ["2,148 t short · 1,062 t of fuel to go", "1,899 t short · 1,020 t of fuel to go"]
+  for label in ["Trip", "Trip Brook"] { tab.click(label) }
   expect real_figures(tab) == promised
 }
 
