@@ -1,7 +1,7 @@
 import test_tabs { BrowserTab, css, open_blank_tab, open_tab, wait }
 import ./page_steps {
-  begin, cut_to, dips, number_in, run_hours, saved_shift, send_cold_snap, set_reserve, slide,
-  switch, text_of, weighted_shortfall, work_hours, worked,
+  begin, cut_to, dips, listed_weighted_shortfall, number_in, run_hours, saved_shift, send_cold_snap,
+  set_reserve, slide, switch, text_of, work_hours, worked,
 }
 import ./planner/benchmarks
 import ./planner/plan_checks {
@@ -18,7 +18,7 @@ test "the border isn't cut by a few tonnes that a faster flow would deliver" {
 
   // Gas that Tuesday's fresher plans spent is missed at this trip, by the power station alone.
   // The owner allows 950 for the shift, and Tuesday takes 858.
-  expect weighted_shortfall(tab) == cut_to(tab, "Power station") <= 92
+  expect listed_weighted_shortfall(tab) == cut_to(tab, "Power station") <= 92
 }
 
 test "a large cut is no more than 2% over what one slider is known to reach" {
@@ -30,7 +30,7 @@ test "a large cut is no more than 2% over what one slider is known to reach" {
     (Scenario.long_night, 40, Fix.repair, false, 32_530),
   )
 
-  expect 0 < weighted_shortfall(worked(scenario, hour, [fix, fix], is_advised)) <= most
+  expect 0 < listed_weighted_shortfall(worked(scenario, hour, [fix, fix], is_advised)) <= most
 }
 
 test "homes aren't cut where the others can bear it" {
@@ -40,7 +40,7 @@ test "homes aren't cut where the others can bear it" {
   for label in ["Trip", "Trip Brook"] { tab.click(label) }
   expect not text_of(tab, ".repair .who").contains("Homes")
   tab.click(Fix.repair.label)
-  expect cut_to(tab, "Homes") == 0 and 0 < weighted_shortfall(tab) <= 8100
+  expect cut_to(tab, "Homes") == 0 and 0 < listed_weighted_shortfall(tab) <= 8100
 }
 
 test "homes lose no more than with the others shut off, and the others are still served" {
@@ -51,7 +51,7 @@ test "homes lose no more than with the others shut off, and the others are still
   promised = text_of(tab, ".spare .who")
   tab.click(Fix.spare.label)
   homes = cut_to(tab, "Homes")
-  expect 0 < homes <= 1182 and weighted_shortfall(tab) - 10 * homes <= 24_200
+  expect 0 < homes <= 1182 and listed_weighted_shortfall(tab) - 10 * homes <= 24_200
   expect promised.starts_with("Homes {homes.with_commas()} t,")
 }
 
@@ -59,7 +59,7 @@ test "gas isn't cut just to keep half a bar in hand" {
   set_time_limit(120s)
 
   // A schedule that comes within 0.2 bar of a floor is known to cut only 259 t.
-  expect 0 < weighted_shortfall(worked(:long_night, 17, [], is_advised: true)) <= 265
+  expect 0 < listed_weighted_shortfall(worked(:long_night, 17, [], is_advised: true)) <= 265
 }
 
 test "the border isn't told of a cut just to give the power station a few tonnes more" {
@@ -164,7 +164,7 @@ test "a plan that has no need to run close stays half a bar inside the limits" {
 
   seen = saved_shift(worked(scenario, hour, [fix], is_advised: true))
   ahead = Plan(seen.run, seen.forecast, seen.schedule)
-  expect ahead.reductions == []
+  expect ahead.cuts == []
   expect ahead.projection.readings[clear_from..].all(reading => has_room(reading.line))
 }
 
@@ -222,16 +222,16 @@ test "in a quiet hour, the plan changes just when a new one is worth it or homes
     work_hours(tab, 1, fixes)
     seen = saved_shift(tab)
     (run, forecast) = (seen.run, seen.forecast)
-    cuts = Plan(run, forecast, seen.schedule).reductions
+    cuts = Plan(run, forecast, seen.schedule).cuts
     expect homes_short(cuts) <= homes_limit(run, forecast, followed)
     if seen.has_news() { continue }
-    old_cuts = Plan(run, forecast, followed).reductions
+    old_cuts = Plan(run, forecast, followed).cuts
     if seen.schedule != followed {
       expect is_worth_a_quiet_change(old_cuts, cuts)
         or homes_short(old_cuts) > homes_limit(run, forecast, followed)
     } else if cuts != [] {
       anew = planner.refine(run, forecast, followed, planner.propose(run, forecast))
-      expect not is_worth_a_quiet_change(cuts, Plan(run, forecast, anew).reductions)
+      expect not is_worth_a_quiet_change(cuts, Plan(run, forecast, anew).cuts)
     }
   }
 }

@@ -89,7 +89,7 @@ pub fn cut_to(tab: BrowserTab, customer: Str) -> Int {
 }
 
 // The weighted shortfall of the cuts that the recommendation lists.
-pub fn weighted_shortfall(tab: BrowserTab) -> Int {
+pub fn listed_weighted_shortfall(tab: BrowserTab) -> Int {
   tab.texts(css(".cuts b")).sum(cut => {
     (customer, some(amount)) = cut.cut_text(" by ") else panic("{cut} has no amount")
     number_in(amount) * match customer {

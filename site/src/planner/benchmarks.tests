@@ -31,10 +31,11 @@ test "in the long night the advice keeps homes warm, though someone goes short" 
   expect short.filter(cut => cut.customer == :border).map(cut => cut.day.name) == ["tuesday"]
 }
 
-test "in a surprise, the advice does less harm than doing nothing" {
+test "in a surprise, the advice has a lower weighted shortfall than doing nothing" {
   set_time_limit(120s)
   shift = unattended(:surprise, :spare, seed: each(0..12))
-  expect shortfalls.harm(missed(as_advised(shift))) < shortfalls.harm(missed(shift))
+  expect shortfalls.weighted_shortfall(missed(as_advised(shift)))
+    < shortfalls.weighted_shortfall(missed(shift))
 }
 
 test "in a surprise, no slider plainly betters the advice at any news" {

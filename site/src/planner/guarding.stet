@@ -99,9 +99,8 @@ fn spent(plan: Plan, plain: Plan, run: Run, forecast: Forecast) -> Plan? {
   trial = Trial(run, forecast)
   var best = copy plan
   loop {
-    limit = best.harm_to_beat()
-    moved =
-      loads.serving_move(trial, best.schedule, best.reductions, limit, plain.schedule) else break
+    limit = best.weighted_shortfall_to_beat()
+    moved = loads.serving_move(trial, best.schedule, best.cuts, limit, plain.schedule) else break
     served = Plan(run, forecast, moved)
     if not served.can_stand_in(plain, run.now()) { break }
     best = served

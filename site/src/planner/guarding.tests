@@ -44,10 +44,10 @@ fn troubled(trouble: Trouble) -> Shift {
 // A move of one slider, by tens, that plainly betters a plan's cuts and can still stand in for the
 // plan with no reserve.
 fn serving_move(shift: Shift, plan: Plan, plain: Plan) -> Text? {
-  if plan.reductions == [] { return none }
+  if plan.cuts == [] { return none }
   find_slider_move(plan.schedule, shift.now(), Control.all, 10, moved => {
     tried = Plan(shift.run, shift.forecast, moved)
-    shortfalls.harm(tried.reductions) < plan.harm_to_beat()
+    shortfalls.weighted_shortfall(tried.cuts) < plan.weighted_shortfall_to_beat()
       and tried.homes_cut() <= plan.homes_cut()
       and tried.can_stand_in(plain, shift.now())
   })
@@ -60,9 +60,9 @@ test "a reserve costs no delivery, nor the half bar, beside the plan that's made
   set_time_limit(10m)
   shift = troubled(trouble)
   (plain, plan) = (offered(shift, 0), offered(shift, reserve))
-  expect cuts_no_more(plan, plain.reductions)
+  expect cuts_no_more(plan, plain.cuts)
   expect serving_move(shift, plan, plain) == none
-  if plan.reductions != plain.reductions { return }
+  if plan.cuts != plain.cuts { return }
   expect lack(plan.projection, reserve, shift.now()) <= lack(plain.projection, reserve, shift.now())
   for hour in shift.now()..72 {
     expect has_room(plan.projection.readings[hour].line)
@@ -81,7 +81,7 @@ fn nearer_move(shift: Shift, plan: Plan, reserve: Reserve) -> Text? {
 }
 
 fn is_easy(plan: Plan, now: Int) -> Bool {
-  plan.reductions == [] and plan.projection.readings[now..].all(reading => has_room(reading.line))
+  plan.cuts == [] and plan.projection.readings[now..].all(reading => has_room(reading.line))
 }
 
 test "at each piece of news, no slider plainly betters a plan's cuts or brings it nearer its reserve" {
@@ -98,7 +98,7 @@ test "at each piece of news, no slider plainly betters a plan's cuts or brings i
     mend_all(edit shift, fix)
     if shift.now() == 0 or shift.has_news() {
       plan = offered(shift, reserve)
-      expect cuts_no_more(plan, offered(shift, 0).reductions)
+      expect cuts_no_more(plan, offered(shift, 0).cuts)
       expect plainly_better_move(shift.run, shift.forecast, plan.schedule) == none
       if is_easy(plan, shift.now()) { expect nearer_move(shift, plan, reserve) == none }
       shift.adopt(plan.schedule)
@@ -123,7 +123,7 @@ test "gas that's gained for the reserve goes to a customer who's short" {
   set_time_limit(120s)
   shift = at_ashbys_trip()
   plan = offered(shift, 4500)
-  expect plan.reductions != [] and cuts_no_more(plan, offered(shift, 0).reductions)
+  expect plan.cuts != [] and cuts_no_more(plan, offered(shift, 0).cuts)
   expect plainly_better_move(shift.run, shift.forecast, plan.schedule) == none
 }
 
@@ -135,12 +135,9 @@ test "in a quiet hour a plan changes only for its cuts, and then still builds th
     shift.advance()
     (run, forecast, followed) = (shift.run, shift.forecast, shift.schedule)
     plan = advice.advise(run, forecast, followed, refresh(run, forecast, followed, 4500), 4500)
-    expect cuts_no_more(
-      plan,
-      Plan(run, forecast, planner.refresh(run, forecast, followed)).reductions,
-    )
+    expect cuts_no_more(plan, Plan(run, forecast, planner.refresh(run, forecast, followed)).cuts)
     if plan.schedule == followed { continue }
-    expect is_worth_a_quiet_change(Plan(run, forecast, followed).reductions, plan.reductions)
+    expect is_worth_a_quiet_change(Plan(run, forecast, followed).cuts, plan.cuts)
     expect plan.projection.least_in_hand(68, 72) >= 4500
     shift.adopt(plan.schedule)
     changes += 1

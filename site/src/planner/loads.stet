@@ -206,8 +206,8 @@ fn Judge.nudged(self, take schedule: Schedule) -> Schedule {
   schedule
 }
 
-// The schedule after a slider move that brings its harm under `limit`, if any does so and keeps
-// from nobody what `plain` would give.
+// The schedule after a slider move that brings its weighted shortfall under `limit`, if any does so
+// and keeps from nobody what `plain` would give.
 export fn serving_move(
   trial: Trial,
   schedule: Schedule,

@@ -7,7 +7,7 @@ import ../rules/schedule { Control, Schedule }
 import ./sliders { Trial }
 
 // Where a schedule has got to. `lacking` is what the days that matter have missed at the border.
-data Tally { line: Line, owed: List<Size>, homes: Int = 0, harm: Int = 0, lacking: Int = 0 }
+data Tally { line: Line, owed: List<Size>, homes: Int = 0, weighted: Int = 0, lacking: Int = 0 }
 
 fn Tally.run(edit self, trial: Trial, schedule: Schedule, days: [Day], from: Time, until: Time) {
   for hour in from..until {
@@ -23,7 +23,7 @@ fn Tally.run(edit self, trial: Trial, schedule: Schedule, days: [Day], from: Tim
     }
 
     @homes += missed.homes
-    @harm += sliders.weighed(missed)
+    @weighted += sliders.weighed(missed)
     if days.has(day) { @lacking += missed.border }
   }
 }
@@ -61,7 +61,10 @@ export fn made_up(trial: Trial, take schedule: Schedule, days: List<Day>) -> Sch
             if moved.hours[hour] == schedule.hours[hour] { break }
             tried.run(trial, moved, days, hour, shift_hours)
             if tried.homes > most_homes or tried.lacking >= best.lacking { break }
-            if tried.harm + price * tried.lacking >= best.harm + price * best.lacking { break }
+            if tried.weighted + price * tried.lacking >= best.weighted + price * best.lacking {
+              break
+            }
+
             (schedule, best, step) = (moved, tried, 2 * step)
           }
         }

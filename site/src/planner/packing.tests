@@ -18,7 +18,7 @@ fn packed(shift: Shift, reserve: Reserve) -> Plan {
 test "the compressors alone build a reserve, within hours and half a bar inside the limits" {
   shift = Shift(:moving_target)
   (plain, plan) = (plain_plan(shift), packed(shift, 4500))
-  expect plan.reductions == [] and plan.projection.readings.all(it => has_room(it.line))
+  expect plan.cuts == [] and plan.projection.readings.all(it => has_room(it.line))
   expect plan.projection.least_in_hand(4, 72) >= 4500
   expect plan.schedule.hours.map(it => (it.border, it.power))
     == plain.schedule.hours.map(it => (it.border, it.power))
@@ -41,7 +41,7 @@ test "a reserve is built again after the cuts that a trip makes" {
   for _ in 0..14 { shift.advance() }
   expect shift.add(:trip(:ashby)) and shift.add(:mend(:ashby, :repair))
   plan = packed(shift, 4500)
-  expect plan.reductions != [] and plan.projection.least_in_hand(50, 72) >= 4500
+  expect plan.cuts != [] and plan.projection.least_in_hand(50, 72) >= 4500
 }
 
 test "a plan that's unpacked burns what one that never had a reserve does" {

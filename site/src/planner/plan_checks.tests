@@ -36,11 +36,11 @@ pub fn find_slider_move(
 // A move of one slider that plainly betters a schedule's cuts, if there is one. Every move is
 // projected in full.
 pub fn plainly_better_move(run: Run, forecast: Forecast, schedule: Schedule) -> Text? {
-  cuts = Plan(run, forecast, schedule).reductions
+  cuts = Plan(run, forecast, schedule).cuts
   (exact, shown) = weighted(cuts)
   if exact == 0 { return none }
   find_slider_move(schedule, run.now(), Control.all, 1, moved => {
-    moved_cuts = Plan(run, forecast, moved).reductions
+    moved_cuts = Plan(run, forecast, moved).cuts
     if homes_short(moved_cuts) > homes_short(cuts) { return false }
     (left, left_shown) = weighted(moved_cuts)
     left == 0 or is_far_under(left, exact) or (left < exact and is_far_under(left_shown, shown))
@@ -54,10 +54,7 @@ pub fn homes_short(cuts: [Shortfall]) -> Int {
 // The most tonnes that a plan may take from homes.
 pub fn homes_limit(run: Run, forecast: Forecast, own: Schedule) -> Int {
   shut = Schedule.steady(Setting { loads: [100, 100, 0], border: 0, power: 0 })
-  min(
-    homes_short(Plan(run, forecast, own).reductions),
-    homes_short(Plan(run, forecast, shut).reductions),
-  )
+  min(homes_short(Plan(run, forecast, own).cuts), homes_short(Plan(run, forecast, shut).cuts))
 }
 
 // Whether a new plan's cuts are reason enough to leave an old plan, in an hour with no news.
@@ -105,7 +102,7 @@ pub fn cuts_with_gas_in_hand(run: Run, forecast: Forecast, schedule: Schedule) -
     }
   }
 
-  plan.reductions.any(cut => cut.customer != :border) and weighted(plan.reductions).0 < 500_000
+  plan.cuts.any(cut => cut.customer != :border) and weighted(plan.cuts).0 < 500_000
 }
 
 // Whether a line is at least half a bar inside every limit.
@@ -121,7 +118,7 @@ pub fn has_room(line: Line) -> Bool {
 // delivery, if there is one. It tries every move of one slider, and steady running.
 pub fn way_to_keep_clear(run: Run, forecast: Forecast, schedule: Schedule) -> Text? {
   if keeps_clear(run, forecast, schedule) { return none }
-  (now, cuts) = (run.now(), Plan(run, forecast, schedule).reductions)
+  (now, cuts) = (run.now(), Plan(run, forecast, schedule).cuts)
   move = find_slider_move(schedule, now, Control.all, 1, moved => {
     keeps_clear(run, forecast, moved) and cuts_no_more(Plan(run, forecast, moved), cuts)
   })
@@ -144,7 +141,7 @@ pub fn way_to_keep_clear(run: Run, forecast: Forecast, schedule: Schedule) -> Te
 // anyone.
 pub fn needless_return(take run: Run, forecast: Forecast, schedule: Schedule) -> Int? {
   while not keeps_clear(run, forecast, schedule) {
-    cuts = Plan(run, forecast, schedule).reductions
+    cuts = Plan(run, forecast, schedule).cuts
     if has_room(run.line()) and cuts.all(cut => cut.customer == :border) {
       anew = planner.propose(run, forecast)
       if keeps_clear(run, forecast, anew) and cuts_no_more(Plan(run, forecast, anew), cuts) {
@@ -168,7 +165,7 @@ fn keeps_clear(take run: Run, forecast: Forecast, schedule: Schedule) -> Bool {
 }
 
 pub fn cuts_no_more(plan: Plan, cuts: [Shortfall]) -> Bool {
-  plan.reductions.all(new => {
+  plan.cuts.all(new => {
     cuts.any(cut => cut.customer == new.customer and cut.day == new.day and cut.kg >= new.kg)
   })
 }

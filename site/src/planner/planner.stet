@@ -7,7 +7,7 @@ import ../rules/prices
 import ../rules/route
 import ../rules/run { Run }
 import ../rules/schedule { Schedule, Setting }
-import ../rules/shortfalls { Shortfall, harm }
+import ../rules/shortfalls { Shortfall, weighted_shortfall }
 import ./homes
 import ./matrix { Matrix, Vector }
 import ./model { Model, Stage, slot_of }
@@ -37,8 +37,9 @@ pub fn propose(run: Run, forecast: Forecast) -> Schedule {
 // Puts homes first in a proposal. It then works on that until neither a move of one slider nor
 // running closer to the limits plainly betters the plan that it leads to, and that plan can be
 // given no more room. The plan may be the `current` schedule, which then has to meet the same
-// tests. Each round lowers the harm, or else the crowding at no more harm, unless it falls back to
-// `current`. So a plan soon comes round again, which ends the work. No round cuts homes more.
+// tests. Each round lowers the weighted shortfall, or else the crowding at no cost in that, unless
+// it falls back to `current`. So a plan soon comes round again, which ends the work. No round cuts
+// homes more.
 pub fn refine(
   run: Run,
   forecast: Forecast,
@@ -48,12 +49,10 @@ pub fn refine(
   require forecast.awaiting_fix() is none
 
   drafted = Plan(run, forecast, proposal)
-  if drafted.reductions.is_empty() and crowding(drafted.projection, run.now()) == 0 {
-    return proposal
-  }
+  if drafted.cuts.is_empty() and crowding(drafted.projection, run.now()) == 0 { return proposal }
 
   trial = Trial(run, forecast)
-  is_small = 0 < drafted.reductions.sum(cut => cut.kg) < 5 * clearance_gas
+  is_small = 0 < drafted.cuts.sum(cut => cut.kg) < 5 * clearance_gas
   closer = if is_small { closer_plans(run, forecast) } else { [] }
   safest = advice.yardstick(run, forecast, current)
   if drafted.homes_cut() > safest.homes_cut() {
@@ -65,9 +64,14 @@ pub fn refine(
     plan = advice.recommend(run, forecast, current, proposal)
     if seen.has(plan.schedule) { return plan.schedule }
     seen.push(plan.schedule)
-    proposal = sliders.better_move(trial, plan.schedule, plan.reductions, plan.harm_to_beat())
+    proposal = sliders.better_move(
+      trial,
+      plan.schedule,
+      plan.cuts,
+      plan.weighted_shortfall_to_beat(),
+    )
       else with_less_room(plan, closer)
-      else sliders.tidying_move(trial, plan.schedule, plan.reductions)
+      else sliders.tidying_move(trial, plan.schedule, plan.cuts)
       else with_more_room(plan.schedule, run, forecast)
   }
 }
@@ -125,16 +129,17 @@ fn closer_plans(run: Run, forecast: Forecast) -> List<Plan> {
 }
 
 // The best of the `closer` plans that cut nobody new and homes no more, and save a fifth of the
-// harm. The gas that they give up is what would meet the next trip, so it isn't spent on less.
+// weighted shortfall. The gas that they give up is what would meet the next trip, so it isn't spent
+// on less.
 fn with_less_room(plan: Plan, closer: [Plan]) -> Schedule? {
-  limit = min(plan.harm_to_beat(), harm(plan.reductions) * 4 / 5)
+  limit = min(plan.weighted_shortfall_to_beat(), weighted_shortfall(plan.cuts) * 4 / 5)
   better = closer.filter(other => {
-    harm(other.reductions) < limit
+    weighted_shortfall(other.cuts) < limit
       and other.homes_cut() <= plan.homes_cut()
       and other.cuts_nobody_new(plan)
   })
 
-  better.min_by(other => harm(other.reductions))?.schedule
+  better.min_by(other => weighted_shortfall(other.cuts))?.schedule
 }
 
 // The search's limits are soft and its loads are rounded, so to be sure of the clearance it may
@@ -142,7 +147,7 @@ fn with_less_room(plan: Plan, closer: [Plan]) -> Schedule? {
 const wider_aims = [0.55, 0.8, 1.5]
 
 // Rounding alone can lose this much weighted gas. An aim that loses more is too wide for the line.
-const rounding_harm = 30 * route.kg_per_tonne
+const rounding_loss = 30 * route.kg_per_tonne
 
 // Takes a schedule further from the limits, wherever that costs customers nothing. One that has to
 // run close now needn't do so later, so this searches from now, from each midnight, and from each
@@ -156,8 +161,8 @@ fn with_more_room(schedule: Schedule, run: Run, forecast: Forecast) -> Schedule 
     for aim in wider_aims {
       if crowding(plan.projection, from) == 0 { break }
       tried = Plan(run, forecast, plan.schedule.then(search_for(reached, forecast, aim), from))
-      lost = harm(tried.reductions) - harm(plan.reductions)
-      if lost > rounding_harm { break }
+      lost = weighted_shortfall(tried.cuts) - weighted_shortfall(plan.cuts)
+      if lost > rounding_loss { break }
       if lost > 0 or tried.homes_cut() > plan.homes_cut() { continue }
       if crowding(tried.projection, from) < crowding(plan.projection, from) { plan = tried }
     }
@@ -168,7 +173,7 @@ fn with_more_room(schedule: Schedule, run: Run, forecast: Forecast) -> Schedule 
   }
 
   // The search knows nothing of the valves, so it can be slow to get a line off a limit.
-  sliders.clearing_move(Trial(run, forecast), plan.schedule, plan.reductions) else plan.schedule
+  sliders.clearing_move(Trial(run, forecast), plan.schedule, plan.cuts) else plan.schedule
 }
 
 // Whether the hour that ends at this time takes the line from close to a limit to clear of them
@@ -181,7 +186,7 @@ fn comes_clear(plan: Plan, time: Time) -> Bool {
 // Whether homes or the power station go short from this hour on. Until then a plan needs all that
 // the line can hold and give. The border doesn't count, since its meter alone can force a cut.
 fn runs_out_of_gas(plan: Plan, from: Time) -> Bool {
-  plan.reductions.any(cut => cut.customer != :border and cut.last >= from)
+  plan.cuts.any(cut => cut.customer != :border and cut.last >= from)
 }
 
 // Steady running that leaves the limits to the valves, which can get the last gas out of a drained
@@ -200,22 +205,24 @@ fn rules_of_thumb() -> List<Schedule> {
 // Serving everyone comes before anything else. After that, shortfalls and fuel have their prices.
 fn rank(schedule: Schedule, run: Run, forecast: Forecast) -> (Bool, Int) {
   plan = Plan(run, forecast, schedule)
-  price = prices.fuel_per_harm * harm(plan.reductions) + plan.fuel_after(run)
-  (not plan.reductions.is_empty(), price)
+  price = prices.fuel_per_weighted_tonne * weighted_shortfall(plan.cuts) + plan.fuel_after(run)
+  (not plan.cuts.is_empty(), price)
 }
 
 fn cuts_under(schedule: Schedule, run: Run, forecast: Forecast) -> List<Shortfall> {
-  Plan(run, forecast, schedule).reductions
+  Plan(run, forecast, schedule).cuts
 }
 
-// Takes back each cut that the line turns out to bear, without more harm coming to others.
+// Takes back each cut that the line turns out to bear, without others losing more by weight.
 fn with_fewer_cuts(take schedule: Schedule, run: Run, forecast: Forecast) -> Schedule {
   var cuts = cuts_under(schedule, run, forecast)
   for cut in copy cuts {
     var tried = copy schedule
     restore(edit tried, cut, run.now())
     left = cuts_under(tried, run, forecast)
-    if left.size < cuts.size and harm(left) < harm(cuts) { (schedule, cuts) = (tried, left) }
+    if left.size < cuts.size and weighted_shortfall(left) < weighted_shortfall(cuts) {
+      (schedule, cuts) = (tried, left)
+    }
   }
 
   schedule

@@ -93,16 +93,16 @@ test "a finished shift has nothing left to plan" {
   expect planned(over, mild()) == over
 }
 
-test "no rule of thumb does less harm than the plan" {
+test "no rule of thumb has a lower weighted shortfall than the plan" {
   set_time_limit(120s)
   forecast = tripped(each(16, 26), each(Station.all), each(Fix.all))
-  harm = shortfalls.harm(shortfalls.all(planned(fresh(), forecast), forecast))
+  weighted = shortfalls.weighted_shortfall(shortfalls.all(planned(fresh(), forecast), forecast))
   for load in [60, 80, 100] {
     for power in [0, 50, 100] {
       for border in [450, 470, 500] {
         var schedule = Schedule.steady(Setting { loads: [100, load, load - 30], border })
         for edit setting in schedule.hours[28..48] { setting.power = power }
-        expect harm <= shortfalls.harm(cuts_under(schedule, fresh(), forecast))
+        expect weighted <= shortfalls.weighted_shortfall(cuts_under(schedule, fresh(), forecast))
       }
     }
   }
@@ -182,7 +182,8 @@ test "putting homes first costs the plan little by weight" {
   by_weight = propose(run, forecast)
   cuts = cuts_under(refine(run, forecast, in_force, by_weight), run, forecast)
   expect homes_short(cuts) <= homes_limit(run, forecast, in_force)
-  expect harm(cuts) * 100 <= harm(cuts_under(by_weight, run, forecast)) * 102
+  expect weighted_shortfall(cuts) * 100
+    <= weighted_shortfall(cuts_under(by_weight, run, forecast)) * 102
 }
 
 test "in a quiet hour, any plan gives way only to a better one, or to spare homes" (
@@ -213,5 +214,5 @@ test "a schedule that's kept, for being as good as the proposal, is refined too"
   slow = Schedule.steady(Setting { ..usual, border: 399 })
   proposal = Schedule.steady(Setting { ..usual, power: 99 })
   expect advice.recommend(run, mild(), slow, proposal).schedule == slow
-  expect advice.recommend(run, mild(), slow, refine(run, mild(), slow, proposal)).reductions == []
+  expect advice.recommend(run, mild(), slow, refine(run, mild(), slow, proposal)).cuts == []
 }

@@ -6,7 +6,7 @@ import ../rules/forecast { Forecast }
 import ../rules/route { kg_per_tonne }
 import ../rules/run { Run }
 import ../rules/schedule { Schedule }
-import ../rules/shortfalls { harm }
+import ../rules/shortfalls { weighted_shortfall }
 import ./making_up
 import ./planner
 import ./sliders { Trial }
@@ -63,7 +63,7 @@ fn Precedent.is_kept_by(self, plan: Plan) -> Bool {
 }
 
 fn Precedent.is_cut_by(self, plan: Plan) -> Bool {
-  @days.any(day => shortfalls.is_cut(plan.reductions, :border, day))
+  @days.any(day => shortfalls.is_cut(plan.cuts, :border, day))
 }
 
 // After bad news, no plan is as good as the old one. The `free` one then sets the limit.
@@ -76,11 +76,12 @@ fn Precedent.rank(self, plan: Plan, free: Plan) -> (Int, Bool, Int) {
     2
   }
 
-  (lapse, @is_cut_by(plan), harm(plan.reductions))
+  (lapse, @is_cut_by(plan), weighted_shortfall(plan.cuts))
 }
 
 // Whether a plan cuts homes less, or weighs at most 2% or 10 more, in the tonnes that are shown.
 fn is_about_as_good(plan: Plan, other: Plan) -> Bool {
-  most = other.shown_harm() + max(other.shown_harm() / 50, 10 * kg_per_tonne)
-  plan.homes_cut() < other.homes_cut() or plan.shown_harm() <= most
+  most =
+    other.shown_weighted_shortfall() + max(other.shown_weighted_shortfall() / 50, 10 * kg_per_tonne)
+  plan.homes_cut() < other.homes_cut() or plan.shown_weighted_shortfall() <= most
 }

@@ -26,19 +26,21 @@ test "the plan after a move keeps the rules for every plan, whether or not it ca
   var shift = tripped(each(Scenario.first_frost, Scenario.long_night), each(14, 17, 20, 22, 27, 33))
   replaced = offered(shift, none)
   if each(false, true) { shift.adopt(replaced.schedule) }
-  cut = replaced.reductions.first_where(cut => cut.customer == :border) else return
+  cut = replaced.cuts.first_where(cut => cut.customer == :border) else return
   if cut.tonnes() > shift.movable(cut.day) { return }
   expected = copy shift.forecast
   expect shift.add(:move(cut.day, cut.tonnes()))
   (run, forecast) = (shift.run, shift.forecast)
   plan = offered(shift, of(run, forecast, replaced.schedule, expected))
 
-  own = Plan(run, forecast, shift.schedule).reductions
-  expect homes_short(plan.reductions) <= homes_limit(run, forecast, shift.schedule)
-  expect harm(plan.reductions) <= harm(own) or homes_short(plan.reductions) < homes_short(own)
+  own = Plan(run, forecast, shift.schedule).cuts
+  expect homes_short(plan.cuts) <= homes_limit(run, forecast, shift.schedule)
+  expect weighted_shortfall(plan.cuts) <= weighted_shortfall(own)
+    or homes_short(plan.cuts) < homes_short(own)
   expect plainly_better_move(run, forecast, plan.schedule) == none
   expect way_to_keep_clear(run, forecast, plan.schedule) == none
-  (before, after) = (replaced.shown_harm() / 1000, plan.shown_harm() / 1000)
+  (before, after) =
+    (replaced.shown_weighted_shortfall() / 1000, plan.shown_weighted_shortfall() / 1000)
   expect after <= before + max(before / 50, 10) or plan.homes_cut() < replaced.homes_cut()
 }
 
@@ -46,7 +48,7 @@ test "a day is spared once all of its cut is moved, until its total rises or a s
   set_time_limit(120s)
   var shift = tripped(:first_frost, 27)
   replaced = offered(shift, none)
-  cut = replaced.reductions.first_where(cut => cut.customer == :border) else panic("there's a cut")
+  cut = replaced.cuts.first_where(cut => cut.customer == :border) else panic("there's a cut")
   expected = copy shift.forecast
   expect shift.add(:move(:tuesday, cut.tonnes() - 1))
   expect of(shift.run, shift.forecast, replaced.schedule, expected) == none
@@ -77,5 +79,5 @@ test "a schedule that leaves a moved day a tonne short gives way to one that doe
   fixed = copy shift.schedule
   shift.set(:border, 448, 0, 1)
   plan = advice.recommend(shift.run, shift.forecast, shift.schedule, fixed)
-  expect shortfalls.is_cut(plan.reductions, :border, :monday) == not is_moved
+  expect shortfalls.is_cut(plan.cuts, :border, :monday) == not is_moved
 }

@@ -23,9 +23,9 @@ pub fn Trial.new(run: Run, forecast: Forecast) -> Trial {
   }
 }
 
-// The schedule after a move that brings its harm under `limit`, if any does. A buyer who's told of
-// a cut has to act on it, however small it is, so a move adds to the schedule's `cuts` only if
-// every such move would.
+// The schedule after a move that brings its weighted shortfall under `limit`, if any does. A buyer
+// who's told of a cut has to act on it, however small it is, so a move adds to the schedule's
+// `cuts` only if every such move would.
 export fn better_move(
   trial: Trial,
   schedule: Schedule,
@@ -37,12 +37,13 @@ export fn better_move(
   trial.best_move(schedule, cuts, limit, (customer, day) => is_cut(cuts, customer, day)) else best
 }
 
-// The schedule after a move that lowers its harm, cuts nobody new, and ends a cut of under a tonne.
-// That's too small to count as a plain gain, but its buyer would still have to act on it.
+// The schedule after a move that lowers its weighted shortfall, cuts nobody new, and ends a cut of
+// under a tonne. That's too small to count as a plain gain, but its buyer would still have to act
+// on it.
 export fn tidying_move(trial: Trial, schedule: Schedule, cuts: List<Shortfall>) -> Schedule? {
   for small in cuts.filter(cut => cut.kg < kg_per_tonne) {
     rest = cuts.filter(cut => cut != small)
-    limit = shortfalls.harm(cuts)
+    limit = shortfalls.weighted_shortfall(cuts)
     moved = trial.best_move(schedule, cuts, limit, (customer, day) => is_cut(rest, customer, day))
     if moved is not none { return moved }
   }
@@ -51,9 +52,9 @@ export fn tidying_move(trial: Trial, schedule: Schedule, cuts: List<Shortfall>) 
 }
 
 // The schedule after a move that keeps it half a bar inside every limit, if any does so without
-// doing more harm or cutting anyone new.
+// a higher weighted shortfall or cutting anyone new.
 export fn clearing_move(trial: Trial, schedule: Schedule, cuts: List<Shortfall>) -> Schedule? {
-  limit = shortfalls.harm(cuts) + 1
+  limit = shortfalls.weighted_shortfall(cuts) + 1
   trial.best_move(
     schedule,
     cuts,
@@ -63,8 +64,8 @@ export fn clearing_move(trial: Trial, schedule: Schedule, cuts: List<Shortfall>)
   )
 }
 
-// The move that leaves the least harm. Of equal moves, the shortest is taken, and its slider goes
-// no further than it has to.
+// The move that leaves the least weighted shortfall. Of equal moves, the shortest is taken, and its
+// slider goes no further than it has to.
 pub fn Trial.best_move(
   self,
   schedule: Schedule,
@@ -81,8 +82,9 @@ pub fn Trial.best_move(
       for value in nearest_first(control, schedule.hours[@now].get(control)) {
         var moved = copy schedule
         for edit setting in moved.hours[@now..until] { setting.set(control, value) }
-        harm = @harm_under(moved, limit, homes, may_cut, needs_room: needs_room) else continue
-        if is_allowed(moved) { (best, limit) = (some(moved), harm) }
+        weighted = @weighted_shortfall_under(moved, limit, homes, may_cut, needs_room: needs_room)
+          else continue
+        if is_allowed(moved) { (best, limit) = (some(moved), weighted) }
       }
     }
   }
@@ -98,13 +100,13 @@ fn nearest_first(control: Control, present: Int) -> List<Int> {
 
 // Whether a schedule cuts homes by no more than so many tonnes.
 pub fn Trial.spares_homes(self, schedule: Schedule, most: Int) -> Bool {
-  @harm_under(schedule, Int.max_value(), most, (_, _) => true) is not none
+  @weighted_shortfall_under(schedule, Int.max_value(), most, (_, _) => true) is not none
 }
 
-// The harm that's still to come under a schedule, or none as soon as it's sure to reach `limit`,
-// cuts homes by more than `homes` tonnes, makes a cut that it may not, or lacks the room that it
-// needs.
-fn Trial.harm_under(
+// The weighted shortfall that's still to come under a schedule, or none as soon as it's sure to
+// reach `limit`, cuts homes by more than `homes` tonnes, makes a cut that it may not, or lacks the
+// room that it needs.
+fn Trial.weighted_shortfall_under(
   self,
   schedule: Schedule,
   limit: Int,
@@ -115,10 +117,10 @@ fn Trial.harm_under(
   // Until an hour has been run, it counts for the least that it could come to.
   var least = [0; shift_hours]
   for hour in @now..shift_hours { least[hour] = weighed(@withheld(schedule, hour)) }
-  var harm = least.sum(), owed = copy @owed, homes_missed = 0
+  var weighted = least.sum(), owed = copy @owed, homes_missed = 0
   var line = Line.holding(@gas) else panic("a trial starts from a real line")
   for hour in @now..shift_hours {
-    if harm >= limit { break }
+    if weighted >= limit { break }
     (day, conditions) = (day_of(hour), @hours[hour])
     reading = conditions.run(line, schedule.hours[hour], owed[Int(day)])
     delivered = reading.flows.delivered
@@ -134,10 +136,10 @@ fn Trial.harm_under(
     homes_missed += missed.homes
     if homes_missed > homes * kg_per_tonne { return none }
     if Customer.all.any(it => missed.of(it) > 0 and not may_cut(it, day)) { return none }
-    harm += weighed(missed) - least[hour]
+    weighted += weighed(missed) - least[hour]
   }
 
-  if harm < limit { harm } else { none }
+  if weighted < limit { weighted } else { none }
 }
 
 // The gas that falls due in an hour and that a schedule doesn't even offer. It's missed however

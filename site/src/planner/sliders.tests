@@ -7,7 +7,7 @@ import ../rules/shift { Shift }
 
 type Step = wait(u8) | bring_about(Event) | set(Control, u16, from: Time, until: Time)
 
-test "a trial finds just the harm that a full projection does, and gives up only at its limit" (
+test "a trial finds just the weighted shortfall that a full projection does, and gives up only at its limit" (
   scenario: Scenario,
   steps: List<Step>,
 ) {
@@ -21,16 +21,17 @@ test "a trial finds just the harm that a full projection does, and gives up only
   }
 
   plan = Plan(shift.run, shift.forecast, shift.schedule)
-  (harm, homes) = (shortfalls.harm(plan.reductions), plan.homes_cut())
+  (weighted, homes) = (shortfalls.weighted_shortfall(plan.cuts), plan.homes_cut())
   trial = Trial(shift.run, shift.forecast)
-  expect trial.harm_under(shift.schedule, harm + 1, homes, (_, _) => true) == harm
-  expect trial.harm_under(shift.schedule, harm, homes, (_, _) => true) is none
+  expect trial.weighted_shortfall_under(shift.schedule, weighted + 1, homes, (_, _) => true)
+    == weighted
+  expect trial.weighted_shortfall_under(shift.schedule, weighted, homes, (_, _) => true) is none
   expect trial.spares_homes(shift.schedule, homes)
   expect homes == 0 or not trial.spares_homes(shift.schedule, homes - 1)
 }
 
 fn improved(run: Run, schedule: Schedule, limit: Int) -> Schedule? {
-  better_move(Trial(run, mild()), schedule, Plan(run, mild(), schedule).reductions, limit)
+  better_move(Trial(run, mild()), schedule, Plan(run, mild(), schedule).cuts, limit)
 }
 
 test "the best move is the shortest and smallest of those that serve everyone" {

@@ -8,19 +8,19 @@ import ./reserves { Reserve, deficit }
 import ./route { Customer, Section }
 import ./run { Run }
 import ./schedule { Schedule, Setting }
-import ./shortfalls { Shortfall, harm, has_no_repeats, is_cut, is_exact, is_told }
+import ./shortfalls { Shortfall, has_no_repeats, is_cut, is_exact, is_told, weighted_shortfall }
 
 // A schedule, where it leads, and the deliveries that it reduces in the hours still to come.
 pub type Plan {
   pub readonly schedule: Schedule,
   pub readonly projection: Run,
-  pub readonly reductions: List<Shortfall>,
+  pub readonly cuts: List<Shortfall>,
 }
   claim @projection.now() == shift_hours
-  claim every cut in @reductions { cut.kg > 0 }
+  claim every cut in @cuts { cut.kg > 0 }
 
 spec fn is_truthful(plan: Plan, run: Run, forecast: Forecast) -> Bool {
-  (cuts, projection) = (plan.reductions, plan.projection)
+  (cuts, projection) = (plan.cuts, plan.projection)
 
   // The projection is that of the plan's own schedule. Each of its hours holds a Line, and no Line
   // has a pressure outside its limits.
@@ -42,39 +42,39 @@ pub fn Plan.new(run: Run, forecast: Forecast, schedule: Schedule) -> Plan {
   claim result.schedule == schedule and is_truthful(result, run, forecast)
 
   projection = run.project(forecast, schedule)
-  Plan { schedule, projection, reductions: shortfalls.all(projection, forecast, since: run.now()) }
+  Plan { schedule, projection, cuts: shortfalls.all(projection, forecast, since: run.now()) }
 }
 
 // The kilograms of fuel that the plan burns beyond what `run` already has.
 pub fn Plan.fuel_after(self, run: Run) -> Int { @projection.totals().burned - run.totals().burned }
 
 pub fn Plan.homes_cut(self) -> Int {
-  spec kg = @reductions.filter(cut => cut.customer == :homes).sum(cut => cut.kg)
+  spec kg = @cuts.filter(cut => cut.customer == :homes).sum(cut => cut.kg)
   claim (result - 1) * 1000 < kg <= result * 1000
 
-  shortfalls.homes_tonnes(@reductions)
+  shortfalls.homes_tonnes(@cuts)
 }
 
 // Whether the plan cuts a customer only on days when another does.
 pub fn Plan.cuts_nobody_new(self, other: Plan) -> Bool {
-  @reductions.all(cut => is_cut(other.reductions, cut.customer, cut.day))
+  @cuts.all(cut => is_cut(other.cuts, cut.customer, cut.day))
 }
 
-// The harm of the cuts as they're shown, rounded up.
-pub fn Plan.shown_harm(self) -> Int {
-  @reductions.sum(cut => cut.tonnes() * route.kg_per_tonne * cut.customer.weight)
+// The weighted shortfall of the cuts as they're shown, rounded up.
+pub fn Plan.shown_weighted_shortfall(self) -> Int {
+  @cuts.sum(cut => cut.tonnes() * route.kg_per_tonne * cut.customer.weight)
 }
 
-// A schedule that does less harm than this is plainly better: it serves everyone, or saves more
-// than 2% and more than 10 tonnes. That's counted from the cuts as they're shown, rounded up, since
-// those are what a dispatcher compares.
-pub fn Plan.harm_to_beat(self) -> Int {
-  claim result <= harm(@reductions)
+// A schedule whose weighted shortfall is under this is plainly better: it serves everyone, or saves
+// more than 2% and more than 10 tonnes. That's counted from the cuts as they're shown, rounded up,
+// since those are what a dispatcher compares.
+pub fn Plan.weighted_shortfall_to_beat(self) -> Int {
+  claim result <= weighted_shortfall(@cuts)
 
-  min(harm(@reductions), max(1, plainly_under(@shown_harm())))
+  min(weighted_shortfall(@cuts), max(1, plainly_under(@shown_weighted_shortfall())))
 }
 
-fn plainly_under(harm_kg: Int) -> Int { harm_kg - max(harm_kg / 50, 10 * route.kg_per_tonne) }
+fn plainly_under(kg: Int) -> Int { kg - max(kg / 50, 10 * route.kg_per_tonne) }
 
 // Whether every section is at least half a bar inside both of its limits.
 spec fn is_clear(line: Line) -> Bool {
@@ -109,7 +109,7 @@ pub fn past_clearance(line: Line) -> Int {
 // Whether a plan runs no closer to the limits than another, or else saves a delivery by it.
 spec fn earns_its_crowding(plan: Plan, other: Plan, now: Time) -> Bool {
   crowding(plan.projection, now) <= crowding(other.projection, now)
-    or harm(plan.reductions) < harm(other.reductions)
+    or weighted_shortfall(plan.cuts) < weighted_shortfall(other.cuts)
 }
 
 // The most that a plan may take from homes: no more than the schedule in force would, and no more
@@ -156,11 +156,12 @@ pub fn recommend(run: Run, forecast: Forecast, current: Schedule, proposed: Sche
   // Homes come first, and each claim that follows gives way only to this one.
   claim result.homes_cut() <= limit
 
-  // Taking the advice never does the customers more harm than ignoring it.
-  claim harm(result.reductions) <= harm(own.reductions) or own.homes_cut() > limit
+  // Taking the advice never brings a higher weighted shortfall than ignoring it.
+  claim weighted_shortfall(result.cuts) <= weighted_shortfall(own.cuts) or own.homes_cut() > limit
 
   // A proposal that's plainly better is never turned down.
-  claim harm(offer.reductions) >= result.harm_to_beat() or offer.homes_cut() > limit
+  claim weighted_shortfall(offer.cuts) >= result.weighted_shortfall_to_beat()
+    or offer.homes_cut() > limit
 
   // It runs closer to the limits than either schedule would only if that saves a delivery.
   claim earns_its_crowding(result, own, run.now()) or own.homes_cut() > limit
@@ -177,9 +178,10 @@ pub fn recommend(run: Run, forecast: Forecast, current: Schedule, proposed: Sche
 // A buyer who has agreed to one move would have to agree to another, so any gain is enough for
 // that.
 fn ends_a_second_cut(kept: Plan, changed: Plan, forecast: Forecast) -> Bool {
-  harm(changed.reductions) < harm(kept.reductions) and forecast.border.moved_from.any(day => {
-    is_cut(kept.reductions, :border, day) and not is_cut(changed.reductions, :border, day)
-  })
+  weighted_shortfall(changed.cuts) < weighted_shortfall(kept.cuts)
+    and forecast.border.moved_from.any(day => {
+      is_cut(kept.cuts, :border, day) and not is_cut(changed.cuts, :border, day)
+    })
 }
 
 // What's proposed with no reserve, and what's proposed to keep it.
@@ -212,12 +214,13 @@ pub fn advise(
   // So homes still come first, and customers are still no worse off for taking the advice.
   spec limit = homes_limit(run, forecast, current)
   claim result.homes_cut() <= limit
-  claim harm(result.reductions) <= harm(mine.reductions) or mine.homes_cut() > limit
+  claim weighted_shortfall(result.cuts) <= weighted_shortfall(mine.cuts) or mine.homes_cut() > limit
 
   // Nor does it cost any of the half bar, in all or in an hour that would have been clear.
   claim earns_its_crowding(result, without, now)
   claim earns_its_crowding(result, mine, now) or mine.homes_cut() > limit
-  claim keeps_its_room(result, without, now) or harm(result.reductions) < harm(without.reductions)
+  claim keeps_its_room(result, without, now)
+    or weighted_shortfall(result.cuts) < weighted_shortfall(without.cuts)
 
   // The border's gas isn't put off for it.
   claim sends_no_later(result, without, now)
@@ -240,14 +243,14 @@ pub fn advise(
 spec fn is_no_nearer(passed: Plan, chosen: Plan, plain: Plan, reserve: Reserve, now: Time) -> Bool {
   deficit(chosen.projection, reserve, now) <= deficit(passed.projection, reserve, now)
     or not passed.can_stand_in(plain, now)
-    or harm(chosen.reductions) < harm(passed.reductions)
+    or weighted_shortfall(chosen.cuts) < weighted_shortfall(passed.cuts)
     or crowding(chosen.projection, now) < crowding(passed.projection, now)
 }
 
 // Whether a plan cuts each customer, on each day, by no more than the plain one does.
 spec fn cuts_no_more(plan: Plan, plain: Plan) -> Bool {
-  every cut in plan.reductions {
-    any other in plain.reductions {
+  every cut in plan.cuts {
+    any other in plain.cuts {
       other.customer == cut.customer and other.day == cut.day and cut.kg <= other.kg
     }
   }
@@ -277,21 +280,23 @@ pub fn Plan.can_stand_in(self, plain: Plan, now: Time) -> Bool {
   claim result
     == (cuts_no_more(self, plain)
       and @homes_cut() <= plain.homes_cut()
-      and harm(@reductions) <= harm(plain.reductions)
+      and weighted_shortfall(@cuts) <= weighted_shortfall(plain.cuts)
       and sends_no_later(self, plain, now)
-      and (harm(@reductions) < plain.harm_to_beat()
+      and (weighted_shortfall(@cuts) < plain.weighted_shortfall_to_beat()
         or (keeps_its_room(self, plain, now)
           and crowding(@projection, now) <= crowding(plain.projection, now))))
 
-  is_covered = @reductions.all(cut => plain.reductions.any(other => {
+  is_covered = @cuts.all(cut => plain.cuts.any(other => {
     other.customer == cut.customer and other.day == cut.day and cut.kg <= other.kg
   }))
 
   if not is_covered or @homes_cut() > plain.homes_cut() { return false }
-  if harm(@reductions) > harm(plain.reductions) or @puts_off_border(plain, now) { return false }
+  if weighted_shortfall(@cuts) > weighted_shortfall(plain.cuts) or @puts_off_border(plain, now) {
+    return false
+  }
 
   // As ever, the half bar may be spent on a delivery.
-  if harm(@reductions) < plain.harm_to_beat() { return true }
+  if weighted_shortfall(@cuts) < plain.weighted_shortfall_to_beat() { return true }
   not @loses_room(plain, now) and crowding(@projection, now) <= crowding(plain.projection, now)
 }
 
@@ -318,24 +323,24 @@ fn Plan.loses_room(self, plain: Plan, now: Time) -> Bool {
 
 // Whether to leave the plan that's being followed for a new one, in an hour with no news.
 pub fn is_worth_a_quiet_change(followed: Plan, anew: Plan) -> Bool {
-  spec before = harm(followed.reductions)
-  spec saved = before - harm(anew.reductions)
+  spec before = weighted_shortfall(followed.cuts)
+  spec saved = before - weighted_shortfall(anew.cuts)
   claim if result {
-    anew.reductions.is_empty() or (saved > 10_000 and 100 * saved > 2 * before)
+    anew.cuts.is_empty() or (saved > 10_000 and 100 * saved > 2 * before)
   }
 
   // Homes lose no more, and nobody hears of a cut on a day that had none.
   claim if result { anew.homes_cut() <= followed.homes_cut() }
   claim if result {
-    every new in anew.reductions {
-      any cut in followed.reductions { cut.customer == new.customer and cut.day == new.day }
+    every new in anew.cuts {
+      any cut in followed.cuts { cut.customer == new.customer and cut.day == new.day }
     }
   }
 
   if anew.homes_cut() > followed.homes_cut() or not anew.cuts_nobody_new(followed) { return false }
-  if anew.reductions.is_empty() { return not followed.reductions.is_empty() }
-  harm(anew.reductions) < plainly_under(harm(followed.reductions))
-    and anew.shown_harm() < plainly_under(followed.shown_harm())
+  if anew.cuts.is_empty() { return not followed.cuts.is_empty() }
+  weighted_shortfall(anew.cuts) < plainly_under(weighted_shortfall(followed.cuts))
+    and anew.shown_weighted_shortfall() < plainly_under(followed.shown_weighted_shortfall())
 }
 
 // Unless a plan is plainly better, further from the limits or nearer to the reserve, the dispatcher
@@ -343,9 +348,9 @@ pub fn is_worth_a_quiet_change(followed: Plan, anew: Plan) -> Bool {
 pub const least_gain = 10
 
 pub fn is_worth_changing(kept: Plan, changed: Plan, now: Time, reserve: Reserve = 0) -> Bool {
-  saved = harm(kept.reductions) - harm(changed.reductions)
+  saved = weighted_shortfall(kept.cuts) - weighted_shortfall(changed.cuts)
   if saved < 0 { return false }
-  if harm(changed.reductions) < kept.harm_to_beat() { return true }
+  if weighted_shortfall(changed.cuts) < kept.weighted_shortfall_to_beat() { return true }
   eased = crowding(kept.projection, now) - crowding(changed.projection, now)
   if eased > 0 { return true }
   if eased < 0 and saved == 0 { return false }

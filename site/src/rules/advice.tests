@@ -8,7 +8,7 @@ fn steady(setting: Setting) -> Schedule { Schedule.steady(setting) }
 test "a proposal that ends a shortfall is recommended, however small that is" {
   current = steady(Setting { ..usual, power: 99 })
   plan = recommend(after(71, mild(), usual), mild(), current, steady(usual))
-  expect plan.reductions == []
+  expect plan.cuts == []
   expect plan.schedule.hours[70].power == 99 and plan.schedule.hours[71].power == 100
 }
 
@@ -30,7 +30,7 @@ test "a proposal is recommended for its fuel only if it saves enough" {
 test "a plan names what's still to be missed, and not what has been" {
   slow = Setting { ..usual, border: 390 }
   plan = recommend(after(24, mild(), slow), mild(), steady(slow), steady(slow))
-  expect plan.reductions.map(cut => (cut.day.name, cut.kg))
+  expect plan.cuts.map(cut => (cut.day.name, cut.kg))
     == [("tuesday", 240_000), ("wednesday", 240_000)]
 }
 
@@ -39,7 +39,7 @@ test "a schedule that ends within half a bar of a floor gives way, however littl
   clear = Setting { ..usual, loads: [80, 45, 19] }
   close = Setting { ..usual, loads: [80, 45, 15] }
   run = after(71, mild(), clear)
-  expect Plan(run, mild(), steady(close)).reductions == []
+  expect Plan(run, mild(), steady(close)).cuts == []
   expect recommend(run, mild(), steady(close), steady(clear)).schedule.hours[71] == clear
   expect recommend(run, mild(), steady(clear), steady(close)).schedule.hours[71] == clear
 }

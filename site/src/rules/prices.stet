@@ -30,9 +30,9 @@ fn over(value: F64, most: F64, weight: F64) -> Cost {
 }
 
 // A tonne that isn't delivered costs far more than the fuel that would have moved it.
-pub const fuel_per_harm = 2
+pub const fuel_per_weighted_tonne = 2
 
-pub fn per_tonne_short(customer: Customer) -> F64 { F64(fuel_per_harm * customer.weight) }
+pub fn per_tonne_short(customer: Customer) -> F64 { F64(fuel_per_weighted_tonne * customer.weight) }
 
 // An hour that's spent close to the floor.
 pub fn thin_cushion(section: Section, pressure: F64) -> Cost {
@@ -50,7 +50,8 @@ pub fn near_limit(section: Section, pressure: F64, aim: F64, firmness: F64) -> C
 }
 
 // Ending a day with tonnes still owed at the border, or with too many sent. The price's sharp
-// corner is rounded off, on the side of too many, where the border's valve closes and does no harm.
+// corner is rounded off, on the side of too many, where the border's valve closes and nothing is
+// lost.
 pub fn border_total(owed: F64, firmness: F64) -> Cost {
   price = per_tonne_short(:border)
   rounding = 3.0 / firmness

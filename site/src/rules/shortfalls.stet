@@ -158,8 +158,9 @@ pub fn homes_tonnes(shortfalls: [Shortfall]) -> Int {
   homes.sum(cut => cut.kg).ceil_div(route.kg_per_tonne)
 }
 
-// One number for how bad some shortfalls are, by which two schedules can be compared.
-pub fn harm(shortfalls: [Shortfall]) -> Int {
+// One number for how bad some cuts are, in weighted kilograms, by which two schedules can be
+// compared.
+pub fn weighted_shortfall(shortfalls: [Shortfall]) -> Int {
   claim result == shortfalls.sum(cut => match cut.customer {
     :homes => 10 * cut.kg
     :border => 3 * cut.kg

@@ -1,7 +1,7 @@
 import test_tabs { BrowserTab, css, wait }
 import ../page_steps {
-  begin, cut_to, log, number_in, run_hours, saved_shift, set_reserve, slide, switch, text_of,
-  weighted_shortfall, work_hours,
+  begin, cut_to, listed_weighted_shortfall, log, number_in, run_hours, saved_shift, set_reserve,
+  slide, switch, text_of, work_hours,
 }
 import ../planner/benchmarks
 import ../planner/plan_checks { plainly_better_move }
@@ -102,7 +102,7 @@ test "a small cut that has been moved doesn't come back" {
   tab.click(switch)
   run_hours(tab, 35)
   tab.click("Send 5 t on Wednesday")
-  expect spares_homes_and_tuesdays_total(tab) and weighted_shortfall(tab) <= 224
+  expect spares_homes_and_tuesdays_total(tab) and listed_weighted_shortfall(tab) <= 224
   run_hours(tab, 5)
   tab.click("Repair the main unit")
   run_hours(tab, 32)
@@ -117,7 +117,7 @@ test "a large cut that has been moved doesn't come back before midnight" {
   tab.click(switch)
   run_hours(tab, 40)
   for label in ["Start the spare unit", "Send 798 t on Wednesday"] { tab.click(label) }
-  expect spares_homes_and_tuesdays_total(tab) and weighted_shortfall(tab) <= 3950
+  expect spares_homes_and_tuesdays_total(tab) and listed_weighted_shortfall(tab) <= 3950
   run_hours(tab, 8)
   expect log(tab).has("Tuesday’s border total was met.")
 }
@@ -131,7 +131,7 @@ test "a cut that has been moved doesn't come back with the switch off, nor with 
     tab.click(label)
   }
 
-  expect spares_homes_and_tuesdays_total(tab) and weighted_shortfall(tab) <= 4200
+  expect spares_homes_and_tuesdays_total(tab) and listed_weighted_shortfall(tab) <= 4200
   before = text_of(tab, ".recommendation")
   tab.reload()
   expect text_of(tab, ".recommendation") == before
@@ -166,9 +166,9 @@ test "whenever a whole cut is moved, the new plan spares that day and is hardly 
   work_hours(tab, hour, [:repair, :repair])
   for label in ["Trip", "Trip Ashby", "Repair the main unit"] { tab.click(label) }
   (button, span) = whole_move(tab) else panic("there should be a whole cut to move")
-  (homes, weight) = (cut_to(tab, "Homes"), weighted_shortfall(tab))
+  (homes, weight) = (cut_to(tab, "Homes"), listed_weighted_shortfall(tab))
   tab.click(button)
-  (new_homes, new_weight) = (cut_to(tab, "Homes"), weighted_shortfall(tab))
+  (new_homes, new_weight) = (cut_to(tab, "Homes"), listed_weighted_shortfall(tab))
   expect new_homes < homes or new_weight <= weight + max(weight / 50, 10)
 
   // Nor is the cut brought back by a reload, by another reserve or by following the plan.

@@ -27,7 +27,7 @@ pub view Recommendation() {
         </li>
       }
     </ol>
-    <Reductions cuts={desk.plan.reductions}/>
+    <Cuts cuts={desk.plan.cuts}/>
     if desk.shift.reserve > 0 { <Keeping reserve={desk.shift.reserve}/> }
     if desk.is_on_plan {
       <p class="adopted"><Icon name={icons.check}/>"Your schedule follows this plan."</p>
@@ -60,7 +60,7 @@ fn headline(phase: Phase) -> Text {
   "{order} until {stamp(phase.until)}"
 }
 
-view Reductions(cuts: [Shortfall]) {
+view Cuts(cuts: [Shortfall]) {
   if cuts.is_empty() {
     <p class="verdict">
       "It keeps every pressure within limits, and meets every delivery still to come."
@@ -115,7 +115,7 @@ view Keeping(reserve: Reserve) {
 
 // What's still to be missed and burned under a plan.
 view Outcome(label: Str, plan: Plan, ...div) {
-  short = shortfalls.total_tonnes(plan.reductions)
+  short = shortfalls.total_tonnes(plan.cuts)
   fuel = plan.fuel_after(desk.shift.run)
 
   <div ...>

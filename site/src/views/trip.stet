@@ -40,7 +40,7 @@ view Choice(station: Station, fix: Fix) {
     <p class="promise">
       "{station.label} is {news.promise(@forecast.recovery(station, @run.now()))}"
     </p>
-    <Cost cuts={@plan.reductions} fuel={@plan.fuel_after(@run)}/>
+    <Cost cuts={@plan.cuts} fuel={@plan.fuel_after(@run)}/>
   </div>
 }
 

@@ -105,7 +105,7 @@ fn figures_for(mishap: Mishap) -> List<Figures> {
     forecast = mended(mishap, fix)
     proposal = guarding.refine(run, forecast, current, planner.propose(run, forecast), reserve)
     plan = advice.advise(run, forecast, current, proposal, reserve)
-    Figures { cuts: plan.reductions, fuel: plan.fuel_after(run) }
+    Figures { cuts: plan.cuts, fuel: plan.fuel_after(run) }
   })
 }
 
