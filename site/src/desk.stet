@@ -28,8 +28,8 @@ live record = replay.Record {
   ..replay.record(@shift, is_automatic: @stays_automatic),
   schedule: if @stays_automatic and @has_advice { @plan.schedule } else { @shift.schedule },
   is_following: @is_following and @is_unedited,
-  unreserved: if @proposal.plain == @proposal.guarded { none } else { @proposal.plain },
-  proposed: if @has_moved { @proposal.plain } else { none },
+  unreserved: if @proposal.unreserved == @proposal.guarded { none } else { @proposal.unreserved },
+  unreserved_after_move: if @has_moved { @proposal.unreserved } else { none },
 }
 
 live has_moved = not @shift.forecast.border.days_moved_from(@shift.now()).is_empty()
@@ -66,14 +66,14 @@ fn opening_proposal() -> Proposal {
   (run, forecast, current) = (@shift.run, @shift.forecast, @shift.schedule)
   if forecast.awaiting_fix() is not none { return Proposal.just(current) }
   if @is_automatic and advice.yardstick(run, forecast, current).schedule == current {
-    return Proposal { plain: @saved.value.unreserved else current, guarded: current }
+    return Proposal { unreserved: @saved.value.unreserved else current, guarded: current }
   }
 
   if @followed_plan is not none {
     return guarding.refresh(run, forecast, current, @shift.reserve)
   }
 
-  draft = @saved.value.proposed else planner.propose(run, forecast)
+  draft = @saved.value.unreserved_after_move else planner.propose(run, forecast)
   refined(draft, draft, forecast)
 }
 
@@ -143,8 +143,8 @@ pub fn advance() {
   has_strayed = @shift.schedule.hours[hour] != standing.guarded.hours[hour]
   if has_strayed or @shift.forecast != expected { return replan(standing.guarded, expected) }
   if was_following and not @shift.has_news() { return refresh(standing.guarded) }
-  draft = planner.redraft(@shift.run, @shift.forecast, standing.plain)
-  if draft != standing.plain or @shift.has_news() {
+  draft = planner.redraft(@shift.run, @shift.forecast, standing.unreserved)
+  if draft != standing.unreserved or @shift.has_news() {
     return reconsider(draft, standing.guarded, expected)
   }
 
@@ -182,8 +182,8 @@ fn reconsider(draft: Schedule, replaced: Schedule, expected: Forecast) {
 fn reconsider_own() {
   own = @shift.schedule
   if @is_on_plan
-      or advice.recommend(@shift.run, @shift.forecast, own, @proposal.plain).schedule == own {
-    reconsider(if @shift.reserve > 0 { own } else { @proposal.plain }, own, @shift.forecast)
+      or advice.recommend(@shift.run, @shift.forecast, own, @proposal.unreserved).schedule == own {
+    reconsider(if @shift.reserve > 0 { own } else { @proposal.unreserved }, own, @shift.forecast)
   }
 }
 

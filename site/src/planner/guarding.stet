@@ -22,13 +22,13 @@ pub fn refine(
 ) -> Proposal {
   refined = precedents.refine(run, forecast, current, draft, precedent)
   if reserve == 0 and not is_released { return Proposal.just(refined) }
-  plain = advice.recommend(run, forecast, current, refined)
+  unreserved = advice.recommend(run, forecast, current, refined)
   if advice.recommend(run, forecast, current, draft).schedule != current {
-    return guarded(plain, run, forecast, current, reserve)
+    return guarded(unreserved, run, forecast, current, reserve)
   }
 
   // The draft was no better, so the plan comes from the schedule in force.
-  lean = packing.unpacked(plain, run, forecast)
+  lean = packing.unpacked(unreserved, run, forecast)
   if reserve > 0 { return guarded(lean, run, forecast, current, reserve) }
   Proposal.just(precedents.refine(run, forecast, current, lean.schedule, precedent))
 }
@@ -37,55 +37,59 @@ pub fn refine(
 pub fn refresh(run: Run, forecast: Forecast, followed: Schedule, reserve: Reserve) -> Proposal {
   refreshed = planner.refresh(run, forecast, followed)
   if reserve == 0 or refreshed == followed { return Proposal.just(refreshed) }
-  plain = packing.unpacked(advice.recommend(run, forecast, followed, refreshed), run, forecast)
-  guarded(plain, run, forecast, followed, reserve)
+  unreserved = packing.unpacked(advice.recommend(run, forecast, followed, refreshed), run, forecast)
+  guarded(unreserved, run, forecast, followed, reserve)
 }
 
 // The plan with no reserve, whose fuel a proposal's is set beside. Where the proposal has no such
 // plan of its own, as in a quiet hour, it's made now.
-pub fn unreserved(run: Run, forecast: Forecast, proposal: Proposal, reserve: Reserve) -> Plan {
-  plain = Plan(run, forecast, proposal.plain)
-  if proposal.plain != proposal.guarded { return plain }
-  anew = advice.recommend(run, forecast, plain.schedule, planner.propose(run, forecast))
-  lean = if anew.schedule == plain.schedule { packing.unpacked(plain, run, forecast) } else { anew }
+pub fn unreserved_plan(run: Run, forecast: Forecast, proposal: Proposal, reserve: Reserve) -> Plan {
+  unreserved = Plan(run, forecast, proposal.unreserved)
+  if proposal.unreserved != proposal.guarded { return unreserved }
+  anew = advice.recommend(run, forecast, unreserved.schedule, planner.propose(run, forecast))
+  lean = if anew.schedule == unreserved.schedule {
+    packing.unpacked(unreserved, run, forecast)
+  } else {
+    anew
+  }
 
   // If that keeps the reserve too, whatever it saves has nothing to do with one.
-  if deficit(lean.projection, reserve, run.now()) == 0 { plain } else { lean }
+  if deficit(lean.projection, reserve, run.now()) == 0 { unreserved } else { lean }
 }
 
 fn guarded(
-  plain: Plan,
+  unreserved: Plan,
   run: Run,
   forecast: Forecast,
   current: Schedule,
   reserve: Reserve,
 ) -> Proposal {
   now = run.now()
-  var best = copy plain
-  if deficit(plain.projection, reserve, now) > 0 {
-    best = packing.nearest(plain, plain, run, forecast, reserve)
+  var best = copy unreserved
+  if deficit(unreserved.projection, reserve, now) > 0 {
+    best = packing.nearest(unreserved, unreserved, run, forecast, reserve)
 
     // A schedule that was made for a larger reserve can be a few tonnes nearer to this one. It
     // would then stand as the plan, with all of its fuel.
     own = Plan(run, forecast, current)
     is_nearer = deficit(own.projection, reserve, now) < deficit(best.projection, reserve, now)
-    if is_nearer and own.can_stand_in(plain, now) {
-      best = packing.nearest(own, plain, run, forecast, reserve)
+    if is_nearer and own.can_stand_in(unreserved, now) {
+      best = packing.nearest(own, unreserved, run, forecast, reserve)
     }
   }
 
   // What's spent on a customer is built again, and deliveries then have the last word.
-  if spent(best, plain, run, forecast) is some(served) {
+  if spent(best, unreserved, run, forecast) is some(served) {
     rebuilt = packing.nearest(served, served, run, forecast, reserve)
-    best = if rebuilt.can_stand_in(plain, now) {
-      spent(rebuilt, plain, run, forecast) else rebuilt
+    best = if rebuilt.can_stand_in(unreserved, now) {
+      spent(rebuilt, unreserved, run, forecast) else rebuilt
     } else {
       served
     }
   }
 
   // Whichever schedule is chosen is the one that a dispatcher then follows.
-  proposal = Proposal { plain: plain.schedule, guarded: best.schedule }
+  proposal = Proposal { unreserved: unreserved.schedule, guarded: best.schedule }
   Proposal {
     ..proposal,
     guarded: advice.advise(run, forecast, current, proposal, reserve).schedule,
@@ -93,16 +97,18 @@ fn guarded(
 }
 
 // The gas that a plan has gained may serve a customer. This makes each slider move that plainly
-// does, for as long as the plan still stands in for `plain`. It's none if there's no such move.
-fn spent(plan: Plan, plain: Plan, run: Run, forecast: Forecast) -> Plan? {
-  if plan.schedule == plain.schedule { return none }
+// does, for as long as the plan still stands in for `unreserved`. It's none if there's no such
+// move.
+fn spent(plan: Plan, unreserved: Plan, run: Run, forecast: Forecast) -> Plan? {
+  if plan.schedule == unreserved.schedule { return none }
   trial = Trial(run, forecast)
   var best = copy plan
   loop {
     limit = best.weighted_shortfall_to_beat()
-    moved = loads.serving_move(trial, best.schedule, best.cuts, limit, plain.schedule) else break
+    moved =
+      loads.serving_move(trial, best.schedule, best.cuts, limit, unreserved.schedule) else break
     served = Plan(run, forecast, moved)
-    if not served.can_stand_in(plain, run.now()) { break }
+    if not served.can_stand_in(unreserved, run.now()) { break }
     best = served
   }
 

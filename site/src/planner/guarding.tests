@@ -43,13 +43,13 @@ fn troubled(trouble: Trouble) -> Shift {
 
 // A move of one slider, by tens, that plainly betters a plan's cuts and can still stand in for the
 // plan with no reserve.
-fn serving_move(shift: Shift, plan: Plan, plain: Plan) -> Text? {
+fn serving_move(shift: Shift, plan: Plan, unreserved: Plan) -> Text? {
   if plan.cuts == [] { return none }
   find_slider_move(plan.schedule, shift.now(), Control.all, 10, moved => {
     tried = Plan(shift.run, shift.forecast, moved)
     shortfalls.weighted_shortfall(tried.cuts) < plan.weighted_shortfall_to_beat()
       and tried.homes_cut() <= plan.homes_cut()
-      and tried.can_stand_in(plain, shift.now())
+      and tried.can_stand_in(unreserved, shift.now())
   })
 }
 
@@ -59,14 +59,15 @@ test "a reserve costs no delivery, nor the half bar, beside the plan that's made
 ) {
   set_time_limit(10m)
   shift = troubled(trouble)
-  (plain, plan) = (offered(shift, 0), offered(shift, reserve))
-  expect cuts_no_more(plan, plain.cuts)
-  expect serving_move(shift, plan, plain) == none
-  if plan.cuts != plain.cuts { return }
-  expect lack(plan.projection, reserve, shift.now()) <= lack(plain.projection, reserve, shift.now())
+  (unreserved, plan) = (offered(shift, 0), offered(shift, reserve))
+  expect cuts_no_more(plan, unreserved.cuts)
+  expect serving_move(shift, plan, unreserved) == none
+  if plan.cuts != unreserved.cuts { return }
+  expect lack(plan.projection, reserve, shift.now())
+    <= lack(unreserved.projection, reserve, shift.now())
   for hour in shift.now()..72 {
     expect has_room(plan.projection.readings[hour].line)
-      or not has_room(plain.projection.readings[hour].line)
+      or not has_room(unreserved.projection.readings[hour].line)
   }
 }
 

@@ -75,9 +75,9 @@ fn distance(line: Line, pressures: Vector) -> Int {
   })
 }
 
-// A schedule's tally beside the plain plan's. `excess` is the kilograms by which it does worse in
-// what outranks the reserve, and `withheld` is the part of those that customers get late or never.
-// `deficit` is the tonnes by which its hours end under the reserve.
+// A schedule's tally beside the unreserved plan's. `excess` is the kilograms by which it does worse
+// in what outranks the reserve, and `withheld` is the part of those that customers get late or
+// never. `deficit` is the tonnes by which its hours end under the reserve.
 data Score { tally: Tally, excess: Int = 0, withheld: Int = 0, deficit: Int = 0 }
 
 // In kilograms under the reserve, if one of excess is worth `price` of those.
@@ -89,33 +89,33 @@ fn Score.beats(self, other: Score, price: Int) -> Bool {
     and (@excess, @tally.crowding) <= (other.excess, other.tally.crowding)
 }
 
-// `plain` has the plain plan's tally at the end of each hour to come.
-data Judge { trial: Trial, plain: List<Tally>, reserve: Reserve }
+// `unreserved` has the unreserved plan's tally at the end of each hour to come.
+data Judge { trial: Trial, unreserved: List<Tally>, reserve: Reserve }
 
-fn Judge.new(trial: Trial, plain: Schedule, reserve: Reserve) -> Judge {
+fn Judge.new(trial: Trial, unreserved: Schedule, reserve: Reserve) -> Judge {
   var tally = opening(trial), tallies = List<Tally>()
   for hour in trial.now..shift_hours {
-    tally.run(trial, hour, plain.hours[hour])
+    tally.run(trial, hour, unreserved.hours[hour])
     tallies.push(tally)
   }
 
-  Judge { trial, plain: tallies, reserve }
+  Judge { trial, unreserved: tallies, reserve }
 }
 
 fn Judge.run(self, edit score: Score, hour: Hour, setting: Setting) {
   score.tally.run(@trial, hour, setting)
-  (tally, plain) = (score.tally, @plain[hour - @trial.now])
+  (tally, unreserved) = (score.tally, @unreserved[hour - @trial.now])
   score.deficit += max(0, @reserve - tally.line.in_hand())
-  var withheld = max(0, Int(tally.owed) - plain.owed)
+  var withheld = max(0, Int(tally.owed) - unreserved.owed)
   if hour + 1 == day_of(hour).end() {
-    withheld += max(0, Int(tally.missed.homes) - plain.missed.homes)
-    withheld += max(0, Int(tally.missed.power) - plain.missed.power)
+    withheld += max(0, Int(tally.missed.homes) - unreserved.missed.homes)
+    withheld += max(0, Int(tally.missed.power) - unreserved.missed.power)
   }
 
   score.withheld += withheld
   score.excess += withheld
-  if past_clearance(plain.line) == 0 { score.excess += past_clearance(tally.line) }
-  if hour + 1 == shift_hours { score.excess += max(0, tally.crowding - plain.crowding) }
+  if past_clearance(unreserved.line) == 0 { score.excess += past_clearance(tally.line) }
+  if hour + 1 == shift_hours { score.excess += max(0, tally.crowding - unreserved.crowding) }
 }
 
 // Runs on to the end of the shift, or until the excess is over `most`.
@@ -143,17 +143,17 @@ fn Judge.openings(self, schedule: Schedule) -> List<Score> {
   scores
 }
 
-// Schedules that come near the reserve, and should give up nothing that `plain` has. One is made
-// from `eager`. That may spoil a later hour in which the line is hard pressed, so others go back to
-// `safe` in time for it.
+// Schedules that come near the reserve, and should give up nothing that `unreserved` has. One is
+// made from `eager`. That may spoil a later hour in which the line is hard pressed, so others go
+// back to `safe` in time for it.
 export fn settled(
   trial: Trial,
   eager: Schedule,
   safe: Schedule,
-  plain: Schedule,
+  unreserved: Schedule,
   reserve: Reserve,
 ) -> List<Schedule> {
-  judge = Judge(trial, plain, reserve)
+  judge = Judge(trial, unreserved, reserve)
   var drafts: List<Schedule> = [eager]
   if judge.score(eager).excess > 0 {
     joined = List.filled_by(shift_hours - trial.now, at => {
@@ -207,16 +207,16 @@ fn Judge.nudged(self, take schedule: Schedule) -> Schedule {
 }
 
 // The schedule after a slider move that brings its weighted shortfall under `limit`, if any does so
-// and keeps from nobody what `plain` would give.
+// and keeps from nobody what `unreserved` would give.
 export fn serving_move(
   trial: Trial,
   schedule: Schedule,
   cuts: List<Shortfall>,
   limit: Int,
-  plain: Schedule,
+  unreserved: Schedule,
 ) -> Schedule? {
   if cuts.is_empty() { return none }
-  judge = Judge(trial, plain, 0)
+  judge = Judge(trial, unreserved, 0)
   trial.best_move(
     schedule,
     cuts,

@@ -19,12 +19,18 @@ const aim = 0.55
 const margin = 8
 
 // The plan that comes nearest to the reserve, on the least fuel, of those that are found to stand
-// in for `plain`. The work starts from one that does.
-pub fn nearest(start: Plan, plain: Plan, run: Run, forecast: Forecast, reserve: Reserve) -> Plan {
+// in for `unreserved`. The work starts from one that does.
+pub fn nearest(
+  start: Plan,
+  unreserved: Plan,
+  run: Run,
+  forecast: Forecast,
+  reserve: Reserve,
+) -> Plan {
   var best = copy start
   for from in run.now()..shift_hours {
-    if from == run.now() or is_respite(plain, from) {
-      best = bettered(best, from, plain, run, forecast, reserve)
+    if from == run.now() or is_respite(unreserved, from) {
+      best = bettered(best, from, unreserved, run, forecast, reserve)
     }
   }
 
@@ -35,7 +41,7 @@ pub fn nearest(start: Plan, plain: Plan, run: Run, forecast: Forecast, reserve: 
     return best
   }
 
-  bettered(best, last.until, plain, run, forecast, reserve)
+  bettered(best, last.until, unreserved, run, forecast, reserve)
 }
 
 // A plan that may have been made for a reserve, with the fuel for that taken out of it.
@@ -61,7 +67,7 @@ fn is_respite(plan: Plan, time: Time) -> Bool {
 fn bettered(
   take best: Plan,
   from: Time,
-  plain: Plan,
+  unreserved: Plan,
   run: Run,
   forecast: Forecast,
   reserve: Reserve,
@@ -71,11 +77,11 @@ fn bettered(
     Trial(run, forecast),
     eager,
     best.schedule,
-    plain.schedule,
+    unreserved.schedule,
     reserve,
   ) {
     tried = Plan(run, forecast, schedule)
-    if tried.can_stand_in(plain, run.now())
+    if tried.can_stand_in(unreserved, run.now())
         and rank(tried, run, reserve) < rank(best, run, reserve) {
       best = tried
     }

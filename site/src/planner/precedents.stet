@@ -3,7 +3,6 @@
 import ../rules/advice { Plan }
 import ../rules/calendar { Day }
 import ../rules/forecast { Forecast }
-import ../rules/route { kg_per_tonne }
 import ../rules/run { Run }
 import ../rules/schedule { Schedule }
 import ../rules/shortfalls { weighted_shortfall }
@@ -79,9 +78,9 @@ fn Precedent.rank(self, plan: Plan, free: Plan) -> (Int, Bool, Int) {
   (lapse, @is_cut_by(plan), weighted_shortfall(plan.cuts))
 }
 
-// Whether a plan cuts homes less, or weighs at most 2% or 10 more, in the tonnes that are shown.
+// Whether a plan cuts homes less, or doesn't plainly weigh more, in the tonnes that are shown.
 fn is_about_as_good(plan: Plan, other: Plan) -> Bool {
-  most =
-    other.shown_weighted_shortfall() + max(other.shown_weighted_shortfall() / 50, 10 * kg_per_tonne)
-  plan.homes_cut() < other.homes_cut() or plan.shown_weighted_shortfall() <= most
+  shown = other.shown_weighted_shortfall()
+  plan.homes_cut() < other.homes_cut()
+    or plan.shown_weighted_shortfall() <= shown + advice.plain_margin(shown)
 }

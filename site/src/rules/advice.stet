@@ -74,7 +74,11 @@ pub fn Plan.weighted_shortfall_to_beat(self) -> Int {
   min(weighted_shortfall(@cuts), max(1, plainly_under(@shown_weighted_shortfall())))
 }
 
-fn plainly_under(kg: Int) -> Int { kg - max(kg / 50, 10 * route.kg_per_tonne) }
+// By how much another weighted shortfall has to differ from this one, to be plainly better or
+// worse: by 2% or by 10 tonnes, whichever is larger.
+pub fn plain_margin(kg: Int) -> Int { max(kg / 50, 10 * route.kg_per_tonne) }
+
+fn plainly_under(kg: Int) -> Int { kg - plain_margin(kg) }
 
 // Whether every section is at least half a bar inside both of its limits.
 spec fn is_clear(line: Line) -> Bool {
@@ -185,11 +189,11 @@ fn ends_a_second_cut(kept: Plan, changed: Plan, forecast: Forecast) -> Bool {
 }
 
 // What's proposed with no reserve, and what's proposed to keep it.
-pub data Proposal { plain: Schedule, guarded: Schedule }
+pub data Proposal { unreserved: Schedule, guarded: Schedule }
 
 // One schedule as both, for when there's no reserve or nothing more to do for it.
 pub fn Proposal.just(schedule: Schedule) -> Proposal {
-  Proposal { plain: schedule, guarded: schedule }
+  Proposal { unreserved: schedule, guarded: schedule }
 }
 
 // The recommendation. It's the one that `recommend` makes with no reserve, unless the schedule in
@@ -202,14 +206,14 @@ pub fn advise(
   reserve: Reserve,
 ) -> Plan {
   spec now = run.now()
-  spec without = recommend(run, forecast, current, proposal.plain)
+  spec unreserved = recommend(run, forecast, current, proposal.unreserved)
   spec mine = Plan(run, forecast, current)
   spec guarded = Plan(run, forecast, current.then(proposal.guarded, now))
   claim is_truthful(result, run, forecast)
-  claim reserve > 0 or result == without
+  claim reserve > 0 or result == unreserved
 
   // A reserve never costs a delivery, to any customer on any day.
-  claim cuts_no_more(result, without)
+  claim cuts_no_more(result, unreserved)
 
   // So homes still come first, and customers are still no worse off for taking the advice.
   spec limit = homes_limit(run, forecast, current)
@@ -217,56 +221,62 @@ pub fn advise(
   claim weighted_shortfall(result.cuts) <= weighted_shortfall(mine.cuts) or mine.homes_cut() > limit
 
   // Nor does it cost any of the half bar, in all or in an hour that would have been clear.
-  claim earns_its_crowding(result, without, now)
+  claim earns_its_crowding(result, unreserved, now)
   claim earns_its_crowding(result, mine, now) or mine.homes_cut() > limit
-  claim keeps_its_room(result, without, now)
-    or weighted_shortfall(result.cuts) < weighted_shortfall(without.cuts)
+  claim keeps_its_room(result, unreserved, now)
+    or weighted_shortfall(result.cuts) < weighted_shortfall(unreserved.cuts)
 
   // The border's gas isn't put off for it.
-  claim sends_no_later(result, without, now)
+  claim sends_no_later(result, unreserved, now)
 
   // It outranks fuel and the handover.
-  claim reserve == 0 or is_no_nearer(mine, result, without, reserve, now)
-  claim reserve == 0 or is_no_nearer(guarded, result, without, reserve, now)
+  claim reserve == 0 or is_no_nearer(mine, result, unreserved, reserve, now)
+  claim reserve == 0 or is_no_nearer(guarded, result, unreserved, reserve, now)
 
-  plain = recommend(run, forecast, current, proposal.plain)
-  if reserve == 0 { return plain }
+  unreserved_plan = recommend(run, forecast, current, proposal.unreserved)
+  if reserve == 0 { return unreserved_plan }
   own = Plan(run, forecast, current)
-  kept = if own.can_stand_in(plain, run.now()) { own } else { plain }
+  kept = if own.can_stand_in(unreserved_plan, run.now()) { own } else { unreserved_plan }
   offer = Plan(run, forecast, current.then(proposal.guarded, run.now()))
-  if not offer.can_stand_in(plain, run.now()) { return kept }
+  if not offer.can_stand_in(unreserved_plan, run.now()) { return kept }
   if is_worth_changing(kept, offer, run.now(), reserve: reserve) { offer } else { kept }
 }
 
 // Whether a plan that was passed over comes no nearer to the reserve than the one that was chosen,
-// or else couldn't stand in for the plain one, or is worse for deliveries or for the half bar.
-spec fn is_no_nearer(passed: Plan, chosen: Plan, plain: Plan, reserve: Reserve, now: Time) -> Bool {
+// or else couldn't stand in for the unreserved one, or is worse for deliveries or for the half bar.
+spec fn is_no_nearer(
+  passed: Plan,
+  chosen: Plan,
+  unreserved: Plan,
+  reserve: Reserve,
+  now: Time,
+) -> Bool {
   deficit(chosen.projection, reserve, now) <= deficit(passed.projection, reserve, now)
-    or not passed.can_stand_in(plain, now)
+    or not passed.can_stand_in(unreserved, now)
     or weighted_shortfall(chosen.cuts) < weighted_shortfall(passed.cuts)
     or crowding(chosen.projection, now) < crowding(passed.projection, now)
 }
 
-// Whether a plan cuts each customer, on each day, by no more than the plain one does.
-spec fn cuts_no_more(plan: Plan, plain: Plan) -> Bool {
+// Whether a plan cuts each customer, on each day, by no more than the unreserved one does.
+spec fn cuts_no_more(plan: Plan, unreserved: Plan) -> Bool {
   every cut in plan.cuts {
-    any other in plain.cuts {
+    any other in unreserved.cuts {
       other.customer == cut.customer and other.day == cut.day and cut.kg <= other.kg
     }
   }
 }
 
-// Whether a plan is half a bar inside the limits in every hour that the plain one is.
-spec fn keeps_its_room(plan: Plan, plain: Plan, now: Time) -> Bool {
+// Whether a plan is half a bar inside the limits in every hour that the unreserved one is.
+spec fn keeps_its_room(plan: Plan, unreserved: Plan, now: Time) -> Bool {
   every hour in now..shift_hours {
     is_clear(plan.projection.readings[hour].line)
-      or not is_clear(plain.projection.readings[hour].line)
+      or not is_clear(unreserved.projection.readings[hour].line)
   }
 }
 
-spec fn sends_no_later(plan: Plan, plain: Plan, now: Time) -> Bool {
+spec fn sends_no_later(plan: Plan, unreserved: Plan, now: Time) -> Bool {
   every hour in now..shift_hours {
-    crossed_by(plan.projection, hour) >= crossed_by(plain.projection, hour)
+    crossed_by(plan.projection, hour) >= crossed_by(unreserved.projection, hour)
   }
 }
 
@@ -276,45 +286,47 @@ fn crossed_by(run: Run, hour: Hour) -> Int {
 }
 
 // Whether a plan gives up nothing that outranks a reserve, beside the plan that has none.
-pub fn Plan.can_stand_in(self, plain: Plan, now: Time) -> Bool {
+pub fn Plan.can_stand_in(self, unreserved: Plan, now: Time) -> Bool {
   claim result
-    == (cuts_no_more(self, plain)
-      and @homes_cut() <= plain.homes_cut()
-      and weighted_shortfall(@cuts) <= weighted_shortfall(plain.cuts)
-      and sends_no_later(self, plain, now)
-      and (weighted_shortfall(@cuts) < plain.weighted_shortfall_to_beat()
-        or (keeps_its_room(self, plain, now)
-          and crowding(@projection, now) <= crowding(plain.projection, now))))
+    == (cuts_no_more(self, unreserved)
+      and @homes_cut() <= unreserved.homes_cut()
+      and weighted_shortfall(@cuts) <= weighted_shortfall(unreserved.cuts)
+      and sends_no_later(self, unreserved, now)
+      and (weighted_shortfall(@cuts) < unreserved.weighted_shortfall_to_beat()
+        or (keeps_its_room(self, unreserved, now)
+          and crowding(@projection, now) <= crowding(unreserved.projection, now))))
 
-  is_covered = @cuts.all(cut => plain.cuts.any(other => {
+  is_covered = @cuts.all(cut => unreserved.cuts.any(other => {
     other.customer == cut.customer and other.day == cut.day and cut.kg <= other.kg
   }))
 
-  if not is_covered or @homes_cut() > plain.homes_cut() { return false }
-  if weighted_shortfall(@cuts) > weighted_shortfall(plain.cuts) or @puts_off_border(plain, now) {
+  if not is_covered or @homes_cut() > unreserved.homes_cut() { return false }
+  if weighted_shortfall(@cuts) > weighted_shortfall(unreserved.cuts)
+      or @puts_off_border(unreserved, now) {
     return false
   }
 
   // As ever, the half bar may be spent on a delivery.
-  if weighted_shortfall(@cuts) < plain.weighted_shortfall_to_beat() { return true }
-  not @loses_room(plain, now) and crowding(@projection, now) <= crowding(plain.projection, now)
+  if weighted_shortfall(@cuts) < unreserved.weighted_shortfall_to_beat() { return true }
+  not @loses_room(unreserved, now)
+    and crowding(@projection, now) <= crowding(unreserved.projection, now)
 }
 
-fn Plan.puts_off_border(self, plain: Plan, now: Time) -> Bool {
-  claim result == not sends_no_later(self, plain, now)
+fn Plan.puts_off_border(self, unreserved: Plan, now: Time) -> Bool {
+  claim result == not sends_no_later(self, unreserved, now)
 
   for hour in now..shift_hours {
-    if crossed_by(@projection, hour) < crossed_by(plain.projection, hour) { return true }
+    if crossed_by(@projection, hour) < crossed_by(unreserved.projection, hour) { return true }
   }
 
   false
 }
 
-fn Plan.loses_room(self, plain: Plan, now: Time) -> Bool {
-  claim result == not keeps_its_room(self, plain, now)
+fn Plan.loses_room(self, unreserved: Plan, now: Time) -> Bool {
+  claim result == not keeps_its_room(self, unreserved, now)
 
   for hour in now..shift_hours {
-    has_room = past_clearance(plain.projection.readings[hour].line) == 0
+    has_room = past_clearance(unreserved.projection.readings[hour].line) == 0
     if has_room and past_clearance(@projection.readings[hour].line) > 0 { return true }
   }
 

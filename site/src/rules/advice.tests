@@ -85,7 +85,7 @@ fn advised(current: Schedule, guarded: Schedule, reserve: Reserve) -> Setting {
     fresh(),
     mild(),
     current,
-    Proposal { plain: steady(usual), guarded },
+    Proposal { unreserved: steady(usual), guarded },
     reserve,
   ).schedule.hours[0]
 }
@@ -110,9 +110,11 @@ test "a schedule that keeps more in hand at the cost of anything but fuel isn't 
 }
 
 test "a reserve doesn't move a cut to another day, even to make it smaller" {
-  var plain = steady(usual), guarded = steady(packing)
-  (plain.hours[30].power, guarded.hours[50].power) = (50, 99)
-  expect advise(fresh(), mild(), plain, Proposal { plain, guarded }, 4000).schedule == plain
-  guarded = plain.then(steady(packing), 31)
-  expect advise(fresh(), mild(), plain, Proposal { plain, guarded }, 4000).schedule == guarded
+  var unreserved = steady(usual), guarded = steady(packing)
+  (unreserved.hours[30].power, guarded.hours[50].power) = (50, 99)
+  expect advise(fresh(), mild(), unreserved, Proposal { unreserved, guarded }, 4000).schedule
+    == unreserved
+  guarded = unreserved.then(steady(packing), 31)
+  expect advise(fresh(), mild(), unreserved, Proposal { unreserved, guarded }, 4000).schedule
+    == guarded
 }

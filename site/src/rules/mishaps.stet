@@ -49,16 +49,16 @@ pub data Lasting { hours: Int, customers: List<Customer> }
 // How long the line lasts if the station stays stopped and nothing is changed. It's none if that's
 // the whole shift.
 pub fn Mishap.lasting(self) -> Lasting? {
-  spec without = @run.project(@forecast, @schedule)
+  spec without_trip = @run.project(@forecast, @schedule)
   spec with_trip = @run.project(@tripped(), @schedule)
   spec until = if result is some(found) { @run.now() + found.hours } else { shift_hours }
   claim every hour in @run.now()..until {
-    every customer: Customer { not gets_less(with_trip, without, customer, hour) }
+    every customer: Customer { not gets_less(with_trip, without_trip, customer, hour) }
   }
 
   claim if result is some(found) {
     found.hours >= 0 and not found.customers.is_empty() and every customer: Customer {
-      found.customers.has(customer) == gets_less(with_trip, without, customer, until)
+      found.customers.has(customer) == gets_less(with_trip, without_trip, customer, until)
     }
   }
 

@@ -21,12 +21,13 @@ pub data Record {
   // The plan with no reserve, if the reserve made the plan another. That's for the desk too.
   unreserved: Schedule? = none,
 
-  // What was proposed after a move. It depends on the plan that it replaced, so it can't be made
+  // That same plan, after a move. It then depends on the plan that it replaced, so it can't be made
   // again.
-  proposed: Schedule? = none,
+  unreserved_after_move: Schedule? = none,
 }
 
-pub Record is Json
+// The field keeps the name that it has in saves.
+pub Record is Json { unreserved_after_move as "proposed" }
 
 pub fn record(shift: Shift, is_automatic: Bool = false) -> Record {
   Record {

@@ -87,7 +87,7 @@ view Keeping(reserve: Reserve) {
   // These are kept apart from an edit that's under way, so that drawing doesn't run the planner.
   live run = desk.shift.run
   live forecast = desk.shift.forecast
-  live unreserved = guarding.unreserved(@run, @forecast, desk.proposal, reserve)
+  live unreserved = guarding.unreserved_plan(@run, @forecast, desk.proposal, reserve)
 
   // Each is rounded first, so that this is the difference of the figures that the two would show.
   live extra = words.whole_tonnes(desk.plan.fuel_after(@run))

@@ -142,11 +142,11 @@ test "the reserve's fuel is what the plan burns beyond the one that was offered 
     }
   }
 
-  without = number_in(text_of(tab, ".advised span"))
+  unreserved = number_in(text_of(tab, ".advised span"))
   set_reserve(tab, 100)
-  expect extra_fuel(tab) == 0 and number_in(text_of(tab, ".advised span")) == without
+  expect extra_fuel(tab) == 0 and number_in(text_of(tab, ".advised span")) == unreserved
   set_reserve(tab, 4500)
-  extra = number_in(text_of(tab, ".advised span")) - without
+  extra = number_in(text_of(tab, ".advised span")) - unreserved
   expect extra_fuel(tab) == extra > 100
   tab.click(switch)
   expect extra_fuel(tab) == extra

@@ -118,10 +118,10 @@ test "a fix's figures count the reserve, even one that's set while the trip is u
   set_time_limit(120s)
   tab = open_tab("/")
   for label in ["Trip", "Trip Crag"] { tab.click(label) }
-  without = text_of(tab, ".spare .result")
+  unreserved = text_of(tab, ".spare .result")
   set_reserve(tab, 4500)
   promised = text_of(tab, ".spare .result")
   tab.click("Start the spare unit")
-  expect promised != without
+  expect promised != unreserved
   expect promised == "{text_of(tab, ".advised b")} · {text_of(tab, ".advised span")}"
 }
