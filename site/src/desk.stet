@@ -1,9 +1,9 @@
 // The state of the console: the shift that's being worked, the advice for it, and its clock.
 import storage
 import extra/undo { History }
-import ./planner/guarding
 import ./planner/planner
 import ./planner/precedents
+import ./planner/proposals
 import ./rules/advice { Plan, Proposal }
 import ./rules/calendar { Day, Hour, Time, shift_hours }
 import ./rules/forecast { Forecast }
@@ -70,7 +70,7 @@ fn opening_proposal() -> Proposal {
   }
 
   if @followed_plan is not none {
-    return guarding.refresh(run, forecast, current, @shift.reserve)
+    return proposals.for_quiet_hour(run, forecast, current, @shift.reserve)
   }
 
   draft = @saved.value.unreserved_after_move else planner.propose(run, forecast)
@@ -188,13 +188,13 @@ fn reconsider_own() {
 }
 
 fn refresh(standing: Schedule) {
-  @proposal = guarding.refresh(@shift.run, @shift.forecast, standing, @shift.reserve)
+  @proposal = proposals.for_quiet_hour(@shift.run, @shift.forecast, standing, @shift.reserve)
   @followed_plan = standing
   adopt_unasked()
 }
 
 fn refined(draft: Schedule, replaced: Schedule, expected: Forecast) -> Proposal {
-  guarding.refine(
+  proposals.from_draft(
     @shift.run,
     @shift.forecast,
     @shift.schedule,

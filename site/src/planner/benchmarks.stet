@@ -4,9 +4,9 @@ import ../rules/forecast { Forecast }
 import ../rules/replay
 import ../rules/reserves { Reserve }
 import ../rules/shift { Shift }
-import ./guarding
 import ./planner
 import ./precedents
+import ./proposals
 
 pub fn left_alone(shift: Shift) -> Shift { replay.record(shift).work(again => again.schedule) }
 
@@ -19,7 +19,7 @@ pub fn as_advised(shift: Shift) -> Shift {
     if forecast.awaiting_fix() is not none { return current }
     is_planned = planned_for == (forecast, reserve)
     if is_planned and not again.has_news() {
-      return guarding.refresh(run, forecast, current, reserve).guarded
+      return proposals.for_quiet_hour(run, forecast, current, reserve).guarded
     }
 
     precedent = precedents.of(run, forecast, current, planned_for.map(it => it.0) else forecast)
@@ -31,7 +31,7 @@ pub fn as_advised(shift: Shift) -> Shift {
     }
 
     is_released = again.has_released_reserve()
-    proposal = guarding.refine(
+    proposal = proposals.from_draft(
       run,
       forecast,
       current,

@@ -1,4 +1,4 @@
-// Makes the plan with no reserve, and from that the one that keeps it.
+// Makes the plan that keeps a reserve from the one with none, and says what to set its fuel beside.
 import ../rules/advice { Plan, Proposal }
 import ../rules/forecast { Forecast }
 import ../rules/reserves { Reserve, deficit }
@@ -7,57 +7,9 @@ import ../rules/schedule { Schedule }
 import ./loads
 import ./packing
 import ./planner
-import ./precedents { Precedent }
 import ./sliders { Trial }
 
-// `is_released` says that the reserve has only just gone to 0, so `current` may still be packing.
-pub fn refine(
-  run: Run,
-  forecast: Forecast,
-  current: Schedule,
-  draft: Schedule,
-  reserve: Reserve,
-  is_released: Bool = false,
-  precedent: Precedent? = none,
-) -> Proposal {
-  refined = precedents.refine(run, forecast, current, draft, precedent)
-  if reserve == 0 and not is_released { return Proposal.just(refined) }
-  unreserved = advice.recommend(run, forecast, current, refined)
-  if advice.recommend(run, forecast, current, draft).schedule != current {
-    return guarded(unreserved, run, forecast, current, reserve)
-  }
-
-  // The draft was no better, so the plan comes from the schedule in force.
-  lean = packing.unpacked(unreserved, run, forecast)
-  if reserve > 0 { return guarded(lean, run, forecast, current, reserve) }
-  Proposal.just(precedents.refine(run, forecast, current, lean.schedule, precedent))
-}
-
-// In an hour with no news, the reserve is planned for only if the plan has to change anyway.
-pub fn refresh(run: Run, forecast: Forecast, followed: Schedule, reserve: Reserve) -> Proposal {
-  refreshed = planner.refresh(run, forecast, followed)
-  if reserve == 0 or refreshed == followed { return Proposal.just(refreshed) }
-  unreserved = packing.unpacked(advice.recommend(run, forecast, followed, refreshed), run, forecast)
-  guarded(unreserved, run, forecast, followed, reserve)
-}
-
-// The plan with no reserve, whose fuel a proposal's is set beside. Where the proposal has no such
-// plan of its own, as in a quiet hour, it's made now.
-pub fn unreserved_plan(run: Run, forecast: Forecast, proposal: Proposal, reserve: Reserve) -> Plan {
-  unreserved = Plan(run, forecast, proposal.unreserved)
-  if proposal.unreserved != proposal.guarded { return unreserved }
-  anew = advice.recommend(run, forecast, unreserved.schedule, planner.propose(run, forecast))
-  lean = if anew.schedule == unreserved.schedule {
-    packing.unpacked(unreserved, run, forecast)
-  } else {
-    anew
-  }
-
-  // If that keeps the reserve too, whatever it saves has nothing to do with one.
-  if deficit(lean.projection, reserve, run.now()) == 0 { unreserved } else { lean }
-}
-
-fn guarded(
+pub fn keep_reserve(
   unreserved: Plan,
   run: Run,
   forecast: Forecast,
@@ -113,4 +65,20 @@ fn spent(plan: Plan, unreserved: Plan, run: Run, forecast: Forecast) -> Plan? {
   }
 
   if best.schedule == plan.schedule { none } else { best }
+}
+
+// The plan with no reserve, whose fuel a proposal's is set beside. Where the proposal has no such
+// plan of its own, as in a quiet hour, it's made now.
+pub fn unreserved_plan(run: Run, forecast: Forecast, proposal: Proposal, reserve: Reserve) -> Plan {
+  unreserved = Plan(run, forecast, proposal.unreserved)
+  if proposal.unreserved != proposal.guarded { return unreserved }
+  anew = advice.recommend(run, forecast, unreserved.schedule, planner.propose(run, forecast))
+  lean = if anew.schedule == unreserved.schedule {
+    packing.unpacked(unreserved, run, forecast)
+  } else {
+    anew
+  }
+
+  // If that keeps the reserve too, whatever it saves has nothing to do with one.
+  if deficit(lean.projection, reserve, run.now()) == 0 { unreserved } else { lean }
 }

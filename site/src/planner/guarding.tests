@@ -9,13 +9,7 @@ import ../rules/weather { Front }
 import ./plan_checks {
   cuts_no_more, find_slider_move, has_room, is_worth_a_quiet_change, plainly_better_move,
 }
-
-// The plan that news would bring, with this reserve.
-fn offered(shift: Shift, reserve: Reserve) -> Plan {
-  (run, forecast, current) = (shift.run, shift.forecast, shift.schedule)
-  proposal = refine(run, forecast, current, planner.propose(run, forecast), reserve)
-  advice.advise(run, forecast, current, proposal, reserve)
-}
+import ./proposals { offered }
 
 fn mend_all(edit shift: Shift, fix: Fix) {
   for station in Station.all { _ = shift.add(:mend(station, fix)) }
@@ -59,7 +53,7 @@ test "a reserve costs no delivery, nor the half bar, beside the plan that's made
 ) {
   set_time_limit(10m)
   shift = troubled(trouble)
-  (unreserved, plan) = (offered(shift, 0), offered(shift, reserve))
+  (unreserved, plan) = (offered(shift), offered(shift, reserve: reserve))
   expect cuts_no_more(plan, unreserved.cuts)
   expect serving_move(shift, plan, unreserved) == none
   if plan.cuts != unreserved.cuts { return }
@@ -98,8 +92,8 @@ test "at each piece of news, no slider plainly betters a plan's cuts or brings i
   while not shift.is_over() {
     mend_all(edit shift, fix)
     if shift.now() == 0 or shift.has_news() {
-      plan = offered(shift, reserve)
-      expect cuts_no_more(plan, offered(shift, 0).cuts)
+      plan = offered(shift, reserve: reserve)
+      expect cuts_no_more(plan, offered(shift).cuts)
       expect plainly_better_move(shift.run, shift.forecast, plan.schedule) == none
       if is_easy(plan, shift.now()) { expect nearer_move(shift, plan, reserve) == none }
       shift.adopt(plan.schedule)
@@ -114,7 +108,7 @@ fn at_ashbys_trip() -> Shift {
   var shift = Shift(:tired_machines)
   loop {
     mend_all(edit shift, :repair)
-    if shift.now() == 0 or shift.has_news() { shift.adopt(offered(shift, 0).schedule) }
+    if shift.now() == 0 or shift.has_news() { shift.adopt(offered(shift).schedule) }
     if shift.now() == 29 { return shift }
     shift.advance()
   }
@@ -123,19 +117,20 @@ fn at_ashbys_trip() -> Shift {
 test "gas that's gained for the reserve goes to a customer who's short" {
   set_time_limit(120s)
   shift = at_ashbys_trip()
-  plan = offered(shift, 4500)
-  expect plan.cuts != [] and cuts_no_more(plan, offered(shift, 0).cuts)
+  plan = offered(shift, reserve: 4500)
+  expect plan.cuts != [] and cuts_no_more(plan, offered(shift).cuts)
   expect plainly_better_move(shift.run, shift.forecast, plan.schedule) == none
 }
 
 test "in a quiet hour a plan changes only for its cuts, and then still builds the reserve" {
   set_time_limit(5m)
   var shift = at_ashbys_trip(), changes = 0
-  shift.adopt(offered(shift, 4500).schedule)
+  shift.adopt(offered(shift, reserve: 4500).schedule)
   while shift.now() < 45 {
     shift.advance()
     (run, forecast, followed) = (shift.run, shift.forecast, shift.schedule)
-    plan = advice.advise(run, forecast, followed, refresh(run, forecast, followed, 4500), 4500)
+    proposal = proposals.for_quiet_hour(run, forecast, followed, 4500)
+    plan = advice.advise(run, forecast, followed, proposal, 4500)
     expect cuts_no_more(plan, Plan(run, forecast, planner.refresh(run, forecast, followed)).cuts)
     if plan.schedule == followed { continue }
     expect is_worth_a_quiet_change(Plan(run, forecast, followed).cuts, plan.cuts)

@@ -2,22 +2,16 @@ import ../rules/scenarios { Scenario }
 import ../rules/shift { Shift }
 import ../rules/weather { Front }
 import ./plan_checks { has_room }
-import ./planner
-
-fn unreserved_plan(shift: Shift) -> Plan {
-  (run, forecast, current) = (shift.run, shift.forecast, shift.schedule)
-  proposal = planner.refine(run, forecast, current, planner.propose(run, forecast))
-  advice.recommend(run, forecast, current, proposal)
-}
+import ./proposals { offered }
 
 fn packed(shift: Shift, reserve: Reserve) -> Plan {
-  unreserved = unreserved_plan(shift)
+  unreserved = offered(shift)
   nearest(unreserved, unreserved, shift.run, shift.forecast, reserve)
 }
 
 test "the compressors alone build a reserve, within hours and half a bar inside the limits" {
   shift = Shift(:moving_target)
-  (unreserved, plan) = (unreserved_plan(shift), packed(shift, 4500))
+  (unreserved, plan) = (offered(shift), packed(shift, 4500))
   expect plan.cuts == [] and plan.projection.readings.all(it => has_room(it.line))
   expect plan.projection.least_in_hand(4, 72) >= 4500
   expect plan.schedule.hours.map(it => (it.border, it.power))
@@ -46,7 +40,7 @@ test "a reserve is built again after the cuts that a trip makes" {
 
 test "a plan that's unpacked burns what one that never had a reserve does" {
   shift = Shift(each(Scenario.moving_target, Scenario.first_frost))
-  unreserved = unreserved_plan(shift)
+  unreserved = offered(shift)
   expect unpacked(unreserved, shift.run, shift.forecast) == unreserved
   lean = unpacked(packed(shift, 6000), shift.run, shift.forecast)
   expect (lean.fuel_after(shift.run) - unreserved.fuel_after(shift.run)).abs() < 5000

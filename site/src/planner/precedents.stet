@@ -28,28 +28,26 @@ pub fn of(run: Run, forecast: Forecast, replaced: Schedule, expected: Forecast) 
 // tries.
 const most_tries = 3
 
-// The planner's refined draft, unless that falls short of a precedent and another plan comes
-// nearer. Each of those is refined too, so the rules for every plan have the last word.
-pub fn refine(
+// The `refined` schedule, unless that falls short of the precedent and another plan comes nearer.
+// Each of those is refined too, so the rules for every plan have the last word.
+pub fn Precedent.spare(
+  self,
   run: Run,
   forecast: Forecast,
   current: Schedule,
-  draft: Schedule,
-  precedent: Precedent?,
+  refined: Schedule,
 ) -> Schedule {
-  refined = planner.refine(run, forecast, current, draft)
-  held = precedent else return refined
   free = advice.recommend(run, forecast, current, refined)
   var best = copy free, seen: List<Schedule> = [free.schedule]
-  for start in [free.schedule, held.plan.schedule] {
+  for start in [free.schedule, @plan.schedule] {
     var latest = copy start
     for _ in 0..most_tries {
-      if held.is_kept_by(best) { return best.schedule }
-      made = making_up.made_up(Trial(run, forecast), latest, held.days)
+      if @is_kept_by(best) { return best.schedule }
+      made = making_up.made_up(Trial(run, forecast), latest, @days)
       if seen.has(made) { break }
       seen.push(made)
       plan = advice.recommend(run, forecast, current, planner.refine(run, forecast, current, made))
-      if held.rank(plan, free) < held.rank(best, free) { best = plan }
+      if @rank(plan, free) < @rank(best, free) { best = plan }
       latest = plan.schedule
     }
   }

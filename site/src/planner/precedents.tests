@@ -2,12 +2,7 @@ import ../rules/scenarios { Event, Scenario }
 import ../rules/shift { Shift }
 import ../rules/weather { Front }
 import ./plan_checks { homes_limit, homes_short, plainly_better_move, way_to_keep_clear }
-
-fn offered(shift: Shift, precedent: Precedent?) -> Plan {
-  (run, forecast, current) = (shift.run, shift.forecast, shift.schedule)
-  proposal = refine(run, forecast, current, planner.propose(run, forecast), precedent)
-  advice.recommend(run, forecast, current, proposal)
-}
+import ./proposals { offered }
 
 // A shift that has been left alone until Ashby trips.
 fn tripped(scenario: Scenario, hour: Int) -> Shift {
@@ -24,14 +19,14 @@ fn tripped(scenario: Scenario, hour: Int) -> Shift {
 test "the plan after a move keeps the rules for every plan, whether or not it can spare the day" {
   set_time_limit(10m)
   var shift = tripped(each(Scenario.first_frost, Scenario.long_night), each(14, 17, 20, 22, 27, 33))
-  replaced = offered(shift, none)
+  replaced = offered(shift)
   if each(false, true) { shift.adopt(replaced.schedule) }
   cut = replaced.cuts.first_where(cut => cut.customer == :border) else return
   if cut.tonnes() > shift.movable(cut.day) { return }
   expected = copy shift.forecast
   expect shift.add(:move(cut.day, cut.tonnes()))
   (run, forecast) = (shift.run, shift.forecast)
-  plan = offered(shift, of(run, forecast, replaced.schedule, expected))
+  plan = offered(shift, precedent: of(run, forecast, replaced.schedule, expected))
 
   own = Plan(run, forecast, shift.schedule).cuts
   expect homes_short(plan.cuts) <= homes_limit(run, forecast, shift.schedule)
@@ -47,7 +42,7 @@ test "the plan after a move keeps the rules for every plan, whether or not it ca
 test "a day is spared once all of its cut is moved, until its total rises or a station trips" {
   set_time_limit(120s)
   var shift = tripped(:first_frost, 27)
-  replaced = offered(shift, none)
+  replaced = offered(shift)
   cut = replaced.cuts.first_where(cut => cut.customer == :border) else panic("there's a cut")
   expected = copy shift.forecast
   expect shift.add(:move(:tuesday, cut.tonnes() - 1))

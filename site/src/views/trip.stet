@@ -1,7 +1,7 @@
 // The question that a tripped compressor asks, with the best that can be done after each answer.
 import ../desk
-import ../planner/guarding
 import ../planner/planner
+import ../planner/proposals
 import ../rules/advice
 import ../rules/calendar { Time }
 import ../rules/forecast { Forecast }
@@ -31,7 +31,7 @@ view Choice(station: Station, fix: Fix) {
   live forecast = mended(desk.shift.forecast, station, fix, @run.now())
   live draft = planner.propose(@run, @forecast)
   live reserve = desk.shift.reserve
-  live proposal = guarding.refine(@run, @forecast, desk.finished_schedule, @draft, @reserve)
+  live proposal = proposals.from_draft(@run, @forecast, desk.finished_schedule, @draft, @reserve)
 
   live plan = advice.advise(@run, @forecast, desk.shift.schedule, @proposal, @reserve)
 

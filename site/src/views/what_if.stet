@@ -2,8 +2,8 @@
 // desk, so asking changes nothing.
 import worker
 import ../desk
-import ../planner/guarding
 import ../planner/planner
+import ../planner/proposals
 import ../rules/advice
 import ../rules/calendar { Hour, shift_hours, stamp }
 import ../rules/forecast { Forecast }
@@ -103,7 +103,7 @@ fn figures_for(mishap: Mishap) -> List<Figures> {
   (run, current, reserve) = (mishap.run, mishap.schedule, mishap.reserve)
   Fix.all.map(fix => {
     forecast = mended(mishap, fix)
-    proposal = guarding.refine(run, forecast, current, planner.propose(run, forecast), reserve)
+    proposal = proposals.from_draft(run, forecast, current, planner.propose(run, forecast), reserve)
     plan = advice.advise(run, forecast, current, proposal, reserve)
     Figures { cuts: plan.cuts, fuel: plan.fuel_after(run) }
   })
