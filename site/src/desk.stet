@@ -1,12 +1,9 @@
 // The state of the console: the shift that's being worked, the advice for it, and its clock.
 import storage
 import extra/undo { History }
-import ./planner/planner
-import ./planner/precedents
-import ./planner/proposals
-import ./rules/advice { Plan, Proposal }
+import ./planner/next_plan { Standing }
+import ./rules/advice { Plan }
 import ./rules/calendar { Day, Hour, Time, shift_hours }
-import ./rules/forecast { Forecast }
 import ./rules/replay
 import ./rules/scenarios { Event, Scenario }
 import ./rules/schedule { Control, Schedule }
@@ -50,37 +47,12 @@ pub live course = Plan(@shift.run, @shift.forecast, @shift.schedule)
 // What has been missed so far, and what will be under that schedule.
 pub live all_shortfalls = shortfalls.all(@course.projection, @shift.forecast)
 
-// The plan that was being followed when a quiet hour last made a proposal.
-var followed_plan: Schedule? = if @saved.value.is_following and not @shift.has_news() {
-  @shift.schedule
-} else {
-  none
-}
-
-// The planner is too slow to run at every change, so its answer is kept for as long as it's good.
-pub var proposal = opening_proposal()
-
-// A shift that was saved with a trip unanswered gets its plan with the fix. One that was saved with
-// its plans being adopted has its plan as its schedule, unless that's from before homes came first.
-fn opening_proposal() -> Proposal {
-  (run, forecast, current) = (@shift.run, @shift.forecast, @shift.schedule)
-  if forecast.awaiting_fix() is not none { return Proposal.just(current) }
-  if @is_automatic and advice.yardstick(run, forecast, current).schedule == current {
-    return Proposal { unreserved: @saved.value.unreserved else current, guarded: current }
-  }
-
-  if @followed_plan is not none {
-    return proposals.for_quiet_hour(run, forecast, current, @shift.reserve)
-  }
-
-  draft = @saved.value.unreserved_after_move else planner.propose(run, forecast)
-  refined(draft, draft, forecast)
-}
+// The planner's last word. next_plan.stet decides when there's a new one, and what it is.
+var standing = next_plan.after_reload(@shift, @saved.value)
+pub live proposal = @standing.proposal
+live is_following = @standing.is_followed_by(@finished_schedule)
 
 task adopt_opening_plan { adopt_unasked() }
-
-// A dispatcher who lets a quiet hour's offer go by is still following a plan.
-live is_following = @finished_schedule == @proposal.guarded or @finished_schedule == @followed_plan
 
 pub live plan =
   advice.advise(@shift.run, @shift.forecast, @shift.schedule, @proposal, @shift.reserve)
@@ -112,7 +84,7 @@ pub fn start(scenario: Scenario) {
   @shift = Shift(scenario, seed: Random.below(1_000_000))
   @history.clear()
   (@is_playing, @inspected, @before_edit) = (false, none, none)
-  replan(@shift.schedule, @shift.forecast)
+  offer(next_plan.at_start(@shift))
 }
 
 pub fn pause() { @is_playing = false }
@@ -135,28 +107,16 @@ task run_clock {
 // Runs one hour. The clock stops for anything that the dispatcher should see.
 pub fn advance() {
   if @shift.is_over() { return }
-  (hour, expected, was_following) = (@shift.now(), @shift.forecast, @is_following)
-  standing = if was_following { Proposal.just(@finished_schedule) } else { @proposal }
   @shift.advance()
   if @shift.has_news() { @is_playing = false }
-  if @tripped is not none { return }
-  has_strayed = @shift.schedule.hours[hour] != standing.guarded.hours[hour]
-  if has_strayed or @shift.forecast != expected { return replan(standing.guarded, expected) }
-  if was_following and not @shift.has_news() { return refresh(standing.guarded) }
-  draft = planner.redraft(@shift.run, @shift.forecast, standing.unreserved)
-  if draft != standing.unreserved or @shift.has_news() {
-    return reconsider(draft, standing.guarded, expected)
-  }
-
-  // A schedule that has come to stand as the plan hasn't been made to keep the reserve.
-  if @shift.reserve > 0 and @is_on_plan { reconsider_own() }
+  offer(@standing.after_hour(@shift, @finished_schedule, () => @is_on_plan))
 }
 
 pub fn bring_about(event: Event) {
-  (replaced, expected) = (@plan.schedule, @shift.forecast)
+  replaced = @plan.schedule
   if not @shift.add(event) { return }
   @is_playing = false
-  replan(replaced, expected)
+  offer(@standing.after_event(@shift, replaced))
 }
 
 // A press moves just the tonnes that it names, or nothing if the shift has gone past that.
@@ -164,45 +124,10 @@ pub fn move(day: Day, tonnes: Int) {
   if tonnes <= @shift.movable(day) { bring_about(:move(day, tonnes)) }
 }
 
-// `replaced` was the plan until now, while the forecast was as `expected`.
-fn replan(replaced: Schedule, expected: Forecast) {
-  if @tripped is not none { return }
-  reconsider(planner.propose(@shift.run, @shift.forecast), replaced, expected)
-}
-
-// What a slider can reach depends on the hour, so even an old plan may now be bettered by one.
-fn reconsider(draft: Schedule, replaced: Schedule, expected: Forecast) {
-  if @tripped is not none { return }
-  (@proposal, @followed_plan) = (refined(draft, replaced, expected), none)
+// Puts up a new proposal, if there is one.
+fn offer(next: Standing?) {
+  @standing = next else return
   adopt_unasked()
-}
-
-// If the dispatcher's schedule is as good as the proposal, with the reserve or without it, it now
-// stands as the plan, and has to meet the same tests.
-fn reconsider_own() {
-  own = @shift.schedule
-  if @is_on_plan
-      or advice.recommend(@shift.run, @shift.forecast, own, @proposal.unreserved).schedule == own {
-    reconsider(if @shift.reserve > 0 { own } else { @proposal.unreserved }, own, @shift.forecast)
-  }
-}
-
-fn refresh(standing: Schedule) {
-  @proposal = proposals.for_quiet_hour(@shift.run, @shift.forecast, standing, @shift.reserve)
-  @followed_plan = standing
-  adopt_unasked()
-}
-
-fn refined(draft: Schedule, replaced: Schedule, expected: Forecast) -> Proposal {
-  proposals.from_draft(
-    @shift.run,
-    @shift.forecast,
-    @shift.schedule,
-    draft,
-    @shift.reserve,
-    is_released: @shift.has_released_reserve(),
-    precedent: precedents.of(@shift.run, @shift.forecast, replaced, expected),
-  )
 }
 
 pub fn adopt() {
@@ -237,7 +162,7 @@ pub fn finish_edit() {
 // A dispatcher who changes the schedule by hand doesn't want it changed back unasked.
 fn take_over() {
   @is_automatic = false
-  reconsider_own()
+  offer(@standing.after_edit(@shift, @is_on_plan))
 }
 
 pub fn cancel_edit() {

@@ -8,6 +8,7 @@ import ./planner/plan_checks {
   cuts_with_gas_in_hand, has_room, homes_limit, homes_short, is_worth_a_quiet_change,
   needless_return, plainly_better_move, way_to_keep_clear,
 }
+import ./planner/planner
 import ./rules/outages { Fix }
 
 with test_tabs
