@@ -1,10 +1,11 @@
-// Decides which plan comes next, for the desk and for the report's "As advised". There's a function
-// for each thing that can happen. One that returns none leaves the last proposal standing, as each
-// does while a trip is unanswered.
-import ../rules/advice { Proposal }
+// Decides which plan comes next, for the desk, the figures beside a fix and the report's "As
+// advised". There's a function for each thing that can happen. One that returns none leaves the
+// last proposal standing, as each does while a trip is unanswered.
+import ../rules/advice { Plan, Proposal }
 import ../rules/forecast { Forecast }
 import ../rules/replay
 import ../rules/reserves { Reserve }
+import ../rules/run { Run }
 import ../rules/schedule { Schedule }
 import ../rules/shift { Shift }
 import ./planner
@@ -142,4 +143,21 @@ fn from_draft(shift: Shift, draft: Schedule, replaced: Schedule, expected: Forec
   )
 
   Standing(shift, proposal)
+}
+
+// The plan that would follow a fix, for a real trip or a supposed one. It's made afresh, and held
+// to no earlier plan. `forecast` has the fix in it, and the slow `draft` depends on nothing else.
+pub type AfterFix { run: Run, forecast: Forecast, draft: Schedule }
+
+pub fn AfterFix.new(run: Run, forecast: Forecast) -> AfterFix {
+  AfterFix { run, forecast, draft: planner.propose(run, forecast) }
+}
+
+pub fn AfterFix.proposal(self, current: Schedule, reserve: Reserve) -> Proposal {
+  proposals.from_draft(@run, @forecast, current, @draft, reserve)
+}
+
+// A caller that has `kept` the proposal saves making it again.
+pub fn AfterFix.plan(self, current: Schedule, reserve: Reserve, kept: Proposal? = none) -> Plan {
+  advice.advise(@run, @forecast, current, kept else @proposal(current, reserve), reserve)
 }

@@ -143,3 +143,14 @@ pub fn Forecast.mend(edit self, station: Station, fix: Fix, now: Time) -> Bool {
 
   false
 }
+
+// The forecast once a fix is ordered. A plan needs one for every stopped station, so any other is
+// taken to get its spare unit, whichever fix this is.
+pub fn Forecast.assuming_fix(self, station: Station, fix: Fix, now: Time) -> Forecast {
+  var forecast = copy self
+  for other in Station.all {
+    _ = forecast.mend(other, if other == station { fix } else { :spare }, now)
+  }
+
+  forecast
+}

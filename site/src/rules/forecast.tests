@@ -44,3 +44,11 @@ test "a fix gives its station the same loads, whatever came before" (steps: List
     }
   }
 }
+
+test "a fix that's assumed goes to its own station, and any other that's stopped gets its spare" {
+  var forecast = mild()
+  expect forecast.trip(:ashby, 10) and forecast.trip(:crag, 10)
+  assumed = forecast.assuming_fix(:ashby, :repair, 10)
+  expect assumed.awaiting_fix() is none
+  expect Station.all.map(station => Int(assumed.top_load(station, 12))) == [0, 100, 65]
+}

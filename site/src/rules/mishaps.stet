@@ -1,6 +1,7 @@
 // A trip that hasn't happened, and what would come of it.
 import ./calendar { Hour, shift_hours }
 import ./forecast { Forecast }
+import ./outages { Fix }
 import ./reserves { Reserve }
 import ./route { Customer, Station }
 import ./run { Run }
@@ -41,6 +42,11 @@ pub fn Mishap.tripped(self) -> Forecast {
   var forecast = copy @forecast
   _ = forecast.trip(@station, @run.now())
   forecast
+}
+
+// The forecast once the station has stopped, and a fix has been ordered at once.
+pub fn Mishap.mended(self, fix: Fix) -> Forecast {
+  @tripped().assuming_fix(@station, fix, @run.now())
 }
 
 // The whole hours that go by before anyone gets less for a trip, and who then does.

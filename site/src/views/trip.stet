@@ -1,10 +1,6 @@
 // The question that a tripped compressor asks, with the best that can be done after each answer.
 import ../desk
-import ../planner/planner
-import ../planner/proposals
-import ../rules/advice
-import ../rules/calendar { Time }
-import ../rules/forecast { Forecast }
+import ../planner/next_plan { AfterFix }
 import ../rules/outages { Fix }
 import ../rules/route { Customer, Station }
 import ../rules/shortfalls { Shortfall }
@@ -28,12 +24,12 @@ pub view Trip(station: Station) {
 view Choice(station: Station, fix: Fix) {
   // These are kept apart from an edit that's under way, so that drawing doesn't run the planner.
   live run = desk.shift.run
-  live forecast = mended(desk.shift.forecast, station, fix, @run.now())
-  live draft = planner.propose(@run, @forecast)
   live reserve = desk.shift.reserve
-  live proposal = proposals.from_draft(@run, @forecast, desk.finished_schedule, @draft, @reserve)
+  live forecast = desk.shift.forecast.assuming_fix(station, fix, @run.now())
+  live after_fix = AfterFix(@run, @forecast)
+  live proposal = @after_fix.proposal(desk.finished_schedule, @reserve)
 
-  live plan = advice.advise(@run, @forecast, desk.shift.schedule, @proposal, @reserve)
+  live plan = @after_fix.plan(desk.shift.schedule, @reserve, kept: @proposal)
 
   <div class="choice {fix.name}">
     <button on.click={desk.bring_about(:mend(station, fix))}>{fix.label}</button>
@@ -65,13 +61,4 @@ fn who_is_short(cuts: [Shortfall]) -> Text {
   })
 
   parts.join(", ")
-}
-
-// A plan needs a fix for every stopped station, so any other gets the same one under both choices.
-pub fn mended(take forecast: Forecast, station: Station, fix: Fix, now: Time) -> Forecast {
-  for other in Station.all {
-    _ = forecast.mend(other, if other == station { fix } else { :spare }, now)
-  }
-
-  forecast
 }

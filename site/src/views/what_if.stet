@@ -2,11 +2,8 @@
 // desk, so asking changes nothing.
 import worker
 import ../desk
-import ../planner/planner
-import ../planner/proposals
-import ../rules/advice
+import ../planner/next_plan { AfterFix }
 import ../rules/calendar { Hour, shift_hours, stamp }
-import ../rules/forecast { Forecast }
 import ../rules/mishaps { Lasting, Mishap }
 import ../rules/outages { Fix }
 import ../rules/route { Customer, Station }
@@ -83,7 +80,7 @@ view Answer(mishap: Mishap) {
     <div class="fix if-{fix.name}">
       <h3>{fix.label}</h3>
       <p class="muted">
-        "{mishap.station.label} would be {news.promise(mended(mishap, fix).recovery(mishap.station, at))}"
+        "{mishap.station.label} would be {news.promise(mishap.mended(fix).recovery(mishap.station, at))}"
       </p>
       if @figures is some(known) {
         <Cost cuts={known[i].cuts} fuel={known[i].fuel}/>
@@ -94,18 +91,10 @@ view Answer(mishap: Mishap) {
   }
 }
 
-fn mended(mishap: Mishap, fix: Fix) -> Forecast {
-  trip.mended(mishap.tripped(), mishap.station, fix, mishap.run.now())
-}
-
-// These are made just as a real trip's are.
 fn figures_for(mishap: Mishap) -> List<Figures> {
-  (run, current, reserve) = (mishap.run, mishap.schedule, mishap.reserve)
   Fix.all.map(fix => {
-    forecast = mended(mishap, fix)
-    proposal = proposals.from_draft(run, forecast, current, planner.propose(run, forecast), reserve)
-    plan = advice.advise(run, forecast, current, proposal, reserve)
-    Figures { cuts: plan.cuts, fuel: plan.fuel_after(run) }
+    plan = AfterFix(mishap.run, mishap.mended(fix)).plan(mishap.schedule, mishap.reserve)
+    Figures { cuts: plan.cuts, fuel: plan.fuel_after(mishap.run) }
   })
 }
 
