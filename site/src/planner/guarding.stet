@@ -7,7 +7,7 @@ import ../rules/schedule { Schedule }
 import ./loads
 import ./packing
 import ./planner
-import ./sliders { Trial }
+import ./trials { Trial }
 
 pub fn keep_reserve(
   unreserved: Plan,

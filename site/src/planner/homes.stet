@@ -2,7 +2,7 @@
 // goes by the weights and knows nothing of the valves.
 import ../rules/calendar { Time }
 import ../rules/schedule { Control, Schedule }
-import ./sliders { Trial }
+import ./trials { Trial }
 
 // The border has the first call on any gas that homes can spare, and saving fuel has the last.
 const give_back_order: List<Control> = [:border, :crag, :power, :brook, :ashby]

@@ -8,27 +8,18 @@ import ../rules/route { Amounts, Percent, Section, Station }
 import ../rules/schedule { Schedule, Setting }
 import ../rules/shortfalls { Shortfall }
 import ./matrix { Matrix, Vector }
-import ./sliders { Trial }
+import ./sliders
+import ./trials { Trial, Walk }
 
-// Where a schedule has got to. `owed` and `missed` are for the day, and the rest are totals so far.
-data Tally { line: Line, owed: Size, missed: Amounts = Amounts {}, crowding: Int = 0 }
+// A walk, with what it has `missed` on its present day, and its `crowding` in all.
+data Tally { walk: Walk, missed: Amounts = Amounts {}, crowding: Int = 0 }
 
-fn opening(trial: Trial) -> Tally {
-  line = Line.holding(trial.gas) else panic("a trial starts from a real line")
-  Tally { line, owed: trial.owed[Int(day_of(trial.now))] }
-}
+fn opening(trial: Trial) -> Tally { Tally { walk: trial.start() } }
 
-fn Tally.run(edit self, trial: Trial, hour: Hour, setting: Setting) {
-  day = day_of(hour)
-  if hour == day.start { (@owed, @missed) = (trial.owed[Int(day)], Amounts {}) }
-  conditions = trial.hours[hour]
-  reading = conditions.run(@line, setting, @owed)
-  delivered = reading.flows.delivered
-  @line = reading.line
-  @owed -= delivered.border
-  @missed.homes += conditions.homes - delivered.homes
-  @missed.power += conditions.power - delivered.power
-  @crowding += past_clearance(@line)
+fn Tally.add_hour(edit self, trial: Trial, hour: Hour, setting: Setting) {
+  if hour == day_of(hour).start { @missed = Amounts {} }
+  @missed = @missed.plus(@walk.run(trial, hour, setting))
+  @crowding += past_clearance(@walk.line)
 }
 
 // Rounds the search's loads for each hour to come. Each is rounded whichever way keeps the line
@@ -44,12 +35,12 @@ export fn rounded(
     hour = trial.now + at
     best = around(choice, trial.hours[hour].top_loads).min_by(loads => {
       var tried = copy tally
-      tried.run(trial, hour, Setting { ..schedule.hours[hour], loads })
-      (tried.crowding, distance(tried.line, pressures[at]))
+      tried.add_hour(trial, hour, Setting { ..schedule.hours[hour], loads })
+      (tried.crowding, distance(tried.walk.line, pressures[at]))
     })
 
     schedule.hours[hour].loads = best else panic("there's always a way to round")
-    tally.run(trial, hour, schedule.hours[hour])
+    tally.add_hour(trial, hour, schedule.hours[hour])
   }
 
   schedule
@@ -95,7 +86,7 @@ data Judge { trial: Trial, unreserved: List<Tally>, reserve: Reserve }
 fn Judge.new(trial: Trial, unreserved: Schedule, reserve: Reserve) -> Judge {
   var tally = opening(trial), tallies = List<Tally>()
   for hour in trial.now..shift_hours {
-    tally.run(trial, hour, unreserved.hours[hour])
+    tally.add_hour(trial, hour, unreserved.hours[hour])
     tallies.push(tally)
   }
 
@@ -103,10 +94,10 @@ fn Judge.new(trial: Trial, unreserved: Schedule, reserve: Reserve) -> Judge {
 }
 
 fn Judge.run(self, edit score: Score, hour: Hour, setting: Setting) {
-  score.tally.run(@trial, hour, setting)
+  score.tally.add_hour(@trial, hour, setting)
   (tally, unreserved) = (score.tally, @unreserved[hour - @trial.now])
-  score.deficit += max(0, @reserve - tally.line.in_hand())
-  var withheld = max(0, Int(tally.owed) - unreserved.owed)
+  score.deficit += max(0, @reserve - tally.walk.line.in_hand())
+  var withheld = max(0, tally.walk.owed_for(hour) - unreserved.walk.owed_for(hour))
   if hour + 1 == day_of(hour).end() {
     withheld += max(0, Int(tally.missed.homes) - unreserved.missed.homes)
     withheld += max(0, Int(tally.missed.power) - unreserved.missed.power)
@@ -114,7 +105,7 @@ fn Judge.run(self, edit score: Score, hour: Hour, setting: Setting) {
 
   score.withheld += withheld
   score.excess += withheld
-  if past_clearance(unreserved.line) == 0 { score.excess += past_clearance(tally.line) }
+  if past_clearance(unreserved.walk.line) == 0 { score.excess += past_clearance(tally.walk.line) }
   if hour + 1 == shift_hours { score.excess += max(0, tally.crowding - unreserved.crowding) }
 }
 
@@ -217,7 +208,8 @@ export fn serving_move(
 ) -> Schedule? {
   if cuts.is_empty() { return none }
   judge = Judge(trial, unreserved, 0)
-  trial.best_move(
+  sliders.best_move(
+    trial,
     schedule,
     cuts,
     limit,

@@ -1,30 +1,27 @@
 // Makes up the last tonnes of a day's border total on the real line, whose valves and whole numbers
 // the search knows nothing of.
 import ../rules/calendar { Day, Time, day_of, shift_hours }
-import ../rules/line { Line }
-import ../rules/route { Amounts, kg_per_tonne }
+import ../rules/route { kg_per_tonne }
 import ../rules/schedule { Control, Schedule }
-import ./sliders { Trial }
+import ./trials { Trial, Walk }
 
-// Where a schedule has got to. `lacking` is what the days that matter have missed at the border.
-data Tally { line: Line, owed: List<Size>, homes: Int = 0, weighted: Int = 0, lacking: Int = 0 }
+// A walk, with what it has missed so far: the gas for `homes`, the `weighted` shortfall, and what's
+// `lacking` at the border on the days that matter.
+data Losses { walk: Walk, homes: Int = 0, weighted: Int = 0, lacking: Int = 0 }
 
-fn Tally.run(edit self, trial: Trial, schedule: Schedule, days: [Day], from: Time, until: Time) {
+fn Losses.add_hours(
+  edit self,
+  trial: Trial,
+  schedule: Schedule,
+  days: [Day],
+  from: Time,
+  until: Time,
+) {
   for hour in from..until {
-    (day, conditions) = (day_of(hour), trial.hours[hour])
-    reading = conditions.run(@line, schedule.hours[hour], @owed[Int(day)])
-    delivered = reading.flows.delivered
-    @line = reading.line
-    @owed[Int(day)] -= delivered.border
-    missed = Amounts {
-      homes: conditions.homes - delivered.homes,
-      border: if hour + 1 == day.end() { @owed[Int(day)] } else { 0 },
-      power: conditions.power - delivered.power,
-    }
-
+    missed = @walk.run(trial, hour, schedule.hours[hour])
     @homes += missed.homes
-    @weighted += sliders.weighed(missed)
-    if days.has(day) { @lacking += missed.border }
+    @weighted += trials.weighed(missed)
+    if days.has(day_of(hour)) { @lacking += missed.border }
   }
 }
 
@@ -34,22 +31,21 @@ const sweep_prices = [1, 1, 3, 3, 10, 30, 100, 1000]
 
 // Moves one control in one hour at a time, until the border's totals for those days are met.
 export fn made_up(trial: Trial, take schedule: Schedule, days: List<Day>) -> Schedule {
-  line = Line.holding(trial.gas) else panic("a trial starts from a real line")
-  opening = Tally { line, owed: trial.owed }
+  opening = Losses { walk: trial.start() }
   var best = copy opening
-  best.run(trial, schedule, days, trial.now, shift_hours)
+  best.add_hours(trial, schedule, days, trial.now, shift_hours)
   most_homes = best.homes
   end = days.map(day => Int(day.end())).max() else return schedule
   for price in sweep_prices {
     for hour in reverse trial.now..end {
       if best.lacking == 0 { return schedule }
       var reached = copy opening
-      reached.run(trial, schedule, days, trial.now, hour)
+      reached.add_hours(trial, schedule, days, trial.now, hour)
 
       // Turning the border's flow down does nothing until it's under what really crosses.
       var after = copy reached
-      after.run(trial, schedule, days, hour, hour + 1)
-      crossing = (reached.owed.sum() - after.owed.sum()).ceil_div(kg_per_tonne)
+      after.add_hours(trial, schedule, days, hour, hour + 1)
+      crossing = (reached.walk.owed_for(hour) - after.walk.owed_for(hour)).ceil_div(kg_per_tonne)
       for control in Control.all {
         for way in [1, -1] {
           var step = way
@@ -59,7 +55,7 @@ export fn made_up(trial: Trial, take schedule: Schedule, days: List<Day>) -> Sch
             if control == :border and way < 0 { level = min(level, crossing) }
             moved.hours[hour].set(control, level + step)
             if moved.hours[hour] == schedule.hours[hour] { break }
-            tried.run(trial, moved, days, hour, shift_hours)
+            tried.add_hours(trial, moved, days, hour, shift_hours)
             if tried.homes > most_homes or tried.lacking >= best.lacking { break }
             if tried.weighted + price * tried.lacking >= best.weighted + price * best.lacking {
               break

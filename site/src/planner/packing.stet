@@ -11,7 +11,7 @@ import ./loads
 import ./matrix { Vector }
 import ./model { Model, slot_of }
 import ./search
-import ./sliders { Trial }
+import ./trials { Trial }
 
 // The search's limits are soft and its loads are then rounded, so it aims a little over the half
 // bar, and so many tonnes over the reserve.

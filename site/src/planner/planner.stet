@@ -12,7 +12,8 @@ import ./homes
 import ./matrix { Matrix, Vector }
 import ./model { Model, Stage, slot_of }
 import ./search
-import ./sliders { Trial }
+import ./sliders
+import ./trials { Trial }
 
 const first_loads: Vector = [90.0, 60.0, 40.0]
 

@@ -8,7 +8,7 @@ import ../rules/schedule { Schedule }
 import ../rules/shortfalls { weighted_shortfall }
 import ./making_up
 import ./planner
-import ./sliders { Trial }
+import ./trials { Trial }
 
 // The plan that's being replaced, and the days whose border totals a new one should go on meeting.
 pub data Precedent { plan: Plan, days: List<Day> }
