@@ -1,45 +1,14 @@
 // One shift at the console: the line so far, what's known of the hours ahead, and the schedule.
 import ./calendar { Day, Hour, Time, day_of, shift_hours }
-import ./forecast { Buyer, Forecast, Recovery, agree_on }
+import ./forecast { Buyer, Forecast, agree_on }
+import ./logbook { Entry, Limit, Move, News, RefusedChange }
 import ./orders { Rate }
 import ./reserves { Reserve }
-import ./route { Customer, Station, kg_per_tonne }
+import ./route { Customer, kg_per_tonne }
 import ./run { Run, ran_as_set }
 import ./scenarios { Dated, Event, Scenario }
 import ./schedule { Control, Schedule }
 import ./shortfalls { gas_short }
-import ./weather { Front }
-
-// Tonnes that have gone from one day's border total to the next's, and the two totals that leaves.
-pub data Move { tonnes: Int, from: Day, to: Day, from_total: Int, to_total: Int }
-
-// What stops an order from changing any further.
-pub type Limit = day_over | meter | zero | delivered | hours_gone
-
-// A buyer's change that didn't all fit. `asked` and `refused` are negative for a fall.
-pub data Refusal {
-  buyer: Buyer,
-  day: Day,
-  asked: Int,
-  refused: Int,
-  limit: Limit,
-  was: Int,
-  total: Int,
-}
-
-pub type News =
-  | cold(Front)
-  | revised(buyer: Buyer, day: Day, was: Int, total: Int)
-  | refused(Refusal)
-  | moved(Move)
-  | tripped(Station)
-  | work_ordered(Station, Recovery)
-  | restored(Station)
-  | reserve_changed(was: Reserve, tonnes: Reserve)
-  | went_short(Customer)
-  | day_closed(day: Day, short_kg: Int)
-
-pub data Entry { at: Time, news: News }
 
 pub type Shift {
   pub readonly scenario: Scenario,
@@ -255,7 +224,7 @@ pub fn Shift.advance(edit self) {
   if @is_over() { return }
   hour = @now()
   @run.advance(@forecast, @schedule.hours[hour])
-  for news in @news_of(hour) { @log.push(Entry { at: hour + 1, news }) }
+  for news in logbook.news_of(@run, @forecast, hour) { @log.push(Entry { at: hour + 1, news }) }
 
   for done, dated in copy @script {
     invariant moved_in(@log) == moved_in(old @log)
@@ -431,7 +400,7 @@ fn Shift.revise(edit self, buyer: Buyer, day: Day, change: Int) -> News? {
   refused = change - (total - was)
   if refused == 0 { return :revised(buyer, day, was, total) }
   limit = limit_of(is_open, refused > 0, total == 0, total == had)
-  :refused(Refusal { buyer, day, asked: change, refused, limit, was, total })
+  :refused(RefusedChange { buyer, day, asked: change, refused, limit, was, total })
 }
 
 table limit_of(is_open: Bool, is_rise: Bool, is_zero: Bool, is_all_had: Bool) -> Limit {
@@ -547,29 +516,4 @@ pub fn Shift.tonnes_moved(self) -> Int {
   claim result == moved_in(@log)
 
   @log.sum(entry => if entry.news is :moved(move) { move.tonnes } else { 0 })
-}
-
-// What there is to say about an hour that has just run.
-fn Shift.news_of(self, hour: Hour) -> List<News> {
-  claim every news in result { news is not :moved(_) and news is not :refused(_) }
-
-  var news = List<News>()
-  for customer in [Customer.homes, Customer.power] {
-    was_short = hour > 0 and @missed(customer, hour - 1) > 0
-    if @missed(customer, hour) > 0 and not was_short { news.push(:went_short(customer)) }
-  }
-
-  day = day_of(hour)
-  if hour + 1 == day.end() { news.push(:day_closed(day, @missed(:border, hour))) }
-  if hour + 1 == shift_hours { return news }
-  for station in Station.all {
-    is_whole = @forecast.top_load(station, hour + 1) == 100
-    if is_whole and @forecast.top_load(station, hour) < 100 { news.push(:restored(station)) }
-  }
-
-  news
-}
-
-fn Shift.missed(self, customer: Customer, hour: Hour) -> Int {
-  shortfalls.missed(@run, @forecast, customer, hour)
 }

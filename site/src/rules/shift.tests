@@ -1,3 +1,5 @@
+import ./weather { Front }
+
 fn Shift.run_until(edit self, time: Time) {
   while @now() < time { @advance() }
 }

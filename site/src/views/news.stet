@@ -3,9 +3,9 @@ import icons { Icon }
 import ../desk
 import ../rules/calendar { Time, stamp }
 import ../rules/forecast { Recovery }
+import ../rules/logbook { News, RefusedChange }
 import ../rules/orders
 import ../rules/outages
-import ../rules/shift { News, Refusal }
 import ../words
 
 pub view Bulletin() {
@@ -55,8 +55,8 @@ fn tell(news: News) -> Text {
   }
 }
 
-fn tell_refusal(refusal: Refusal) -> Text {
-  Refusal { buyer, day, asked, refused, limit, was, total } = refusal
+fn tell_refusal(refusal: RefusedChange) -> Text {
+  RefusedChange { buyer, day, asked, refused, limit, was, total } = refusal
   change = "{words.whole(asked.abs())} {if asked > 0 { "more" } else { "less" }}"
   part = if refused == asked { "All" } else { words.whole(refused.abs()) }
   reason = match limit {
