@@ -4,6 +4,9 @@ import ./calendar { Day, Time, shift_hours }
 // No meter passes more tonnes than this in an hour.
 pub const top_rate = 600
 
+// No day's total can be more than its meter passes.
+pub const top_total = calendar.hours_per_day * top_rate
+
 pub type Rate = Int where 0 <= it <= top_rate
 
 // `moved_from` has the days that have had some of their total moved to the next.
