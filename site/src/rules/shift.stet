@@ -89,21 +89,8 @@ pub fn Shift.add(edit self, event: Event) -> Bool {
   claim @run == old @run and @schedule == old @schedule
   claim result or identical(self, old self)
   claim @reserve == if event is :reserve(tonnes) and not @is_over() { tonnes } else { old @reserve }
-  claim if event is :change(buyer, day, tonnes) {
-    keeps_other_orders(old self, self, buyer, day)
-      and is_nearest(old self, self, buyer, day, tonnes)
-  } else if event is :move(day, tonnes) {
-    moves_its_most(old self, self, day, tonnes)
-  } else {
-    @forecast.border == old @forecast.border and @forecast.power == old @forecast.power
-  }
-
-  // A move is one piece of news, and nothing else counts as one.
-  claim if event is :move(day, _) {
-    not result or tells_of_move(old self, self, day)
-  } else {
-    moved_in(@log) == moved_in(old @log)
-  }
+  claim orders_follow(old self, self, event)
+  claim moves_are_logged(old self, self, event, result)
 
   // The buyer is owed as much over the three days as before, and a move that's in reach is made
   // whole.
@@ -115,7 +102,7 @@ pub fn Shift.add(edit self, event: Event) -> Bool {
   // Every tonne of a buyer's change is in the day's total or logged as refused, in just one entry.
   claim if event is :change(buyer, day, tonnes) and not @is_over() {
     accounted(self, buyer, day) == accounted(old self, buyer, day) + tonnes
-      and (tonnes == 0 or (result and tells_of_change(old self, self, buyer, day, tonnes)))
+      and change_is_logged(old self, self, event, result)
   }
 
   if @is_over() { return false }
@@ -170,25 +157,9 @@ fn Shift.happen(edit self, event: Event) -> Bool {
   claim identical(self, Shift { ..old self, forecast: @forecast, reserve: @reserve, log: @log })
   claim @reserve == if event is :reserve(tonnes) { tonnes } else { old @reserve }
   claim result or identical(self, old self)
-  claim if event is :change(buyer, day, tonnes) {
-    keeps_other_orders(old self, self, buyer, day)
-      and is_nearest(old self, self, buyer, day, tonnes)
-  } else if event is :move(day, tonnes) {
-    moves_its_most(old self, self, day, tonnes)
-  } else {
-    @forecast.border == old @forecast.border and @forecast.power == old @forecast.power
-  }
-
-  claim if event is :move(day, _) {
-    not result or tells_of_move(old self, self, day)
-  } else {
-    moved_in(@log) == moved_in(old @log)
-  }
-
-  claim if event is :change(buyer, day, tonnes) and tonnes != 0 {
-    result and tells_of_change(old self, self, buyer, day, tonnes)
-  }
-
+  claim orders_follow(old self, self, event)
+  claim moves_are_logged(old self, self, event, result)
+  claim change_is_logged(old self, self, event, result)
   claim event is :move(_, _) or every buyer: Buyer {
     every day: Day {
       accounted(self, buyer, day) == accounted(old self, buyer, day) + asks_for(event, buyer, day)
@@ -238,6 +209,32 @@ spec fn keeps_the_past(before: Shift, after: Shift) -> Bool {
             == gas_short(before.run, before.forecast, customer, hour)
         }
     }
+}
+
+// Whether the orders have changed just as an event calls for.
+spec fn orders_follow(before: Shift, after: Shift, event: Event) -> Bool {
+  match event {
+    :change(buyer, day, tonnes) => keeps_other_orders(before, after, buyer, day)
+      and is_nearest(before, after, buyer, day, tonnes)
+    :move(day, tonnes) => moves_its_most(before, after, day, tonnes)
+    else => after.forecast.border == before.forecast.border
+      and after.forecast.power == before.forecast.power
+  }
+}
+
+// Whether a move is one piece of news, and nothing else counts as one.
+spec fn moves_are_logged(before: Shift, after: Shift, event: Event, has_happened: Bool) -> Bool {
+  if event is :move(day, _) {
+    not has_happened or tells_of_move(before, after, day)
+  } else {
+    moved_in(after.log) == moved_in(before.log)
+  }
+}
+
+// Whether a buyer's change that asks for anything makes one entry, with the true figures.
+spec fn change_is_logged(before: Shift, after: Shift, event: Event, has_happened: Bool) -> Bool {
+  :change(buyer, day, tonnes) = event else return true
+  tonnes == 0 or (has_happened and tells_of_change(before, after, buyer, day, tonnes))
 }
 
 spec fn keeps_order(before: Shift, after: Shift, buyer: Buyer, hour: Hour) -> Bool {
