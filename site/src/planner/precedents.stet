@@ -59,9 +59,7 @@ fn Precedent.is_kept_by(self, plan: Plan) -> Bool {
   is_about_as_good(plan, @plan) and not @is_cut_by(plan)
 }
 
-fn Precedent.is_cut_by(self, plan: Plan) -> Bool {
-  @days.any(day => shortfalls.is_cut(plan.cuts, :border, day))
-}
+fn Precedent.is_cut_by(self, plan: Plan) -> Bool { @days.any(day => plan.cuts_border_on(day)) }
 
 // After bad news, no plan is as good as the old one. The `free` one then sets the limit.
 fn Precedent.rank(self, plan: Plan, free: Plan) -> (Int, Bool, Int) {

@@ -1,6 +1,6 @@
 // The console's recommendation. Any schedule may be proposed, by any means. It's tried here on the
 // real line, and what the plan says about itself is worked out from that trial.
-import ./calendar { Hour, Time, day_of, shift_hours }
+import ./calendar { Day, Hour, Time, day_of, shift_hours }
 import ./forecast { Forecast }
 import ./line { Line }
 import ./prices
@@ -54,6 +54,8 @@ pub fn Plan.homes_cut(self) -> Int {
 
   shortfalls.homes_tonnes(@cuts)
 }
+
+pub fn Plan.cuts_border_on(self, day: Day) -> Bool { is_cut(@cuts, :border, day) }
 
 // Whether the plan cuts a customer only on days when another does.
 pub fn Plan.cuts_nobody_new(self, other: Plan) -> Bool {
@@ -175,17 +177,9 @@ pub fn recommend(run: Run, forecast: Forecast, current: Schedule, proposed: Sche
   changed = Plan(run, forecast, current.then(proposed, run.now()))
   if changed.homes_cut() > safest.homes_cut() { return safest }
   if safest.schedule != current { return changed }
-  if ends_a_second_cut(safest, changed, forecast) { return changed }
-  if is_worth_changing(safest, changed, run.now()) { changed } else { safest }
-}
-
-// A buyer who has agreed to one move would have to agree to another, so any gain is enough for
-// that.
-fn ends_a_second_cut(kept: Plan, changed: Plan, forecast: Forecast) -> Bool {
-  weighted_shortfall(changed.cuts) < weighted_shortfall(kept.cuts)
-    and forecast.border.moved_from.any(day => {
-      is_cut(kept.cuts, :border, day) and not is_cut(changed.cuts, :border, day)
-    })
+  moved_from = forecast.border.days_moved_from(run.now())
+  is_better = is_worth_changing(safest, changed, run.now(), moved_from: moved_from)
+  if is_better { changed } else { safest }
 }
 
 // What's proposed with no reserve, and what's proposed to keep it.
@@ -359,10 +353,23 @@ pub fn is_worth_a_quiet_change(followed: Plan, anew: Plan) -> Bool {
 // isn't asked to change to it for a gain of less than this many tonnes.
 pub const least_gain = 10
 
-pub fn is_worth_changing(kept: Plan, changed: Plan, now: Time, reserve: Reserve = 0) -> Bool {
+// A buyer who has had gas `moved_from` a day would have to agree to another move, so any gain is
+// enough for a plan that ends that day's cut.
+pub fn is_worth_changing(
+  kept: Plan,
+  changed: Plan,
+  now: Time,
+  reserve: Reserve = 0,
+  moved_from: [Day] = [],
+) -> Bool {
   saved = weighted_shortfall(kept.cuts) - weighted_shortfall(changed.cuts)
   if saved < 0 { return false }
   if weighted_shortfall(changed.cuts) < kept.weighted_shortfall_to_beat() { return true }
+  if saved > 0
+      and moved_from.any(day => kept.cuts_border_on(day) and not changed.cuts_border_on(day)) {
+    return true
+  }
+
   eased = crowding(kept.projection, now) - crowding(changed.projection, now)
   if eased > 0 { return true }
   if eased < 0 and saved == 0 { return false }

@@ -68,9 +68,8 @@ fn Shift.move(edit self, day: Day, asked: Int) -> Move? {
   next = try day.next()
   tonnes = min(asked, @movable(day))
   if tonnes <= 0 { return none }
-  _ = @revise(:border, day, -tonnes)
-  _ = @revise(:border, next, tonnes)
-  if not @forecast.border.moved_from.has(day) { @forecast.border.moved_from.push(day) }
+  (now, had) = (@now(), @tonnes_had(:border, day))
+  @forecast.border.move(day, next, now, tonnes, had)
   Move {
     tonnes,
     from: day,

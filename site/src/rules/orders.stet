@@ -9,8 +9,9 @@ pub const top_total = calendar.hours_per_day * top_rate
 
 pub type Rate = Int where 0 <= it <= top_rate
 
-// `moved_from` has the days that have had some of their total moved to the next.
-pub type Orders { pub readonly hourly: [Rate; shift_hours], pub moved_from: List<Day> = [] }
+// `moved_from` has the days that have had some of their total moved to the next. Only `move` adds
+// one.
+pub type Orders { pub readonly hourly: [Rate; shift_hours], moved_from: List<Day> = [] }
 
 pub fn Orders.flat(rate: Rate) -> Orders { Orders { hourly: [rate; shift_hours] } }
 
@@ -48,6 +49,7 @@ pub fn Orders.revise(edit self, day: Day, now: Time, total: Int, delivered: Int)
   }
 
   claim if fails { identical(self, old self) } else { @total(day) == total }
+  claim @moved_from == old @moved_from
   claim succeeds
     == (now < day.end() and old @least(day, now, delivered) <= total <= old @most(day, now))
 
@@ -78,4 +80,24 @@ pub fn Orders.revise(edit self, day: Day, now: Time, total: Int, delivered: Int)
     @hourly[hour] = share
     left -= share
   }
+}
+
+// Takes tonnes off a day's total, of which `delivered` have already gone, and adds them to the
+// `next` day's.
+pub fn Orders.move(edit self, day: Day, next: Day, now: Time, tonnes: Int, delivered: Int) {
+  require now < day.end() and next.start == day.end()
+  require 0 < tonnes <= @total(day) - @least(day, now, delivered)
+  require @total(next) + tonnes <= top_total
+  claim @total(day) == old @total(day) - tonnes and @total(next) == old @total(next) + tonnes
+  claim every hour in 0..shift_hours {
+    if hour < now or not (day.start <= hour < next.end()) { @hourly[hour] == old @hourly[hour] }
+  }
+
+  claim every other: Day {
+    @moved_from.has(other) == (other == day or (old @moved_from).has(other))
+  }
+
+  @revise(day, now, @total(day) - tonnes, delivered) catch _ { panic("the day can spare them") }
+  @revise(next, now, @total(next) + tonnes, 0) catch _ { panic("the next day has room for them") }
+  if not @moved_from.has(day) { @moved_from.push(day) }
 }

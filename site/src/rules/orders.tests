@@ -37,3 +37,11 @@ test "the remaining hours differ by a tonne at most" (now: calendar.Hour, extra:
   remaining = orders.hourly[now..day.end()]
   expect remaining.all(a => remaining.all(b => a - b <= 1))
 }
+
+test "a day counts as moved from until it's over, and a revision doesn't make it so" {
+  var orders = Orders.flat(400)
+  orders.revise(:tuesday, 14, 9000, 0)
+  for _ in 0..2 { orders.move(:monday, :tuesday, 14, 300, 5600) }
+  expect Day.all.map(day => orders.total(day)) == [9000, 9600, 9600]
+  expect orders.days_moved_from(23) == [Day.monday] and orders.days_moved_from(24) == []
+}
