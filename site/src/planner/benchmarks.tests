@@ -1,3 +1,5 @@
+import test_tabs
+import ../page_steps { run_hours, saved_shift, send_cold_snap, set_reserve, worked }
 import ../rules/outages { Fix }
 import ../rules/route { Station }
 import ../rules/scenarios { Scenario }
@@ -53,4 +55,30 @@ test "in a surprise, no slider plainly betters the advice at any news" {
 
     shift.advance()
   }
+}
+
+test "“As advised” takes each plan that came in an hour before the dispatcher's own trouble did"
+    with test_tabs {
+  set_time_limit(5m)
+
+  // The plan changes at Tue 12:00, and that's the one that runs while the trip is unanswered.
+  tab = worked(:tired_machines, 36, [:repair, :repair], is_advised: true)
+  if each(false, true) { send_cold_snap(tab, 6) }
+  for label in ["Trip", "Trip Crag"] { tab.click(label) }
+  run_hours(tab, 2)
+  expect as_advised(saved_shift(tab)).run == saved_shift(tab).run
+}
+
+test "“As advised” follows a reserve that changes among cuts, and while a trip is unanswered"
+    with test_tabs {
+  set_time_limit(5m)
+  tab = worked(:long_night, 20, [], is_advised: true)
+  for (hours, tonnes) in [(0, 6000), (4, 4000), (16, 5000), (3, 0), (0, 8640), (7, 0)] {
+    run_hours(tab, hours)
+    set_reserve(tab, tonnes)
+    if tab.is_visible("Compressor trip") { tab.click(Fix.spare.label) }
+  }
+
+  run_hours(tab, 8)
+  expect as_advised(saved_shift(tab)).run == saved_shift(tab).run
 }

@@ -1,8 +1,12 @@
 import test_tabs { BrowserTab, css, open_tab }
 import ../page_steps {
-  begin, dips, number_in, run_hours, saved_shift, set_reserve, switch, text_of,
+  begin, cut_to, dips, number_in, run_hours, saved_shift, set_reserve, switch, text_of, work_hours,
+  worked,
 }
+import ../planner/benchmarks
 import ../planner/plan_checks { has_room }
+import ../rules/calendar { shift_hours }
+import ../rules/outages { Fix }
 
 with test_tabs
 
@@ -165,4 +169,38 @@ test "in a quiet hour, the reserve's fuel is what dropping it would then save" {
   expect extra
     == number_in(text_of(tab, ".own span")) - number_in(text_of(tab, ".advised span"))
     > 100
+}
+
+test "a reserve that's set after the long night's trip costs no delivery" {
+  set_time_limit(120s)
+  tab = worked(:long_night, 40, [:repair], is_advised: true)
+  before = ["Homes", "Border", "Power station"].map(customer => cut_to(tab, customer))
+  expect before == [1164, 1579, 1020]
+  set_reserve(tab, 6000)
+  expect tab.is_checked(switch) and tab.is_visible("Your schedule follows this plan.")
+  for i, customer in ["Homes", "Border", "Power station"] {
+    expect cut_to(tab, customer) <= before[i]
+  }
+
+  expect tab.texts(css(".cuts span")).all(span => span.starts_with("Tue"))
+  expect dips(tab) == ["Tue 16:00 to Wed 24:00"]
+}
+
+test "a reserve of 5,500 t sees everyone through Tired machines, and changes no quiet hour's plan" {
+  set_time_limit(5m)
+  tab = worked(:tired_machines, 0, [], is_advised: true)
+  set_reserve(tab, 5500)
+  fixes = [each(Fix.all); 3]
+  for hour in 1..=shift_hours {
+    followed = saved_shift(tab).schedule
+    work_hours(tab, 1, fixes)
+    expect saved_shift(tab).has_news() or saved_shift(tab).schedule == followed
+    if hour == 29 {
+      expect tab.count(css(".cuts")) == 0 and dips(tab)[0].starts_with("Tue 05:00 to ")
+    }
+  }
+
+  expect text_of(tab, ".report h2") == "Everyone was served"
+  expect number_in(text_of(tab, ".fuel")) <= 2100
+  expect benchmarks.as_advised(saved_shift(tab)).run == saved_shift(tab).run
 }
