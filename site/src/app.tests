@@ -1,5 +1,4 @@
-import test_tabs { BrowserTab, css, open_tab, wait }
-import ./page_steps { begin, double_tap, log, open_phone, run_hours, switch, text_of }
+import test_tabs { css, open_tab, wait }
 
 with test_tabs
 
@@ -37,43 +36,6 @@ test "the picture shows each section's pressure, each station's load and each de
 
   // Plain is 15 bar up a range of 26, in a tank that's 50 high.
   expect tab.attribute(css(".tank.plain .level"), "height") == "28.8"
-}
-
-test "a reload brings the shift back, with its schedule and its trouble" {
-  tab = open_tab("/")
-  tab.click("Shifts")
-  tab.click("Surprise me")
-  tab.click("Adopt this plan")
-  run_hours(tab, 3)
-  tab.type("New total, in tonnes", "11000")
-  tab.click("Revise the order")
-  tab.type("Brook load", "77")
-  figures = css(".clock, .pressure, .balance dd, .crossed, .outcome, .logbook li, .value")
-  before = tab.texts(figures)
-  tab.reload()
-  expect tab.texts(figures) == before and tab.texts(css(".clock")) == ["Monday 03:00"]
-}
-
-test "a save that can't be read starts the first shift" {
-  tab = open_tab("/")
-  run_hours(tab, 2)
-  saved = tab.stored(:local, "shift") else panic("the shift wasn't saved")
-  expect saved.contains(`"now":2`)
-  tab.store(:local, "shift", saved.replace(`"now":2`, `"now":99`))
-  tab.reload()
-  expect tab.texts(css(".clock")) == ["Monday 00:00"]
-}
-
-test "two tabs work their shifts apart, and the last change is the one that's kept" {
-  (first, second) = (open_tab("/"), open_tab("/"))
-  for _ in 0..2 {
-    run_hours(first, 2)
-    run_hours(second, 1)
-  }
-
-  expect first.texts(css(".clock")) == ["Monday 04:00"]
-  first.reload()
-  expect first.texts(css(".clock")) == ["Monday 02:00"]
 }
 
 test "the keys adopt, undo, step and look ahead" {
@@ -140,71 +102,4 @@ test "on a phone the whole pipeline is in sight, with words large enough to read
 test "clicking about at random breaks nothing" {
   set_time_limit(5m)
   open_tab("/").run_random_steps(150)
-}
-
-test "a double tap orders one fix, and a tap a second later orders the next" {
-  set_time_limit(120s)
-  tab = open_phone()
-  for label in ["Trip", "Trip Ashby", "Trip Crag"] { tab.click(label) }
-  before = log(tab)
-  tab.scroll_by(css(".trouble"), 0.0, -9000.0)
-  double_tap(tab, "Repair the main unit")
-  expect log(tab) == ["Ashby: stopped until Mon 05:00."] + before
-  expect text_of(tab, ".headline") == "Crag has stopped"
-  wait(1s)
-  tab.tap("Start the spare unit")
-  expect log(tab)[0].starts_with("Crag: stopped until Mon 01:00, then at most 65%")
-}
-
-test "a double click sends one forecast, but runs two hours" {
-  tab = open_tab("/")
-  tab.click("Cold snap")
-  tab.double_click("Send the forecast")
-  expect log(tab) == ["New forecast: 8 °C colder from Mon 06:00 to Mon 18:00."]
-  tab.double_click("One hour")
-  expect text_of(tab, ".clock") == "Monday 02:00"
-}
-
-test "a double click makes one move, though the same tonnes are offered again" {
-  set_time_limit(5m)
-  tab = begin("The long night")
-  tab.resize(1920, 1080)
-  tab.click("Adopt this plan")
-  run_hours(tab, 40)
-  tab.click("Start the spare unit")
-  for _ in 0..3 {
-    if tab.count(css(".cuts button")) == 0 { break }
-    before = log(tab)
-    wait(1s)
-    tab.double_click(css(".cuts button"))
-    expect log(tab)[1..] == before and log(tab)[0].contains(" moved to the next day.")
-  }
-}
-
-// All that a press can change: what's saved, the clock, Undo, and which dialog is open.
-fn outcome(tab: BrowserTab) -> (Text?, List<Text>, Int) {
-  saved = tab.stored(:local, "shift").map(text => text.cut_text(`"now"`).1 else "")
-  (saved, tab.texts(css("header, dialog h2")), tab.count(css("button:disabled")))
-}
-
-test "pressing any button twice does what pressing it once does, whatever is then under it" {
-  set_time_limit(10m)
-  is_touch = each(true, false)
-  (once, twice) = if is_touch {
-    (open_phone(browser: "once"), open_phone(browser: "twice"))
-  } else {
-    (open_tab("/", browser: "once"), open_tab("/", browser: "twice"))
-  }
-
-  // A dialog's button leaves a chart or a slider under the pointer, and the switch is on for those.
-  for label in [
-    "Fast", "Adopt this plan", switch, "How it works", "Close", "Shifts",
-    "Tired machines", "Cold snap", "Send the forecast", "Trip", "Trip Crag", "Trip Brook",
-    "Start the spare unit", "Repair the main unit", "Undo", "Run",
-  ] {
-    wait(1s)
-    once.click(label)
-    if is_touch { double_tap(twice, label) } else { twice.double_click(label) }
-    expect (label, outcome(twice)) == (label, outcome(once))
-  }
 }

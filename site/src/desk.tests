@@ -8,6 +8,43 @@ import ./rules/outages { Fix }
 
 with test_tabs
 
+test "a reload brings the shift back, with its schedule and its trouble" {
+  tab = open_tab("/")
+  tab.click("Shifts")
+  tab.click("Surprise me")
+  tab.click("Adopt this plan")
+  run_hours(tab, 3)
+  tab.type("New total, in tonnes", "11000")
+  tab.click("Revise the order")
+  tab.type("Brook load", "77")
+  figures = css(".clock, .pressure, .balance dd, .crossed, .outcome, .logbook li, .value")
+  before = tab.texts(figures)
+  tab.reload()
+  expect tab.texts(figures) == before and tab.texts(css(".clock")) == ["Monday 03:00"]
+}
+
+test "a save that can't be read starts the first shift" {
+  tab = open_tab("/")
+  run_hours(tab, 2)
+  text = tab.stored(:local, "shift") else panic("the shift wasn't saved")
+  expect text.contains(`"now":2`)
+  tab.store(:local, "shift", text.replace(`"now":2`, `"now":99`))
+  tab.reload()
+  expect tab.texts(css(".clock")) == ["Monday 00:00"]
+}
+
+test "two tabs work their shifts apart, and the last change is the one that's kept" {
+  (first, second) = (open_tab("/"), open_tab("/"))
+  for _ in 0..2 {
+    run_hours(first, 2)
+    run_hours(second, 1)
+  }
+
+  expect first.texts(css(".clock")) == ["Monday 04:00"]
+  first.reload()
+  expect first.texts(css(".clock")) == ["Monday 02:00"]
+}
+
 test "a reload leaves the switch on, and the next revision is planned for" {
   set_time_limit(120s)
   tab = worked(:first_frost, 3, [], is_advised: true)

@@ -29,7 +29,7 @@ test "in the long night the advice keeps homes warm, though someone goes short" 
   short = missed(as_advised(unattended(:long_night, :spare)))
   expect short != [] and short.all(cut => cut.customer != :homes)
 
-  // Wednesday's total was once missed by 2 t, for the sake of the search's clearance.
+  // No other day's total is missed, even by a tonne or two for the sake of the half bar.
   expect short.filter(cut => cut.customer == :border).map(cut => cut.day.name) == ["tuesday"]
 }
 

@@ -20,8 +20,8 @@ test "the border isn't cut by a few tonnes that a faster flow would deliver" {
   set_time_limit(120s)
   tab = worked(:tired_machines, 63, [each(Fix.all), :repair, :repair], is_advised: true)
 
-  // Gas that Tuesday's fresher plans spent is missed at this trip, by the power station alone.
-  // The owner allows 950 for the shift, and Tuesday takes 858.
+  // Only the power station is cut at this trip, and by little enough to keep the whole shift's
+  // weighted shortfall within 950, of which Tuesday takes 858.
   expect listed_weighted_shortfall(tab) == cut_to(tab, "Power station") <= 92
 }
 
@@ -62,7 +62,7 @@ test "homes lose no more than with the others shut off, and the others are still
 test "gas isn't cut just to keep half a bar in hand" {
   set_time_limit(120s)
 
-  // A schedule that comes within 0.2 bar of a floor is known to cut only 259 t.
+  // A schedule that comes within 0.2 bar of a floor cuts only 259 t.
   expect 0 < listed_weighted_shortfall(worked(:long_night, 17, [], is_advised: true)) <= 265
 }
 
@@ -123,10 +123,12 @@ test "the first two shifts serve everyone when every plan is adopted" {
 
 test "a plan that has no need to run close stays half a bar inside the limits" {
   set_time_limit(120s)
+
+  // The plan at each `hour` serves everyone, and ends every hour from `clear_from` on clear.
   (scenario, hour, fix, clear_from) = each(
-    (Scenario.first_frost, 19, Fix.spare, 19),  // The search used to stop at 0.47 bar.
+    (Scenario.first_frost, 19, Fix.spare, 19),
     (Scenario.long_night, 8, Fix.spare, 8),
-    (Scenario.first_frost, 39, Fix.spare, 39),   // The old schedule was kept, at 0.30 bar.
+    (Scenario.first_frost, 39, Fix.spare, 39),
     (Scenario.first_frost, 39, Fix.repair, 44),  // It has to run close only until Crag is back.
   )
 

@@ -60,7 +60,7 @@ test "a fix's figures are for a plan that one slider can't plainly better" {
   tab = open_tab("/")
   run_hours(tab, 39)
 
-  // Left to the search, the border loses 1,964 t. With no power for three hours it loses 1,710.
+  // The search alone cuts the border by 1,964 t, and three hours with no power plainly better that.
   expect text_of(tab, ".repair .who") == "Border 1,710 t, Power 450 t"
 }
 
