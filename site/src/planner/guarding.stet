@@ -9,7 +9,7 @@ import ./packing
 import ./planner
 import ./trials { Trial }
 
-pub fn keep_reserve(
+internal fn keep_reserve(
   unreserved: Plan,
   run: Run,
   forecast: Forecast,

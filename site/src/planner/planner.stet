@@ -41,7 +41,7 @@ pub fn propose(run: Run, forecast: Forecast) -> Schedule {
 // tests. Each round lowers the weighted shortfall, or else the crowding at no cost in that, unless
 // it falls back to `current`. So a plan soon comes round again, which ends the work. No round cuts
 // homes more.
-pub fn refine(
+internal fn refine(
   run: Run,
   forecast: Forecast,
   current: Schedule,
@@ -79,7 +79,7 @@ pub fn refine(
 
 // What the plan that's being followed becomes in an hour with no news. If it now cuts homes too
 // far, it first takes just enough from the others, so that a new plan still has to earn its place.
-pub fn refresh(run: Run, forecast: Forecast, followed: Schedule) -> Schedule {
+internal fn refresh(run: Run, forecast: Forecast, followed: Schedule) -> Schedule {
   require forecast.awaiting_fix() is none
 
   if cuts_under(followed, run, forecast).is_empty() { return followed }
@@ -95,7 +95,7 @@ pub fn refresh(run: Run, forecast: Forecast, followed: Schedule) -> Schedule {
 }
 
 // A plan that serves everyone stands for as long as its forecast does, and any other is made again.
-pub fn redraft(run: Run, forecast: Forecast, schedule: Schedule) -> Schedule {
+internal fn redraft(run: Run, forecast: Forecast, schedule: Schedule) -> Schedule {
   if cuts_under(schedule, run, forecast).is_empty() { schedule } else { propose(run, forecast) }
 }
 

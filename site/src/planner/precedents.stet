@@ -30,7 +30,7 @@ const most_tries = 3
 
 // The `refined` schedule, unless that falls short of the precedent and another plan comes nearer.
 // Each of those is refined too, so the rules for every plan have the last word.
-pub fn Precedent.spare(
+internal fn Precedent.spare(
   self,
   run: Run,
   forecast: Forecast,
