@@ -1,6 +1,34 @@
-import test_tabs { css, open_tab, wait }
+import test_tabs { BrowserTab, css, open_tab, wait }
+import ./page_steps { switch, text_of }
 
 with test_tabs
+
+// Presses Run, and gives the time at which the clock stops by itself.
+fn run_to_news(tab: BrowserTab) -> Text {
+  tab.click("Run")
+  wait(30s)
+  text_of(tab, ".bulletin time")
+}
+
+test "the first shift goes just as README.md tells it" {
+  set_time_limit(120s)
+  tab = open_tab("/")
+  expect text_of(tab, ".headline") == "Pack the line until Tue 05:00"
+  expect tab.texts(css(".outcomes b")) == ["3,647 t short", "Nobody short"]
+  tab.click(switch)
+  expect run_to_news(tab) == "Mon 09:00" and text_of(tab, ".bulletin .item").ends_with("11,250 t.")
+  for stop in ["Mon 19:00", "Tue 00:00", "Tue 15:00"] { expect run_to_news(tab) == stop }
+  expect text_of(tab, ".headline") == "Crag has stopped"
+  tab.click("Repair the main unit")
+  for stop in ["Tue 20:00", "Wed 00:00", "Wed 10:00", "Wed 24:00"] {
+    expect run_to_news(tab) == stop
+  }
+
+  expect text_of(tab, ".report h2") == "Everyone was served"
+  cells = tab.texts(css(".report tbody td"))
+  expect cells[4..8] == ["Border short", "0 t", "0 t", "5,476 t"]
+  expect cells[12..16] == ["Fuel burned", "1,650 t", "1,650 t", "1,106 t"]
+}
 
 test "the clock runs an hour a second, pauses, and steps" {
   tab = open_tab("/")
