@@ -1,7 +1,7 @@
 // What the desk saves, and what a reload brings back.
 import test_tabs { BrowserTab, css, open_blank_tab, open_tab, wait }
 import ./page_steps {
-  begin, cut_to, run_hours, saved_shift, set_reserve, slide, switch, text_of, work_hours, worked,
+  begin, cut_to, run_hours, saved_shift, set_reserve, switch, text_of, work_hours, worked,
 }
 import ./planner/benchmarks
 import ./rules/outages { Fix }
