@@ -49,6 +49,12 @@ fn Shift.revise(edit self, buyer: Buyer, day: Day, change: Int) -> News? {
 
   (least, most) = @order_limits(buyer, day)
   (now, had) = (@now(), @tonnes_had(buyer, day))
+
+  // The limits, in the words that a refusal's reason is given in.
+  spec gone = min(max(now - day.start, 0), 24)
+  spec elapsed = ordered(self, buyer, day)[..gone].sum()
+  prove least == max(elapsed, had) and most == elapsed + (24 - gone) * 600
+
   edit orders = @forecast.orders_of(buyer)
   was = orders.total(day)
   is_open = now < day.end()
