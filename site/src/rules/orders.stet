@@ -71,6 +71,7 @@ pub fn Orders.revise(edit self, day: Day, now: Time, total: Int, delivered: Int)
   var left = total - @elapsed(day, now)
   spec even = left / (day.end() - first_open(day, now))
   for hour in first_open(day, now)..day.end() {
+    // What's left always fits the meter in the hours that are left.
     invariant 0 <= left <= (day.end() - hour) * top_rate
     invariant @hourly[day.start..hour].sum() + left == total
     invariant even * (day.end() - hour) <= left <= (even + 1) * (day.end() - hour)

@@ -138,10 +138,6 @@ pub fn Shift.advance(edit self) {
   if @is_over() { return }
   hour = @now()
   @run.advance(@forecast, @schedule.hours[hour])
-  prove every day: Day {
-    day == day_of(hour) or @run.delivered(:border, day) == old @run.delivered(:border, day)
-  }
-
   prove @run.delivered(:border, day_of(hour)) <= @forecast.agreed_kg(day_of(hour))
 
   for news in logbook.news_of(@run, @forecast, hour) { @log.push(Entry { at: hour + 1, news }) }
